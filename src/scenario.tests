@@ -1,0 +1,44 @@
+const two_machines = `
+  {"machines": [
+    {"name": "safe", "mb_per_second": 50,
+      "results": [{"name": "kept", "size_mb": 1, "cost_seconds": 1}]},
+    {"name": "spot", "mb_per_second": 100, "notice_at": 0,
+      "results": [{"name": "model", "size_mb": 800, "cost_seconds": 3600}],
+      "tasks": [{"name": "sweep", "size_mb": 20, "cost_seconds": 600, "seconds_left": 30}]}]}
+  `
+
+test "only the work of machines that get notice is at risk" {
+  scenario = parse(two_machines)
+  expect scenario.notice_seconds == 120
+  expect scenario.works() == [
+    Work {
+      parcel: Parcel { id: ResultId(0), size: 800, cost: 3600 },
+      name: "model",
+      home: MachineId(1),
+      seconds_left: 0,
+    },
+    Work {
+      parcel: Parcel { id: ResultId(1), size: 20, cost: 600 },
+      name: "sweep",
+      home: MachineId(1),
+      seconds_left: 30,
+    },
+  ]
+}
+
+fn complaint(right: Str, wrong: Str) -> Text {
+  _ = parse(two_machines.replace(right, wrong)) catch e { return "{e}" }
+  "accepted"
+}
+
+test complaint {
+  "800", "0"          => `"machines[1].results[0].size_mb": must be 1 to 1000000000`
+  "800", "1000000001" => `"machines[1].results[0].size_mb": must be 1 to 1000000000`
+  ": 30", ": 601"     => `"machines[1].tasks[0]": seconds_left can't be above cost_seconds`
+  "sweep", "model"    => `"machines[1]": two of its results or tasks have the same name`
+  "spot", "safe"      => "two machines have the same name"
+  "spot", " "         => `"machines[1].name": must be printable, and not blank`
+  "spot", `a\nb`      => `"machines[1].name": must be printable, and not blank`
+}
+
+expect complaint("notice_at", "notice").ends_with("Did you mean notice_at?")

@@ -1,0 +1,18 @@
+// The quantities that every module shares.
+
+// Numbers that come in are at most a billion, so that a product of two of them fits in an Int.
+pub const largest = 1_000_000_000
+
+pub type Seconds = Int where 0 <= it <= largest
+pub type PositiveSeconds = Int where 1 <= it <= largest
+pub type Megabytes = Int where 1 <= it <= largest
+pub type Rate = Int where 1 <= it <= largest  // in megabytes a second
+
+// A second on the simulated clock, which starts at 0. All machines agree on it.
+pub type Time = Int
+
+pub type MachineId = distinct Int  // a position in the scenario's list of machines
+pub type ResultId = distinct Int   // a position in `Scenario.works`
+
+// What machines tell each other about a result. `cost` is the time that it takes to recompute.
+pub data Parcel { id: ResultId, size: Megabytes, cost: Seconds }
