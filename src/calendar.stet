@@ -1,0 +1,38 @@
+// The bookings on one direction of a machine's link.
+import ./booking { Booking }
+import ./units { Rate, Time }
+
+pub type Calendar { pub readonly capacity: Rate, pub readonly bookings: List<Booking> = [] }
+  // The link is never overbooked.
+  claim every second: Int { @bookings.sum(each => rate_in(each, second)) <= @capacity }
+
+spec fn rate_in(booking: Booking, second: Int) -> Int {
+  if booking.start <= second < booking.until { booking.rate } else { 0 }
+}
+
+pub fn Calendar.new(capacity: Rate) -> Calendar { Calendar { capacity } }
+
+// A rate that's free in every second from `start` on. Machines book in order of starting time, so
+// no more than this is free at `start` itself.
+pub fn Calendar.spare(self, start: Time) -> Int {
+  @capacity - @bookings.sum(each => if each.until > start { Int(each.rate) } else { 0 })
+}
+
+// Adds the booking if there's room for it, and returns whether there was.
+pub fn Calendar.book(edit self, booking: Booking) -> Bool {
+  claim result == (booking.rate <= (old self).spare(booking.start))
+  claim @bookings == if result { old @bookings + [booking] } else { old @bookings }
+
+  if booking.rate > @spare(booking.start) { return false }
+  @bookings.push(booking)
+  true
+}
+
+// Frees the bookings that match, and returns them.
+pub fn Calendar.release(edit self, matches: fn(Booking) -> Bool) -> ignorable List<Booking> {
+  claim @bookings == (old @bookings).filter(each => not matches(each))
+
+  released = @bookings.filter(matches)
+  @bookings.retain(each => not matches(each))
+  released
+}
