@@ -16,3 +16,7 @@ pub type ResultId = distinct Int   // a position in `Scenario.works`
 
 // What machines tell each other about a result. `cost` is the time that it takes to recompute.
 pub data Parcel { id: ResultId, size: Megabytes, cost: Seconds }
+
+// The computing time that each megabyte preserves, if this many remain to be sent. Bandwidth goes
+// to the highest first.
+pub fn Parcel.density(self, megabytes_left: Int) -> F64 { F64(@cost) / F64(megabytes_left) }

@@ -1,0 +1,27 @@
+// The short messages that machines exchange. Any of them may vanish, or overtake another. One that
+// arrives takes at most `max_delay` seconds, which every machine knows. So a bid is sent two delays
+// before its start, and all the bids for one start are auctioned together, one delay before it.
+import ./booking { Booking }
+import ./units { MachineId, Parcel, Rate, ResultId, Time }
+
+pub type Message =
+  | leaving  // the sender has had its notice, and takes no more data
+  | bid(Bid)
+  | grant(Booking)  // may be slower than the bid asked for, but ends by its deadline
+  | refusal(Refusal)
+  | receipt(ResultId, held: Int)  // confirms the result, once `held` is its whole size
+
+// Asks for up to `rate`, from `start` on, to send a result by `deadline`.
+pub data Bid { parcel: Parcel, rate: Rate, start: Time, deadline: Time }
+
+// Only `spare` is free for now, and it's worth asking for more from `until` on.
+pub data Refusal { bid: Bid, spare: Int, until: Time }
+
+pub data Packet { from: MachineId, to: MachineId, message: Message }
+
+// The messages that one machine sends in one second.
+pub data Outbox { from: MachineId, packets: List<Packet> = [] }
+
+pub fn Outbox.send(edit self, to: MachineId, message: Message) {
+  @packets.push(Packet { from: @from, to, message })
+}

@@ -1,0 +1,81 @@
+// The rules of a machine that has had no notice: auction its bandwidth, and store what arrives.
+import ./booking { Booking, Chunk, Route }
+import ./calendar { Calendar }
+import ./protocol { Bid, Outbox, Refusal }
+import ./shelf { Shelf }
+import ./units { MachineId, PositiveSeconds, Rate, Time }
+
+data Bidder { machine: MachineId, bid: Bid }
+
+pub type Receiver {
+  me: MachineId,
+  max_delay: PositiveSeconds,
+  link: Calendar,
+  bidders: List<Bidder> = [],
+  pub readonly shelf: Shelf = Shelf.new(),
+}
+
+pub fn Receiver.new(me: MachineId, capacity: Rate, max_delay: PositiveSeconds) -> Receiver {
+  Receiver { me, max_delay, link: Calendar(capacity) }
+}
+
+pub fn Receiver.hear_bid(edit self, machine: MachineId, bid: Bid) {
+  @bidders.push(Bidder { machine, bid })
+}
+
+pub fn Receiver.take_chunk(edit self, chunk: Chunk, edit out: Outbox) {
+  booking = chunk.booking
+  if @link.bookings.has(booking) and @shelf.add(booking.parcel, chunk.from, chunk.to) {
+    out.send(booking.route.sender, :receipt(booking.parcel.id, chunk.to))
+  }
+}
+
+// Call this once a second, after passing on all that arrived in it.
+pub fn Receiver.step(edit self, now: Time, edit out: Outbox) {
+  @link.release(booking => booking.until <= now)
+  @auction(now + @max_delay, edit out)
+}
+
+fn Receiver.auction(edit self, start: Time, edit out: Outbox) {
+  due = @bidders.filter(bidder => bidder.bid.start == start)
+  @bidders.retain(bidder => bidder.bid.start > start)
+
+  var ranked = List<(F64, Bidder)>()
+  for bidder in due {
+    parcel = bidder.bid.parcel
+    held = @shelf.held(parcel.id)
+    if held == parcel.size {
+      out.send(bidder.machine, :receipt(parcel.id, held))
+    } else {
+      ranked.push((parcel.density(parcel.size - held), bidder))
+    }
+  }
+
+  ranked.sort_by(((density, bidder)) => (-density, Int(bidder.machine)))
+  for (_, bidder) in ranked {
+    if @offer(bidder, @link.spare(start)) is some(booking) and @link.book(booking) {
+      out.send(bidder.machine, :grant(booking))
+    } else {
+      out.send(bidder.machine, :refusal(@refusal(bidder.bid)))
+    }
+  }
+}
+
+// The best booking that `spare` allows, unless it would be too slow.
+fn Receiver.offer(self, bidder: Bidder, spare: Int) -> Booking? {
+  claim if result is some(booking) {
+    booking.until <= bidder.bid.deadline and booking.rate <= min(bidder.bid.rate, spare)
+  }
+
+  bid = bidder.bid
+  if spare <= 0 { return none }
+  route = Route { sender: bidder.machine, receiver: @me }
+  booking = Booking(bid.parcel, route, @shelf.held(bid.parcel.id), min(bid.rate, spare), bid.start)
+  if booking.until <= bid.deadline { booking } else { none }
+}
+
+fn Receiver.refusal(self, bid: Bid) -> Refusal {
+  ends = @link.bookings.map(booking => booking.until).filter(end => end > bid.start).sorted()
+  until = ends.get(ends.partition_point(end => @link.spare(end) < bid.rate)) else bid.deadline
+  Refusal { bid, spare: @link.spare(bid.start), until }
+}

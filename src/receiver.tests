@@ -1,0 +1,63 @@
+import ./protocol { Message }
+import ./units { Megabytes, Parcel, ResultId, Seconds }
+
+const me = MachineId(0)
+
+// Each machine bids for the result that has its own number.
+fn bidder(number: Int, size: Megabytes, cost: Seconds, rate: Rate, start: Time = 2) -> Bidder {
+  parcel = Parcel { id: ResultId(number), size, cost }
+  Bidder { machine: MachineId(number), bid: Bid { parcel, rate, start, deadline: 120 } }
+}
+
+fn Bidder.booking(self, rate: Rate, offset: Int = 0) -> Booking {
+  Booking(@bid.parcel, Route { sender: @machine, receiver: me }, offset, rate, @bid.start)
+}
+
+// Runs one second, and returns what the receiver says in it.
+fn Receiver.answers(edit self, now: Time, bidders: [Bidder], chunks: [Chunk]) -> List<Message> {
+  var out = Outbox { from: me }
+  for chunk in chunks { @take_chunk(chunk, edit out) }
+  for each in bidders { @hear_bid(each.machine, each.bid) }
+  @step(now, edit out)
+  out.packets.map(packet => packet.message)
+}
+
+test "the most computing time for each megabyte wins, whoever asked first" {
+  cheap = bidder(1, 1000, 60, 100)
+  dear = bidder(2, 1000, 3600, 100)
+  var receiver = Receiver(me, 100, 1)
+  expect receiver.answers(0, [cheap], []) == []
+  expect receiver.answers(1, [dear], [])
+    == [:grant(dear.booking(100)), :refusal(Refusal { bid: cheap.bid, spare: 0, until: 12 })]
+}
+
+test "what's left over is offered only to a bid that could finish with it" {
+  first = bidder(1, 900, 3600, 90)
+  too_large = bidder(2, 1181, 600, 100)
+  just_fits = bidder(3, 1180, 60, 100)
+  var receiver = Receiver(me, 100, 1)
+  expect receiver.answers(1, [first, too_large, just_fits], []) == [
+    :grant(first.booking(90)),
+    :refusal(Refusal { bid: too_large.bid, spare: 10, until: 12 }),
+    :grant(just_fits.booking(10)),
+  ]
+}
+
+test "a whole copy is confirmed, and a second bid for it gets the receipt again" {
+  first = bidder(1, 50, 60, 50)
+  chunk = Chunk { booking: first.booking(50), from: 0, to: 50 }
+  var receiver = Receiver(me, 100, 1)
+  _ = receiver.answers(1, [first], [])
+  expect receiver.answers(3, [], [chunk]) == [:receipt(ResultId(1), 50)]
+  expect receiver.answers(4, [bidder(1, 50, 60, 50, start: 5)], []) == [:receipt(ResultId(1), 50)]
+}
+
+test "data that wasn't booked isn't stored" {
+  var receiver = Receiver(me, 100, 1)
+  _ = receiver.answers(
+    3,
+    [],
+    [Chunk { booking: bidder(1, 50, 60, 50).booking(50), from: 0, to: 50 }],
+  )
+  expect receiver.shelf.held(ResultId(1)) == 0
+}
