@@ -1,0 +1,67 @@
+// Chooses which tasks to finish and which results to send. A leaving machine asks again every
+// second, so a plan is only a guess at what's best now, and promises nothing.
+import ./units { Parcel }
+
+// `megabytes` is how much remains to be sent, after `seconds_left` on the processor.
+pub data Candidate { parcel: Parcel, megabytes: Int, seconds_left: Int }
+
+// What the machine can hope for, if it wins all its bids.
+pub data Outlook {
+  seconds: Int,           // from the earliest that a new transfer could start, until the eviction
+  total_rate: Int,        // of all its transfers together
+  top_rate: Int,          // of any one transfer, since each goes to a single receiver
+  booked_megabytes: Int,  // what earlier bids will still be sending in those seconds
+}
+
+pub fn Candidate.density(self) -> F64 { @parcel.density(@megabytes) }
+
+// Returns the candidates to try for, with the tasks in the order in which to run them.
+//
+// This is a knapsack problem, and each greedy order has cases that fool it: a small, dense result
+// can crowd out a precious one, and a long task several short ones. So it keeps the best of three.
+pub fn choose(candidates: [Candidate], outlook: Outlook) -> List<Candidate> {
+  if outlook.top_rate <= 0 or outlook.seconds <= 0 { return [] }
+  by_density = candidates.sorted_by(each => -each.density())
+  by_cost = candidates.sorted_by(each => -each.parcel.cost)
+  by_yield = candidates.sorted_by(each => -cost_per_second(each, outlook))
+  var best = fill(by_density, outlook)
+  for other in [fill(by_cost, outlook), fill(by_yield, outlook)] {
+    if total_cost(other) > total_cost(best) { best = other }
+  }
+
+  best
+}
+
+fn total_cost(chosen: [Candidate]) -> Int { chosen.sum(each => Int(each.parcel.cost)) }
+
+// The computing time that it preserves, for each second that it takes to finish and send.
+fn cost_per_second(candidate: Candidate, outlook: Outlook) -> F64 {
+  sending = F64(candidate.megabytes) / F64(outlook.total_rate)
+  F64(candidate.parcel.cost) / (F64(candidate.seconds_left) + sending)
+}
+
+// Takes each candidate that still fits. Time on the link is counted in megabytes.
+fn fill(candidates: [Candidate], outlook: Outlook) -> List<Candidate> {
+  link_closes = outlook.total_rate * outlook.seconds
+  var chosen = List<Candidate>(), megabytes = outlook.booked_megabytes
+  var last_task_done = 0, last_task_sent = 0
+  for each in candidates {
+    is_task = each.seconds_left > 0
+    done = if is_task { last_task_done + each.seconds_left } else { 0 }
+    if done + each.megabytes.ceil_div(outlook.top_rate) > outlook.seconds { continue }
+    if megabytes + each.megabytes > link_closes { continue }
+
+    // A task's output waits for the task, and for the outputs of those before it.
+    if is_task {
+      sent = max(last_task_sent, done * outlook.total_rate) + each.megabytes
+      if sent > link_closes { continue }
+      last_task_done = done
+      last_task_sent = sent
+    }
+
+    megabytes += each.megabytes
+    chosen.push(each)
+  }
+
+  chosen
+}
