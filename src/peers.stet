@@ -1,0 +1,63 @@
+// What a leaving machine believes about the others' bandwidth, and whom it asks for some.
+import random { Rng }
+import ./booking { Booking }
+import ./protocol { Refusal }
+import ./units { MachineId, PositiveSeconds, Rate, Time }
+
+// All that a machine knows before it hears anything: each link's speed, and the longest delay.
+pub data Cluster { capacities: List<Rate>, max_delay: PositiveSeconds }
+
+pub fn Cluster.capacity(self, machine: MachineId) -> Rate { @capacities[Int(machine)] }
+pub fn Cluster.round_trip(self) -> Int { 2 * @max_delay }
+
+// Bandwidth can come free early, so a refusal is believed for this many seconds at most.
+const refusal_lifetime = 10
+
+data Busy { spare: Int, until: Time }
+
+pub type Peers { busy: Map<MachineId, Busy> = Map() }
+
+pub fn Peers.new() -> Peers { Peers {} }
+
+pub fn Peers.note_refusal(edit self, machine: MachineId, refusal: Refusal) {
+  until = min(refusal.until, refusal.bid.start + refusal_lifetime)
+  @busy[machine] = Busy { spare: refusal.spare, until }
+}
+
+// A machine that's worth asking, and the rate that it may have to spare.
+pub data Prospect { machine: MachineId, rate: Int }
+
+// `ours` are the asker's own bids and transfers that will still be going at `start`.
+pub fn Peers.prospects(
+  self,
+  cluster: Cluster,
+  staying: [MachineId],
+  ours: [Booking],
+  start: Time,
+) -> List<Prospect> {
+  var taken = Map<MachineId, Int>()
+  for each in ours { taken.get_or_insert(each.route.receiver, 0) += each.rate }
+  staying.map(machine => {
+    var rate = cluster.capacity(machine) - (taken.get(machine) else 0)
+    if @busy.get(machine) is some(busy) and start < busy.until { rate = min(rate, busy.spare) }
+    Prospect { machine, rate }
+  })
+}
+
+// Returns the booking to bid for. `hope_for` gives none for a prospect that's too slow.
+//
+// If every machine asked the quickest, they'd all be refused while the others stood idle. So each
+// estimate is stretched at random, to as much as twice its length.
+pub fn pick(prospects: [Prospect], edit rng: Rng, hope_for: fn(Prospect) -> Booking?) -> Booking? {
+  var best: Booking? = none, best_score = F64.infinity()
+  for prospect in prospects {
+    booking = hope_for(prospect) else continue
+    score = F64(booking.until - booking.start) * (1.0 + rng.float())
+    if score < best_score {
+      best = booking
+      best_score = score
+    }
+  }
+
+  best
+}

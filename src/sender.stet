@@ -1,0 +1,158 @@
+// The rules of a machine that has had its notice: plan, finish tasks, bid, and send.
+import random { Rng }
+import ./booking { Booking, Chunk, Route }
+import ./calendar { Calendar }
+import ./cargo { Cargo }
+import ./peers { Cluster, Peers, Prospect }
+import ./plan { Candidate, Outlook }
+import ./protocol { Bid, Outbox, Refusal }
+import ./units { MachineId, ResultId, Time }
+
+pub type Sender {
+  me: MachineId,
+  pub readonly evicted_at: Time,
+  pub readonly link: Calendar,  // the transfers that are going on now
+  hold: Map<ResultId, Cargo>,
+  peers: Peers,
+  rng: Rng,
+}
+  claim every booking in @link.bookings { booking.until <= @evicted_at }
+
+pub fn Sender.new(
+  me: MachineId,
+  cluster: Cluster,
+  evicted_at: Time,
+  load: [Cargo],
+  take rng: Rng,
+) -> Sender {
+  hold = Map.of(load, each => (each.parcel.id, each))
+  Sender { me, evicted_at, link: Calendar(cluster.capacity(me)), hold, peers: Peers.new(), rng }
+}
+
+fn Sender.cargo(self, id: ResultId) -> edit Cargo {
+  @hold.get(id) else panic("a machine hears only of the results that it has bid for")
+}
+
+pub fn Sender.hear_grant(edit self, booking: Booking) {
+  @cargo(booking.parcel.id).hear_grant(booking)
+}
+
+pub fn Sender.hear_refusal(edit self, from: MachineId, refusal: Refusal) {
+  @peers.note_refusal(from, refusal)
+  @cargo(refusal.bid.parcel.id).hear_refusal(refusal.bid.start)
+}
+
+pub fn Sender.hear_receipt(edit self, from: MachineId, id: ResultId, held: Int) {
+  @cargo(id).hear_receipt(from, held)
+}
+
+pub fn Sender.unfinished_tasks(self) -> List<ResultId> {
+  @hold.filter_map((id, each) => if each.stage is :running(_) { id } else { none })
+}
+
+// Call this once a second, after passing on all that arrived in it. Returns the data to send.
+pub fn Sender.step(
+  edit self,
+  now: Time,
+  cluster: Cluster,
+  leaving: Set<MachineId>,
+  edit out: Outbox,
+) -> List<Chunk> {
+  claim every chunk in result {
+    could_finish(chunk, now, @evicted_at) and not leaving.has(chunk.booking.route.receiver)
+  }
+
+  @revise(leaving)
+  @start_transfers(now)
+  @follow_plan(now, cluster, leaving, edit out)
+  @link.release(booking => leaving.has(booking.route.receiver))
+  @link.bookings.filter_map(booking => booking.chunk_at(now))
+}
+
+// From this chunk on, the reserved rate gets the whole result out before the eviction.
+pub spec fn could_finish(chunk: Chunk, now: Int, evicted_at: Int) -> Bool {
+  booking = chunk.booking
+  booking.start <= now < booking.until <= evicted_at
+    and chunk.to - chunk.from <= booking.rate
+    and chunk.from + booking.rate * (booking.until - now) >= booking.parcel.size
+}
+
+// Takes back the results whose arrangements have fallen through.
+fn Sender.revise(edit self, leaving: Set<MachineId>) {
+  for _, edit each in @hold {
+    if each.destination() is some(machine) and leaving.has(machine) { each.stage = :waiting }
+  }
+}
+
+// Frees the link of transfers that are over, and starts those that are due.
+fn Sender.start_transfers(edit self, now: Time) {
+  @link.release(booking => {
+    booking.until <= now or @hold.get(booking.parcel.id)?.booking() != booking
+  })
+
+  for _, edit each in @hold {
+    :granted(booking) = each.stage else continue
+    if booking.start > now { continue }
+
+    // A slower grant lasts longer than was hoped, which can leave no room for a later one.
+    can_start = booking.until <= @evicted_at and @link.book(booking)
+    each.stage = if can_start { :sending(booking) } else { :waiting }
+  }
+}
+
+fn Sender.follow_plan(
+  edit self,
+  now: Time,
+  cluster: Cluster,
+  leaving: Set<MachineId>,
+  edit out: Outbox,
+) {
+  start = now + cluster.round_trip()
+  staying = List
+    .filled_by(cluster.capacities.size, at => MachineId(at))
+    .filter(machine => machine != @me and not leaving.has(machine))
+  ours = @hold.filter_map((_, each) => each.booking()).filter(each => each.until > start)
+  capacities = staying.map(machine => Int(cluster.capacity(machine)))
+  outlook = Outlook {
+    seconds: @evicted_at - start,
+    total_rate: min(@link.capacity, capacities.sum()),
+    top_rate: min(@link.capacity, capacities.max() else 0),
+    booked_megabytes: ours.sum(each => each.rate * (each.until - start)),
+  }
+
+  chosen = plan.choose(@hold.filter_map((_, each) => each.candidate()), outlook)
+  ready = chosen.filter(each => each.seconds_left == 0).sorted_by(each => -each.density())
+  spare = @link.capacity - ours.sum(each => Int(each.rate))
+  @place_bids(ready, @peers.prospects(cluster, staying, ours, start), spare, start, edit out)
+  if chosen.first_where(each => each.seconds_left > 0) is some(task) {
+    @cargo(task.parcel.id).compute()
+  }
+}
+
+// Bids for each result in turn, while our own link has some of its `spare` rate left.
+fn Sender.place_bids(
+  edit self,
+  ready: [Candidate],
+  take prospects: List<Prospect>,
+  take spare: Int,
+  start: Time,
+  edit out: Outbox,
+) {
+  for candidate in ready {
+    if spare <= 0 { break }
+    prospects.retain(prospect => prospect.rate > 0)
+    edit each = @hold.get(candidate.parcel.id) else panic("the candidates come from the hold")
+    booking = peers.pick(prospects, edit @rng, prospect => {
+      route = Route { sender: @me, receiver: prospect.machine }
+      each.hope_for(route, min(prospect.rate, spare), start, @evicted_at)
+    }) else continue
+
+    each.stage = :asked(booking)
+    bid = Bid { parcel: each.parcel, rate: booking.rate, start, deadline: @evicted_at }
+    out.send(booking.route.receiver, :bid(bid))
+    spare -= booking.rate
+    for edit prospect in prospects {
+      if prospect.machine == booking.route.receiver { prospect.rate -= booking.rate }
+    }
+  }
+}
