@@ -7,19 +7,24 @@ import ./simulation
 
 // Simulates rented machines that evacuate their results after an eviction notice.
 type Command =
-  | run(scenario: cli.FileOrDash)  // simulate a scenario file, or - for standard input
+  | run(scenario: cli.FileOrDash, Run)  // simulate a scenario file, or - for standard input
+
+data Run {
+  seed: u64 = 1,  // decides the network's luck
+}
 
 Command is cli.Cli
 
-fn run(file: cli.FileOrDash) {
+fn run(file: cli.FileOrDash, options: Run) {
   setup = scenario.parse(io.reader_or_stdin(file.path()).read_all())
-  io.with_stdout(print => print(report.write(setup, simulation.run(setup))))
+  entries = simulation.run(setup, options.seed, (_, _) => {})
+  io.with_stdout(print => print(report.write(setup, entries)))
 }
 
 fn main() -> u8 {
   command = cli.read<Command>("two-minutes") catch e { return cli.report(e) }
   match command {
-    :run(file) => run(file) catch e { return io.report(2, "two-minutes: {e}") }
+    :run(file, options) => run(file, options) catch e { return io.report(2, "two-minutes: {e}") }
   }
 
   0

@@ -1,6 +1,6 @@
 // The scenario file: the machines, what they hold, and when they get notice.
 import json { Json }
-import ./units { MachineId, Megabytes, Parcel, PositiveSeconds, Rate, ResultId, Seconds }
+import ./units { MachineId, Megabytes, Parcel, PositiveSeconds, Rate, ResultId, Seconds, Time }
 
 pub type Name = Text where is_name(it), "must be printable, and not blank"
 
@@ -28,8 +28,13 @@ pub data Machine {
   where are_distinct(results.map(each => each.name) + tasks.map(each => each.name)),
     "two of its results or tasks have the same name"
 
-pub data Scenario { notice_seconds: Seconds = 120, machines: List<Machine> }
-  where are_distinct(machines.map(each => each.name)), "two machines have the same name"
+pub data Conditions { max_delay_seconds: PositiveSeconds = 1 }
+
+pub data Scenario {
+  notice_seconds: Seconds = 120,
+  machines: List<Machine>,
+  network: Conditions = Conditions {},
+} where are_distinct(machines.map(each => each.name)), "two machines have the same name"
 
 pub Scenario is Json
 
@@ -62,3 +67,8 @@ pub fn Scenario.works(self) -> List<Work> {
 }
 
 pub fn Scenario.name_of(self, machine: MachineId) -> Str { @machines[Int(machine)].name }
+
+// The first second in which the machine is gone.
+pub fn Scenario.evicted_at(self, machine: MachineId) -> Time? {
+  Int(try @machines[Int(machine)].notice_at) + @notice_seconds
+}

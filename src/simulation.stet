@@ -1,12 +1,67 @@
-// Plays a scenario to its end.
-import ./ledger { Entry, Remains }
+// Plays a scenario to its end, a second at a time.
+import random
+import ./booking { Chunk }
+import ./ledger { Entry }
+import ./network { Network }
+import ./node { Node }
+import ./peers { Cluster }
+import ./protocol { Packet }
 import ./scenario { Scenario }
-import ./shelf { Shelf }
+import ./units { MachineId, Time }
 
-// No machine acts on its notice yet, so everything is lost.
-pub fn run(setup: Scenario) -> List<Entry> {
+// What an onlooker sees. The machines themselves see much less.
+pub type Event =
+  | notice(MachineId)
+  | eviction(MachineId)
+  | posted(Packet, arrives_at: Time)
+  | carried(Chunk)
+
+pub fn run<E>(setup: Scenario, seed: u64, watch: fn(Time, Event) fails E) -> List<Entry> {
   works = setup.works()
-  unfinished_tasks = Set.of(works.filter(work => work.seconds_left > 0).map(work => work.parcel.id))
-  remains = List.filled(setup.machines.size, Remains { shelf: Shelf.new(), unfinished_tasks })
-  ledger.settle(setup, works, remains)
+  cluster = Cluster {
+    capacities: setup.machines.map(machine => machine.mb_per_second),
+    max_delay: setup.network.max_delay_seconds,
+  }
+
+  var nodes = List.filled_by(setup.machines.size, at => Node(MachineId(at), cluster))
+  var wire = Network(setup.network, random.new(seed))
+  var next = next_second(setup, -1)
+  while next is some(now) {
+    for at, inbox in wire.deliver(now, nodes.size) {
+      me = MachineId(at)
+      var packets = List<Packet>()
+      if setup.evicted_at(me) is some(evicted_at) {
+        if setup.machines[at].notice_at == now {
+          watch(now, :notice(me))
+          own = works.filter(work => work.home == me)
+          packets = nodes[at].give_notice(cluster, evicted_at, own, random.stream(seed, at + 1))
+        }
+
+        if now == evicted_at { watch(now, :eviction(me)) }
+        if now >= evicted_at { continue }
+      }
+
+      sent = nodes[at].step(now, cluster, inbox)
+      for packet in packets + sent.packets { watch(now, :posted(packet, wire.post(now, packet))) }
+      for chunk in sent.chunks {
+        wire.carry(chunk)
+        watch(now, :carried(chunk))
+      }
+    }
+
+    next = next_second(setup, now)
+  }
+
+  ledger.settle(setup, works, nodes.map(each => each.remains()))
+}
+
+// Skips the time in which nobody is under notice. The second of an eviction is still played, since
+// the machine's last data arrives in it.
+fn next_second(setup: Scenario, now: Time) -> Time? {
+  setup.machines
+    .filter_map(machine => {
+      notice_at = try machine.notice_at
+      if now < notice_at + setup.notice_seconds { max(now + 1, notice_at) } else { none }
+    })
+    .min()
 }

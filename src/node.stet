@@ -1,0 +1,96 @@
+// One machine. It's a receiver until its notice and a sender after it, and it learns about the
+// others only from what arrives in its inbox.
+import random { Rng }
+import ./booking { Chunk }
+import ./cargo { Cargo }
+import ./ledger { Remains }
+import ./peers { Cluster }
+import ./protocol { Outbox, Packet }
+import ./receiver { Receiver }
+import ./scenario { Work }
+import ./sender { Sender }
+import ./units { MachineId, Time }
+
+// What reaches a machine, or leaves it, in one second.
+pub data Traffic { packets: List<Packet> = [], chunks: List<Chunk> = [] }
+
+pub type Node {
+  me: MachineId,
+  leaving: Set<MachineId> = Set(),  // the machines that it knows to be leaving
+  receiver: Receiver,
+  sender: Sender? = none,
+}
+
+pub fn Node.new(me: MachineId, cluster: Cluster) -> Node {
+  Node { me, receiver: Receiver(me, cluster.capacity(me), cluster.max_delay) }
+}
+
+// `works` are the machine's own results and tasks. Returns the packets that tell the others.
+pub fn Node.give_notice(
+  edit self,
+  cluster: Cluster,
+  evicted_at: Time,
+  works: [Work],
+  take rng: Rng,
+) -> List<Packet> {
+  require @sender is none
+
+  load = works.map(work => Cargo(work.parcel, work.seconds_left))
+  @sender = Sender(@me, cluster, evicted_at, load, rng)
+  var out = Outbox { from: @me }
+  for at in 0..cluster.capacities.size {
+    if MachineId(at) != @me { out.send(MachineId(at), :leaving) }
+  }
+
+  out.packets
+}
+
+// Runs one second of the machine's life.
+pub fn Node.step(edit self, now: Time, cluster: Cluster, inbox: Traffic) -> Traffic {
+  var out = Outbox { from: @me }
+  for packet in inbox.packets {
+    // Only a leaving machine bids.
+    if packet.message is :leaving | :bid(_) { @leaving.add(packet.from) }
+  }
+
+  if edit @sender is some(evacuating) {
+    // These come from machines that haven't heard.
+    for chunk in inbox.chunks { out.send(chunk.booking.route.sender, :leaving) }
+    for packet in inbox.packets { hear_as_sender(edit evacuating, packet, edit out) }
+    chunks = evacuating.step(now, cluster, @leaving, edit out)
+    return Traffic { packets: out.packets, chunks }
+  }
+
+  for chunk in inbox.chunks { @receiver.take_chunk(chunk, edit out) }
+  for packet in inbox.packets { hear_as_receiver(edit @receiver, packet) }
+  @receiver.step(now, edit out)
+  Traffic { packets: out.packets }
+}
+
+fn hear_as_sender(edit evacuating: Sender, packet: Packet, edit out: Outbox) {
+  match packet.message {
+    :leaving => {}
+    :bid(_) => out.send(packet.from, :leaving)
+    :grant(booking) => evacuating.hear_grant(booking)
+    :refusal(refusal) => evacuating.hear_refusal(packet.from, refusal)
+    :receipt(id, held) => evacuating.hear_receipt(packet.from, id, held)
+  }
+}
+
+fn hear_as_receiver(edit staying: Receiver, packet: Packet) {
+  match packet.message {
+    :leaving => {}
+    :bid(bid) => staying.hear_bid(packet.from, bid)
+    :grant(_) | :refusal(_) | :receipt(..) => panic("only a machine that has bid gets answers")
+  }
+}
+
+pub fn Node.remains(self) -> Remains {
+  unfinished_tasks = if @sender is some(evacuating) {
+    Set.of(evacuating.unfinished_tasks())
+  } else {
+    Set()
+  }
+
+  Remains { shelf: @receiver.shelf, unfinished_tasks }
+}

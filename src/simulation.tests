@@ -1,0 +1,83 @@
+// Small scenarios whose best outcome can be worked out by hand.
+import ./scenario { FinishedResult, Machine, RunningTask }
+import ./units { Megabytes, Rate, Seconds }
+
+fn survivor(name: Str, mb_per_second: Rate) -> Machine { Machine { name, mb_per_second } }
+
+// Its link carries 100 MB a second.
+fn leaver(name: Str, results: [FinishedResult], notice_at: Seconds = 0) -> Machine {
+  Machine { name, mb_per_second: 100, notice_at, results }
+}
+
+fn done(name: Str, size_mb: Megabytes, cost_seconds: Seconds) -> FinishedResult {
+  FinishedResult { name, size_mb, cost_seconds }
+}
+
+// Lists what was saved, as "name@holder".
+fn escaped(setup: Scenario, seed: u64) -> List<Text> {
+  run(setup, seed, (_, _) => {}).filter_map(entry => {
+    :saved(holder) = entry.fate else return none
+    "{entry.work.name}@{setup.name_of(holder)}"
+  })
+}
+
+test "a result escapes if the 118 seconds after the bargaining are enough" (seed: u64) {
+  expect escaped(
+    Scenario { machines: [leaver("a", [done("x", 11_800, 60)]), survivor("s", 100)] },
+    seed,
+  ) == ["x@s"]
+  expect escaped(
+    Scenario { machines: [leaver("a", [done("x", 11_801, 60)]), survivor("s", 100)] },
+    seed,
+  ) == []
+}
+
+test "transfers follow each other without a gap" (seed: u64) {
+  results = List.filled_by(59, at => done("r{at}", 200, 60))
+  expect escaped(Scenario { machines: [leaver("a", results), survivor("s", 100)] }, seed).size == 59
+}
+
+test "when two machines compete for one survivor, the most computing time is preserved" (
+  seed: u64,
+) {
+  machines = [
+    leaver("a", [done("cheap", 5000, 60), done("dear", 5000, 7200)]),
+    leaver("b", [done("fair", 5000, 3600)]),
+    survivor("s", 100),
+  ]
+
+  expect escaped(Scenario { machines }, seed) == ["dear@s", "fair@s"]
+}
+
+test "two machines that ask the same survivor end up with one each" (seed: u64) {
+  machines = [
+    leaver("a", [done("x", 10_000, 60)]),
+    leaver("b", [done("y", 10_000, 60)]),
+    survivor("s", 100),
+    survivor("t", 100),
+  ]
+
+  outcome = escaped(Scenario { machines }, seed)
+  expect outcome == ["x@s", "y@t"] or outcome == ["x@t", "y@s"]
+}
+
+test "of two tasks that can't both finish, the costlier escapes" (seed: u64) {
+  tasks = [
+    RunningTask { name: "minor", size_mb: 100, cost_seconds: 600, seconds_left: 70 },
+    RunningTask { name: "major", size_mb: 100, cost_seconds: 900, seconds_left: 70 },
+  ]
+
+  machines = [Machine { ..leaver("a", []), tasks }, survivor("s", 100)]
+  expect escaped(Scenario { machines }, seed) == ["major@s"]
+}
+
+test "nothing escapes if every machine is leaving, or the notice is no time at all" (seed: u64) {
+  a = leaver("a", [done("x", 1, 60)])
+  expect escaped(Scenario { machines: [a, leaver("b", [])] }, seed) == []
+  expect escaped(Scenario { machines: [a, survivor("s", 100)], notice_seconds: 0 }, seed) == []
+}
+
+test "a notice far in the future costs no time" {
+  machines = [leaver("a", [done("x", 100, 60)], notice_at: 1_000_000_000), survivor("s", 100)]
+  expect escaped(Scenario { machines }, 1) == ["x@s"]
+}
