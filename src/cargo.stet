@@ -8,10 +8,16 @@ pub type Stage =
   | waiting
   | asked(hoped_for: Booking)
   | granted(Booking)
-  | sending(Booking)
+  | sending(Booking, heard_at: Time)  // until it's confirmed, which is after the booking's end
   | confirmed(holder: MachineId)
 
-pub data Cargo { parcel: Parcel, stage: Stage }
+// The longest partial copy that it has heard of. A transfer to that machine resumes from its end.
+pub data HeadStart { holder: MachineId, megabytes: Int }
+
+pub data Cargo { parcel: Parcel, stage: Stage, head_start: HeadStart? = none }
+
+// How many receipts in a row can be missed before a transfer is given up.
+const patience = 4
 
 pub fn Cargo.new(parcel: Parcel, seconds_left: Seconds) -> Cargo {
   Cargo { parcel, stage: if seconds_left > 0 { :running(seconds_left) } else { :waiting } }
@@ -20,7 +26,7 @@ pub fn Cargo.new(parcel: Parcel, seconds_left: Seconds) -> Cargo {
 // The bandwidth that it has, or has asked for.
 pub fn Cargo.booking(self) -> Booking? {
   match @stage {
-    :asked(booking) | :granted(booking) | :sending(booking) => booking
+    :asked(booking) | :granted(booking) | :sending(booking, _) => booking
     :running(_) | :waiting | :confirmed(_) => none
   }
 }
@@ -29,16 +35,27 @@ pub fn Cargo.booking(self) -> Booking? {
 pub fn Cargo.candidate(self) -> Candidate? {
   match @stage {
     :running(seconds_left) => Candidate { parcel: @parcel, megabytes: @parcel.size, seconds_left }
-    :waiting => Candidate { parcel: @parcel, megabytes: @parcel.size, seconds_left: 0 }
-    :asked(_) | :granted(_) | :sending(_) | :confirmed(_) => none
+    :waiting => Candidate {
+      parcel: @parcel,
+      megabytes: @parcel.size - (@head_start?.megabytes else 0),
+      seconds_left: 0,
+    }
+    :asked(_) | :granted(_) | :sending(..) | :confirmed(_) => none
   }
 }
 
 // The booking to ask for, if `rate` is enough. It asks for no more than it can use.
 pub fn Cargo.hope_for(self, route: Route, rate: Int, start: Time, deadline: Time) -> Booking? {
-  seconds = @parcel.size.ceil_div(rate)
+  offset = if @head_start is some(ahead) and ahead.holder == route.receiver {
+    ahead.megabytes
+  } else {
+    0
+  }
+
+  megabytes = @parcel.size - offset
+  seconds = megabytes.ceil_div(rate)
   if start + seconds > deadline { return none }
-  Booking(@parcel, route, 0, @parcel.size.ceil_div(seconds), start)
+  Booking(@parcel, route, offset, megabytes.ceil_div(seconds), start)
 }
 
 // Gives a task one second on the processor.
@@ -56,11 +73,41 @@ pub fn Cargo.hear_refusal(edit self, start: Time) {
   if @stage is :asked(asked) and asked.start == start { @stage = :waiting }
 }
 
-pub fn Cargo.hear_receipt(edit self, holder: MachineId, held: Int) {
-  if held == @parcel.size { @stage = :confirmed(holder) }
+pub fn Cargo.hear_receipt(edit self, now: Time, holder: MachineId, held: Int) {
+  @note_copy(holder, held)
+  if @stage is :sending(booking, _) and booking.route.receiver == holder {
+    @stage = :sending(booking, now)
+  }
 }
 
-// The machine that it's counting on.
-pub fn Cargo.destination(self) -> MachineId? {
-  if @stage is :confirmed(holder) { holder } else { @booking()?.route.receiver }
+// Returns whether the news ended its current booking.
+pub fn Cargo.hear_canceled(edit self, booking: Booking, held: Int) -> Bool {
+  @note_copy(booking.route.receiver, held)
+  if @booking()?.start != booking.start { return false }
+  @stage = :waiting
+  true
+}
+
+fn Cargo.note_copy(edit self, holder: MachineId, held: Int) {
+  if held == @parcel.size {
+    @stage = :confirmed(holder)
+  } else if held > (@head_start?.megabytes else 0) {
+    @head_start = HeadStart { holder, megabytes: held }
+  }
+}
+
+// Stops counting on machines that are leaving.
+pub fn Cargo.avoid(edit self, leaving: Set<MachineId>) {
+  if @head_start is some(ahead) and leaving.has(ahead.holder) { @head_start = none }
+  destination = if @stage is :confirmed(holder) { holder } else { @booking()?.route.receiver }
+  if destination is some(machine) and leaving.has(machine) { @stage = :waiting }
+}
+
+// The machine that it should have heard from by now, and hasn't.
+pub fn Cargo.silent_machine(self, now: Time, max_delay: Int) -> MachineId? {
+  match @stage {
+    :asked(booking) if now >= booking.start => booking.route.receiver
+    :sending(booking, heard_at) if now >= heard_at + max_delay + patience => booking.route.receiver
+    else => none
+  }
 }

@@ -56,7 +56,7 @@ pub fn Node.step(edit self, now: Time, cluster: Cluster, inbox: Traffic) -> Traf
   if edit @sender is some(evacuating) {
     // These come from machines that haven't heard.
     for chunk in inbox.chunks { out.send(chunk.booking.route.sender, :leaving) }
-    for packet in inbox.packets { hear_as_sender(edit evacuating, packet, edit out) }
+    for packet in inbox.packets { hear_as_sender(edit evacuating, now, packet, edit out) }
     chunks = evacuating.step(now, cluster, @leaving, edit out)
     return Traffic { packets: out.packets, chunks }
   }
@@ -67,13 +67,14 @@ pub fn Node.step(edit self, now: Time, cluster: Cluster, inbox: Traffic) -> Traf
   Traffic { packets: out.packets }
 }
 
-fn hear_as_sender(edit evacuating: Sender, packet: Packet, edit out: Outbox) {
+fn hear_as_sender(edit evacuating: Sender, now: Time, packet: Packet, edit out: Outbox) {
   match packet.message {
     :leaving => {}
     :bid(_) => out.send(packet.from, :leaving)
     :grant(booking) => evacuating.hear_grant(booking)
     :refusal(refusal) => evacuating.hear_refusal(packet.from, refusal)
-    :receipt(id, held) => evacuating.hear_receipt(packet.from, id, held)
+    :receipt(id, held) => evacuating.hear_receipt(now, packet.from, id, held)
+    :stalled(booking, held) => evacuating.hear_stalled(booking, held)
   }
 }
 
@@ -81,7 +82,8 @@ fn hear_as_receiver(edit staying: Receiver, packet: Packet) {
   match packet.message {
     :leaving => {}
     :bid(bid) => staying.hear_bid(packet.from, bid)
-    :grant(_) | :refusal(_) | :receipt(..) => panic("only a machine that has bid gets answers")
+    :grant(_) | :refusal(_) | :receipt(..) | :stalled(..) =>
+      panic("only a machine that has bid gets answers")
   }
 }
 

@@ -15,7 +15,10 @@ const refusal_lifetime = 10
 
 data Busy { spare: Int, until: Time }
 
-pub type Peers { busy: Map<MachineId, Busy> = Map() }
+pub type Peers {
+  busy: Map<MachineId, Busy> = Map(),
+  letdowns: Map<MachineId, Int> = Map(),  // silences and stalls since its last receipt
+}
 
 pub fn Peers.new() -> Peers { Peers {} }
 
@@ -24,8 +27,12 @@ pub fn Peers.note_refusal(edit self, machine: MachineId, refusal: Refusal) {
   @busy[machine] = Busy { spare: refusal.spare, until }
 }
 
-// A machine that's worth asking, and the rate that it may have to spare.
-pub data Prospect { machine: MachineId, rate: Int }
+pub fn Peers.note_letdown(edit self, machine: MachineId) { @letdowns.increment(machine) }
+pub fn Peers.note_receipt(edit self, machine: MachineId) { _ = @letdowns.swap_remove(machine) }
+
+// A machine that could be asked, the rate that it may have to spare, and how many seconds to add to
+// its estimates for being unreliable. It's never ruled out, since it may be the only one.
+pub data Prospect { machine: MachineId, rate: Int, penalty: F64 }
 
 // `ours` are the asker's own bids and transfers that will still be going at `start`.
 pub fn Peers.prospects(
@@ -40,7 +47,10 @@ pub fn Peers.prospects(
   staying.map(machine => {
     var rate = cluster.capacity(machine) - (taken.get(machine) else 0)
     if @busy.get(machine) is some(busy) and start < busy.until { rate = min(rate, busy.spare) }
-    Prospect { machine, rate }
+
+    // One lost message says little, but a dead machine should soon lose to a slow one.
+    letdowns = F64(@letdowns.get(machine) else 0)
+    Prospect { machine, rate, penalty: letdowns.powi(3) * F64(cluster.round_trip()) }
   })
 }
 
@@ -52,7 +62,7 @@ pub fn pick(prospects: [Prospect], edit rng: Rng, hope_for: fn(Prospect) -> Book
   var best: Booking? = none, best_score = F64.infinity()
   for prospect in prospects {
     booking = hope_for(prospect) else continue
-    score = F64(booking.until - booking.start) * (1.0 + rng.float())
+    score = F64(booking.until - booking.start) * (1.0 + rng.float()) + prospect.penalty
     if score < best_score {
       best = booking
       best_score = score

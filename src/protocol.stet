@@ -10,6 +10,7 @@ pub type Message =
   | grant(Booking)  // may be slower than the bid asked for, but ends by its deadline
   | refusal(Refusal)
   | receipt(ResultId, held: Int)  // confirms the result, once `held` is its whole size
+  | stalled(Booking, held: Int)   // the booking's data didn't come, so it has been canceled
 
 // Asks for up to `rate`, from `start` on, to send a result by `deadline`.
 pub data Bid { parcel: Parcel, rate: Rate, start: Time, deadline: Time }

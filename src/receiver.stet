@@ -5,6 +5,9 @@ import ./protocol { Bid, Outbox, Refusal }
 import ./shelf { Shelf }
 import ./units { MachineId, PositiveSeconds, Rate, Time }
 
+// A lost confirmation can cause a whole result to be sent twice, so it's repeated.
+const confirmation_copies = 3
+
 data Bidder { machine: MachineId, bid: Bid }
 
 pub type Receiver {
@@ -25,13 +28,28 @@ pub fn Receiver.hear_bid(edit self, machine: MachineId, bid: Bid) {
 
 pub fn Receiver.take_chunk(edit self, chunk: Chunk, edit out: Outbox) {
   booking = chunk.booking
-  if @link.bookings.has(booking) and @shelf.add(booking.parcel, chunk.from, chunk.to) {
+  if not (@link.bookings.has(booking) and @shelf.add(booking.parcel, chunk.from, chunk.to)) {
+    return @report_stall(booking, edit out)
+  }
+
+  copies = if chunk.to == booking.parcel.size { confirmation_copies } else { 1 }
+  for _ in 0..copies {
     out.send(booking.route.sender, :receipt(booking.parcel.id, chunk.to))
   }
 }
 
+fn Receiver.report_stall(self, booking: Booking, edit out: Outbox) {
+  out.send(booking.route.sender, :stalled(booking, @shelf.held(booking.parcel.id)))
+}
+
 // Call this once a second, after passing on all that arrived in it.
 pub fn Receiver.step(edit self, now: Time, edit out: Outbox) {
+  // Use it or lose it. This also frees a booking whose grant was lost, or that its sender gave up.
+  behind = @link.release(booking => {
+    booking.chunk_at(now - 1) is some(due) and @shelf.held(booking.parcel.id) < due.to
+  })
+
+  for booking in behind { @report_stall(booking, edit out) }
   @link.release(booking => booking.until <= now)
   @auction(now + @max_delay, edit out)
 }

@@ -48,7 +48,7 @@ test "a whole copy is confirmed, and a second bid for it gets the receipt again"
   chunk = Chunk { booking: first.booking(50), from: 0, to: 50 }
   var receiver = Receiver(me, 100, 1)
   _ = receiver.answers(1, [first], [])
-  expect receiver.answers(3, [], [chunk]) == [:receipt(ResultId(1), 50)]
+  expect receiver.answers(3, [], [chunk]) == List.filled(3, Message.receipt(ResultId(1), 50))
   expect receiver.answers(4, [bidder(1, 50, 60, 50, start: 5)], []) == [:receipt(ResultId(1), 50)]
 }
 
@@ -60,4 +60,17 @@ test "data that wasn't booked isn't stored" {
     [Chunk { booking: bidder(1, 50, 60, 50).booking(50), from: 0, to: 50 }],
   )
   expect receiver.shelf.held(ResultId(1)) == 0
+}
+
+test "a stalled booking is canceled, and the next one resumes where it stopped" {
+  first = bidder(1, 300, 60, 100)
+  booking = first.booking(100)
+  var receiver = Receiver(me, 100, 1)
+  _ = receiver.answers(1, [first], [])
+  _ = receiver.answers(3, [], [Chunk { booking, from: 0, to: 100 }])
+  expect receiver.answers(4, [], []) == [:stalled(booking, 100)]
+  expect receiver.answers(5, [], [Chunk { booking, from: 200, to: 300 }])
+    == [:stalled(booking, 100)]
+  again = bidder(1, 300, 60, 100, start: 7)
+  expect receiver.answers(6, [again], []) == [:grant(again.booking(100, offset: 100))]
 }

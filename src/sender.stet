@@ -42,8 +42,15 @@ pub fn Sender.hear_refusal(edit self, from: MachineId, refusal: Refusal) {
   @cargo(refusal.bid.parcel.id).hear_refusal(refusal.bid.start)
 }
 
-pub fn Sender.hear_receipt(edit self, from: MachineId, id: ResultId, held: Int) {
-  @cargo(id).hear_receipt(from, held)
+pub fn Sender.hear_receipt(edit self, now: Time, from: MachineId, id: ResultId, held: Int) {
+  @peers.note_receipt(from)
+  @cargo(id).hear_receipt(now, from, held)
+}
+
+pub fn Sender.hear_stalled(edit self, booking: Booking, held: Int) {
+  if @cargo(booking.parcel.id).hear_canceled(booking, held) {
+    @peers.note_letdown(booking.route.receiver)
+  }
 }
 
 pub fn Sender.unfinished_tasks(self) -> List<ResultId> {
@@ -62,7 +69,7 @@ pub fn Sender.step(
     could_finish(chunk, now, @evicted_at) and not leaving.has(chunk.booking.route.receiver)
   }
 
-  @revise(leaving)
+  @revise(now, cluster, leaving)
   @start_transfers(now)
   @follow_plan(now, cluster, leaving, edit out)
   @link.release(booking => leaving.has(booking.route.receiver))
@@ -78,9 +85,13 @@ pub spec fn could_finish(chunk: Chunk, now: Int, evicted_at: Int) -> Bool {
 }
 
 // Takes back the results whose arrangements have fallen through.
-fn Sender.revise(edit self, leaving: Set<MachineId>) {
+fn Sender.revise(edit self, now: Time, cluster: Cluster, leaving: Set<MachineId>) {
   for _, edit each in @hold {
-    if each.destination() is some(machine) and leaving.has(machine) { each.stage = :waiting }
+    each.avoid(leaving)
+    if each.silent_machine(now, cluster.max_delay) is some(machine) {
+      each.stage = :waiting
+      @peers.note_letdown(machine)
+    }
   }
 }
 
@@ -96,7 +107,7 @@ fn Sender.start_transfers(edit self, now: Time) {
 
     // A slower grant lasts longer than was hoped, which can leave no room for a later one.
     can_start = booking.until <= @evicted_at and @link.book(booking)
-    each.stage = if can_start { :sending(booking) } else { :waiting }
+    each.stage = if can_start { :sending(booking, now) } else { :waiting }
   }
 }
 

@@ -36,7 +36,7 @@ test "it bids, waits for its start, sends, and stops once the result is confirme
   sender.hear_grant(booking)
   expect sender.sent(1) == Sent {}
   expect sender.sent(2) == Sent { chunks: [Chunk { booking, from: 0, to: 100 }] }
-  sender.hear_receipt(fast, model.id, 1000)
+  sender.hear_receipt(3, fast, model.id, 1000)
   expect sender.sent(3) == Sent {}
 }
 
@@ -67,4 +67,36 @@ test "a task is finished before its output is offered" {
   expect sender.sent(0) == Sent {} and sender.unfinished_tasks() == [model.id]
   expect sender.sent(1) == Sent {} and sender.unfinished_tasks() == []
   expect sender.sent(2) == says(fast, :bid(bid_at(100, 4)))
+}
+
+test "a bid that gets no answer is made again, and in the end to someone else" {
+  var sender = sender_of_model()
+  var asked = List<MachineId>()
+  for now in 0..12 { asked += sender.sent(now).packets.map(packet => packet.to) }
+  expect asked[..3] == [fast, fast, fast] and asked.has(slow)
+}
+
+test "after a stall it bids for just the rest" {
+  var sender = sender_of_model()
+  _ = sender.sent(0)
+  sender.hear_grant(booking_at(fast, 100, 2))
+  _ = sender.sent(2)
+  sender.hear_stalled(booking_at(fast, 100, 2), 950)
+  expect sender.sent(13) == says(fast, :bid(bid_at(50, 15)))
+
+  // Late news of the old booking doesn't disturb the new one.
+  booking = booking_at(fast, 50, 15, offset: 950)
+  sender.hear_grant(booking)
+  sender.hear_stalled(booking_at(fast, 100, 2), 950)
+  expect sender.sent(15) == Sent { chunks: [Chunk { booking, from: 950, to: 1000 }] }
+}
+
+test "it gives up a transfer when the receipts stop" {
+  var sender = sender_of_model()
+  _ = sender.sent(0)
+  sender.hear_grant(booking_at(fast, 100, 2))
+  _ = sender.sent(2)
+  sender.hear_receipt(4, fast, model.id, 100)
+  expect sender.sent(8).chunks.size == 1
+  expect sender.sent(9) == says(fast, :bid(bid_at(100, 11)))
 }
