@@ -1,30 +1,60 @@
-// The simulated network. Data takes one second to arrive, and a message up to `max_delay`.
+// The simulated network. Data takes one second to arrive, unless it's lost in a stall. A message
+// takes up to `max_delay_seconds`, unless it vanishes. The sender isn't told either way.
 import random { Rng }
-import ./booking { Chunk }
+import ./booking { Chunk, Route }
 import ./node { Traffic }
 import ./protocol { Packet }
-import ./scenario { Conditions }
-import ./units { Time }
+import ./scenario { Conditions, Outage, Scenario }
+import ./units { MachineId, Time }
 
 data InFlight { packet: Packet, arrives_at: Time }
 
+// A stretch of time in which a route is stalled, or is clear.
+data Spell { is_stall: Bool, until: Time }
+
 pub type Network {
   conditions: Conditions,
+  outages: List<List<Outage>>,  // for each machine
   rng: Rng,
+  spells: Map<Route, Spell> = Map(),
   packets: List<InFlight> = [],
   chunks: List<Chunk> = [],
 }
 
-pub fn Network.new(conditions: Conditions, take rng: Rng) -> Network { Network { conditions, rng } }
+pub fn Network.new(setup: Scenario, take rng: Rng) -> Network {
+  Network { conditions: setup.network, outages: setup.machines.map(each => each.outages), rng }
+}
 
-// Returns when the packet will arrive.
-pub fn Network.post(edit self, now: Time, packet: Packet) -> Time {
+fn Network.is_cut_off(self, machine: MachineId, second: Time) -> Bool {
+  @outages[Int(machine)].any(outage => outage.from <= second < outage.until)
+}
+
+// Returns when the packet will arrive, or none if it vanishes.
+pub fn Network.post(edit self, now: Time, packet: Packet) -> Time? {
   arrives_at = now + @rng.between(1, @conditions.max_delay_seconds)
+  if @rng.below(100) < @conditions.loss_percent { return none }
+  if @is_cut_off(packet.from, now) or @is_cut_off(packet.to, arrives_at) { return none }
   @packets.push(InFlight { packet, arrives_at })
   arrives_at
 }
 
-pub fn Network.carry(edit self, chunk: Chunk) { @chunks.push(chunk) }
+// Returns whether the chunk gets through.
+pub fn Network.carry(edit self, now: Time, chunk: Chunk) -> Bool {
+  route = chunk.booking.route
+  if @is_cut_off(route.sender, now) or @is_cut_off(route.receiver, now) { return false }
+  if @is_stalled(now, route) { return false }
+  @chunks.push(chunk)
+  true
+}
+
+// A route's luck is drawn once a second, however many transfers share it.
+fn Network.is_stalled(edit self, now: Time, route: Route) -> Bool {
+  if @spells.get(route) is some(spell) and now < spell.until { return spell.is_stall }
+  is_stall = @rng.below(100) < @conditions.stall_percent
+  seconds = if is_stall { @rng.between(1, @conditions.max_stall_seconds) } else { 1 }
+  @spells[route] = Spell { is_stall, until: now + seconds }
+  is_stall
+}
 
 // Takes out all that has arrived by now, and returns each machine's share.
 pub fn Network.deliver(edit self, now: Time, machine_count: Size) -> List<Traffic> {

@@ -18,17 +18,28 @@ pub data RunningTask {
   seconds_left: PositiveSeconds,
 } where seconds_left <= cost_seconds, "seconds_left can't be above cost_seconds"
 
+// Nothing gets in or out of the machine in the seconds `from..until`.
+pub data Outage { from: Seconds, until: Seconds } where from < until, "from must be before until"
+
 pub data Machine {
   name: Name,
   mb_per_second: Rate,
   notice_at: Seconds? = none,
   results: List<FinishedResult> = [],
   tasks: List<RunningTask> = [],
+  outages: List<Outage> = [],
 }
   where are_distinct(results.map(each => each.name) + tasks.map(each => each.name)),
     "two of its results or tasks have the same name"
 
-pub data Conditions { max_delay_seconds: PositiveSeconds = 1 }
+pub type Percent = Int where 0 <= it <= 100
+
+pub data Conditions {
+  max_delay_seconds: PositiveSeconds = 1,  // of a message
+  loss_percent: Percent = 0,  // of messages
+  stall_percent: Percent = 0,  // the chance, in each second, that data between two machines stalls
+  max_stall_seconds: PositiveSeconds = 10,
+}
 
 pub data Scenario {
   notice_seconds: Seconds = 120,

@@ -13,8 +13,8 @@ import ./units { MachineId, Time }
 pub type Event =
   | notice(MachineId)
   | eviction(MachineId)
-  | posted(Packet, arrives_at: Time)
-  | carried(Chunk)
+  | posted(Packet, arrives_at: Time?)
+  | carried(Chunk, got_through: Bool)
 
 pub fn run<E>(setup: Scenario, seed: u64, watch: fn(Time, Event) fails E) -> List<Entry> {
   works = setup.works()
@@ -24,7 +24,7 @@ pub fn run<E>(setup: Scenario, seed: u64, watch: fn(Time, Event) fails E) -> Lis
   }
 
   var nodes = List.filled_by(setup.machines.size, at => Node(MachineId(at), cluster))
-  var wire = Network(setup.network, random.new(seed))
+  var wire = Network(setup, random.new(seed))
   var next = next_second(setup, -1)
   while next is some(now) {
     for at, inbox in wire.deliver(now, nodes.size) {
@@ -43,10 +43,7 @@ pub fn run<E>(setup: Scenario, seed: u64, watch: fn(Time, Event) fails E) -> Lis
 
       sent = nodes[at].step(now, cluster, inbox)
       for packet in packets + sent.packets { watch(now, :posted(packet, wire.post(now, packet))) }
-      for chunk in sent.chunks {
-        wire.carry(chunk)
-        watch(now, :carried(chunk))
-      }
+      for chunk in sent.chunks { watch(now, :carried(chunk, wire.carry(now, chunk))) }
     }
 
     next = next_second(setup, now)

@@ -1,5 +1,5 @@
 // Small scenarios whose best outcome can be worked out by hand.
-import ./scenario { FinishedResult, Machine, RunningTask }
+import ./scenario { Conditions, FinishedResult, Machine, Outage, RunningTask }
 import ./units { Megabytes, Rate, Seconds }
 
 fn survivor(name: Str, mb_per_second: Rate) -> Machine { Machine { name, mb_per_second } }
@@ -80,4 +80,50 @@ test "nothing escapes if every machine is leaving, or the notice is no time at a
 test "a notice far in the future costs no time" {
   machines = [leaver("a", [done("x", 100, 60)], notice_at: 1_000_000_000), survivor("s", 100)]
   expect escaped(Scenario { machines }, 1) == ["x@s"]
+}
+
+test "a transfer resumes after an outage, when there's no time to start again" (seed: u64) {
+  shaky = Machine { ..survivor("s", 100), outages: [Outage { from: 60, until: 70 }] }
+  machines = [leaver("a", [done("x", 10_000, 60)]), shaky]
+  expect escaped(Scenario { machines }, seed) == ["x@s"]
+}
+
+test "a transfer moves to another survivor when the first goes silent" (seed: u64) {
+  dead = Machine { ..survivor("s", 100), outages: [Outage { from: 10, until: 999 }] }
+  machines = [leaver("a", [done("x", 2000, 60)]), dead, survivor("t", 25)]
+  expect escaped(Scenario { machines }, seed) == ["x@t"]
+}
+
+test "when a stall puts one result out of reach, a smaller one goes instead" (seed: u64) {
+  shaky = Machine { ..survivor("s", 100), outages: [Outage { from: 20, until: 60 }] }
+  machines = [leaver("a", [done("large", 11_000, 9000), done("small", 2000, 60)]), shaky]
+  expect escaped(Scenario { machines }, seed) == ["small@s"]
+}
+
+test "a copy that lacks only its last second's data is recomputed" {
+  dead = Machine { ..survivor("s", 100), outages: [Outage { from: 11, until: 999 }] }
+  setup = Scenario { machines: [leaver("a", [done("x", 1000, 60)]), dead] }
+  expect run(setup, 1, (_, _) => {})[0].fate == :recompute(:partial(900))
+}
+
+test "a result that arrived whole is saved, though its sender never hears so" {
+  deaf = Machine {
+    ..leaver("a", [done("x", 1000, 60)]),
+    outages: [Outage { from: 12, until: 999 }],
+  }
+
+  expect escaped(Scenario { machines: [deaf, survivor("s", 100)] }, 1) == ["x@s"]
+}
+
+test "with time to spare, everything escapes through a poor network" (seed: u64) {
+  network = Conditions { loss_percent: 20, stall_percent: 5, max_delay_seconds: 3 }
+  results = List.filled_by(5, at => done("r{at}", 500, 60))
+  machines = [leaver("a", results), survivor("s", 100), survivor("t", 50)]
+  expect escaped(Scenario { machines, network, notice_seconds: 1000 }, seed).size == 5
+}
+
+test "nothing escapes if every message vanishes, or all data stalls" (seed: u64) {
+  machines = [leaver("a", [done("x", 1, 60)]), survivor("s", 100)]
+  network = each(Conditions { loss_percent: 100 }, Conditions { stall_percent: 100 })
+  expect escaped(Scenario { machines, network }, seed) == []
 }
