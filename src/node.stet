@@ -35,7 +35,9 @@ pub fn Node.give_notice(
 ) -> List<Packet> {
   require @sender is none
 
+  // The results that it took in for others are now at risk too.
   load = works.map(work => Cargo(work.parcel, work.seconds_left))
+    + @receiver.shelf.whole_copies().map(parcel => Cargo(parcel, 0))
   @sender = Sender(@me, cluster, evicted_at, load, rng)
   var out = Outbox { from: @me }
   for at in 0..cluster.capacities.size {

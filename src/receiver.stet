@@ -1,7 +1,7 @@
 // The rules of a machine that has had no notice: auction its bandwidth, and store what arrives.
 import ./booking { Booking, Chunk, Route }
 import ./calendar { Calendar }
-import ./protocol { Bid, Outbox, Refusal }
+import ./protocol { Bid, Message, Outbox, Refusal }
 import ./shelf { Shelf }
 import ./units { MachineId, PositiveSeconds, Rate, Time }
 
@@ -70,13 +70,22 @@ fn Receiver.auction(edit self, start: Time, edit out: Outbox) {
   }
 
   ranked.sort_by(((density, bidder)) => (-density, Int(bidder.machine)))
-  for (_, bidder) in ranked {
-    if @offer(bidder, @link.spare(start)) is some(booking) and @link.book(booking) {
-      out.send(bidder.machine, :grant(booking))
-    } else {
-      out.send(bidder.machine, :refusal(@refusal(bidder.bid)))
-    }
+  for (_, bidder) in ranked { out.send(bidder.machine, @answer(bidder)) }
+}
+
+fn Receiver.answer(edit self, bidder: Bidder) -> Message {
+  bid = bidder.bid
+
+  // Two leaving machines can hold the same result. One copy is enough.
+  if @link.bookings.first_where(each => each.parcel.id == bid.parcel.id) is some(other) {
+    return :refusal(Refusal { bid, spare: 0, until: other.until })
   }
+
+  if @offer(bidder, @link.spare(bid.start)) is some(booking) and @link.book(booking) {
+    return :grant(booking)
+  }
+
+  :refusal(@refusal(bid))
 }
 
 // The best booking that `spare` allows, unless it would be too slow.

@@ -1,4 +1,3 @@
-import ./protocol { Message }
 import ./units { Megabytes, Parcel, ResultId, Seconds }
 
 const me = MachineId(0)
@@ -73,4 +72,12 @@ test "a stalled booking is canceled, and the next one resumes where it stopped" 
     == [:stalled(booking, 100)]
   again = bidder(1, 300, 60, 100, start: 7)
   expect receiver.answers(6, [again], []) == [:grant(again.booking(100, offset: 100))]
+}
+
+test "two machines aren't both booked to send the same result" {
+  first = bidder(1, 100, 60, 10)
+  second = Bidder { ..first, machine: MachineId(2) }
+  var receiver = Receiver(me, 100, 1)
+  expect receiver.answers(1, [first, second], [])
+    == [:grant(first.booking(10)), :refusal(Refusal { bid: second.bid, spare: 0, until: 12 })]
 }

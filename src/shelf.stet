@@ -14,6 +14,10 @@ pub fn Shelf.new() -> Shelf {
 // How many megabytes of the result are here, counting from its beginning.
 pub fn Shelf.held(self, id: ResultId) -> Int { @copies.get(id)?.held else 0 }
 
+pub fn Shelf.whole_copies(self) -> List<Parcel> {
+  @copies.filter_map((_, each) => if each.held == each.parcel.size { each.parcel } else { none })
+}
+
 // Stores the megabytes in `from..to`, and returns whether it could.
 pub fn Shelf.add(edit self, parcel: Parcel, from: Int, to: Int) -> Bool {
   // A copy grows only at its end, so it has no gaps, and nothing in it is counted twice.
@@ -34,7 +38,7 @@ test "a piece that's repeated, early or past the end isn't stored" {
   expect not shelf.add(parcel, 0, 10)
   expect not shelf.add(parcel, 20, 30)
   expect not shelf.add(parcel, 10, 31)
-  expect shelf.held(parcel.id) == 10
+  expect shelf.held(parcel.id) == 10 and shelf.whole_copies() == []
   expect shelf.add(parcel, 10, 30)
-  expect shelf.held(parcel.id) == 30
+  expect shelf.held(parcel.id) == 30 and shelf.whole_copies() == [parcel]
 }

@@ -127,3 +127,29 @@ test "nothing escapes if every message vanishes, or all data stalls" (seed: u64)
   network = each(Conditions { loss_percent: 100 }, Conditions { stall_percent: 100 })
   expect escaped(Scenario { machines, network }, seed) == []
 }
+
+// It's cut off at first, so that results go somewhere else.
+fn late_survivor(until: Seconds) -> Machine {
+  Machine { ..survivor("s", 100), outages: [Outage { from: 0, until }] }
+}
+
+test "a receiver that gets notice passes on what it took in" (seed: u64) {
+  machines = [
+    leaver("a", [done("x", 1000, 60)]),
+    leaver("b", [], notice_at: 200),
+    late_survivor(150),
+  ]
+  expect escaped(Scenario { machines }, seed) == ["x@s"]
+}
+
+test "a sender sends again if the holder gets notice, and can't pass it on" (seed: u64) {
+  doomed = Machine { ..leaver("b", [], notice_at: 50), outages: [Outage { from: 53, until: 999 }] }
+  machines = [leaver("a", [done("x", 1000, 60)]), doomed, late_survivor(60)]
+  expect escaped(Scenario { machines }, seed) == ["x@s"]
+}
+
+test "a confirmed copy is recomputed if its holder is evicted too" {
+  machines = [leaver("a", [done("x", 1000, 60)]), leaver("b", [], notice_at: 200)]
+  expect run(Scenario { machines }, 1, (_, _) => {})[0].fate
+    == :recompute(:holder_evicted(MachineId(1)))
+}
