@@ -1,0 +1,191 @@
+// Checks the rules in NOTES.md on generated scenarios. The auditor sees only what crosses the
+// network, and keeps its own books, so it shares no logic with the machines or the ledger.
+import ./booking { Booking, Chunk }
+import ./ledger { Entry }
+import ./protocol { Packet }
+import ./scenario { Conditions, FinishedResult, Machine, Outage, RunningTask, Scenario, Work }
+import ./simulation { Event }
+import ./units { MachineId, ResultId, Time }
+
+// The numbers are small, so that links fill up and deadlines bite.
+type Small = Int where 1 <= it <= 30
+type Delay = Int where 1 <= it <= 4
+type Load = List<(Small, Small, u16, Small?)> where it.size <= 6
+
+// A load's items have two factors of a size, a cost, and a task's seconds left.
+data Draft { rate: Small, notice_at: Small?, load: Load, outage: (Small, Small)? }
+type Drafts = List<Draft> where it.size <= 5
+data Weather { delay: Delay, loss: Small?, stalls: Small? }
+
+fn machine_of(name: Str, draft: Draft) -> Machine {
+  var results = List<FinishedResult>(), tasks = List<RunningTask>()
+  for at, (width, height, cost, left) in draft.load {
+    size_mb = width * height
+    if left is some(seconds_left) {
+      cost_seconds = Int(cost) + seconds_left
+      tasks.push(RunningTask { name: "w{at}", size_mb, cost_seconds, seconds_left })
+    } else {
+      results.push(FinishedResult { name: "w{at}", size_mb, cost_seconds: cost })
+    }
+  }
+
+  var outages = List<Outage>()
+  if draft.outage is some((from, length)) { outages.push(Outage { from, until: from + length }) }
+  var machine = Machine { name, mb_per_second: draft.rate, results, tasks, outages }
+  if draft.notice_at is some(second) { machine.notice_at = second - 1 }
+  machine
+}
+
+// Every scenario has a machine that leaves and one that stays, and then any others.
+fn scenario_of(leaver: Draft, survivor: Draft, others: [Draft], weather: Weather) -> Scenario {
+  drafts = [Draft { ..leaver, notice_at: 1 }, Draft { ..survivor, notice_at: none }] + others
+  Scenario {
+    notice_seconds: 40,
+    machines: List.filled_by(drafts.size, at => machine_of("m{at}", drafts[at])),
+    network: Conditions {
+      max_delay_seconds: weather.delay,
+      loss_percent: 2 * (weather.loss else 0),
+      stall_percent: weather.stalls else 0,
+      max_stall_seconds: 4,
+    },
+  }
+}
+
+type Auditor {
+  setup: Scenario,
+  works: List<Work>,
+  told_leaving: List<(MachineId, MachineId, Time)> = [],  // who was told, of whom, and when
+  grants_heard: Map<Booking, Time> = Map(),
+  promised: List<Booking> = [],  // granted, and not canceled since
+  sent: Map<(MachineId, Time), Int> = Map(),
+  tasks_offered: Set<ResultId> = Set(),
+  arrived: Map<(MachineId, ResultId), Set<Int>> = Map(),  // each megabyte, by its number
+  confirmed: Set<(MachineId, ResultId)> = Set(),
+}
+
+fn Auditor.machine(self, id: MachineId) -> read Machine { @setup.machines[Int(id)] }
+
+fn Auditor.eviction(self, id: MachineId) -> Time {
+  Int(@machine(id).notice_at else 1000) + @setup.notice_seconds
+}
+
+fn Auditor.knows_leaving(self, who: MachineId, whom: MachineId, now: Time) -> Bool {
+  @told_leaving.any(told => told.0 == who and told.1 == whom and told.2 <= now)
+}
+
+fn Auditor.has_all(self, holder: MachineId, id: ResultId) -> Bool {
+  @arrived.get((holder, id))?.size == @works[Int(id)].parcel.size
+}
+
+fn Auditor.see(edit self, now: Time, event: Event) {
+  match event {
+    :posted(packet, arrives_at) => @see_packet(now, packet, arrives_at)
+    :carried(chunk, got_through) => @see_chunk(now, chunk, got_through)
+    else => {}
+  }
+}
+
+fn Auditor.see_packet(edit self, now: Time, packet: Packet, arrives_at: Time?) {
+  expect now < @eviction(packet.from)
+  if packet.message is :leaving | :bid(_) and arrives_at is some(second) {
+    @told_leaving.push((packet.to, packet.from, second))
+  }
+
+  match packet.message {
+    :leaving | :refusal(_) => {}
+    :bid(bid) => {
+      expect not @knows_leaving(packet.from, packet.to, now)
+      @check_possession(now, packet.from, bid.parcel.id)
+    }
+    :grant(booking) => {
+      if arrives_at is some(second) { @grants_heard[booking] = second }
+      @promised.push(booking)
+      for second in booking.start..booking.until {
+        promised = @promised.filter(other => {
+          other.route.receiver == packet.from and other.start <= second < other.until
+        })
+
+        expect promised.sum(other => Int(other.rate)) <= @machine(packet.from).mb_per_second
+      }
+    }
+    :stalled(booking, _) => @promised.retain(other => other != booking)
+    :receipt(id, held) => if held == @works[Int(id)].parcel.size {
+      expect @has_all(packet.from, id)
+      @confirmed.add((packet.from, id))
+    }
+  }
+}
+
+// A machine offers only what it has received whole, or has had the time to compute.
+fn Auditor.check_possession(edit self, now: Time, machine: MachineId, id: ResultId) {
+  if @works[Int(id)].home != machine {
+    expect @confirmed.has((machine, id))
+    return
+  }
+
+  @tasks_offered.add(id)
+  computed = @works.filter(work => work.home == machine and @tasks_offered.has(work.parcel.id))
+  notice_at = @machine(machine).notice_at else panic("only a leaving machine bids")
+  expect notice_at + computed.sum(work => Int(work.seconds_left)) <= now
+}
+
+fn Auditor.see_chunk(edit self, now: Time, chunk: Chunk, got_through: Bool) {
+  booking = chunk.booking
+  route = booking.route
+  expect not @knows_leaving(route.sender, route.receiver, now)
+
+  expect @grants_heard.get(booking) is some(heard_at) and heard_at <= booking.start <= now
+  seconds_left = min(booking.until, @eviction(route.sender)) - now
+  expect booking.rate * seconds_left >= @works[Int(booking.parcel.id)].parcel.size - chunk.from
+  expect 0 < chunk.to - chunk.from <= booking.rate
+
+  edit sent = @sent.get_or_insert((route.sender, now), 0)
+  sent += chunk.to - chunk.from
+  expect sent <= @setup.machines[Int(route.sender)].mb_per_second
+
+  if not got_through { return }
+  edit megabytes = @arrived.get_or_insert((route.receiver, booking.parcel.id), Set())
+  for number in chunk.from..chunk.to { megabytes.add(number) }
+}
+
+fn Auditor.check_ledger(self, entries: [Entry]) {
+  var at_risk = List<(Int, Text)>()
+  for at, machine in @setup.machines {
+    if machine.notice_at is none { continue }
+    for work in machine.results { at_risk.push((at, work.name)) }
+    for work in machine.tasks { at_risk.push((at, work.name)) }
+  }
+
+  expect entries.map(entry => (Int(entry.work.home), entry.work.name)) == at_risk
+  for entry in entries {
+    id = entry.work.parcel.id
+    match entry.fate {
+      :saved(holder) => {
+        expect @machine(holder).notice_at is none
+        expect @has_all(holder, id) and @confirmed.has((holder, id))
+      }
+      :recompute(_) => {
+        expect not @confirmed.any(copy_of => {
+          copy_of.1 == id and @machine(copy_of.0).notice_at is none
+        })
+      }
+    }
+  }
+}
+
+fn audit(setup: Scenario, seed: u64) {
+  var auditor = Auditor { setup, works: setup.works() }
+  entries = simulation.run(setup, seed, (now, event) => auditor.see(now, event))
+  auditor.check_ledger(entries)
+  expect simulation.run(setup, seed, (_, _) => {}) == entries
+}
+
+test "every rule holds, whatever the machines and the network" (
+  leaver: Draft,
+  survivor: Draft,
+  others: Drafts,
+  weather: Weather,
+  seed: u64,
+) {
+  audit(scenario_of(leaver, survivor, others, weather), seed)
+}
