@@ -1,6 +1,7 @@
 // Checks the rules in NOTES.md on generated scenarios. The auditor sees only what crosses the
 // network, and keeps its own books, so it shares no logic with the machines or the ledger.
 import ./booking { Booking, Chunk }
+import ./generate { Recipe }
 import ./ledger { Entry }
 import ./protocol { Packet }
 import ./scenario { Conditions, FinishedResult, Machine, Outage, RunningTask, Scenario, Work }
@@ -188,4 +189,10 @@ test "every rule holds, whatever the machines and the network" (
   seed: u64,
 ) {
   audit(scenario_of(leaver, survivor, others, weather), seed)
+}
+
+test "every rule holds at a real size, with notices that come one after another" {
+  seed = u64(each(1..=3))
+  recipe = Recipe { leaving: 5, staying: 2, spread: 150, loss: 15, stalls: 3, delay: 2, seed }
+  audit(generate.from(recipe), seed)
 }

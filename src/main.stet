@@ -1,6 +1,8 @@
 // The command. It's the only module that reads or prints anything.
 import cli
 import io
+import json
+import ./generate { Recipe }
 import ./report
 import ./scenario
 import ./simulation
@@ -8,6 +10,7 @@ import ./simulation
 // Simulates rented machines that evacuate their results after an eviction notice.
 type Command =
   | run(scenario: cli.FileOrDash, Run)  // simulate a scenario file, or - for standard input
+  | generate(Recipe)                    // print a made-up scenario
 
 data Run {
   seed: u64 = 1,  // decides the network's luck
@@ -25,6 +28,7 @@ fn main() -> u8 {
   command = cli.read<Command>("two-minutes") catch e { return cli.report(e) }
   match command {
     :run(file, options) => run(file, options) catch e { return io.report(2, "two-minutes: {e}") }
+    :generate(recipe) => Console.print(json.pretty(json.encode(generate.from(recipe))))
   }
 
   0

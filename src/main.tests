@@ -37,3 +37,15 @@ test "a scenario that's missing or wrong exits with 2" with scenarios {
       == CommandResult { exit_code: 2, stderr: "two-minutes: \"machines\": is needed\n" }
   })
 }
+
+test "a generated scenario can be run, and its seed decides it" with scenarios {
+  with_tool(() => {
+    made = run_command("generate --leaving 2 --results 3 --tasks 1 --spread 60").stdout
+    setup = scenario.parse(made)
+    expect setup.machines.size == 4 and setup.works().size == 8
+    expect run_command("run -", input: made).stdout.contains("Computing time preserved")
+    expect run_command("generate --seed 2") == run_command("generate --seed 2")
+    expect run_command("generate --seed 2") != run_command("generate --seed 3")
+    expect run_command("generate --loss 101").exit_code == 2
+  })
+}
