@@ -109,7 +109,7 @@ fn Auditor.see_packet(edit self, now: Time, packet: Packet, arrives_at: Time?) {
         expect promised.sum(other => Int(other.rate)) <= @machine(packet.from).mb_per_second
       }
     }
-    :stalled(booking, _) => @promised.retain(other => other != booking)
+    :stalled(booking, _) | :outbid(booking, _) => @promised.retain(other => other != booking)
     :receipt(id, held) => if held == @works[Int(id)].parcel.size {
       expect @has_all(packet.from, id)
       @confirmed.add((packet.from, id))

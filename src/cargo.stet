@@ -52,10 +52,8 @@ pub fn Cargo.hope_for(self, route: Route, rate: Int, start: Time, deadline: Time
     0
   }
 
-  megabytes = @parcel.size - offset
-  seconds = megabytes.ceil_div(rate)
-  if start + seconds > deadline { return none }
-  Booking(@parcel, route, offset, megabytes.ceil_div(seconds), start)
+  booking = Booking(@parcel, route, offset, min(rate, @parcel.size - offset), start)
+  if booking.until <= deadline { booking } else { none }
 }
 
 // Gives a task one second on the processor.

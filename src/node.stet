@@ -77,6 +77,7 @@ fn hear_as_sender(edit evacuating: Sender, now: Time, packet: Packet, edit out: 
     :refusal(refusal) => evacuating.hear_refusal(packet.from, refusal)
     :receipt(id, held) => evacuating.hear_receipt(now, packet.from, id, held)
     :stalled(booking, held) => evacuating.hear_stalled(booking, held)
+    :outbid(booking, held) => evacuating.hear_outbid(booking, held)
   }
 }
 
@@ -84,7 +85,7 @@ fn hear_as_receiver(edit staying: Receiver, packet: Packet) {
   match packet.message {
     :leaving => {}
     :bid(bid) => staying.hear_bid(packet.from, bid)
-    :grant(_) | :refusal(_) | :receipt(..) | :stalled(..) =>
+    :grant(_) | :refusal(_) | :receipt(..) | :stalled(..) | :outbid(..) =>
       panic("only a machine that has bid gets answers")
   }
 }

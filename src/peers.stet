@@ -11,7 +11,7 @@ pub fn Cluster.capacity(self, machine: MachineId) -> Rate { @capacities[Int(mach
 pub fn Cluster.round_trip(self) -> Int { 2 * @max_delay }
 
 // Bandwidth can come free early, so a refusal is believed for this many seconds at most.
-const refusal_lifetime = 10
+const refusal_lifetime = 5
 
 data Busy { spare: Int, until: Time }
 

@@ -11,6 +11,7 @@ pub type Message =
   | refusal(Refusal)
   | receipt(ResultId, held: Int)  // confirms the result, once `held` is its whole size
   | stalled(Booking, held: Int)   // the booking's data didn't come, so it has been canceled
+  | outbid(Booking, held: Int)    // the booking has been canceled for something more valuable
 
 // Asks for up to `rate`, from `start` on, to send a result by `deadline`.
 pub data Bid { parcel: Parcel, rate: Rate, start: Time, deadline: Time }

@@ -3,7 +3,7 @@ import ./booking { Booking, Chunk, Route }
 import ./calendar { Calendar }
 import ./protocol { Bid, Message, Outbox, Refusal }
 import ./shelf { Shelf }
-import ./units { MachineId, PositiveSeconds, Rate, Time }
+import ./units { MachineId, Parcel, PositiveSeconds, Rate, Time }
 
 // A lost confirmation can cause a whole result to be sent twice, so it's repeated.
 const confirmation_copies = 3
@@ -58,22 +58,22 @@ fn Receiver.auction(edit self, start: Time, edit out: Outbox) {
   due = @bidders.filter(bidder => bidder.bid.start == start)
   @bidders.retain(bidder => bidder.bid.start > start)
 
-  var ranked = List<(F64, Bidder)>()
+  var contenders = List<Bidder>()
   for bidder in due {
     parcel = bidder.bid.parcel
     held = @shelf.held(parcel.id)
     if held == parcel.size {
       out.send(bidder.machine, :receipt(parcel.id, held))
     } else {
-      ranked.push((parcel.density(parcel.size - held), bidder))
+      contenders.push(bidder)
     }
   }
 
-  ranked.sort_by(((density, bidder)) => (-density, Int(bidder.machine)))
-  for (_, bidder) in ranked { out.send(bidder.machine, @answer(bidder)) }
+  contenders.sort_by(bidder => (-@density(bidder.bid.parcel), Int(bidder.machine)))
+  for bidder in contenders { out.send(bidder.machine, @answer(bidder, edit out)) }
 }
 
-fn Receiver.answer(edit self, bidder: Bidder) -> Message {
+fn Receiver.answer(edit self, bidder: Bidder, edit out: Outbox) -> Message {
   bid = bidder.bid
 
   // Two leaving machines can hold the same result. One copy is enough.
@@ -81,11 +81,39 @@ fn Receiver.answer(edit self, bidder: Bidder) -> Message {
     return :refusal(Refusal { bid, spare: 0, until: other.until })
   }
 
+  if @offer(bidder, @link.spare(bid.start)) is none { @make_room(bidder, edit out) }
   if @offer(bidder, @link.spare(bid.start)) is some(booking) and @link.book(booking) {
     return :grant(booking)
   }
 
   :refusal(@refusal(bid))
+}
+
+// Cancels less valuable bookings, if that lets the bid finish. They must be worth less for each
+// megabyte, and in total too, so that the trade pays even if they never resume.
+fn Receiver.make_room(edit self, bidder: Bidder, edit out: Outbox) {
+  bid = bidder.bid
+  weaker = @link.bookings.filter(
+    each => each.until > bid.start and @density(each.parcel) < @density(bid.parcel)
+  )
+  var losers = List<Booking>(), spare = @link.spare(bid.start), cost = 0
+  for each in weaker.sorted_by(each => @density(each.parcel)) {
+    if spare >= bid.rate { break }
+    if cost + each.parcel.cost >= bid.parcel.cost { continue }
+    losers.push(each)
+    spare += each.rate
+    cost += each.parcel.cost
+  }
+
+  if @offer(bidder, spare) is none { return }
+  for each in @link.release(each => losers.has(each)) {
+    out.send(each.route.sender, :outbid(each, @shelf.held(each.parcel.id)))
+  }
+}
+
+// A transfer gets harder to beat as it nears its end.
+fn Receiver.density(self, parcel: Parcel) -> F64 {
+  parcel.density(parcel.size - @shelf.held(parcel.id))
 }
 
 // The best booking that `spare` allows, unless it would be too slow.
@@ -101,8 +129,9 @@ fn Receiver.offer(self, bidder: Bidder, spare: Int) -> Booking? {
   if booking.until <= bid.deadline { booking } else { none }
 }
 
+// Tells the bidder to come back when half of the rate that it wants will be free.
 fn Receiver.refusal(self, bid: Bid) -> Refusal {
   ends = @link.bookings.map(booking => booking.until).filter(end => end > bid.start).sorted()
-  until = ends.get(ends.partition_point(end => @link.spare(end) < bid.rate)) else bid.deadline
+  until = ends.get(ends.partition_point(end => 2 * @link.spare(end) < bid.rate)) else bid.deadline
   Refusal { bid, spare: @link.spare(bid.start), until }
 }

@@ -1,4 +1,4 @@
-import ./units { Megabytes, Parcel, ResultId, Seconds }
+import ./units { Megabytes, ResultId, Seconds }
 
 const me = MachineId(0)
 
@@ -80,4 +80,24 @@ test "two machines aren't both booked to send the same result" {
   var receiver = Receiver(me, 100, 1)
   expect receiver.answers(1, [first, second], [])
     == [:grant(first.booking(10)), :refusal(Refusal { bid: second.bid, spare: 0, until: 12 })]
+}
+
+// A booking of 1,000 MB that costs 600 has the whole link. Returns whether this bid displaces it.
+fn outbids(size: Megabytes, cost: Seconds) -> Bool {
+  holder = bidder(1, 1000, 600, 100)
+  rival = bidder(2, size, cost, 100, start: 3)
+  var receiver = Receiver(me, 100, 1)
+  _ = receiver.answers(1, [holder], [])
+  answers = receiver.answers(2, [rival], [])
+  if answers is [:refusal(_)] { return false }
+  expect answers == [:outbid(holder.booking(100), 0), :grant(rival.booking(100))]
+  true
+}
+
+test outbids {
+  1000, 601      => true
+  1000, 600      => false  // a tie
+  100, 599       => false  // denser, but worth less
+  2000, 1000     => false  // worth more, but less dense
+  20_000, 99_999 => false  // couldn't finish even with the whole link
 }

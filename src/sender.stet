@@ -53,6 +53,10 @@ pub fn Sender.hear_stalled(edit self, booking: Booking, held: Int) {
   }
 }
 
+pub fn Sender.hear_outbid(edit self, booking: Booking, held: Int) {
+  _ = @cargo(booking.parcel.id).hear_canceled(booking, held)
+}
+
 pub fn Sender.unfinished_tasks(self) -> List<ResultId> {
   @hold.filter_map((id, each) => if each.stage is :running(_) { id } else { none })
 }

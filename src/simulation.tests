@@ -153,3 +153,28 @@ test "a confirmed copy is recomputed if its holder is evicted too" {
   expect run(Scenario { machines }, 1, (_, _) => {})[0].fate
     == :recompute(:holder_evicted(MachineId(1)))
 }
+
+// It's cut off until its notice, so that nobody sends it anything.
+fn latecomer(name: Str, results: [FinishedResult], notice_at: Seconds) -> Machine {
+  Machine { ..leaver(name, results, notice_at), outages: [Outage { from: 0, until: notice_at }] }
+}
+
+test "a precious result takes over from a cheap one that got there first" (seed: u64) {
+  machines = [
+    leaver("a", [done("cheap", 11_000, 60)]),
+    latecomer("b", [done("dear", 11_000, 7200)], notice_at: 20),
+    survivor("s", 100),
+  ]
+
+  expect escaped(Scenario { machines }, seed) == ["dear@s"]
+}
+
+test "a transfer that was outbid resumes afterward" (seed: u64) {
+  machines = [
+    leaver("a", [done("cheap", 9000, 60)]),
+    latecomer("b", [done("dear", 1000, 7200)], notice_at: 50),
+    survivor("s", 100),
+  ]
+
+  expect escaped(Scenario { machines }, seed) == ["cheap@s", "dear@s"]
+}
