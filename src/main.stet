@@ -6,6 +6,7 @@ import ./generate { Recipe }
 import ./report
 import ./scenario
 import ./simulation
+import ./timeline { Timeline }
 
 // Simulates rented machines that evacuate their results after an eviction notice.
 type Command =
@@ -13,15 +14,23 @@ type Command =
   | generate(Recipe)                    // print a made-up scenario
 
 data Run {
-  seed: u64 = 1,  // decides the network's luck
+  seed: u64 = 1,   // decides the network's luck
+  timeline: Bool,  // show the bargaining, second by second
 }
 
 Command is cli.Cli
 
 fn run(file: cli.FileOrDash, options: Run) {
   setup = scenario.parse(io.reader_or_stdin(file.path()).read_all())
-  entries = simulation.run(setup, options.seed, (_, _) => {})
-  io.with_stdout(print => print(report.write(setup, entries)))
+  var story = Timeline(setup)
+  io.with_stdout(print => {
+    entries = simulation.run(setup, options.seed, (now, event) => {
+      if options.timeline and story.line(now, event) is some(line) { print(line) }
+    })
+
+    if options.timeline { print("\n") }
+    print(report.write(setup, entries))
+  })
 }
 
 fn main() -> u8 {

@@ -49,3 +49,23 @@ test "a generated scenario can be run, and its seed decides it" with scenarios {
     expect run_command("generate --loss 101").exit_code == 2
   })
 }
+
+const eventful = `
+  {"notice_seconds": 30, "machines": [
+    {"name": "a", "mb_per_second": 10, "notice_at": 0,
+      "results": [{"name": "cheap", "size_mb": 250, "cost_seconds": 60}],
+      "tasks": [{"name": "endless", "size_mb": 1, "cost_seconds": 99, "seconds_left": 99}]},
+    {"name": "b", "mb_per_second": 10, "notice_at": 0,
+      "tasks": [{"name": "dear", "size_mb": 90, "cost_seconds": 3600, "seconds_left": 8}]},
+    {"name": "s", "mb_per_second": 10, "outages": [{"from": 15, "until": 16}]}]}
+  `
+
+const eventful_output: [u8] = embed "../test/eventful.out"
+
+test "the timeline tells of the bargaining, and the report follows it" with scenarios {
+  with_tool(() => {
+    printed = run_command("run - --timeline", input: eventful).stdout
+    expect printed.bytes == eventful_output
+    expect printed.ends_with(run_command("run -", input: eventful).stdout)
+  })
+}

@@ -9,7 +9,7 @@ import ./protocol { Outbox, Packet }
 import ./receiver { Receiver }
 import ./scenario { Work }
 import ./sender { Sender }
-import ./units { MachineId, Time }
+import ./units { MachineId, ResultId, Time }
 
 // What reaches a machine, or leaves it, in one second.
 pub data Traffic { packets: List<Packet> = [], chunks: List<Chunk> = [] }
@@ -89,6 +89,8 @@ fn hear_as_receiver(edit staying: Receiver, packet: Packet) {
       panic("only a machine that has bid gets answers")
   }
 }
+
+pub fn Node.just_finished(self) -> ResultId? { try @sender?.just_finished }
 
 pub fn Node.remains(self) -> Remains {
   unfinished_tasks = if @sender is some(evacuating) {

@@ -15,6 +15,7 @@ pub type Sender {
   hold: Map<ResultId, Cargo>,
   peers: Peers,
   rng: Rng,
+  pub readonly just_finished: ResultId? = none,  // the task that the last step completed
 }
   claim every booking in @link.bookings { booking.until <= @evicted_at }
 
@@ -139,8 +140,10 @@ fn Sender.follow_plan(
   ready = chosen.filter(each => each.seconds_left == 0).sorted_by(each => -each.density())
   spare = @link.capacity - ours.sum(each => Int(each.rate))
   @place_bids(ready, @peers.prospects(cluster, staying, ours, start), spare, start, edit out)
+  @just_finished = none
   if chosen.first_where(each => each.seconds_left > 0) is some(task) {
     @cargo(task.parcel.id).compute()
+    if task.seconds_left == 1 { @just_finished = task.parcel.id }
   }
 }
 

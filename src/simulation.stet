@@ -7,12 +7,13 @@ import ./node { Node }
 import ./peers { Cluster }
 import ./protocol { Packet }
 import ./scenario { Scenario }
-import ./units { MachineId, Time }
+import ./units { MachineId, ResultId, Time }
 
 // What an onlooker sees. The machines themselves see much less.
 pub type Event =
   | notice(MachineId)
   | eviction(MachineId)
+  | finished(MachineId, task: ResultId)
   | posted(Packet, arrives_at: Time?)
   | carried(Chunk, got_through: Bool)
 
@@ -44,6 +45,7 @@ pub fn run<E>(setup: Scenario, seed: u64, watch: fn(Time, Event) fails E) -> Lis
       sent = nodes[at].step(now, cluster, inbox)
       for packet in packets + sent.packets { watch(now, :posted(packet, wire.post(now, packet))) }
       for chunk in sent.chunks { watch(now, :carried(chunk, wire.carry(now, chunk))) }
+      if nodes[at].just_finished() is some(task) { watch(now, :finished(me, task)) }
     }
 
     next = next_second(setup, now)

@@ -1,0 +1,82 @@
+// Words the simulation's events, for `run --timeline`.
+import ./booking { Booking, Chunk }
+import ./protocol { Message }
+import ./scenario { Scenario, Work }
+import ./simulation { Event }
+import ./units { MachineId, ResultId, Time }
+
+pub type Timeline {
+  setup: read Scenario,
+  works: List<Work>,
+  second: Time = 0,
+  said: Set<Text> = Set(),
+}
+
+pub fn Timeline.new(setup: Scenario) -> Timeline { Timeline { setup, works: setup.works() } }
+
+// Returns none for routine progress and for repeats within a second, which would bury the rest.
+pub fn Timeline.line(edit self, now: Time, event: Event) -> Text? {
+  words = try @describe(event)
+  if now != @second { @said.clear() }
+  @second = now
+  if @said.has(words) { return none }
+  @said.add(words)
+  "{"{now}s".pad_start(5)}  {words}\n"
+}
+
+fn Timeline.describe(self, event: Event) -> Text? {
+  match event {
+    :notice(machine) => "{@setup.name_of(machine)} gets its notice"
+    :eviction(machine) => "{@setup.name_of(machine)} is evicted"
+    :finished(machine, id) => "{@setup.name_of(machine)} finishes {@title(id)}"
+    :posted(packet, arrives_at) =>
+      @hop(packet.from, packet.to, try @say(packet.message), arrives_at is none)
+    :carried(chunk, got_through) => {
+      route = chunk.booking.route
+      @hop(route.sender, route.receiver, try @send(chunk, got_through), not got_through)
+    }
+  }
+}
+
+fn Timeline.title(self, id: ResultId) -> Text {
+  work = @works[Int(id)]
+  "{@setup.name_of(work.home)}/{work.name}"
+}
+
+fn Timeline.hop(self, from: MachineId, to: MachineId, words: Str, is_lost: Bool) -> Text {
+  "{@setup.name_of(from)} > {@setup.name_of(to)}: {words}{if is_lost { " [lost]" } else { "" }}"
+}
+
+fn Timeline.say(self, message: Message) -> Text? {
+  match message {
+    :leaving => "says it's leaving"
+    :bid(bid) => "bids for {bid.rate} MB/s from {bid.start}s for {@title(bid.parcel.id)}"
+    :grant(booking) => "grants {booking.rate} MB/s from {booking.start}s to {booking.until}s for {@title(booking.parcel.id)}"
+    :refusal(refusal) => "refuses {@title(refusal.bid.parcel.id)}, busy until {refusal.until}s"
+    :receipt(id, held) => if held == @works[Int(id)].parcel.size {
+      "confirms {@title(id)}"
+    } else {
+      none
+    }
+    :stalled(booking, held) => "cancels {@progress(booking, held)}, stalled"
+    :outbid(booking, held) => "cancels {@progress(booking, held)}, outbid"
+  }
+}
+
+fn Timeline.send(self, chunk: Chunk, got_through: Bool) -> Text? {
+  verb = if chunk.from == 0 {
+    "starts"
+  } else if chunk.from == chunk.booking.offset {
+    "resumes"
+  } else if not got_through {
+    "continues"
+  } else {
+    return none
+  }
+
+  "{verb} {@progress(chunk.booking, chunk.from)}"
+}
+
+fn Timeline.progress(self, booking: Booking, megabytes: Int) -> Text {
+  "{@title(booking.parcel.id)} at {megabytes.with_commas()} of {booking.parcel.size.with_commas()} MB"
+}
