@@ -17,7 +17,7 @@ data Busy { spare: Int, until: Time }
 
 pub type Peers {
   busy: Map<MachineId, Busy> = Map(),
-  letdowns: Map<MachineId, Int> = Map(),  // silences and stalls since its last receipt
+  letdowns: Map<MachineId, Int> = Map(),  // silences and stalls since its last receipt or refusal
 }
 
 pub fn Peers.new() -> Peers { Peers {} }
@@ -25,6 +25,7 @@ pub fn Peers.new() -> Peers { Peers {} }
 pub fn Peers.note_refusal(edit self, machine: MachineId, refusal: Refusal) {
   until = min(refusal.until, refusal.bid.start + refusal_lifetime)
   @busy[machine] = Busy { spare: refusal.spare, until }
+  _ = @letdowns.swap_remove(machine)
 }
 
 pub fn Peers.note_letdown(edit self, machine: MachineId) { @letdowns.increment(machine) }

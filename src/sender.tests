@@ -100,3 +100,11 @@ test "it gives up a transfer when the receipts stop" {
   expect sender.sent(8).chunks.size == 1
   expect sender.sent(9) == says(fast, :bid(bid_at(100, 11)))
 }
+
+test "a machine that was silent is trusted again once it answers" {
+  var sender = sender_of_model()
+  for now in 0..=6 { _ = sender.sent(now) }
+  expect sender.peers.prospects(cluster, [fast], [], 10)[0].penalty > 0.0
+  sender.hear_refusal(fast, Refusal { bid: bid_at(100, 8), spare: 0, until: 9 })
+  expect sender.peers.prospects(cluster, [fast], [], 10)[0].penalty == 0.0
+}
