@@ -1,5 +1,5 @@
 // The bookings on one direction of a machine's link.
-import ./booking { Booking }
+import ./booking { Booking, Chunk }
 import ./units { Rate, Time }
 
 pub type Calendar { pub readonly capacity: Rate, pub readonly bookings: List<Booking> = [] }
@@ -35,4 +35,22 @@ pub fn Calendar.release(edit self, matches: fn(Booking) -> Bool) -> ignorable Li
   released = @bookings.filter(matches)
   @bookings.retain(each => not matches(each))
   released
+}
+
+// The data that's due to be sent in this second.
+pub fn Calendar.chunks_at(self, second: Time) -> List<Chunk> {
+  claim result.sum(chunk => chunk.to - chunk.from) <= @capacity
+  claim every chunk in result {
+    @bookings.has(chunk.booking) and chunk.booking.chunk_at(second) == chunk
+  }
+
+  var chunks = List<Chunk>()
+  for at, each in @bookings {
+    invariant chunks.sum(chunk => chunk.to - chunk.from)
+      <= @bookings[..at].sum(done => rate_in(done, second))
+
+    if each.chunk_at(second) is some(chunk) { chunks.push(chunk) }
+  }
+
+  chunks
 }

@@ -34,6 +34,7 @@ pub fn Node.give_notice(
   take rng: Rng,
 ) -> List<Packet> {
   require @sender is none
+  claim @sender?.evicted_at == evicted_at and identical(@leaving, old @leaving)
 
   // The results that it took in for others are now at risk too.
   load = works.map(work => Cargo(work.parcel, work.seconds_left))
@@ -49,6 +50,20 @@ pub fn Node.give_notice(
 
 // Runs one second of the machine's life.
 pub fn Node.step(edit self, now: Time, cluster: Cluster, inbox: Traffic) -> Traffic {
+  // It remembers who is leaving, from the second in which it's told, and sends them no data.
+  claim every machine in old @leaving { @leaving.has(machine) }
+  claim every packet in inbox.packets {
+    if packet.message is :leaving { @leaving.has(packet.from) }
+  }
+
+  claim every chunk in result.chunks { not @leaving.has(chunk.booking.route.receiver) }
+
+  // It sends data only while it could finish before the eviction that its notice named.
+  claim @sender?.evicted_at == (old @sender)?.evicted_at
+  claim every chunk in result.chunks {
+    @sender is some(evacuating) and sender.could_finish(chunk, now, evacuating.evicted_at)
+  }
+
   var out = Outbox { from: @me }
   for packet in inbox.packets {
     // Only a leaving machine bids.

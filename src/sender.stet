@@ -74,11 +74,14 @@ pub fn Sender.step(
     could_finish(chunk, now, @evicted_at) and not leaving.has(chunk.booking.route.receiver)
   }
 
+  claim @evicted_at == old @evicted_at
+  claim result.sum(chunk => chunk.to - chunk.from) <= @link.capacity
+
   @revise(now, cluster, leaving)
   @start_transfers(now)
   @follow_plan(now, cluster, leaving, edit out)
   @link.release(booking => leaving.has(booking.route.receiver))
-  @link.bookings.filter_map(booking => booking.chunk_at(now))
+  @link.chunks_at(now)
 }
 
 // From this chunk on, the reserved rate gets the whole result out before the eviction.
