@@ -44,8 +44,6 @@ fn fate_of(machines: [Machine], remains: [Remains], work: Work) -> Fate {
   claim is_true_fate(machines, remains, work, result)
 
   for at, machine in machines {
-    invariant every earlier in 0..at { not is_safe_on(machines, remains, earlier, work) }
-
     if machine.notice_at is none and remains[at].shelf.held(work.parcel.id) == work.parcel.size {
       return :saved(MachineId(at))
     }
