@@ -31,9 +31,11 @@ pub fn Peers.note_refusal(edit self, machine: MachineId, refusal: Refusal) {
 pub fn Peers.note_letdown(edit self, machine: MachineId) { @letdowns.increment(machine) }
 pub fn Peers.note_receipt(edit self, machine: MachineId) { _ = @letdowns.swap_remove(machine) }
 
-// A machine that could be asked, the rate that it may have to spare, and how many seconds to add to
-// its estimates for being unreliable. It's never ruled out, since it may be the only one.
-pub data Prospect { machine: MachineId, rate: Int, penalty: F64 }
+// A machine that could be asked, and the rate that it may have to spare.
+pub data Prospect { machine: MachineId, rate: Int, letdowns: Int }
+
+// One lost message says little. Even after three it's not ruled out, since it may be the only one.
+pub fn Prospect.seems_dead(self) -> Bool { @letdowns >= 3 }
 
 // `ours` are the asker's own bids and transfers that will still be going at `start`.
 pub fn Peers.prospects(
@@ -48,22 +50,19 @@ pub fn Peers.prospects(
   staying.map(machine => {
     var rate = cluster.capacity(machine) - (taken.get(machine) else 0)
     if @busy.get(machine) is some(busy) and start < busy.until { rate = min(rate, busy.spare) }
-
-    // One lost message says little, but a dead machine should soon lose to a slow one.
-    letdowns = F64(@letdowns.get(machine) else 0)
-    Prospect { machine, rate, penalty: letdowns.powi(3) * F64(cluster.round_trip()) }
+    Prospect { machine, rate, letdowns: @letdowns.get(machine) else 0 }
   })
 }
 
 // Returns the booking to bid for. `hope_for` gives none for a prospect that's too slow.
 //
 // If every machine asked the quickest, they'd all be refused while the others stood idle. So each
-// estimate is stretched at random, to as much as twice its length.
+// estimate is stretched at random, to as much as twice its length, and again for each letdown.
 pub fn pick(prospects: [Prospect], edit rng: Rng, hope_for: fn(Prospect) -> Booking?) -> Booking? {
   var best: Booking? = none, best_score = F64.infinity()
   for prospect in prospects {
     booking = hope_for(prospect) else continue
-    score = F64(booking.until - booking.start) * (1.0 + rng.float()) + prospect.penalty
+    score = F64(booking.until - booking.start) * (1.0 + rng.float()) * F64(1 + prospect.letdowns)
     if score < best_score {
       best = booking
       best_score = score

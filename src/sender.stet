@@ -141,8 +141,13 @@ fn Sender.follow_plan(
 
   chosen = plan.choose(@hold.filter_map((_, each) => each.candidate()), outlook)
   ready = chosen.filter(each => each.seconds_left == 0).sorted_by(each => -each.density())
-  spare = @link.capacity - ours.sum(each => Int(each.rate))
-  @place_bids(ready, @peers.prospects(cluster, staying, ours, start), spare, start, edit out)
+  prospects = @peers.prospects(cluster, staying, ours, start)
+  var spare = @link.capacity - ours.sum(each => Int(each.rate))
+
+  // A bid ties up our link until it's answered, so machines that seem dead get only what's left.
+  @place_bids(ready, prospects.filter(each => not each.seems_dead()), edit spare, start, edit out)
+  @place_bids(ready, prospects.filter(each => each.seems_dead()), edit spare, start, edit out)
+
   @just_finished = none
   if chosen.first_where(each => each.seconds_left > 0) is some(task) {
     @cargo(task.parcel.id).compute()
@@ -150,12 +155,12 @@ fn Sender.follow_plan(
   }
 }
 
-// Bids for each result in turn, while our own link has some of its `spare` rate left.
+// Bids for each waiting result in turn, while our own link has some of its `spare` rate left.
 fn Sender.place_bids(
   edit self,
   ready: [Candidate],
   take prospects: List<Prospect>,
-  take spare: Int,
+  edit spare: Int,
   start: Time,
   edit out: Outbox,
 ) {
@@ -163,6 +168,7 @@ fn Sender.place_bids(
     if spare <= 0 { break }
     prospects.retain(prospect => prospect.rate > 0)
     edit each = @hold.get(candidate.parcel.id) else panic("the candidates come from the hold")
+    if each.stage is not :waiting { continue }
     booking = peers.pick(prospects, edit @rng, prospect => {
       route = Route { sender: @me, receiver: prospect.machine }
       each.hope_for(route, min(prospect.rate, spare), start, @evicted_at)

@@ -104,7 +104,7 @@ test "it gives up a transfer when the receipts stop" {
 test "a machine that was silent is trusted again once it answers" {
   var sender = sender_of_model()
   for now in 0..=6 { _ = sender.sent(now) }
-  expect sender.peers.prospects(cluster, [fast], [], 10)[0].penalty > 0.0
+  expect sender.peers.prospects(cluster, [fast], [], 10)[0].seems_dead()
   sender.hear_refusal(fast, Refusal { bid: bid_at(100, 8), spare: 0, until: 9 })
-  expect sender.peers.prospects(cluster, [fast], [], 10)[0].penalty == 0.0
+  expect sender.peers.prospects(cluster, [fast], [], 10)[0].letdowns == 0
 }

@@ -178,3 +178,14 @@ test "a transfer that was outbid resumes afterward" (seed: u64) {
 
   expect escaped(Scenario { machines }, seed) == ["cheap@s", "dear@s"]
 }
+
+test "waiting for a dead machine doesn't keep other results from a live one" (seed: u64) {
+  dead = Machine { ..survivor("t", 100), outages: [Outage { from: 60, until: 999 }] }
+  machines = [
+    leaver("a", [done("stuck", 7000, 9000), done("other", 3000, 60)]),
+    dead,
+    late_survivor(60),
+  ]
+
+  expect escaped(Scenario { machines }, seed) == ["other@s"]
+}
