@@ -189,3 +189,12 @@ test "waiting for a dead machine doesn't keep other results from a live one" (se
 
   expect escaped(Scenario { machines }, seed) == ["other@s"]
 }
+
+test "the largest numbers don't overflow" {
+  most = units.largest
+  results = List.filled_by(130, at => done("r{at}", most, most))
+  machines = [Machine { ..leaver("a", results, most), mb_per_second: most }, survivor("s", most)]
+  expect escaped(Scenario { machines }, 1).size == 118
+  network = Conditions { max_delay_seconds: most }
+  expect escaped(Scenario { machines, network }, 1) == []
+}

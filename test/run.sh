@@ -27,3 +27,10 @@ expect_text err 'no such file or folder'
 
 expect_exit 0 "$PROGRAM" --help
 expect_text out usage
+
+# A large fleet: each of its 20,000 results and tasks is listed once, and some escape.
+"$PROGRAM" generate --leaving 500 --staying 200 --results 35 --tasks 5 --spread 60 > fleet.json
+expect_exit 0 "$PROGRAM" run fleet.json
+expect_text out 'safe-200'
+[ "$(grep -c '^  spot-' out)" = 20000 ]
+[ "$(awk '/^  spot-/ { print $1, $2 }' out | sort -u | wc -l)" -eq 20000 ]
