@@ -18,3 +18,19 @@
 4. A partial copy never counts as saved.
 5. No machine promises more bandwidth than it has, to send or to receive.
 6. The same scenario and seed always give the same report.
+
+## Other rules that a user would notice
+- A survivor's own results and tasks are never at risk, so they aren't in the report or its totals.
+- Only bandwidth is scarce. A receiver has room for all that it's sent.
+- A result goes to one receiver, and is never split among several.
+- Bargaining takes two of the longest message delays, so at most 118 of 120 seconds carry data.
+- Data that's sent in the last second before the eviction still arrives.
+- Data that arrives in the second of the receiver's own notice, or later, isn't stored.
+- Data for a canceled booking is dropped, and takes none of the receiver's bandwidth.
+- A saved task counts its whole cost as preserved, including what ran after the notice. A lost one
+  counts its whole cost as time to redo.
+- If a holder gets notice, it and a sender that's still alive both try to save the result. It counts
+  once, and the report names the first survivor in the file that has it.
+- A run takes time in proportion to the seconds in which some machine is under notice.
+- A scenario with an unknown field is refused, and so is one that repeats a machine's name, or the
+  name of a result or task within one machine.
