@@ -24,6 +24,8 @@
 - Only bandwidth is scarce. A receiver has room for all that it's sent.
 - A result goes to one receiver, and is never split among several.
 - Bargaining takes two of the longest message delays, so at most 118 of 120 seconds carry data.
+- An outage stops a message if it covers the second in which that's sent, or the one in which it
+  would arrive. It stops data, at either end, if it covers the second in which that's sent.
 - Data that's sent in the last second before the eviction still arrives.
 - Data that arrives in the second of the receiver's own notice, or later, isn't stored.
 - Data for a canceled booking is dropped, and takes none of the receiver's bandwidth.

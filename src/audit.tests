@@ -3,6 +3,7 @@
 import ./booking { Booking, Chunk }
 import ./generate { Recipe }
 import ./ledger { Entry }
+import ./network_audit { NetworkAuditor }
 import ./protocol { Packet }
 import ./scenario { Conditions, FinishedResult, Machine, Outage, RunningTask, Scenario, Work }
 import ./simulation { Event }
@@ -175,8 +176,13 @@ fn Auditor.check_ledger(self, entries: [Entry]) {
 }
 
 fn audit(setup: Scenario, seed: u64) {
-  var auditor = Auditor { setup, works: setup.works() }
-  entries = simulation.run(setup, seed, (now, event) => auditor.see(now, event))
+  var auditor = Auditor { setup, works: setup.works() }, wire_auditor = NetworkAuditor(setup)
+  entries = simulation.run(setup, seed, (now, event) => {
+    wire_auditor.see(now, event)
+    auditor.see(now, event)
+  })
+
+  wire_auditor.check_turns()
   auditor.check_ledger(entries)
   expect simulation.run(setup, seed, (_, _) => {}) == entries
 }

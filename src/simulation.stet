@@ -3,7 +3,7 @@ import random
 import ./booking { Chunk }
 import ./ledger { Entry }
 import ./network { Network }
-import ./node { Node }
+import ./node { Node, Traffic }
 import ./peers { Cluster }
 import ./protocol { Packet }
 import ./scenario { Scenario }
@@ -13,6 +13,7 @@ import ./units { MachineId, ResultId, Time }
 pub type Event =
   | notice(MachineId)
   | eviction(MachineId)
+  | turn(MachineId, inbox: read Traffic)  // the machine is about to run for a second
   | finished(MachineId, task: ResultId)
   | posted(Packet, arrives_at: Time?)
   | carried(Chunk, got_through: Bool)
@@ -42,6 +43,7 @@ pub fn run<E>(setup: Scenario, seed: u64, watch: fn(Time, Event) fails E) -> Lis
         if now >= evicted_at { continue }
       }
 
+      watch(now, :turn(me, inbox))
       sent = nodes[at].step(now, cluster, inbox)
       for packet in packets + sent.packets { watch(now, :posted(packet, wire.post(now, packet))) }
       for chunk in sent.chunks { watch(now, :carried(chunk, wire.carry(now, chunk))) }

@@ -28,6 +28,7 @@ fn Timeline.describe(self, event: Event) -> Text? {
   match event {
     :notice(machine) => "{@setup.name_of(machine)} gets its notice"
     :eviction(machine) => "{@setup.name_of(machine)} is evicted"
+    :turn(..) => none
     :finished(machine, id) => "{@setup.name_of(machine)} finishes {@title(id)}"
     :posted(packet, arrives_at) =>
       @hop(packet.from, packet.to, try @say(packet.message), arrives_at is none)
