@@ -29,8 +29,27 @@ fn Network.is_cut_off(self, machine: MachineId, second: Time) -> Bool {
   @outages[Int(machine)].any(outage => outage.from <= second < outage.until)
 }
 
+spec fn is_up(outages: [List<Outage>], machine: MachineId, second: Int) -> Bool {
+  0 <= Int(machine) < outages.size
+    and every outage in outages[Int(machine)] { second < outage.from or outage.until <= second }
+}
+
 // Returns when the packet will arrive, or none if it vanishes.
 pub fn Network.post(edit self, now: Time, packet: Packet) -> Time? {
+  // It's on its way just if that's reported, and for the second that's reported.
+  claim @packets
+    == if result is some(arrives_at) {
+      old @packets + [InFlight { packet, arrives_at }]
+    } else {
+      old @packets
+    }
+
+  claim if result is some(arrives_at) {
+    now < arrives_at <= now + @conditions.max_delay_seconds
+      and is_up(@outages, packet.from, now)
+      and is_up(@outages, packet.to, arrives_at)
+  }
+
   arrives_at = now + @rng.between(1, @conditions.max_delay_seconds)
   if @rng.below(100) < @conditions.loss_percent { return none }
   if @is_cut_off(packet.from, now) or @is_cut_off(packet.to, arrives_at) { return none }
@@ -40,6 +59,12 @@ pub fn Network.post(edit self, now: Time, packet: Packet) -> Time? {
 
 // Returns whether the chunk gets through.
 pub fn Network.carry(edit self, now: Time, chunk: Chunk) -> Bool {
+  claim @chunks == if result { old @chunks + [chunk] } else { old @chunks }
+  claim if result {
+    is_up(@outages, chunk.booking.route.sender, now)
+      and is_up(@outages, chunk.booking.route.receiver, now)
+  }
+
   route = chunk.booking.route
   if @is_cut_off(route.sender, now) or @is_cut_off(route.receiver, now) { return false }
   if @is_stalled(now, route) { return false }
@@ -56,8 +81,23 @@ fn Network.is_stalled(edit self, now: Time, route: Route) -> Bool {
   is_stall
 }
 
+spec fn packets_due(packets: [InFlight], machine: Int, now: Int) -> [Packet] {
+  packets
+    .filter(each => Int(each.packet.to) == machine and each.arrives_at <= now)
+    .map(each => each.packet)
+}
+
 // Takes out all that has arrived by now, and returns each machine's share.
 pub fn Network.deliver(edit self, now: Time, machine_count: Size) -> List<Traffic> {
+  // Each machine gets all that's due to it, in order, and nothing else. Nothing arrives twice.
+  claim result.size == machine_count
+  claim every at, inbox in result {
+    inbox.packets == packets_due(old @packets, at, now)
+      and inbox.chunks == (old @chunks).filter(chunk => Int(chunk.booking.route.receiver) == at)
+  }
+
+  claim @packets == (old @packets).filter(each => each.arrives_at > now) and @chunks == []
+
   var inboxes = List.filled(machine_count, Traffic {})
   for each in @packets {
     if each.arrives_at <= now { inboxes[Int(each.packet.to)].packets.push(each.packet) }
