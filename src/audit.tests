@@ -1,13 +1,13 @@
 // Checks the rules in NOTES.md on generated scenarios. The auditor sees only what crosses the
 // network, and keeps its own books, so it shares no logic with the machines or the ledger.
-import ./booking { Booking, Chunk }
+import ./booking { Booking, Chunk, Route }
 import ./generate { Recipe }
-import ./ledger { Entry }
+import ./ledger { Entry, Fate }
 import ./network_audit { NetworkAuditor }
 import ./protocol { Packet }
 import ./scenario { Conditions, FinishedResult, Machine, Outage, RunningTask, Scenario, Work }
 import ./simulation { Event }
-import ./units { MachineId, ResultId, Time }
+import ./units { MachineId, Parcel, ResultId, Time }
 
 // The numbers are small, so that links fill up and deadlines bite.
 type Small = Int where 1 <= it <= 30
@@ -61,8 +61,27 @@ type Auditor {
   promised: List<Booking> = [],  // granted, and not canceled since
   sent: Map<(MachineId, Time), Int> = Map(),
   tasks_offered: Set<ResultId> = Set(),
-  arrived: Map<(MachineId, ResultId), Set<Int>> = Map(),  // each megabyte, by its number
+  tasks_finished: Set<ResultId> = Set(),
+  stored: Map<(MachineId, ResultId), Set<Int>> = Map(),  // each megabyte, by its number
   confirmed: Set<(MachineId, ResultId)> = Set(),
+}
+
+// Lists what's at risk without the help of `Scenario.works`.
+fn Auditor.new(setup: Scenario) -> Auditor {
+  var works = List<Work>()
+  for at, machine in setup.machines {
+    if machine.notice_at is none { continue }
+    items = machine.results.map(each => (each.name, each.size_mb, each.cost_seconds, 0))
+      + machine.tasks.map(
+        each => (each.name, each.size_mb, each.cost_seconds, Int(each.seconds_left))
+      )
+    for (name, size, cost, seconds_left) in items {
+      parcel = Parcel { id: ResultId(works.size), size, cost }
+      works.push(Work { parcel, name, home: MachineId(at), seconds_left })
+    }
+  }
+
+  Auditor { setup, works }
 }
 
 fn Auditor.machine(self, id: MachineId) -> read Machine { @setup.machines[Int(id)] }
@@ -75,16 +94,43 @@ fn Auditor.knows_leaving(self, who: MachineId, whom: MachineId, now: Time) -> Bo
   @told_leaving.any(told => told.0 == who and told.1 == whom and told.2 <= now)
 }
 
+fn Auditor.held(self, holder: MachineId, id: ResultId) -> Int {
+  @stored.get((holder, id))?.size else 0
+}
+
 fn Auditor.has_all(self, holder: MachineId, id: ResultId) -> Bool {
-  @arrived.get((holder, id))?.size == @works[Int(id)].parcel.size
+  @held(holder, id) == @works[Int(id)].parcel.size
 }
 
 fn Auditor.see(edit self, now: Time, event: Event) {
   match event {
     :posted(packet, arrives_at) => @see_packet(now, packet, arrives_at)
-    :carried(chunk, got_through) => @see_chunk(now, chunk, got_through)
-    else => {}
+    :carried(chunk, _) => @see_chunk(now, chunk)
+    :turn(machine, inbox) => @see_arrivals(now, machine, inbox.chunks)
+    :finished(machine, id) => @see_finished(now, machine, id)
+    :notice(_) | :eviction(_) => {}
   }
+}
+
+// Data is dropped from the second of the receiver's own notice, or if its booking was canceled.
+fn Auditor.see_arrivals(edit self, now: Time, machine: MachineId, chunks: [Chunk]) {
+  if @machine(machine).notice_at is some(notice_at) and notice_at <= now { return }
+  kept = chunks.filter(chunk => @promised.has(chunk.booking))
+  expect kept.sum(chunk => chunk.to - chunk.from) <= @machine(machine).mb_per_second
+  for chunk in kept {
+    edit megabytes = @stored.get_or_insert((machine, chunk.booking.parcel.id), Set())
+    expect chunk.from == megabytes.size
+    for number in chunk.from..chunk.to { megabytes.add(number) }
+  }
+}
+
+// A machine has one processor, so its finished tasks have had their seconds one after another.
+fn Auditor.see_finished(edit self, now: Time, machine: MachineId, id: ResultId) {
+  expect @works[Int(id)].home == machine and not @tasks_finished.has(id)
+  @tasks_finished.add(id)
+  computed = @works.filter(work => work.home == machine and @tasks_finished.has(work.parcel.id))
+  notice_at = @machine(machine).notice_at else panic("only a leaving machine's tasks are run")
+  expect notice_at + computed.sum(work => Int(work.seconds_left)) <= now + 1
 }
 
 fn Auditor.see_packet(edit self, now: Time, packet: Packet, arrives_at: Time?) {
@@ -97,9 +143,11 @@ fn Auditor.see_packet(edit self, now: Time, packet: Packet, arrives_at: Time?) {
     :leaving | :refusal(_) => {}
     :bid(bid) => {
       expect not @knows_leaving(packet.from, packet.to, now)
+      expect bid.parcel == @works[Int(bid.parcel.id)].parcel
       @check_possession(now, packet.from, bid.parcel.id)
     }
     :grant(booking) => {
+      expect booking.route == Route { sender: packet.to, receiver: packet.from }
       if arrives_at is some(second) { @grants_heard[booking] = second }
       @promised.push(booking)
       for second in booking.start..booking.until {
@@ -110,10 +158,13 @@ fn Auditor.see_packet(edit self, now: Time, packet: Packet, arrives_at: Time?) {
         expect promised.sum(other => Int(other.rate)) <= @machine(packet.from).mb_per_second
       }
     }
-    :stalled(booking, _) | :outbid(booking, _) => @promised.retain(other => other != booking)
-    :receipt(id, held) => if held == @works[Int(id)].parcel.size {
-      expect @has_all(packet.from, id)
-      @confirmed.add((packet.from, id))
+    :stalled(booking, held) | :outbid(booking, held) => {
+      expect held == @held(packet.from, booking.parcel.id)
+      @promised.retain(other => other != booking)
+    }
+    :receipt(id, held) => {
+      expect held == @held(packet.from, id)
+      if @has_all(packet.from, id) { @confirmed.add((packet.from, id)) }
     }
   }
 }
@@ -125,13 +176,14 @@ fn Auditor.check_possession(edit self, now: Time, machine: MachineId, id: Result
     return
   }
 
+  expect @works[Int(id)].seconds_left == 0 or @tasks_finished.has(id)
   @tasks_offered.add(id)
   computed = @works.filter(work => work.home == machine and @tasks_offered.has(work.parcel.id))
   notice_at = @machine(machine).notice_at else panic("only a leaving machine bids")
   expect notice_at + computed.sum(work => Int(work.seconds_left)) <= now
 }
 
-fn Auditor.see_chunk(edit self, now: Time, chunk: Chunk, got_through: Bool) {
+fn Auditor.see_chunk(edit self, now: Time, chunk: Chunk) {
   booking = chunk.booking
   route = booking.route
   expect not @knows_leaving(route.sender, route.receiver, now)
@@ -144,39 +196,32 @@ fn Auditor.see_chunk(edit self, now: Time, chunk: Chunk, got_through: Bool) {
   edit sent = @sent.get_or_insert((route.sender, now), 0)
   sent += chunk.to - chunk.from
   expect sent <= @setup.machines[Int(route.sender)].mb_per_second
+}
 
-  if not got_through { return }
-  edit megabytes = @arrived.get_or_insert((route.receiver, booking.parcel.id), Set())
-  for number in chunk.from..chunk.to { megabytes.add(number) }
+// What the auditor's own books say became of this work.
+fn Auditor.fate_of(self, work: Work) -> Fate {
+  id = work.parcel.id
+  everyone = List.filled_by(@setup.machines.size, at => MachineId(at))
+  holders = everyone.filter(each => @has_all(each, id))
+  if holders.first_where(each => @machine(each).notice_at is none) is some(survivor) {
+    return :saved(survivor)
+  }
+
+  if holders.first() is some(holder) { return :recompute(:holder_evicted(holder)) }
+  if work.seconds_left > 0 and not @tasks_finished.has(id) { return :recompute(:unfinished) }
+  longest = everyone.map(each => @held(each, id)).max() else 0
+  :recompute(if longest > 0 { :partial(longest) } else { :never_arrived })
 }
 
 fn Auditor.check_ledger(self, entries: [Entry]) {
-  var at_risk = List<(Int, Text)>()
-  for at, machine in @setup.machines {
-    if machine.notice_at is none { continue }
-    for work in machine.results { at_risk.push((at, work.name)) }
-    for work in machine.tasks { at_risk.push((at, work.name)) }
-  }
+  expect entries == @works.map(work => Entry { work, fate: @fate_of(work) })
 
-  expect entries.map(entry => (Int(entry.work.home), entry.work.name)) == at_risk
-  for entry in entries {
-    id = entry.work.parcel.id
-    match entry.fate {
-      :saved(holder) => {
-        expect @machine(holder).notice_at is none
-        expect @has_all(holder, id) and @confirmed.has((holder, id))
-      }
-      :recompute(_) => {
-        expect not @confirmed.any(copy_of => {
-          copy_of.1 == id and @machine(copy_of.0).notice_at is none
-        })
-      }
-    }
-  }
+  // Every whole copy was confirmed, and `see_packet` has checked that no other was.
+  for (holder, id), _ in @stored { expect @confirmed.has((holder, id)) == @has_all(holder, id) }
 }
 
 fn audit(setup: Scenario, seed: u64) {
-  var auditor = Auditor { setup, works: setup.works() }, wire_auditor = NetworkAuditor(setup)
+  var auditor = Auditor(setup), wire_auditor = NetworkAuditor(setup)
   entries = simulation.run(setup, seed, (now, event) => {
     wire_auditor.see(now, event)
     auditor.see(now, event)
@@ -195,6 +240,32 @@ test "every rule holds, whatever the machines and the network" (
   seed: u64,
 ) {
   audit(scenario_of(leaver, survivor, others, weather), seed)
+}
+
+test "every rule holds when notices are short, with quiet times between them" (
+  leaver: Draft,
+  survivor: Draft,
+  others: Drafts,
+  weather: Weather,
+  notice: Small,
+  seed: u64,
+) {
+  setup = scenario_of(leaver, survivor, others, weather)
+  audit(Scenario { ..setup, notice_seconds: notice - 1 }, seed)
+}
+
+// The link is full when the booking is displaced, and its sender may hear of that late or never.
+test "every rule holds when data keeps coming for a booking that was outbid" (seed: u64) {
+  cheap = FinishedResult { name: "cheap", size_mb: 300, cost_seconds: 60 }
+  dear = RunningTask { name: "dear", size_mb: 200, cost_seconds: 3600, seconds_left: 8 }
+  machines = [
+    Machine { name: "a", mb_per_second: 10, notice_at: 0, results: [cheap] },
+    Machine { name: "b", mb_per_second: 10, notice_at: 0, tasks: [dear] },
+    Machine { name: "s", mb_per_second: 10 },
+  ]
+
+  network = Conditions { max_delay_seconds: 3, loss_percent: 10 }
+  audit(Scenario { notice_seconds: 45, machines, network }, seed)
 }
 
 test "every rule holds at a real size, with notices that come one after another" {
