@@ -19,10 +19,28 @@ spec fn is_safe_on(machines: [Machine], remains: [Remains], at: Int, work: Work)
     and remains[at].shelf.held(work.parcel.id) == work.parcel.size
 }
 
+spec fn is_true_loss(remains: [Remains], work: Work, loss: Loss) -> Bool {
+  id = work.parcel.id
+  is_unfinished = remains.get(Int(work.home))?.unfinished_tasks.has(id) == true
+  match loss {
+    :unfinished => is_unfinished
+    :holder_evicted(holder) =>
+      not is_unfinished and remains.get(Int(holder))?.shelf.held(id) == work.parcel.size
+    :never_arrived => not is_unfinished and every each in remains { each.shelf.held(id) == 0 }
+    :partial(longest) => not is_unfinished
+      and longest > 0
+      and (any each in remains { each.shelf.held(id) == longest })
+      and every each in remains {
+        each.shelf.held(id) <= longest and each.shelf.held(id) != work.parcel.size
+      }
+  }
+}
+
 spec fn is_true_fate(machines: [Machine], remains: [Remains], work: Work, fate: Fate) -> Bool {
   match fate {
     :saved(holder) => is_safe_on(machines, remains, Int(holder), work)
-    :recompute(_) => every at in 0..machines.size { not is_safe_on(machines, remains, at, work) }
+    :recompute(loss) => is_true_loss(remains, work, loss)
+      and every at in 0..machines.size { not is_safe_on(machines, remains, at, work) }
   }
 }
 
@@ -30,7 +48,8 @@ spec fn is_true_fate(machines: [Machine], remains: [Remains], work: Work, fate: 
 pub fn settle(setup: Scenario, works: [Work], remains: [Remains]) -> List<Entry> {
   require remains.size == setup.machines.size
 
-  // Each work is listed once. It's saved if a survivor holds all of it, and only then.
+  // Each work is listed once. It's saved if a survivor holds all of it, and only then. Otherwise
+  // the reason is true.
   claim result.size == works.size
   claim every at, entry in result {
     entry.work == works[at] and is_true_fate(setup.machines, remains, entry.work, entry.fate)
@@ -54,6 +73,8 @@ fn fate_of(machines: [Machine], remains: [Remains], work: Work) -> Fate {
 
 // Explains why no survivor holds all of this work.
 fn loss_of(remains: [Remains], work: Work) -> Loss {
+  claim is_true_loss(remains, work, result)
+
   if remains[Int(work.home)].unfinished_tasks.has(work.parcel.id) { return :unfinished }
   var furthest = 0
   for at, each in remains {

@@ -25,6 +25,10 @@ test fate_given {
   100, 100, true => :saved(MachineId(2))
   99, 0, true    => :recompute(:partial(99))
   50, 50, true   => :recompute(:partial(50))
+  30, 70, true   => :recompute(:partial(70))
+  70, 30, true   => :recompute(:partial(70))
+  0, 70, true    => :recompute(:partial(70))
+  99, 100, true  => :recompute(:holder_evicted(MachineId(1)))
   0, 100, true   => :recompute(:holder_evicted(MachineId(1)))
   0, 0, true     => :recompute(:never_arrived)
   0, 0, false    => :recompute(:unfinished)

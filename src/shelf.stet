@@ -4,6 +4,7 @@ import ./units { Parcel, ResultId }
 data Copy { parcel: Parcel, held: Int }
 
 pub type Shelf { copies: Map<ResultId, Copy> = Map() }
+  claim every id, each in @copies { each.parcel.id == id and 0 < each.held <= each.parcel.size }
 
 pub fn Shelf.new() -> Shelf {
   claim every id: ResultId { result.held(id) == 0 }
@@ -15,6 +16,9 @@ pub fn Shelf.new() -> Shelf {
 pub fn Shelf.held(self, id: ResultId) -> Int { @copies.get(id)?.held else 0 }
 
 pub fn Shelf.whole_copies(self) -> List<Parcel> {
+  // A partial copy is never passed on as if it were whole.
+  claim every parcel in result { @held(parcel.id) == parcel.size }
+
   @copies.filter_map((_, each) => if each.held == each.parcel.size { each.parcel } else { none })
 }
 
