@@ -57,18 +57,64 @@ pub fn parse(source: [u8]) -> Scenario { json.decode_strict<Scenario>(source) }
 // A result or a task that an eviction puts at risk. A result has no seconds left.
 pub data Work { parcel: Parcel, name: Text, home: MachineId, seconds_left: Seconds }
 
+// What the file says of a result or a task.
+pub spec data Item { home: Int, name: [u8], size: Int, cost: Int, seconds_left: Int }
+
+pub spec fn Work.item(self) -> Item {
+  Item {
+    home: Int(@home),
+    name: @name.bytes,
+    size: @parcel.size,
+    cost: @parcel.cost,
+    seconds_left: @seconds_left,
+  }
+}
+
+spec fn FinishedResult.item(self, home: Int) -> Item {
+  Item { home, name: @name.bytes, size: @size_mb, cost: @cost_seconds, seconds_left: 0 }
+}
+
+spec fn RunningTask.item(self, home: Int) -> Item {
+  Item { home, name: @name.bytes, size: @size_mb, cost: @cost_seconds, seconds_left: @seconds_left }
+}
+
+// The results and tasks of the machines that get notice, in the file's order.
+pub spec fn at_risk(machines: [Machine]) -> [Item] {
+  last = machines.last() else return []
+  home = machines.size - 1
+  if last.notice_at is none { return at_risk(machines[..home]) }
+  at_risk(machines[..home])
+    + last.results.map(each => each.item(home))
+    + last.tasks.map(each => each.item(home))
+}
+
 // Lists all that's on the machines that get notice.
 pub fn Scenario.works(self) -> List<Work> {
+  claim result.map(work => work.item()) == at_risk(@machines)
+
+  // No two have the same id, so a copy of one can't count for another.
+  claim every at, work in result { Int(work.parcel.id) == at }
+
   var works = List<Work>()
   for index, machine in @machines {
+    invariant works.map(work => work.item()) == at_risk(@machines[..index])
+
     if machine.notice_at is none { continue }
     home = MachineId(index)
-    for each in machine.results {
+    for at, each in machine.results {
+      invariant works.map(work => work.item())
+        == at_risk(@machines[..index]) + machine.results[..at].map(done => done.item(index))
+
       parcel = Parcel { id: ResultId(works.size), size: each.size_mb, cost: each.cost_seconds }
       works.push(Work { parcel, name: each.name, home, seconds_left: 0 })
     }
 
-    for each in machine.tasks {
+    for at, each in machine.tasks {
+      invariant works.map(work => work.item())
+        == at_risk(@machines[..index])
+          + machine.results.map(done => done.item(index))
+          + machine.tasks[..at].map(done => done.item(index))
+
       parcel = Parcel { id: ResultId(works.size), size: each.size_mb, cost: each.cost_seconds }
       works.push(Work { parcel, name: each.name, home, seconds_left: each.seconds_left })
     }

@@ -19,6 +19,11 @@ pub type Event =
   | carried(Chunk, got_through: Bool)
 
 pub fn run<E>(setup: Scenario, seed: u64, watch: fn(Time, Event) fails E) -> List<Entry> {
+  // The roll call has each result and task of each machine that gets notice, once.
+  claim if succeeds {
+    result.map(entry => entry.work.item()) == scenario.at_risk(setup.machines)
+  }
+
   works = setup.works()
   cluster = Cluster {
     capacities: setup.machines.map(machine => machine.mb_per_second),
