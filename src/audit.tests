@@ -5,6 +5,8 @@ import ./generate { Recipe }
 import ./ledger { Entry, Fate }
 import ./network_audit { NetworkAuditor }
 import ./protocol { Packet }
+import ./report
+import ./report_audit
 import ./scenario { Conditions, FinishedResult, Machine, Outage, RunningTask, Scenario, Work }
 import ./simulation { Event }
 import ./units { MachineId, Parcel, ResultId, Time }
@@ -229,6 +231,7 @@ fn audit(setup: Scenario, seed: u64) {
 
   wire_auditor.check_turns()
   auditor.check_ledger(entries)
+  report_audit.check(report.write(setup, entries), setup, entries)
   expect simulation.run(setup, seed, (_, _) => {}) == entries
 }
 

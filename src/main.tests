@@ -1,5 +1,6 @@
 // These tests run the real main on a simulated machine.
 import server/scenarios { CommandResult, run_command }
+import ./report_audit
 
 const stranded = `
   {"machines": [{"name": "spot", "mb_per_second": 100, "notice_at": 0,
@@ -47,6 +48,56 @@ test "a generated scenario can be run, and its seed decides it" with scenarios {
     expect run_command("generate --seed 2") == run_command("generate --seed 2")
     expect run_command("generate --seed 2") != run_command("generate --seed 3")
     expect run_command("generate --loss 101").exit_code == 2
+  })
+}
+
+test "the command prints the report of the scenario and the seed that it's given" with scenarios {
+  with_tool(() => {
+    made = run_command("generate --spread 150 --loss 30 --stalls 5").stdout
+    setup = scenario.parse(made)
+    var reports = Set<Text>()
+    for seed in 1..=3 {
+      printed = run_command("run - --seed {seed}", input: made).stdout
+      report_audit.check(printed, setup, simulation.run(setup, u64(seed), (_, _) => {}))
+      expect run_command("run - --seed {seed}", input: made).stdout == printed
+      reports.add(printed)
+    }
+
+    expect reports.size > 1
+  })
+}
+
+// The results differ in little but their machines and their fates.
+const worthless = `
+  {"notice_seconds": 10, "machines": [
+    {"name": "a", "mb_per_second": 1000, "notice_at": 0, "results": [
+      {"name": "x", "size_mb": 1000, "cost_seconds": 0},
+      {"name": "y", "size_mb": 9000, "cost_seconds": 0}]},
+    {"name": "b", "mb_per_second": 1000, "notice_at": 50},
+    {"name": "c", "mb_per_second": 1000, "notice_at": 99, "outages": [{"from": 0, "until": 99}],
+      "results": [
+        {"name": "x", "size_mb": 1000, "cost_seconds": 0},
+        {"name": "y", "size_mb": 9000, "cost_seconds": 0}]},
+    {"name": "s", "mb_per_second": 1000, "outages": [{"from": 0, "until": 99}]}]}
+  `
+
+test "a result that costs nothing is listed like any other" with scenarios {
+  with_tool(() => {
+    expect run_command("run -", input: worthless).stdout == """
+      Escaped: 1
+        machine  name      size     cost  now on
+        c        x     1,000 MB  0:00:00  s
+
+      To recompute: 3
+        machine  name      size     cost  why
+        a        x     1,000 MB  0:00:00  reached b, which was evicted too
+        a        y     9,000 MB  0:00:00  none of it got out
+        c        y     9,000 MB  0:00:00  none of it got out
+
+      Computing time preserved: 0:00:00 of 0:00:00
+      Computing time to redo: 0:00:00
+
+      """
   })
 }
 
