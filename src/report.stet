@@ -3,7 +3,17 @@ import unicode
 import ./ledger { Entry, Fate }
 import ./scenario { Scenario }
 
-pub fn write(setup: Scenario, entries: [Entry]) -> Text {
+pub fn write(setup: Scenario, entries: [Entry]) -> Text uses nothing {
+  // What's saved is in the first section and counts as preserved. All the rest is in the second.
+  spec saved = entries.filter(entry => entry.fate is :saved(_))
+  spec others = entries.filter(entry => entry.fate is not :saved(_))
+  claim if not entries.is_empty() {
+    result
+      == section(setup, "Escaped", "now on", saved)
+        + section(setup, "To recompute", "why", others)
+        + summary(total_cost(saved), total_cost(entries))
+  }
+
   if entries.is_empty() { return "Nothing was at risk.\n" }
   escaped = entries.filter(entry => entry.fate is :saved(_))
   lost = entries.filter(entry => entry.fate is :recompute(_))
@@ -16,20 +26,33 @@ fn total_cost(entries: [Entry]) -> Int { entries.sum(entry => Int(entry.work.par
 
 // The costliest come first.
 fn section(setup: Scenario, title: Str, last_heading: Str, entries: [Entry]) -> Text {
-  if entries.is_empty() { return "{title}: nothing\n\n" }
-  var rows: List<List<Text>> = [["  machine", "name", "size", "cost", last_heading]]
-  for entry in entries.sorted_by(entry => -entry.work.parcel.cost) {
-    work = entry.work
-    rows.push([
-      "  {setup.name_of(work.home)}",
-      if work.seconds_left > 0 { "{work.name} (task)" } else { work.name },
-      "{work.parcel.size.with_commas()} MB",
-      duration(work.parcel.cost),
-      explain(setup, entry.fate),
-    ])
+  // Its table has the headings, and then one row for each entry.
+  claim if not entries.is_empty() {
+    any unicode.format_table(rows, _) returned table {
+      result == "{title}: {entries.size}\n{table}\n"
+        and rows.size == 1 + entries.size
+        and is_permutation(rows[1..], entries.map(entry => row(setup, entry)))
+    }
   }
 
+  if entries.is_empty() { return "{title}: nothing\n\n" }
+  var rows: List<List<Text>> = [["  machine", "name", "size", "cost", last_heading]]
+  by_cost = entries.sorted_by(entry => -entry.work.parcel.cost)
+  rows += by_cost.map(entry => row(setup, entry))
+  proof permutation_map(by_cost, entries, entry => row(setup, entry))
+  prove identical(rows[1..], by_cost.map(entry => row(setup, entry)))
   "{title}: {entries.size}\n{unicode.format_table(rows, [:left, :left, :right, :right])}\n"
+}
+
+fn row(setup: Scenario, entry: Entry) -> List<Text> {
+  work = entry.work
+  [
+    "  {setup.name_of(work.home)}",
+    if work.seconds_left > 0 { "{work.name} (task)" } else { work.name },
+    "{work.parcel.size.with_commas()} MB",
+    duration(work.parcel.cost),
+    explain(setup, entry.fate),
+  ]
 }
 
 fn explain(setup: Scenario, fate: Fate) -> Text {

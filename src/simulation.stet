@@ -18,7 +18,8 @@ pub type Event =
   | posted(Packet, arrives_at: Time?)
   | carried(Chunk, got_through: Bool)
 
-pub fn run<E>(setup: Scenario, seed: u64, watch: fn(Time, Event) fails E) -> List<Entry> {
+pub fn run<E>(setup: Scenario, seed: u64, watch: fn(Time, Event) fails E) -> List<Entry>
+    uses nothing {
   // The roll call has each result and task of each machine that gets notice, once.
   claim if succeeds {
     result.map(entry => entry.work.item()) == scenario.at_risk(setup.machines)
