@@ -12,7 +12,7 @@
 
 ## Rules that must always hold
 1. A transfer starts only if its reserved bandwidth could finish it before the eviction.
-2. No data is sent to a machine that the sender knows to be leaving.
+2. No data and no bid is sent to a machine that the sender knows to be leaving.
 3. Every result and task of an evicted machine is in the report exactly once: confirmed on a
    machine that survives, or listed for recomputation.
 4. A partial copy never counts as saved.

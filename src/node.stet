@@ -36,6 +36,12 @@ pub fn Node.give_notice(
   require @sender is none
   claim @sender?.evicted_at == evicted_at and identical(@leaving, old @leaving)
 
+  // It tells every other machine that it's leaving, and says nothing else.
+  claim every packet in result { packet.from == @me and packet.message is :leaving }
+  claim every at in 0..cluster.capacities.size {
+    at == Int(@me) or any packet in result { Int(packet.to) == at }
+  }
+
   // The results that it took in for others are now at risk too.
   load = works.map(work => Cargo(work.parcel, work.seconds_left))
     + @receiver.shelf.whole_copies().map(parcel => Cargo(parcel, 0))
@@ -50,13 +56,15 @@ pub fn Node.give_notice(
 
 // Runs one second of the machine's life.
 pub fn Node.step(edit self, now: Time, cluster: Cluster, inbox: Traffic) -> Traffic {
-  // It remembers who is leaving, from the second in which it's told, and sends them no data.
+  // It remembers who is leaving, from the second in which it's told, and sends them no data
+  // and no bids.
   claim every machine in old @leaving { @leaving.has(machine) }
   claim every packet in inbox.packets {
-    if packet.message is :leaving { @leaving.has(packet.from) }
+    if packet.message is :leaving | :bid(_) { @leaving.has(packet.from) }
   }
 
   claim every chunk in result.chunks { not @leaving.has(chunk.booking.route.receiver) }
+  claim sender.has_no_bid_to(result.packets, @leaving)
 
   // It sends data only while it could finish before the eviction that its notice named.
   claim @sender?.evicted_at == (old @sender)?.evicted_at
@@ -74,6 +82,7 @@ pub fn Node.step(edit self, now: Time, cluster: Cluster, inbox: Traffic) -> Traf
     // These come from machines that haven't heard.
     for chunk in inbox.chunks { out.send(chunk.booking.route.sender, :leaving) }
     for packet in inbox.packets { hear_as_sender(edit evacuating, now, packet, edit out) }
+    prove every packet in out.packets { packet.message is :leaving }
     chunks = evacuating.step(now, cluster, @leaving, edit out)
     return Traffic { packets: out.packets, chunks }
   }
@@ -81,6 +90,7 @@ pub fn Node.step(edit self, now: Time, cluster: Cluster, inbox: Traffic) -> Traf
   for chunk in inbox.chunks { @receiver.take_chunk(chunk, edit out) }
   for packet in inbox.packets { hear_as_receiver(edit @receiver, packet) }
   @receiver.step(now, edit out)
+  prove every packet in out.packets { packet.message is not :bid(_) }
   Traffic { packets: out.packets }
 }
 

@@ -45,6 +45,8 @@ pub fn Peers.prospects(
   ours: [Booking],
   start: Time,
 ) -> List<Prospect> {
+  claim every prospect in result { staying.has(prospect.machine) }
+
   var taken = Map<MachineId, Int>()
   for each in ours { taken.get_or_insert(each.route.receiver, 0) += each.rate }
   staying.map(machine => {

@@ -27,6 +27,10 @@ pub fn Receiver.hear_bid(edit self, machine: MachineId, bid: Bid) {
 }
 
 pub fn Receiver.take_chunk(edit self, chunk: Chunk, edit out: Outbox) {
+  claim every packet in out.packets {
+    (old out.packets).has(packet) or packet.message is not :bid(_)
+  }
+
   booking = chunk.booking
   if not (@link.bookings.has(booking) and @shelf.add(booking.parcel, chunk.from, chunk.to)) {
     return @report_stall(booking, edit out)
@@ -44,6 +48,10 @@ fn Receiver.report_stall(self, booking: Booking, edit out: Outbox) {
 
 // Call this once a second, after passing on all that arrived in it.
 pub fn Receiver.step(edit self, now: Time, edit out: Outbox) {
+  claim every packet in out.packets {
+    (old out.packets).has(packet) or packet.message is not :bid(_)
+  }
+
   // Use it or lose it. This also frees a booking whose grant was lost, or that its sender gave up.
   behind = @link.release(booking => {
     booking.chunk_at(now - 1) is some(due) and @shelf.held(booking.parcel.id) < due.to
@@ -55,6 +63,10 @@ pub fn Receiver.step(edit self, now: Time, edit out: Outbox) {
 }
 
 fn Receiver.auction(edit self, start: Time, edit out: Outbox) {
+  claim every packet in out.packets {
+    (old out.packets).has(packet) or packet.message is not :bid(_)
+  }
+
   due = @bidders.filter(bidder => bidder.bid.start == start)
   @bidders.retain(bidder => bidder.bid.start > start)
 
@@ -92,6 +104,10 @@ fn Receiver.answer(edit self, bidder: Bidder, edit out: Outbox) -> Message {
 // Cancels less valuable bookings, if that lets the bid finish. They must be worth less for each
 // megabyte, and in total too, so that the trade pays even if they never resume.
 fn Receiver.make_room(edit self, bidder: Bidder, edit out: Outbox) {
+  claim every packet in out.packets {
+    (old out.packets).has(packet) or packet.message is not :bid(_)
+  }
+
   bid = bidder.bid
   weaker = @link.bookings.filter(
     each => each.until > bid.start and @density(each.parcel) < @density(bid.parcel)

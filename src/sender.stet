@@ -5,7 +5,7 @@ import ./calendar { Calendar }
 import ./cargo { Cargo }
 import ./peers { Cluster, Peers, Prospect }
 import ./plan { Candidate, Outlook }
-import ./protocol { Bid, Outbox, Refusal }
+import ./protocol { Bid, Outbox, Packet, Refusal }
 import ./units { MachineId, ResultId, Time }
 
 pub type Sender {
@@ -74,6 +74,7 @@ pub fn Sender.step(
     could_finish(chunk, now, @evicted_at) and not leaving.has(chunk.booking.route.receiver)
   }
 
+  claim if has_no_bid_to(old out.packets, leaving) { has_no_bid_to(out.packets, leaving) }
   claim @evicted_at == old @evicted_at
   claim result.sum(chunk => chunk.to - chunk.from) <= @link.capacity
 
@@ -90,6 +91,12 @@ pub spec fn could_finish(chunk: Chunk, now: Int, evicted_at: Int) -> Bool {
   booking.start <= now < booking.until <= evicted_at
     and chunk.to - chunk.from <= booking.rate
     and chunk.from + booking.rate * (booking.until - now) >= booking.parcel.size
+}
+
+pub spec fn has_no_bid_to(packets: [Packet], machines: Set<MachineId>) -> Bool {
+  every packet in packets {
+    if packet.message is :bid(_) { not machines.has(packet.to) }
+  }
 }
 
 // Takes back the results whose arrangements have fallen through.
@@ -126,6 +133,8 @@ fn Sender.follow_plan(
   leaving: Set<MachineId>,
   edit out: Outbox,
 ) {
+  claim if has_no_bid_to(old out.packets, leaving) { has_no_bid_to(out.packets, leaving) }
+
   start = now + cluster.round_trip()
   staying = List
     .filled_by(cluster.capacities.size, at => MachineId(at))
@@ -155,6 +164,10 @@ fn Sender.follow_plan(
   }
 }
 
+spec fn is_among(machine: MachineId, prospects: [Prospect]) -> Bool {
+  any prospect in prospects { prospect.machine == machine }
+}
+
 // Bids for each waiting result in turn, while our own link has some of its `spare` rate left.
 fn Sender.place_bids(
   edit self,
@@ -164,7 +177,17 @@ fn Sender.place_bids(
   start: Time,
   edit out: Outbox,
 ) {
+  // It asks only the prospects.
+  claim every packet in out.packets {
+    (old out.packets).has(packet) or is_among(packet.to, old prospects)
+  }
+
   for candidate in ready {
+    invariant every prospect in prospects { is_among(prospect.machine, old prospects) }
+    invariant every packet in out.packets {
+      (old out.packets).has(packet) or is_among(packet.to, old prospects)
+    }
+
     if spare <= 0 { break }
     prospects.retain(prospect => prospect.rate > 0)
     edit each = @hold.get(candidate.parcel.id) else panic("the candidates come from the hold")
@@ -174,6 +197,7 @@ fn Sender.place_bids(
       each.hope_for(route, min(prospect.rate, spare), start, @evicted_at)
     }) else continue
 
+    prove is_among(booking.route.receiver, old prospects)
     each.stage = :asked(booking)
     bid = Bid { parcel: each.parcel, rate: booking.rate, start, deadline: @evicted_at }
     out.send(booking.route.receiver, :bid(bid))
