@@ -31,6 +31,7 @@ pub fn Calendar.book(edit self, booking: Booking) -> Bool {
 // Frees the bookings that match, and returns them.
 pub fn Calendar.release(edit self, matches: fn(Booking) -> Bool) -> ignorable List<Booking> {
   claim @bookings == (old @bookings).filter(each => not matches(each))
+  claim result == (old @bookings).filter(each => matches(each))
 
   released = @bookings.filter(matches)
   @bookings.retain(each => not matches(each))

@@ -72,6 +72,23 @@ pub fn Node.step(edit self, now: Time, cluster: Cluster, inbox: Traffic) -> Traf
     @sender is some(evacuating) and sender.could_finish(chunk, now, evacuating.evicted_at)
   }
 
+  // Until its notice, it grants only what it has booked, and confirms only what it has stored. A
+  // booking stays in its calendar until it's over, or its sender is told that it's canceled.
+  claim if @sender is none {
+    every packet in result.packets { @receiver.stands_behind(packet, result.packets) }
+  }
+
+  claim every booking in old @receiver.link.bookings {
+    @receiver.link.bookings.has(booking)
+      or booking.until <= now
+      or receiver.cancels(result.packets, booking)
+  }
+
+  // After its notice, it grants and confirms nothing.
+  claim if @sender is not none {
+    every packet in result.packets { packet.message is :leaving | :bid(_) }
+  }
+
   var out = Outbox { from: @me }
   for packet in inbox.packets {
     // Only a leaving machine bids.
@@ -87,10 +104,16 @@ pub fn Node.step(edit self, now: Time, cluster: Cluster, inbox: Traffic) -> Traf
     return Traffic { packets: out.packets, chunks }
   }
 
-  for chunk in inbox.chunks { @receiver.take_chunk(chunk, edit out) }
+  for chunk in inbox.chunks {
+    invariant every packet in out.packets {
+      packet.message is not :grant(_) and @receiver.stands_behind(packet, [])
+    }
+
+    @receiver.take_chunk(chunk, edit out)
+  }
+
   for packet in inbox.packets { hear_as_receiver(edit @receiver, packet) }
   @receiver.step(now, edit out)
-  prove every packet in out.packets { packet.message is not :bid(_) }
   Traffic { packets: out.packets }
 }
 

@@ -1,7 +1,7 @@
 // The rules of a machine that has had no notice: auction its bandwidth, and store what arrives.
 import ./booking { Booking, Chunk, Route }
 import ./calendar { Calendar }
-import ./protocol { Bid, Message, Outbox, Refusal }
+import ./protocol { Bid, Message, Outbox, Packet, Refusal }
 import ./shelf { Shelf }
 import ./units { MachineId, Parcel, PositiveSeconds, Rate, Time }
 
@@ -13,7 +13,7 @@ data Bidder { machine: MachineId, bid: Bid }
 pub type Receiver {
   me: MachineId,
   max_delay: PositiveSeconds,
-  link: Calendar,
+  pub readonly link: Calendar,
   bidders: List<Bidder> = [],
   pub readonly shelf: Shelf = Shelf.new(),
 }
@@ -22,13 +22,37 @@ pub fn Receiver.new(me: MachineId, capacity: Rate, max_delay: PositiveSeconds) -
   Receiver { me, max_delay, link: Calendar(capacity) }
 }
 
+// Whether these packets tell the booking's sender that it's canceled.
+pub spec fn cancels(packets: [Packet], booking: Booking) -> Bool {
+  any packet in packets {
+    packet.to == booking.route.sender
+      and packet.message is :stalled(canceled, _) | :outbid(canceled, _)
+      and canceled == booking
+  }
+}
+
+// What a receiver may say, among the packets that it sends in one second. It grants only what it
+// has booked, and never says that it holds more than it does.
+pub spec fn Receiver.stands_behind(self, packet: Packet, sent: [Packet]) -> Bool {
+  match packet.message {
+    :grant(booking) => booking.route.sender == packet.to
+      and booking.route.receiver == @me
+      and (@link.bookings.has(booking) or cancels(sent, booking))
+    :receipt(id, held) => held <= @shelf.held(id)
+    :stalled(booking, held) | :outbid(booking, held) => held <= @shelf.held(booking.parcel.id)
+    :refusal(_) => true
+    :leaving | :bid(_) => false
+  }
+}
+
 pub fn Receiver.hear_bid(edit self, machine: MachineId, bid: Bid) {
   @bidders.push(Bidder { machine, bid })
 }
 
 pub fn Receiver.take_chunk(edit self, chunk: Chunk, edit out: Outbox) {
+  claim (old out.packets).is_prefix_of(out.packets)
   claim every packet in out.packets {
-    (old out.packets).has(packet) or packet.message is not :bid(_)
+    (old out.packets).has(packet) or @stands_behind(packet, out.packets)
   }
 
   booking = chunk.booking
@@ -43,13 +67,21 @@ pub fn Receiver.take_chunk(edit self, chunk: Chunk, edit out: Outbox) {
 }
 
 fn Receiver.report_stall(self, booking: Booking, edit out: Outbox) {
+  claim cancels(out.packets, booking)
+
   out.send(booking.route.sender, :stalled(booking, @shelf.held(booking.parcel.id)))
 }
 
 // Call this once a second, after passing on all that arrived in it.
 pub fn Receiver.step(edit self, now: Time, edit out: Outbox) {
+  claim (old out.packets).is_prefix_of(out.packets)
   claim every packet in out.packets {
-    (old out.packets).has(packet) or packet.message is not :bid(_)
+    (old out.packets).has(packet) or @stands_behind(packet, out.packets)
+  }
+
+  // A booking stays in the calendar until it's over, or its sender is told that it's canceled.
+  claim every booking in old @link.bookings {
+    @link.bookings.has(booking) or booking.until <= now or cancels(out.packets, booking)
   }
 
   // Use it or lose it. This also frees a booking whose grant was lost, or that its sender gave up.
@@ -57,14 +89,39 @@ pub fn Receiver.step(edit self, now: Time, edit out: Outbox) {
     booking.chunk_at(now - 1) is some(due) and @shelf.held(booking.parcel.id) < due.to
   })
 
-  for booking in behind { @report_stall(booking, edit out) }
+  for at, booking in behind {
+    invariant (old out.packets).is_prefix_of(out.packets)
+    invariant every packet in out.packets {
+      (old out.packets).has(packet)
+        or (packet.message is :stalled(..) and @stands_behind(packet, []))
+    }
+
+    invariant every done in behind[..at] { cancels(out.packets, done) }
+
+    @report_stall(booking, edit out)
+  }
+
   @link.release(booking => booking.until <= now)
+  spec told = out.packets
+  prove every booking in old @link.bookings {
+    @link.bookings.has(booking) or booking.until <= now or cancels(told, booking)
+  }
+
   @auction(now + @max_delay, edit out)
+  prove every booking: Booking {
+    if cancels(told, booking) { cancels(out.packets, booking) }
+  }
 }
 
 fn Receiver.auction(edit self, start: Time, edit out: Outbox) {
+  claim identical(@shelf, old @shelf)
+  claim (old out.packets).is_prefix_of(out.packets)
   claim every packet in out.packets {
-    (old out.packets).has(packet) or packet.message is not :bid(_)
+    (old out.packets).has(packet) or @stands_behind(packet, out.packets)
+  }
+
+  claim every booking in old @link.bookings {
+    @link.bookings.has(booking) or cancels(out.packets, booking)
   }
 
   due = @bidders.filter(bidder => bidder.bid.start == start)
@@ -86,6 +143,21 @@ fn Receiver.auction(edit self, start: Time, edit out: Outbox) {
 }
 
 fn Receiver.answer(edit self, bidder: Bidder, edit out: Outbox) -> Message {
+  claim (old out.packets).is_prefix_of(out.packets)
+  claim every packet in out.packets {
+    (old out.packets).has(packet) or @stands_behind(packet, out.packets)
+  }
+
+  claim every booking in old @link.bookings {
+    @link.bookings.has(booking) or cancels(out.packets, booking)
+  }
+
+  claim match result {
+    :grant(booking) => @link.bookings.has(booking)
+      and booking.route == Route { sender: bidder.machine, receiver: @me }
+    else => result is :refusal(_)
+  }
+
   bid = bidder.bid
 
   // Two leaving machines can hold the same result. One copy is enough.
@@ -104,8 +176,13 @@ fn Receiver.answer(edit self, bidder: Bidder, edit out: Outbox) -> Message {
 // Cancels less valuable bookings, if that lets the bid finish. They must be worth less for each
 // megabyte, and in total too, so that the trade pays even if they never resume.
 fn Receiver.make_room(edit self, bidder: Bidder, edit out: Outbox) {
+  claim (old out.packets).is_prefix_of(out.packets)
   claim every packet in out.packets {
-    (old out.packets).has(packet) or packet.message is not :bid(_)
+    (old out.packets).has(packet) or @stands_behind(packet, out.packets)
+  }
+
+  claim every booking in old @link.bookings {
+    @link.bookings.has(booking) or cancels(out.packets, booking)
   }
 
   bid = bidder.bid
@@ -122,7 +199,10 @@ fn Receiver.make_room(edit self, bidder: Bidder, edit out: Outbox) {
   }
 
   if @offer(bidder, spare) is none { return }
-  for each in @link.release(each => losers.has(each)) {
+  outbid = @link.release(each => losers.has(each))
+  for at, each in outbid {
+    invariant every done in outbid[..at] { cancels(out.packets, done) }
+
     out.send(each.route.sender, :outbid(each, @shelf.held(each.parcel.id)))
   }
 }

@@ -74,7 +74,7 @@ pub fn Sender.step(
     could_finish(chunk, now, @evicted_at) and not leaving.has(chunk.booking.route.receiver)
   }
 
-  claim if has_no_bid_to(old out.packets, leaving) { has_no_bid_to(out.packets, leaving) }
+  claim every packet in out.packets { (old out.packets).has(packet) or may_send(packet, leaving) }
   claim @evicted_at == old @evicted_at
   claim result.sum(chunk => chunk.to - chunk.from) <= @link.capacity
 
@@ -97,6 +97,10 @@ pub spec fn has_no_bid_to(packets: [Packet], machines: Set<MachineId>) -> Bool {
   every packet in packets {
     if packet.message is :bid(_) { not machines.has(packet.to) }
   }
+}
+
+spec fn may_send(packet: Packet, leaving: Set<MachineId>) -> Bool {
+  packet.message is :bid(_) and not leaving.has(packet.to)
 }
 
 // Takes back the results whose arrangements have fallen through.
@@ -133,7 +137,7 @@ fn Sender.follow_plan(
   leaving: Set<MachineId>,
   edit out: Outbox,
 ) {
-  claim if has_no_bid_to(old out.packets, leaving) { has_no_bid_to(out.packets, leaving) }
+  claim every packet in out.packets { (old out.packets).has(packet) or may_send(packet, leaving) }
 
   start = now + cluster.round_trip()
   staying = List
@@ -179,13 +183,15 @@ fn Sender.place_bids(
 ) {
   // It asks only the prospects.
   claim every packet in out.packets {
-    (old out.packets).has(packet) or is_among(packet.to, old prospects)
+    (old out.packets).has(packet)
+      or (packet.message is :bid(_) and is_among(packet.to, old prospects))
   }
 
   for candidate in ready {
     invariant every prospect in prospects { is_among(prospect.machine, old prospects) }
     invariant every packet in out.packets {
-      (old out.packets).has(packet) or is_among(packet.to, old prospects)
+      (old out.packets).has(packet)
+        or (packet.message is :bid(_) and is_among(packet.to, old prospects))
     }
 
     if spare <= 0 { break }
