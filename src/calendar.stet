@@ -45,6 +45,8 @@ pub fn Calendar.chunks_at(self, second: Time) -> List<Chunk> {
     @bookings.has(chunk.booking) and chunk.booking.chunk_at(second) == chunk
   }
 
+  claim every chunk in result { chunk.from < chunk.to }
+
   var chunks = List<Chunk>()
   for at, each in @bookings {
     invariant chunks.sum(chunk => chunk.to - chunk.from)

@@ -22,6 +22,8 @@ pub type Node {
 }
 
 pub fn Node.new(me: MachineId, cluster: Cluster) -> Node {
+  claim every id: ResultId { result.receiver.shelf.held(id) == 0 }
+
   Node { me, receiver: Receiver(me, cluster.capacity(me), cluster.max_delay) }
 }
 
@@ -35,6 +37,7 @@ pub fn Node.give_notice(
 ) -> List<Packet> {
   require @sender is none
   claim @sender?.evicted_at == evicted_at and identical(@leaving, old @leaving)
+  claim identical(@receiver, old @receiver)
 
   // It tells every other machine that it's leaving, and says nothing else.
   claim every packet in result { packet.from == @me and packet.message is :leaving }
@@ -84,9 +87,14 @@ pub fn Node.step(edit self, now: Time, cluster: Cluster, inbox: Traffic) -> Traf
       or receiver.cancels(result.packets, booking)
   }
 
-  // After its notice, it grants and confirms nothing.
+  // It stores only the data in its inbox, and no more of that than its link carries in a second.
+  claim receiver.grew_only_by(inbox.chunks, old @receiver.shelf, @receiver.shelf)
+  claim @receiver.shelf.total() - (old @receiver.shelf).total() <= @receiver.link.capacity
+
+  // After its notice, it stores, grants and confirms nothing.
   claim if @sender is not none {
-    every packet in result.packets { packet.message is :leaving | :bid(_) }
+    identical(@receiver, old @receiver)
+      and every packet in result.packets { packet.message is :leaving | :bid(_) }
   }
 
   var out = Outbox { from: @me }
@@ -104,14 +112,7 @@ pub fn Node.step(edit self, now: Time, cluster: Cluster, inbox: Traffic) -> Traf
     return Traffic { packets: out.packets, chunks }
   }
 
-  for chunk in inbox.chunks {
-    invariant every packet in out.packets {
-      packet.message is not :grant(_) and @receiver.stands_behind(packet, [])
-    }
-
-    @receiver.take_chunk(chunk, edit out)
-  }
-
+  @receiver.take_chunks(now, inbox.chunks, edit out)
   for packet in inbox.packets { hear_as_receiver(edit @receiver, packet) }
   @receiver.step(now, edit out)
   Traffic { packets: out.packets }
@@ -141,6 +142,8 @@ fn hear_as_receiver(edit staying: Receiver, packet: Packet) {
 pub fn Node.just_finished(self) -> ResultId? { try @sender?.just_finished }
 
 pub fn Node.remains(self) -> Remains {
+  claim identical(result.shelf, @receiver.shelf)
+
   unfinished_tasks = if @sender is some(evacuating) {
     Set.of(evacuating.unfinished_tasks())
   } else {

@@ -3,7 +3,7 @@ import ./booking { Booking, Chunk, Route }
 import ./calendar { Calendar }
 import ./protocol { Bid, Message, Outbox, Packet, Refusal }
 import ./shelf { Shelf }
-import ./units { MachineId, Parcel, PositiveSeconds, Rate, Time }
+import ./units { MachineId, Parcel, PositiveSeconds, Rate, ResultId, Time }
 
 // A lost confirmation can cause a whole result to be sent twice, so it's repeated.
 const confirmation_copies = 3
@@ -49,17 +49,64 @@ pub fn Receiver.hear_bid(edit self, machine: MachineId, bid: Bid) {
   @bidders.push(Bidder { machine, bid })
 }
 
-pub fn Receiver.take_chunk(edit self, chunk: Chunk, edit out: Outbox) {
-  claim (old out.packets).is_prefix_of(out.packets)
+// Call this once a second, with all the data that arrived in it.
+pub fn Receiver.take_chunks(edit self, now: Time, chunks: [Chunk], edit out: Outbox) {
+  claim @shelf.total() - (old @shelf).total() <= @link.capacity
+  claim grew_only_by(chunks, old @shelf, @shelf)
   claim every packet in out.packets {
-    (old out.packets).has(packet) or @stands_behind(packet, out.packets)
+    (old out.packets).has(packet)
+      or (packet.message is not :grant(_) and @stands_behind(packet, []))
   }
 
+  due = @link.chunks_at(now - 1)
+  for chunk in chunks {
+    invariant @shelf.total() + still_to_come(due, @shelf)
+      <= (old @shelf).total() + still_to_come(due, old @shelf)
+    invariant grew_only_by(chunks, old @shelf, @shelf)
+
+    spec before = @shelf
+    if due.has(chunk) and @shelf.add(chunk.booking.parcel, chunk.from, chunk.to) {
+      proof storing_uses_up(due, chunk, before, @shelf)
+      @acknowledge(chunk, edit out)
+    } else {
+      @report_stall(chunk.booking, edit out)
+    }
+  }
+}
+
+// No copy shrank, and each megabyte that was added came in one of these chunks.
+pub spec fn grew_only_by(chunks: [Chunk], before: Shelf, after: Shelf) -> Bool {
+  (every id: ResultId { before.held(id) <= after.held(id) }) and every id: ResultId, megabyte: Int {
+    if before.held(id) <= megabyte < after.held(id) {
+      any chunk in chunks {
+        chunk.booking.parcel.id == id and chunk.from <= megabyte < chunk.to
+      }
+    }
+  }
+}
+
+// How much of the data that's due could still be stored.
+spec fn still_to_come(due: [Chunk], shelf: Shelf) -> Int { due.sum(each => unstored(each, shelf)) }
+
+spec fn unstored(chunk: Chunk, shelf: Shelf) -> Int {
+  if shelf.held(chunk.booking.parcel.id) <= chunk.from { chunk.to - chunk.from } else { 0 }
+}
+
+proof fn storing_uses_up(due: [Chunk], chunk: Chunk, before: Shelf, after: Shelf) {
+  require due.has(chunk), every each in due { each.from < each.to }
+  require every id: ResultId { before.held(id) <= after.held(id) }
+  require before.held(chunk.booking.parcel.id) == chunk.from < after.held(chunk.booking.parcel.id)
+  claim still_to_come(due, after) + chunk.to - chunk.from <= still_to_come(due, before)
+
+  if due.find(chunk) is some(at) {
+    sum_without(due, at, each => unstored(each, before))
+    sum_without(due, at, each => unstored(each, after))
+    sum_le(due.without(at), each => unstored(each, after), each => unstored(each, before))
+  }
+}
+
+fn Receiver.acknowledge(self, chunk: Chunk, edit out: Outbox) {
   booking = chunk.booking
-  if not (@link.bookings.has(booking) and @shelf.add(booking.parcel, chunk.from, chunk.to)) {
-    return @report_stall(booking, edit out)
-  }
-
   copies = if chunk.to == booking.parcel.size { confirmation_copies } else { 1 }
   for _ in 0..copies {
     out.send(booking.route.sender, :receipt(booking.parcel.id, chunk.to))

@@ -15,7 +15,7 @@ fn Bidder.booking(self, rate: Rate, offset: Int = 0) -> Booking {
 // Runs one second, and returns what the receiver says in it.
 fn Receiver.answers(edit self, now: Time, bidders: [Bidder], chunks: [Chunk]) -> List<Message> {
   var out = Outbox { from: me }
-  for chunk in chunks { @take_chunk(chunk, edit out) }
+  @take_chunks(now, chunks, edit out)
   for each in bidders { @hear_bid(each.machine, each.bid) }
   @step(now, edit out)
   out.packets.map(packet => packet.message)
@@ -59,6 +59,16 @@ test "data that wasn't booked isn't stored" {
     [Chunk { booking: bidder(1, 50, 60, 50).booking(50), from: 0, to: 50 }],
   )
   expect receiver.shelf.held(ResultId(1)) == 0
+}
+
+test "data that comes faster than was booked isn't stored" {
+  first = bidder(1, 300, 60, 100)
+  booking = first.booking(100)
+  var receiver = Receiver(me, 100, 1)
+  _ = receiver.answers(1, [first], [])
+  chunks = [(0, 300), (0, 100), (100, 200)].map(((from, to)) => Chunk { booking, from, to })
+  _ = receiver.answers(3, [], chunks)
+  expect receiver.shelf.held(ResultId(1)) == 100
 }
 
 test "a stalled booking is canceled, and the next one resumes where it stopped" {

@@ -15,6 +15,8 @@ pub fn Shelf.new() -> Shelf {
 // How many megabytes of the result are here, counting from its beginning.
 pub fn Shelf.held(self, id: ResultId) -> Int { @copies.get(id)?.held else 0 }
 
+pub spec fn Shelf.total(self) -> Int { @copies.values().sum(each => each.held) }
+
 pub fn Shelf.whole_copies(self) -> List<Parcel> {
   // A partial copy is never passed on as if it were whole.
   claim every parcel in result { @held(parcel.id) == parcel.size }
@@ -29,6 +31,8 @@ pub fn Shelf.add(edit self, parcel: Parcel, from: Int, to: Int) -> Bool {
   claim every id: ResultId {
     @held(id) == if result and id == parcel.id { to } else { (old self).held(id) }
   }
+
+  claim @total() == (old self).total() + if result { to - from } else { 0 }
 
   if from != @held(parcel.id) or not from < to <= parcel.size { return false }
   @copies[parcel.id] = Copy { parcel, held: to }
