@@ -7,7 +7,7 @@ import ./ledger { Remains }
 import ./peers { Cluster }
 import ./protocol { Outbox, Packet }
 import ./receiver { Receiver }
-import ./scenario { Work }
+import ./scenario { Scenario, Work }
 import ./sender { Sender }
 import ./units { MachineId, ResultId, Time }
 
@@ -15,13 +15,26 @@ import ./units { MachineId, ResultId, Time }
 pub data Traffic { packets: List<Packet> = [], chunks: List<Chunk> = [] }
 
 pub type Node {
-  me: MachineId,
+  pub readonly me: MachineId,
   leaving: Set<MachineId> = Set(),  // the machines that it knows to be leaving
   receiver: Receiver,
   sender: Sender? = none,
 }
 
+// Its calendars have the link speed that the scenario gives it, and its eviction is the real one.
+pub spec fn Node.is_true_to(self, setup: Scenario) -> Bool {
+  machine = setup.machines.get(Int(@me)) else return false
+  @receiver.link.capacity == machine.mb_per_second
+    and if @sender is some(evacuating) {
+      evacuating.link.capacity == machine.mb_per_second
+        and machine.notice_at is some(notice_at)
+        and evacuating.evicted_at == notice_at + setup.notice_seconds
+    }
+}
+
 pub fn Node.new(me: MachineId, cluster: Cluster) -> Node {
+  claim result.me == me and result.sender is none
+  claim cluster.capacities.get(Int(me)) == result.receiver.link.capacity
   claim every id: ResultId { result.receiver.shelf.held(id) == 0 }
 
   Node { me, receiver: Receiver(me, cluster.capacity(me), cluster.max_delay) }
@@ -37,7 +50,8 @@ pub fn Node.give_notice(
 ) -> List<Packet> {
   require @sender is none
   claim @sender?.evicted_at == evicted_at and identical(@leaving, old @leaving)
-  claim identical(@receiver, old @receiver)
+  claim @me == old @me and identical(@receiver, old @receiver)
+  claim @sender?.link.capacity == cluster.capacities.get(Int(@me))
 
   // It tells every other machine that it's leaving, and says nothing else.
   claim every packet in result { packet.from == @me and packet.message is :leaving }
@@ -74,6 +88,11 @@ pub fn Node.step(edit self, now: Time, cluster: Cluster, inbox: Traffic) -> Traf
   claim every chunk in result.chunks {
     @sender is some(evacuating) and sender.could_finish(chunk, now, evacuating.evicted_at)
   }
+
+  // Its link speed never changes, and it sends no more than that.
+  claim @me == old @me and @receiver.link.capacity == old @receiver.link.capacity
+  claim @sender?.link.capacity == (old @sender)?.link.capacity
+  claim result.chunks.sum(chunk => chunk.to - chunk.from) <= (@sender?.link.capacity else 0)
 
   // Until its notice, it grants only what it has booked, and confirms only what it has stored. A
   // booking stays in its calendar until it's over, or its sender is told that it's canceled.

@@ -75,7 +75,7 @@ pub fn Sender.step(
   }
 
   claim every packet in out.packets { (old out.packets).has(packet) or may_send(packet, leaving) }
-  claim @evicted_at == old @evicted_at
+  claim @evicted_at == old @evicted_at and @link.capacity == old @link.capacity
   claim result.sum(chunk => chunk.to - chunk.from) <= @link.capacity
 
   @revise(now, cluster, leaving)

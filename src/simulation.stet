@@ -25,6 +25,9 @@ pub fn run<E>(setup: Scenario, seed: u64, watch: fn(Time, Event) fails E) -> Lis
     result.map(entry => entry.work.item()) == scenario.at_risk(setup.machines)
   }
 
+  // A machine's claims are about its own link speed and eviction, which are the scenario's.
+  claim before Node.step(machine, _, _, _) { machine.is_true_to(setup) }
+
   works = setup.works()
   cluster = Cluster {
     capacities: setup.machines.map(machine => machine.mb_per_second),
@@ -35,7 +38,11 @@ pub fn run<E>(setup: Scenario, seed: u64, watch: fn(Time, Event) fails E) -> Lis
   var wire = Network(setup, random.new(seed))
   var next = next_second(setup, -1)
   while next is some(now) {
+    invariant are_true_to(nodes, setup)
+
     for at, inbox in wire.deliver(now, nodes.size) {
+      invariant are_true_to(nodes, setup)
+
       me = MachineId(at)
       var packets = List<Packet>()
       if setup.evicted_at(me) is some(evicted_at) {
@@ -60,6 +67,10 @@ pub fn run<E>(setup: Scenario, seed: u64, watch: fn(Time, Event) fails E) -> Lis
   }
 
   ledger.settle(setup, works, nodes.map(each => each.remains()))
+}
+
+spec fn are_true_to(nodes: [Node], setup: Scenario) -> Bool {
+  every at, each in nodes { Int(each.me) == at and each.is_true_to(setup) }
 }
 
 // Skips the time in which nobody is under notice. The second of an eviction is still played, since
