@@ -1,6 +1,11 @@
 # Notes
 
 ## Open questions about the spec
+- **How good must the choices be?** The spec doesn't say, and ours can be poor even on a perfect
+  network. A transfer keeps the rate that it was granted, so one that takes a link's leftovers can
+  strand a result that needs nearly all of it. At 100 MB/s, results of 90 MB (1 hour), 10,700 MB
+  (10 hours) and 1,000 MB (1 minute) would all fit in 120 seconds, yet the 10 hours are lost.
+  Mending that means planning rates as well as results, or letting a transfer change its rate.
 - **Who has to hear the confirmation?** A result counts as confirmed when a machine that is never
   evicted holds all of it, even if that machine's receipt never reached the sender. The sender is
   gone by the time of the report, and recomputing a result that's safe would help nobody.

@@ -1,0 +1,136 @@
+// Machines that never sent anything would keep all the other rules. These tests check, on generated
+// scenarios, that results do escape when there's room for them.
+import ./drafts { Delay, Draft, Drafts, Small, Weather, scenario_of }
+import ./scenario { Conditions, FinishedResult, Machine, RunningTask, Scenario }
+import ./simulation
+
+fn lost(setup: Scenario, seed: u64) -> List<Text> {
+  simulation.run(setup, seed, (_, _) => {}).filter_map(entry => {
+    if entry.fate is :saved(_) { return none }
+    "{setup.name_of(entry.work.home)}/{entry.work.name}"
+  })
+}
+
+fn clear(delay: Delay) -> Weather { Weather { delay, loss: none, stalls: none } }
+
+type Rates = List<Small> where 1 <= it.size <= 4
+
+test "a lone result or task escapes if it possibly could, to the last megabyte" (
+  rate: Small,
+  survivor_rates: Rates,
+  seconds_left: Small?,
+  seconds_to_send: Small,
+  cost: u16,
+  delay: Delay,
+  seed: u64,
+) {
+  most = min(rate, survivor_rates.max() else panic("there's a survivor")) * seconds_to_send
+  size_mb = each(1, most, most + 1)
+  var home = Machine { name: "home", mb_per_second: rate, notice_at: 7 }
+  if seconds_left is some(left) {
+    home.tasks = [
+      RunningTask { name: "x", size_mb, cost_seconds: Int(cost) + left, seconds_left: left },
+    ]
+  } else {
+    home.results = [FinishedResult { name: "x", size_mb, cost_seconds: cost }]
+  }
+
+  survivors = List.filled_by(survivor_rates.size, at => {
+    Machine { name: "s{at}", mb_per_second: survivor_rates[at] }
+  })
+
+  setup = Scenario {
+    notice_seconds: Int(seconds_left else 0) + 2 * delay + seconds_to_send,
+    machines: survivors + [home],
+    network: Conditions { max_delay_seconds: delay },
+  }
+
+  expect lost(setup, seed).is_empty() == (size_mb <= most)
+}
+
+type Lengths = List<(Small, u16)> where it.size <= 8
+
+test "results that fill the link exactly all escape" (
+  rate: Small,
+  lengths: Lengths,
+  delay: Delay,
+  seed: u64,
+) {
+  results = List.filled_by(lengths.size, at => {
+    FinishedResult { name: "r{at}", size_mb: rate * lengths[at].0, cost_seconds: lengths[at].1 }
+  })
+
+  setup = Scenario {
+    notice_seconds: 2 * delay + lengths.sum(each => Int(each.0)),
+    machines: [
+      Machine { name: "home", mb_per_second: rate, notice_at: 0, results },
+      Machine { name: "safe", mb_per_second: rate },
+    ],
+    network: Conditions { max_delay_seconds: delay },
+  }
+
+  expect lost(setup, seed) == []
+}
+
+// The time to finish, bargain for and send everything, one at a time, to the slowest survivor.
+fn seconds_in_turn(setup: Scenario) -> Int {
+  rates = setup.machines.filter(each => each.notice_at is none).map(each => Int(each.mb_per_second))
+  slowest = rates.min() else panic("there's a survivor")
+  setup.works().sum(work => {
+    rate = min(slowest, setup.machines[Int(work.home)].mb_per_second)
+    work.seconds_left + 2 * setup.network.max_delay_seconds + work.parcel.size.ceil_div(rate)
+  })
+}
+
+// Just that time isn't always enough, as the last test shows. But a result is kept waiting only
+// while others use the bandwidth that it needs, so twice that is. `extra` is for what goes wrong.
+fn with_room(setup: Scenario, extra: Int) -> Scenario {
+  Scenario { ..setup, notice_seconds: 2 * seconds_in_turn(setup) + extra }
+}
+
+test "with room for it, everything escapes from machines that get notice together" (
+  leaver: Draft,
+  survivor: Draft,
+  others: Drafts,
+  delay: Delay,
+  seed: u64,
+) {
+  var setup = scenario_of(leaver, survivor, others, clear(delay))
+  for edit machine in setup.machines {
+    machine.outages = []
+    if machine.notice_at is not none { machine.notice_at = 0 }
+  }
+
+  // It takes one delay to learn who else is leaving.
+  expect lost(with_room(setup, extra: delay), seed) == []
+}
+
+test "with room for it, everything escapes despite outages, and holders that get notice too" (
+  leaver: Draft,
+  survivor: Draft,
+  others: Drafts,
+  delay: Delay,
+  seed: u64,
+) {
+  // Every notice has come and every outage has ended by 60 s, and a silence is noticed within 10.
+  setup = scenario_of(leaver, survivor, others, clear(delay))
+  expect lost(with_room(setup, extra: 70), seed) == []
+}
+
+// This records a limit of the greedy choices (see NOTES.md). It's no rule, and better ones may
+// save all three.
+test "a transfer that takes leftover bandwidth can strand a result that would have fit" {
+  results = [
+    FinishedResult { name: "tiny", size_mb: 90, cost_seconds: 3600 },
+    FinishedResult { name: "dear", size_mb: 10_700, cost_seconds: 36_000 },
+    FinishedResult { name: "cheap", size_mb: 1000, cost_seconds: 60 },
+  ]
+
+  machines = [
+    Machine { name: "home", mb_per_second: 100, notice_at: 0, results },
+    Machine { name: "safe", mb_per_second: 100 },
+  ]
+
+  expect lost(Scenario { machines }, 1) == ["home/dear"]
+  expect lost(with_room(Scenario { machines }, extra: 0), 1) == []
+}
