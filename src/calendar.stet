@@ -47,6 +47,11 @@ pub fn Calendar.chunks_at(self, second: Time) -> List<Chunk> {
 
   claim every chunk in result { chunk.from < chunk.to }
 
+  // None is left out.
+  claim every booking in @bookings {
+    if booking.chunk_at(second) is some(chunk) { result.has(chunk) }
+  }
+
   var chunks = List<Chunk>()
   for at, each in @bookings {
     invariant chunks.sum(chunk => chunk.to - chunk.from)

@@ -189,6 +189,13 @@ fn Receiver.auction(edit self, start: Time, edit out: Outbox) {
   for bidder in contenders { out.send(bidder.machine, @answer(bidder, edit out)) }
 }
 
+spec fn Receiver.has_room_for(self, bid: Bid) -> Bool {
+  rate = min(bid.rate, @link.spare(bid.start))
+  rate > 0
+    and rate * (bid.deadline - bid.start) >= bid.parcel.size - @shelf.held(bid.parcel.id)
+    and every booking in @link.bookings { booking.parcel.id != bid.parcel.id }
+}
+
 fn Receiver.answer(edit self, bidder: Bidder, edit out: Outbox) -> Message {
   claim (old out.packets).is_prefix_of(out.packets)
   claim every packet in out.packets {
@@ -204,6 +211,9 @@ fn Receiver.answer(edit self, bidder: Bidder, edit out: Outbox) -> Message {
       and booking.route == Route { sender: bidder.machine, receiver: @me }
     else => result is :refusal(_)
   }
+
+  // A bid that could finish at the spare rate is granted, unless its result is on its way already.
+  claim if old @has_room_for(bidder.bid) { result is :grant(_) }
 
   bid = bidder.bid
 
@@ -264,6 +274,11 @@ fn Receiver.offer(self, bidder: Bidder, spare: Int) -> Booking? {
   claim if result is some(booking) {
     booking.until <= bidder.bid.deadline and booking.rate <= min(bidder.bid.rate, spare)
   }
+
+  spec megabytes_left = bidder.bid.parcel.size - @shelf.held(bidder.bid.parcel.id)
+  spec seconds = bidder.bid.deadline - bidder.bid.start
+  claim (result is not none)
+    == (spare > 0 and min(bidder.bid.rate, spare) * seconds >= megabytes_left)
 
   bid = bidder.bid
   if spare <= 0 { return none }

@@ -78,6 +78,11 @@ pub fn Sender.step(
   claim @evicted_at == old @evicted_at and @link.capacity == old @link.capacity
   claim result.sum(chunk => chunk.to - chunk.from) <= @link.capacity
 
+  // Each transfer that's going on sends its data.
+  claim every booking in @link.bookings {
+    if booking.chunk_at(now) is some(chunk) { result.has(chunk) }
+  }
+
   @revise(now, cluster, leaving)
   @start_transfers(now)
   @follow_plan(now, cluster, leaving, edit out)
