@@ -1,7 +1,7 @@
 // One machine. It's a receiver until its notice and a sender after it, and it learns about the
 // others only from what arrives in its inbox.
 import random { Rng }
-import ./booking { Chunk }
+import ./booking { Booking, Chunk }
 import ./cargo { Cargo }
 import ./ledger { Remains }
 import ./peers { Cluster }
@@ -32,6 +32,10 @@ pub spec fn Node.is_true_to(self, setup: Scenario) -> Bool {
     }
 }
 
+pub spec fn Node.has_grant(self, booking: Booking) -> Bool {
+  @sender is some(evacuating) and evacuating.has_grant(booking)
+}
+
 pub fn Node.new(me: MachineId, cluster: Cluster) -> Node {
   claim result.me == me and result.sender is none
   claim cluster.capacities.get(Int(me)) == result.receiver.link.capacity
@@ -52,6 +56,8 @@ pub fn Node.give_notice(
   claim @sender?.evicted_at == evicted_at and identical(@leaving, old @leaving)
   claim @me == old @me and identical(@receiver, old @receiver)
   claim @sender?.link.capacity == cluster.capacities.get(Int(@me))
+
+  claim every booking: Booking { not @has_grant(booking) }
 
   // It tells every other machine that it's leaving, and says nothing else.
   claim every packet in result { packet.from == @me and packet.message is :leaving }
@@ -87,6 +93,15 @@ pub fn Node.step(edit self, now: Time, cluster: Cluster, inbox: Traffic) -> Traf
   claim @sender?.evicted_at == (old @sender)?.evicted_at
   claim every chunk in result.chunks {
     @sender is some(evacuating) and sender.could_finish(chunk, now, evacuating.evicted_at)
+  }
+
+  // It sends only under a grant, and gets grants only from its inbox.
+  claim every chunk in result.chunks { @has_grant(chunk.booking) }
+  claim every booking: Booking {
+    if @has_grant(booking) {
+      (old self).has_grant(booking)
+        or any packet in inbox.packets { packet.message == :grant(booking) }
+    }
   }
 
   // Its link speed never changes, and it sends no more than that.
@@ -138,6 +153,12 @@ pub fn Node.step(edit self, now: Time, cluster: Cluster, inbox: Traffic) -> Traf
 }
 
 fn hear_as_sender(edit evacuating: Sender, now: Time, packet: Packet, edit out: Outbox) {
+  claim every booking: Booking {
+    if evacuating.has_grant(booking) {
+      (old evacuating).has_grant(booking) or packet.message == :grant(booking)
+    }
+  }
+
   match packet.message {
     :leaving => {}
     :bid(_) => out.send(packet.from, :leaving)

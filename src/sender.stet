@@ -19,6 +19,17 @@ pub type Sender {
 }
   claim every booking in @link.bookings { booking.until <= @evicted_at }
 
+// Whether it's sending under this booking, or waiting to.
+pub spec fn Sender.has_grant(self, booking: Booking) -> Bool {
+  @link.bookings.has(booking) or any _, each in @hold { each.stage == :granted(booking) }
+}
+
+spec fn Sender.has_no_more_grants_than(self, before: Sender) -> Bool {
+  every booking: Booking {
+    if @has_grant(booking) { before.has_grant(booking) }
+  }
+}
+
 pub fn Sender.new(
   me: MachineId,
   cluster: Cluster,
@@ -75,6 +86,8 @@ pub fn Sender.step(
   }
 
   claim every packet in out.packets { (old out.packets).has(packet) or may_send(packet, leaving) }
+  claim every chunk in result { @has_grant(chunk.booking) }
+  claim @has_no_more_grants_than(old self)
   claim @evicted_at == old @evicted_at and @link.capacity == old @link.capacity
   claim result.sum(chunk => chunk.to - chunk.from) <= @link.capacity
 
@@ -110,6 +123,8 @@ spec fn may_send(packet: Packet, leaving: Set<MachineId>) -> Bool {
 
 // Takes back the results whose arrangements have fallen through.
 fn Sender.revise(edit self, now: Time, cluster: Cluster, leaving: Set<MachineId>) {
+  claim @has_no_more_grants_than(old self)
+
   for _, edit each in @hold {
     each.avoid(leaving)
     if each.silent_machine(now, cluster.max_delay) is some(machine) {
@@ -121,6 +136,8 @@ fn Sender.revise(edit self, now: Time, cluster: Cluster, leaving: Set<MachineId>
 
 // Frees the link of transfers that are over, and starts those that are due.
 fn Sender.start_transfers(edit self, now: Time) {
+  claim @has_no_more_grants_than(old self)
+
   @link.release(booking => {
     booking.until <= now or @hold.get(booking.parcel.id)?.booking() != booking
   })
@@ -143,6 +160,7 @@ fn Sender.follow_plan(
   edit out: Outbox,
 ) {
   claim every packet in out.packets { (old out.packets).has(packet) or may_send(packet, leaving) }
+  claim @has_no_more_grants_than(old self)
 
   start = now + cluster.round_trip()
   staying = List
@@ -186,6 +204,8 @@ fn Sender.place_bids(
   start: Time,
   edit out: Outbox,
 ) {
+  claim @has_no_more_grants_than(old self)
+
   // It asks only the prospects.
   claim every packet in out.packets {
     (old out.packets).has(packet)
