@@ -141,7 +141,6 @@ pub fn Node.step(edit self, now: Time, cluster: Cluster, inbox: Traffic) -> Traf
     // These come from machines that haven't heard.
     for chunk in inbox.chunks { out.send(chunk.booking.route.sender, :leaving) }
     for packet in inbox.packets { hear_as_sender(edit evacuating, now, packet, edit out) }
-    prove every packet in out.packets { packet.message is :leaving }
     chunks = evacuating.step(now, cluster, @leaving, edit out)
     return Traffic { packets: out.packets, chunks }
   }

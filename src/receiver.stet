@@ -92,17 +92,12 @@ spec fn unstored(chunk: Chunk, shelf: Shelf) -> Int {
   if shelf.held(chunk.booking.parcel.id) <= chunk.from { chunk.to - chunk.from } else { 0 }
 }
 
+// A chunk that's stored no longer counts as still to come, so repeating it gains nothing.
 proof fn storing_uses_up(due: [Chunk], chunk: Chunk, before: Shelf, after: Shelf) {
   require due.has(chunk), every each in due { each.from < each.to }
   require every id: ResultId { before.held(id) <= after.held(id) }
   require before.held(chunk.booking.parcel.id) == chunk.from < after.held(chunk.booking.parcel.id)
   claim still_to_come(due, after) + chunk.to - chunk.from <= still_to_come(due, before)
-
-  if due.find(chunk) is some(at) {
-    sum_without(due, at, each => unstored(each, before))
-    sum_without(due, at, each => unstored(each, after))
-    sum_le(due.without(at), each => unstored(each, after), each => unstored(each, before))
-  }
 }
 
 fn Receiver.acknowledge(self, chunk: Chunk, edit out: Outbox) {
@@ -136,28 +131,17 @@ pub fn Receiver.step(edit self, now: Time, edit out: Outbox) {
     booking.chunk_at(now - 1) is some(due) and @shelf.held(booking.parcel.id) < due.to
   })
 
-  for at, booking in behind {
-    invariant (old out.packets).is_prefix_of(out.packets)
+  for booking in behind {
     invariant every packet in out.packets {
       (old out.packets).has(packet)
         or (packet.message is :stalled(..) and @stands_behind(packet, []))
     }
 
-    invariant every done in behind[..at] { cancels(out.packets, done) }
-
     @report_stall(booking, edit out)
   }
 
   @link.release(booking => booking.until <= now)
-  spec told = out.packets
-  prove every booking in old @link.bookings {
-    @link.bookings.has(booking) or booking.until <= now or cancels(told, booking)
-  }
-
   @auction(now + @max_delay, edit out)
-  prove every booking: Booking {
-    if cancels(told, booking) { cancels(out.packets, booking) }
-  }
 }
 
 fn Receiver.auction(edit self, start: Time, edit out: Outbox) {

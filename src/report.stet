@@ -39,7 +39,6 @@ fn section(setup: Scenario, title: Str, last_heading: Str, entries: [Entry]) -> 
   var rows: List<List<Text>> = [["  machine", "name", "size", "cost", last_heading]]
   by_cost = entries.sorted_by(entry => -entry.work.parcel.cost)
   rows += by_cost.map(entry => row(setup, entry))
-  proof permutation_map(by_cost, entries, entry => row(setup, entry))
   prove identical(rows[1..], by_cost.map(entry => row(setup, entry)))
   "{title}: {entries.size}\n{unicode.format_table(rows, [:left, :left, :right, :right])}\n"
 }

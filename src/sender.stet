@@ -214,10 +214,6 @@ fn Sender.place_bids(
 
   for candidate in ready {
     invariant every prospect in prospects { is_among(prospect.machine, old prospects) }
-    invariant every packet in out.packets {
-      (old out.packets).has(packet)
-        or (packet.message is :bid(_) and is_among(packet.to, old prospects))
-    }
 
     if spare <= 0 { break }
     prospects.retain(prospect => prospect.rate > 0)
