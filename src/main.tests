@@ -47,6 +47,8 @@ test "a generated scenario can be run, and its seed decides it" with scenarios {
     expect run_command("run -", input: made).stdout.contains("Computing time preserved")
     expect run_command("generate --seed 2") == run_command("generate --seed 2")
     expect run_command("generate --seed 2") != run_command("generate --seed 3")
+    expect scenario.parse(run_command("generate --loss 7 --stalls 8 --delay 9").stdout).network
+      == scenario.Conditions { loss_percent: 7, stall_percent: 8, max_delay_seconds: 9 }
     expect run_command("generate --loss 101").exit_code == 2
   })
 }
@@ -118,5 +120,12 @@ test "the timeline tells of the bargaining, and the report follows it" with scen
     printed = run_command("run - --timeline", input: eventful).stdout
     expect printed.bytes == eventful_output
     expect printed.ends_with(run_command("run -", input: eventful).stdout)
+  })
+}
+
+test "the timeline tells of a refusal" with scenarios {
+  with_tool(() => {
+    printed = run_command("run - --timeline", input: eventful.replace("3600", "8")).stdout
+    expect printed.contains("   9s  s > b: refuses b/dear, busy until 28s\n")
   })
 }

@@ -108,3 +108,21 @@ test "a machine that was silent is trusted again once it answers" {
   sender.hear_refusal(fast, Refusal { bid: bid_at(100, 8), spare: 0, until: 9 })
   expect sender.peers.prospects(cluster, [fast], [], 10)[0].letdowns == 0
 }
+
+test "a grant for an earlier bid isn't taken as the answer to a later one" {
+  var sender = sender_of_model()
+  _ = sender.sent(0)
+  expect sender.sent(2) == says(fast, :bid(bid_at(100, 4)))
+  sender.hear_grant(booking_at(fast, 100, 2))
+  expect sender.sent(3) == Sent {}
+}
+
+test "a partial copy on a machine that's leaving doesn't hide one elsewhere" {
+  var sender = sender_of_model()
+  sender.hear_receipt(0, fast, model.id, 900)
+  _ = sender.sent(0, leaving: [fast])
+  sender.hear_stalled(booking_at(slow, 10, 2), 500)
+
+  // There's time for only the last 500 MB.
+  expect sender.sent(60, leaving: [fast]) == says(slow, :bid(bid_at(10, 62)))
+}

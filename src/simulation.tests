@@ -198,3 +198,28 @@ test "the largest numbers don't overflow" {
   network = Conditions { max_delay_seconds: most }
   expect escaped(Scenario { machines, network }, 1) == []
 }
+
+test "the seed decides both the network's luck and whom a machine asks" {
+  a = leaver("a", [done("x", 100, 60)])
+  setup = each(
+    Scenario { machines: [a, survivor("s", 100), survivor("t", 100)] },
+    Scenario {
+      machines: [a, survivor("s", 100)],
+      notice_seconds: 3,
+      network: Conditions { stall_percent: 50 },
+    },
+  )
+
+  expect Set.of(List.filled_by(20, seed => escaped(setup, u64(seed)))).size == 2
+}
+
+test "a sender that missed its receiver's announcement is told when more data arrives" {
+  deaf = Machine { ..leaver("a", [done("x", 5000, 60)]), outages: [Outage { from: 11, until: 12 }] }
+  var last_data_at = 0
+  _ = run(Scenario { machines: [deaf, leaver("b", [], notice_at: 10)] }, 1, (now, event) => {
+    if event is :carried(..) { last_data_at = now }
+  })
+
+  // The data of second 10 is answered in second 11, and that answer is heard in second 12.
+  expect last_data_at == 11
+}
