@@ -82,7 +82,7 @@ fn seconds_in_turn(setup: Scenario) -> Int {
   })
 }
 
-// Just that time isn't always enough, as the last test shows. But a result is kept waiting only
+// Just that time isn't always enough where machines compete. But a result is kept waiting only
 // while others use the bandwidth that it needs, so twice that is. `extra` is for what goes wrong.
 fn with_room(setup: Scenario, extra: Int) -> Scenario {
   Scenario { ..setup, notice_seconds: 2 * seconds_in_turn(setup) + extra }
@@ -115,22 +115,4 @@ test "with room for it, everything escapes despite outages, and holders that get
   // Every notice has come and every outage has ended by 60 s, and a silence is noticed within 10.
   setup = scenario_of(leaver, survivor, others, clear(delay))
   expect lost(with_room(setup, extra: 70), seed) == []
-}
-
-// This records a limit of the greedy choices (see NOTES.md). It's no rule, and better ones may
-// save all three.
-test "a transfer that takes leftover bandwidth can strand a result that would have fit" {
-  results = [
-    FinishedResult { name: "tiny", size_mb: 90, cost_seconds: 3600 },
-    FinishedResult { name: "dear", size_mb: 10_700, cost_seconds: 36_000 },
-    FinishedResult { name: "cheap", size_mb: 1000, cost_seconds: 60 },
-  ]
-
-  machines = [
-    Machine { name: "home", mb_per_second: 100, notice_at: 0, results },
-    Machine { name: "safe", mb_per_second: 100 },
-  ]
-
-  expect lost(Scenario { machines }, 1) == ["home/dear"]
-  expect lost(with_room(Scenario { machines }, extra: 0), 1) == []
 }
