@@ -1,4 +1,6 @@
 // The promise for a simple scenario: one machine gets notice, it has no tasks, and nothing fails.
+import random { Rng }
+import ./drafts { Delay, Small }
 import ./scenario { Conditions, FinishedResult, Machine, Scenario }
 import ./simulation
 import ./units { Megabytes, Rate, Seconds }
@@ -66,3 +68,99 @@ test "when there's too much, the checkpoint escapes and the cheap data is lost" 
 
   expect Simple { items }.lost(seed) == [(2300, 120), (9100, 3600)]
 }
+
+// The rest of this file is a model of the promise, from the ticket's words.
+fn Simple.top_rate(self) -> Int { min(@rate, @survivors.max() else 0) }
+fn Simple.room(self) -> Int { @top_rate() * max(@notice_seconds - 2 * @delay, 0) }
+
+// The computing time that a list preserves. It takes the highest, and the first among equals.
+fn Simple.list_preserves(self, is_higher: fn(Item, Item) -> Bool) -> Int {
+  var rest = copy @items, room = @room(), preserved = 0
+  while not rest.is_empty() {
+    var highest = 0
+    for at, item in rest {
+      if is_higher(item, rest[highest]) { highest = at }
+    }
+
+    (size, cost) = rest.remove(highest)
+    if size > room { continue }
+    room -= size
+    preserved += cost
+  }
+
+  preserved
+}
+
+fn Simple.check_promise(self, seed: u64) {
+  lost = @lost(seed)
+  if @items.sum(item => Int(item.0)) <= @room() { expect lost == [] }
+  preserved = @items.sum(item => Int(item.1)) - lost.sum(item => Int(item.1))
+  expect preserved >= @list_preserves((a, b) => a.1 > b.1)
+  expect preserved >= @list_preserves((a, b) => a.1 * b.0 > b.1 * a.0)
+}
+
+// Draws a number up to a limit that's drawn too, so that small and large ones are mixed.
+fn up_to(most: Int, edit rng: Rng) -> Int { rng.between(1, max(most >> rng.below(5), 1)) }
+
+// A machine with no results yet. Its survivors are slower than it, as fast, or faster.
+fn draw_cluster(edit rng: Rng) -> Simple {
+  unit = up_to(40, edit rng)
+  delay = up_to(6, edit rng)
+  Simple {
+    items: [],
+    rate: unit * rng.between(1, 8),
+    survivors: List.filled_by(rng.between(1, 4), _ => Rate(unit * rng.between(1, 6))),
+    notice_at: rng.below(3),
+    notice_seconds: 2 * delay + up_to(40, edit rng),
+    delay,
+  }
+}
+
+test "results that add up to the room all escape, however it's divided" (seed: u64) {
+  var rng = random.new(seed)
+  for _ in 0..20 {
+    var simple = draw_cluster(edit rng), room = simple.room()
+    while room > 0 {
+      size = if simple.items.size < 15 { up_to(room, edit rng) } else { room }
+      simple.items.push((size, up_to(1000, edit rng) - 1))
+      room -= size
+    }
+
+    simple.check_promise(seed)
+  }
+}
+
+test "when there's too much, at least as much is preserved as by the better list" (seed: u64) {
+  var rng = random.new(seed)
+  for _ in 0..20 {
+    var simple = draw_cluster(edit rng)
+    most_cost = up_to(100, edit rng)
+    for _ in 0..rng.between(2, 15) {
+      simple.items.push((up_to(simple.room() + 1, edit rng), rng.between(0, most_cost)))
+    }
+
+    simple.check_promise(seed)
+  }
+}
+
+test "the promise holds with any notice, and with no survivor or no results" (
+  sizes: Sizes,
+  rate: Small,
+  survivors: Survivors,
+  notice: Small,
+  delay: Delay,
+  seed: u64,
+) {
+  items = sizes.map(((width, height, cost)) => (Megabytes(width * height), Seconds(cost)))
+  survivor_rates = survivors.map(each => Rate(each))
+  Simple {
+    items,
+    rate,
+    survivors: survivor_rates,
+    notice_seconds: notice - 1,
+    delay,
+  }.check_promise(seed)
+}
+
+type Sizes = List<(Small, Small, u16)> where it.size <= 10
+type Survivors = List<Small> where it.size <= 4
