@@ -61,6 +61,14 @@ fn Auditor.has_all(self, holder: MachineId, id: ResultId) -> Bool {
   @held(holder, id) == @works[Int(id)].parcel.size
 }
 
+// In each of its seconds, a grant reserves what its pace allows of what's still to be sent.
+fn reserved(booking: Booking, second: Time) -> Int {
+  left = booking.parcel.size - booking.offset
+  if second == booking.start { return min(booking.pace.first, left) }
+  sent = booking.pace.first + booking.pace.rate * (second - booking.start - 1)
+  min(booking.pace.rate, left - sent)
+}
+
 fn Auditor.see(edit self, now: Time, event: Event) {
   match event {
     :posted(packet, arrives_at) => @see_packet(now, packet, arrives_at)
@@ -114,7 +122,7 @@ fn Auditor.see_packet(edit self, now: Time, packet: Packet, arrives_at: Time?) {
           other.route.receiver == packet.from and other.start <= second < other.until
         })
 
-        expect promised.sum(other => Int(other.rate)) <= @machine(packet.from).mb_per_second
+        expect promised.sum(other => reserved(other, second)) <= @machine(packet.from).mb_per_second
       }
     }
     :stalled(booking, held) | :outbid(booking, held) => {
@@ -148,9 +156,13 @@ fn Auditor.see_chunk(edit self, now: Time, chunk: Chunk) {
   expect not @knows_leaving(route.sender, route.receiver, now)
 
   expect @grants_heard.get(booking) is some(heard_at) and heard_at <= booking.start <= now
-  seconds_left = min(booking.until, @eviction(route.sender)) - now
-  expect booking.rate * seconds_left >= @works[Int(booking.parcel.id)].parcel.size - chunk.from
-  expect 0 < chunk.to - chunk.from <= booking.rate
+  var could_send = 0
+  for second in now..min(booking.until, @eviction(route.sender)) {
+    could_send += reserved(booking, second)
+  }
+
+  expect could_send >= @works[Int(booking.parcel.id)].parcel.size - chunk.from
+  expect 0 < chunk.to - chunk.from <= reserved(booking, now)
 
   edit sent = @sent.get_or_insert((route.sender, now), 0)
   sent += chunk.to - chunk.from

@@ -1,29 +1,29 @@
 // The bookings on one direction of a machine's link.
 import ./booking { Booking, Chunk }
+import ./pace { Pace }
 import ./units { Rate, Time }
 
 pub type Calendar { pub readonly capacity: Rate, pub readonly bookings: List<Booking> = [] }
   // The link is never overbooked.
-  claim every second: Int { @bookings.sum(each => rate_in(each, second)) <= @capacity }
-
-spec fn rate_in(booking: Booking, second: Int) -> Int {
-  if booking.start <= second < booking.until { booking.rate } else { 0 }
-}
+  claim every second: Int { @bookings.sum(each => each.reserved_in(second)) <= @capacity }
 
 pub fn Calendar.new(capacity: Rate) -> Calendar { Calendar { capacity } }
 
-// A rate that's free in every second from `start` on. Machines book in order of starting time, so
-// no more than this is free at `start` itself.
-pub fn Calendar.spare(self, start: Time) -> Int {
-  @capacity - @bookings.sum(each => if each.until > start { Int(each.rate) } else { 0 })
+// What's free in the second `start`, and in every one after it. Machines book in order of starting
+// time, so no more than that rate is free in the very next second.
+pub fn Calendar.spare(self, start: Time) -> Pace {
+  Pace {
+    first: @capacity - @bookings.sum(each => each.pace_from(start).first),
+    rate: @capacity - @bookings.sum(each => each.pace_from(start).rate),
+  }
 }
 
 // Adds the booking if there's room for it, and returns whether there was.
 pub fn Calendar.book(edit self, booking: Booking) -> Bool {
-  claim result == (booking.rate <= (old self).spare(booking.start))
+  claim result == (old self).spare(booking.start).covers(booking.pace_from(booking.start))
   claim @bookings == if result { old @bookings + [booking] } else { old @bookings }
 
-  if booking.rate > @spare(booking.start) { return false }
+  if not @spare(booking.start).covers(booking.pace_from(booking.start)) { return false }
   @bookings.push(booking)
   true
 }
@@ -55,7 +55,7 @@ pub fn Calendar.chunks_at(self, second: Time) -> List<Chunk> {
   var chunks = List<Chunk>()
   for at, each in @bookings {
     invariant chunks.sum(chunk => chunk.to - chunk.from)
-      <= @bookings[..at].sum(done => rate_in(done, second))
+      <= @bookings[..at].sum(done => done.reserved_in(second))
 
     if each.chunk_at(second) is some(chunk) { chunks.push(chunk) }
   }

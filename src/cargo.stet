@@ -1,5 +1,6 @@
 // One result on a leaving machine, and how far it has got.
 import ./booking { Booking, Route }
+import ./pace { Pace }
 import ./plan { Candidate }
 import ./units { MachineId, Parcel, Seconds, Time }
 
@@ -44,16 +45,17 @@ pub fn Cargo.candidate(self) -> Candidate? {
   }
 }
 
-// The booking to ask for, if `rate` is enough. It asks for no more than it can use.
-pub fn Cargo.hope_for(self, route: Route, rate: Int, start: Time, deadline: Time) -> Booking? {
+// The booking to ask for, if `pace` is enough. It asks for no more than it can use.
+pub fn Cargo.hope_for(self, route: Route, pace: Pace, start: Time, deadline: Time) -> Booking? {
   offset = if @head_start is some(ahead) and ahead.holder == route.receiver {
     ahead.megabytes
   } else {
     0
   }
 
-  booking = Booking(@parcel, route, offset, min(rate, @parcel.size - offset), start)
-  if booking.until <= deadline { booking } else { none }
+  left = @parcel.size - offset
+  if not pace.can_send(left, deadline - start) { return none }
+  Booking(@parcel, route, offset, pace.at_most(Pace.steady(left)), start)
 }
 
 // Gives a task one second on the processor.

@@ -1,6 +1,7 @@
 // What a leaving machine believes about the others' bandwidth, and whom it asks for some.
 import random { Rng }
 import ./booking { Booking }
+import ./pace { Pace }
 import ./protocol { Refusal }
 import ./units { MachineId, PositiveSeconds, Rate, Time }
 
@@ -31,8 +32,8 @@ pub fn Peers.note_refusal(edit self, machine: MachineId, refusal: Refusal) {
 pub fn Peers.note_letdown(edit self, machine: MachineId) { @letdowns.increment(machine) }
 pub fn Peers.note_receipt(edit self, machine: MachineId) { _ = @letdowns.swap_remove(machine) }
 
-// A machine that could be asked, and the rate that it may have to spare.
-pub data Prospect { machine: MachineId, rate: Int, letdowns: Int }
+// A machine that could be asked, and the bandwidth that it may have to spare.
+pub data Prospect { machine: MachineId, spare: Pace, letdowns: Int }
 
 // One lost message says little. Even after three it's not ruled out, since it may be the only one.
 pub fn Prospect.seems_dead(self) -> Bool { @letdowns >= 3 }
@@ -47,12 +48,20 @@ pub fn Peers.prospects(
 ) -> List<Prospect> {
   claim every prospect in result { staying.has(prospect.machine) }
 
-  var taken = Map<MachineId, Int>()
-  for each in ours { taken.get_or_insert(each.route.receiver, 0) += each.rate }
+  var taken = Map<MachineId, Pace>()
+  for each in ours {
+    edit pace = taken.get_or_insert(each.route.receiver, Pace.steady(0))
+    pace = pace.plus(each.pace_from(start))
+  }
+
   staying.map(machine => {
-    var rate = cluster.capacity(machine) - (taken.get(machine) else 0)
-    if @busy.get(machine) is some(busy) and start < busy.until { rate = min(rate, busy.spare) }
-    Prospect { machine, rate, letdowns: @letdowns.get(machine) else 0 }
+    var spare = Pace.steady(cluster.capacity(machine))
+    if taken.get(machine) is some(pace) { spare = spare.minus(pace) }
+    if @busy.get(machine) is some(busy) and start < busy.until {
+      spare = spare.at_most(Pace.steady(busy.spare))
+    }
+
+    Prospect { machine, spare, letdowns: @letdowns.get(machine) else 0 }
   })
 }
 

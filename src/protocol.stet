@@ -2,7 +2,8 @@
 // arrives takes at most `max_delay` seconds, which every machine knows. So a bid is sent two delays
 // before its start, and all the bids for one start are auctioned together, one delay before it.
 import ./booking { Booking }
-import ./units { MachineId, Parcel, Rate, ResultId, Time }
+import ./pace { Pace }
+import ./units { MachineId, Parcel, ResultId, Time }
 
 pub type Message =
   | leaving  // the sender has had its notice, and takes no more data
@@ -13,10 +14,10 @@ pub type Message =
   | stalled(Booking, held: Int)   // the booking's data didn't come, so it has been canceled
   | outbid(Booking, held: Int)    // the booking has been canceled for something more valuable
 
-// Asks for up to `rate`, from `start` on, to send a result by `deadline`.
-pub data Bid { parcel: Parcel, rate: Rate, start: Time, deadline: Time }
+// Asks for up to `pace`, from `start` on, to send a result by `deadline`.
+pub data Bid { parcel: Parcel, pace: Pace, start: Time, deadline: Time }
 
-// Only `spare` is free for now, and it's worth asking for more from `until` on.
+// Only the rate `spare` is free for now, and it's worth asking for more from `until` on.
 pub data Refusal { bid: Bid, spare: Int, until: Time }
 
 pub data Packet { from: MachineId, to: MachineId, message: Message }

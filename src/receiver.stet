@@ -1,6 +1,7 @@
 // The rules of a machine that has had no notice: auction its bandwidth, and store what arrives.
 import ./booking { Booking, Chunk, Route }
 import ./calendar { Calendar }
+import ./pace { Pace }
 import ./protocol { Bid, Message, Outbox, Packet, Refusal }
 import ./shelf { Shelf }
 import ./units { MachineId, Parcel, PositiveSeconds, Rate, ResultId, Time }
@@ -174,9 +175,8 @@ fn Receiver.auction(edit self, start: Time, edit out: Outbox) {
 }
 
 spec fn Receiver.has_room_for(self, bid: Bid) -> Bool {
-  rate = min(bid.rate, @link.spare(bid.start))
-  rate > 0
-    and rate * (bid.deadline - bid.start) >= bid.parcel.size - @shelf.held(bid.parcel.id)
+  megabytes_left = bid.parcel.size - @shelf.held(bid.parcel.id)
+  bid.pace.at_most(@link.spare(bid.start)).can_send(megabytes_left, bid.deadline - bid.start)
     and every booking in @link.bookings { booking.parcel.id != bid.parcel.id }
 }
 
@@ -196,7 +196,7 @@ fn Receiver.answer(edit self, bidder: Bidder, edit out: Outbox) -> Message {
     else => result is :refusal(_)
   }
 
-  // A bid that could finish at the spare rate is granted, unless its result is on its way already.
+  // A bid that could finish at the spare pace is granted, unless its result is on its way already.
   claim if old @has_room_for(bidder.bid) { result is :grant(_) }
 
   bid = bidder.bid
@@ -232,10 +232,10 @@ fn Receiver.make_room(edit self, bidder: Bidder, edit out: Outbox) {
   )
   var losers = List<Booking>(), spare = @link.spare(bid.start), cost = 0
   for each in weaker.sorted_by(each => @density(each.parcel)) {
-    if spare >= bid.rate { break }
+    if spare.covers(bid.pace) { break }
     if cost + each.parcel.cost >= bid.parcel.cost { continue }
     losers.push(each)
-    spare += each.rate
+    spare = spare.plus(each.pace_from(bid.start))
     cost += each.parcel.cost
   }
 
@@ -254,26 +254,25 @@ fn Receiver.density(self, parcel: Parcel) -> F64 {
 }
 
 // The best booking that `spare` allows, unless it would be too slow.
-fn Receiver.offer(self, bidder: Bidder, spare: Int) -> Booking? {
+fn Receiver.offer(self, bidder: Bidder, spare: Pace) -> Booking? {
   claim if result is some(booking) {
-    booking.until <= bidder.bid.deadline and booking.rate <= min(bidder.bid.rate, spare)
+    booking.until <= bidder.bid.deadline and bidder.bid.pace.at_most(spare).covers(booking.pace)
   }
 
   spec megabytes_left = bidder.bid.parcel.size - @shelf.held(bidder.bid.parcel.id)
   spec seconds = bidder.bid.deadline - bidder.bid.start
-  claim (result is not none)
-    == (spare > 0 and min(bidder.bid.rate, spare) * seconds >= megabytes_left)
+  claim (result is not none) == bidder.bid.pace.at_most(spare).can_send(megabytes_left, seconds)
 
   bid = bidder.bid
-  if spare <= 0 { return none }
-  route = Route { sender: bidder.machine, receiver: @me }
-  booking = Booking(bid.parcel, route, @shelf.held(bid.parcel.id), min(bid.rate, spare), bid.start)
-  if booking.until <= bid.deadline { booking } else { none }
+  held = @shelf.held(bid.parcel.id)
+  pace = bid.pace.at_most(spare)
+  if not pace.can_send(bid.parcel.size - held, bid.deadline - bid.start) { return none }
+  Booking(bid.parcel, Route { sender: bidder.machine, receiver: @me }, held, pace, bid.start)
 }
 
 // Tells the bidder to come back when half of the rate that it wants will be free.
 fn Receiver.refusal(self, bid: Bid) -> Refusal {
   ends = @link.bookings.map(booking => booking.until).filter(end => end > bid.start).sorted()
-  until = ends.get(ends.partition_point(end => 2 * @link.spare(end) < bid.rate)) else bid.deadline
-  Refusal { bid, spare: @link.spare(bid.start), until }
+  busy = ends.partition_point(end => 2 * @link.spare(end).first < bid.pace.rate)
+  Refusal { bid, spare: @link.spare(bid.start).rate, until: ends.get(busy) else bid.deadline }
 }

@@ -5,11 +5,20 @@ const me = MachineId(0)
 // Each machine bids for the result that has its own number.
 fn bidder(number: Int, size: Megabytes, cost: Seconds, rate: Rate, start: Time = 2) -> Bidder {
   parcel = Parcel { id: ResultId(number), size, cost }
-  Bidder { machine: MachineId(number), bid: Bid { parcel, rate, start, deadline: 120 } }
+  Bidder {
+    machine: MachineId(number),
+    bid: Bid { parcel, pace: Pace.steady(rate), start, deadline: 120 },
+  }
 }
 
 fn Bidder.booking(self, rate: Rate, offset: Int = 0) -> Booking {
-  Booking(@bid.parcel, Route { sender: @machine, receiver: me }, offset, rate, @bid.start)
+  Booking(
+    @bid.parcel,
+    Route { sender: @machine, receiver: me },
+    offset,
+    Pace.steady(rate),
+    @bid.start,
+  )
 }
 
 // Runs one second, and returns what the receiver says in it.

@@ -3,6 +3,7 @@ import random { Rng }
 import ./booking { Booking, Chunk, Route }
 import ./calendar { Calendar }
 import ./cargo { Cargo }
+import ./pace { Pace }
 import ./peers { Cluster, Peers, Prospect }
 import ./plan { Candidate, Outlook }
 import ./protocol { Bid, Outbox, Packet, Refusal }
@@ -103,12 +104,12 @@ pub fn Sender.step(
   @link.chunks_at(now)
 }
 
-// From this chunk on, the reserved rate gets the whole result out before the eviction.
+// From this chunk on, the reserved bandwidth gets the whole result out before the eviction.
 pub spec fn could_finish(chunk: Chunk, now: Int, evicted_at: Int) -> Bool {
   booking = chunk.booking
   booking.start <= now < booking.until <= evicted_at
-    and chunk.to - chunk.from <= booking.rate
-    and chunk.from + booking.rate * (booking.until - now) >= booking.parcel.size
+    and chunk.to - chunk.from <= booking.reserved_in(now)
+    and chunk.from + booking.reserved_from(now) >= booking.parcel.size
 }
 
 pub spec fn has_no_bid_to(packets: [Packet], machines: Set<MachineId>) -> Bool {
@@ -172,13 +173,14 @@ fn Sender.follow_plan(
     seconds: @evicted_at - start,
     total_rate: min(@link.capacity, capacities.sum()),
     top_rate: min(@link.capacity, capacities.max() else 0),
-    booked_megabytes: ours.sum(each => each.rate * (each.until - start)),
+    booked_megabytes: ours.sum(each => each.parcel.size - each.sent_before(start)),
   }
 
   chosen = plan.choose(@hold.filter_map((_, each) => each.candidate()), outlook)
   ready = chosen.filter(each => each.seconds_left == 0).sorted_by(each => -each.density())
   prospects = @peers.prospects(cluster, staying, ours, start)
-  var spare = @link.capacity - ours.sum(each => Int(each.rate))
+  var spare = Pace.steady(@link.capacity)
+  for each in ours { spare = spare.minus(each.pace_from(start)) }
 
   // A bid ties up our link until it's answered, so machines that seem dead get only what's left.
   @place_bids(ready, prospects.filter(each => not each.seems_dead()), edit spare, start, edit out)
@@ -195,12 +197,12 @@ spec fn is_among(machine: MachineId, prospects: [Prospect]) -> Bool {
   any prospect in prospects { prospect.machine == machine }
 }
 
-// Bids for each waiting result in turn, while our own link has some of its `spare` rate left.
+// Bids for each waiting result in turn, while our own link has some bandwidth to spare.
 fn Sender.place_bids(
   edit self,
   ready: [Candidate],
   take prospects: List<Prospect>,
-  edit spare: Int,
+  edit spare: Pace,
   start: Time,
   edit out: Outbox,
 ) {
@@ -215,22 +217,23 @@ fn Sender.place_bids(
   for candidate in ready {
     invariant every prospect in prospects { is_among(prospect.machine, old prospects) }
 
-    if spare <= 0 { break }
-    prospects.retain(prospect => prospect.rate > 0)
+    if spare.first <= 0 { break }
+    prospects.retain(prospect => prospect.spare.first > 0)
     edit each = @hold.get(candidate.parcel.id) else panic("the candidates come from the hold")
     if each.stage is not :waiting { continue }
     booking = peers.pick(prospects, edit @rng, prospect => {
       route = Route { sender: @me, receiver: prospect.machine }
-      each.hope_for(route, min(prospect.rate, spare), start, @evicted_at)
+      each.hope_for(route, prospect.spare.at_most(spare), start, @evicted_at)
     }) else continue
 
     prove is_among(booking.route.receiver, old prospects)
     each.stage = :asked(booking)
-    bid = Bid { parcel: each.parcel, rate: booking.rate, start, deadline: @evicted_at }
+    bid = Bid { parcel: each.parcel, pace: booking.pace, start, deadline: @evicted_at }
     out.send(booking.route.receiver, :bid(bid))
-    spare -= booking.rate
+    taken = booking.pace_from(start)
+    spare = spare.minus(taken)
     for edit prospect in prospects {
-      if prospect.machine == booking.route.receiver { prospect.rate -= booking.rate }
+      if prospect.machine == booking.route.receiver { prospect.spare = prospect.spare.minus(taken) }
     }
   }
 }

@@ -12,10 +12,12 @@ fn sender_of_model(seconds_left: Int = 0) -> Sender {
 }
 
 fn booking_at(receiver: MachineId, rate: Int, start: Time, offset: Int = 0) -> Booking {
-  Booking(model, Route { sender: me, receiver }, offset, rate, start)
+  Booking(model, Route { sender: me, receiver }, offset, Pace.steady(rate), start)
 }
 
-fn bid_at(rate: Int, start: Time) -> Bid { Bid { parcel: model, rate, start, deadline: 120 } }
+fn bid_at(rate: Int, start: Time) -> Bid {
+  Bid { parcel: model, pace: Pace.steady(rate), start, deadline: 120 }
+}
 
 data Sent { packets: List<Packet> = [], chunks: List<Chunk> = [] }
 

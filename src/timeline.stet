@@ -1,6 +1,6 @@
 // Words the simulation's events, for `run --timeline`.
 import ./booking { Booking, Chunk }
-import ./protocol { Message }
+import ./protocol { Bid, Message }
 import ./scenario { Scenario, Work }
 import ./simulation { Event }
 import ./units { MachineId, ResultId, Time }
@@ -51,8 +51,8 @@ fn Timeline.hop(self, from: MachineId, to: MachineId, words: Str, is_lost: Bool)
 fn Timeline.say(self, message: Message) -> Text? {
   match message {
     :leaving => "says it's leaving"
-    :bid(bid) => "bids for {bid.rate} MB/s from {bid.start}s for {@title(bid.parcel.id)}"
-    :grant(booking) => "grants {booking.rate} MB/s from {booking.start}s to {booking.until}s for {@title(booking.parcel.id)}"
+    :bid(bid) => "bids for {wanted(bid)} for {@title(bid.parcel.id)}"
+    :grant(booking) => "grants {reserved(booking)} for {@title(booking.parcel.id)}"
     :refusal(refusal) => "refuses {@title(refusal.bid.parcel.id)}, busy until {refusal.until}s"
     :receipt(id, held) => if held == @works[Int(id)].parcel.size {
       "confirms {@title(id)}"
@@ -62,6 +62,27 @@ fn Timeline.say(self, message: Message) -> Text? {
     :stalled(booking, held) => "cancels {@progress(booking, held)}, stalled"
     :outbid(booking, held) => "cancels {@progress(booking, held)}, outbid"
   }
+}
+
+fn wanted(bid: Bid) -> Text {
+  first = "{bid.pace.first} MB/s from {bid.start}s"
+  if bid.pace.rate == bid.pace.first { return first }
+  "{first}, {bid.pace.rate} MB/s from {bid.start + 1}s"
+}
+
+// Lists each stretch of seconds in which the booking reserves one rate.
+fn reserved(booking: Booking) -> Text {
+  var starts = [booking.start, booking.start + 1, booking.until - 1].filter(second => {
+    second < booking.until and booking.reserved_in(second) != booking.reserved_in(second - 1)
+  })
+
+  starts.dedup()
+  List
+    .filled_by(starts.size, at => {
+      until = starts.get(at + 1) else booking.until
+      "{booking.reserved_in(starts[at])} MB/s from {starts[at]}s to {until}s"
+    })
+    .join(", ")
 }
 
 fn Timeline.send(self, chunk: Chunk, got_through: Bool) -> Text? {
