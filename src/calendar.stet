@@ -9,12 +9,14 @@ pub type Calendar { pub readonly capacity: Rate, pub readonly bookings: List<Boo
 
 pub fn Calendar.new(capacity: Rate) -> Calendar { Calendar { capacity } }
 
-// What's free in the second `start`, and in every one after it. Machines book in order of starting
-// time, so no more than that rate is free in the very next second.
-pub fn Calendar.spare(self, start: Time) -> Pace {
+pub fn Calendar.spare(self, start: Time) -> Pace { left_by(@bookings, @capacity, start) }
+
+// What these bookings leave of a link in the second `start`, and in every one after it. Machines
+// book in order of starting time, so no more than that rate is free in the very next second.
+pub fn left_by(bookings: [Booking], capacity: Int, start: Time) -> Pace {
   Pace {
-    first: @capacity - @bookings.sum(each => each.pace_from(start).first),
-    rate: @capacity - @bookings.sum(each => each.pace_from(start).rate),
+    first: capacity - bookings.sum(each => each.pace_from(start).first),
+    rate: capacity - bookings.sum(each => each.pace_from(start).rate),
   }
 }
 

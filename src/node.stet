@@ -48,6 +48,7 @@ pub fn Node.new(me: MachineId, cluster: Cluster) -> Node {
 pub fn Node.give_notice(
   edit self,
   cluster: Cluster,
+  now: Time,
   evicted_at: Time,
   works: [Work],
   take rng: Rng,
@@ -68,7 +69,7 @@ pub fn Node.give_notice(
   // The results that it took in for others are now at risk too.
   load = works.map(work => Cargo(work.parcel, work.seconds_left))
     + @receiver.shelf.whole_copies().map(parcel => Cargo(parcel, 0))
-  @sender = Sender(@me, cluster, evicted_at, load, rng)
+  @sender = Sender(@me, cluster, now, evicted_at, load, rng)
   var out = Outbox { from: @me }
   for at in 0..cluster.capacities.size {
     if MachineId(at) != @me { out.send(MachineId(at), :leaving) }

@@ -11,6 +11,10 @@ pub data Cluster { capacities: List<Rate>, max_delay: PositiveSeconds }
 pub fn Cluster.capacity(self, machine: MachineId) -> Rate { @capacities[Int(machine)] }
 pub fn Cluster.round_trip(self) -> Int { 2 * @max_delay }
 
+pub fn Cluster.others(self, me: MachineId) -> List<MachineId> {
+  List.filled_by(@capacities.size, at => MachineId(at)).filter(machine => machine != me)
+}
+
 // Bandwidth can come free early, so a refusal is believed for this many seconds at most.
 const refusal_lifetime = 5
 

@@ -69,6 +69,16 @@ test "when there's too much, the checkpoint escapes and the cheap data is lost" 
   expect Simple { items }.lost(seed) == [(2300, 120), (9100, 3600)]
 }
 
+test "a slower survivor doesn't get the bandwidth that a checkpoint needs" (seed: u64) {
+  items: List<Item> = [(600, 3600), (10_700, 36_000), (500, 60)]
+  expect Simple { items, survivors: [60, 100, 90] }.lost(seed) == []
+}
+
+test "what the fastest survivor leaves of the link carries more than the room" (seed: u64) {
+  items: List<Item> = [(80, 3600), (4720, 600), (7000, 36_000)]
+  expect Simple { items, survivors: [40, 60] }.lost(seed) == []
+}
+
 // The rest of this file is a model of the promise, from the ticket's words.
 fn Simple.top_rate(self) -> Int { min(@rate, @survivors.max() else 0) }
 fn Simple.room(self) -> Int { @top_rate() * max(@notice_seconds - 2 * @delay, 0) }

@@ -7,6 +7,7 @@ import ./pace { Pace }
 import ./peers { Cluster, Peers, Prospect }
 import ./plan { Candidate, Outlook }
 import ./protocol { Bid, Outbox, Packet, Refusal }
+import ./timetable { Timetable }
 import ./units { MachineId, ResultId, Time }
 
 pub type Sender {
@@ -16,6 +17,7 @@ pub type Sender {
   hold: Map<ResultId, Cargo>,
   peers: Peers,
   rng: Rng,
+  timetable: Timetable?,  // until it's done, or there's any sign of a rival or a fault
   pub readonly just_finished: ResultId? = none,  // the task that the last step completed
 }
   claim every booking in @link.bookings { booking.until <= @evicted_at }
@@ -34,12 +36,17 @@ spec fn Sender.has_no_more_grants_than(self, before: Sender) -> Bool {
 pub fn Sender.new(
   me: MachineId,
   cluster: Cluster,
+  now: Time,
   evicted_at: Time,
   load: [Cargo],
   take rng: Rng,
 ) -> Sender {
   hold = Map.of(load, each => (each.parcel.id, each))
-  Sender { me, evicted_at, link: Calendar(cluster.capacity(me)), hold, peers: Peers.new(), rng }
+  seconds = evicted_at - now - cluster.round_trip()
+  candidates = load.filter_map(each => each.candidate())
+  drawn_up = timetable.draw_up(me, cluster, seconds, candidates, edit rng)
+  link = Calendar(cluster.capacity(me))
+  Sender { me, evicted_at, link, hold, peers: Peers.new(), rng, timetable: drawn_up }
 }
 
 fn Sender.cargo(self, id: ResultId) -> edit Cargo {
@@ -51,6 +58,7 @@ pub fn Sender.hear_grant(edit self, booking: Booking) {
 }
 
 pub fn Sender.hear_refusal(edit self, from: MachineId, refusal: Refusal) {
+  @timetable = none
   @peers.note_refusal(from, refusal)
   @cargo(refusal.bid.parcel.id).hear_refusal(refusal.bid.start)
 }
@@ -61,12 +69,14 @@ pub fn Sender.hear_receipt(edit self, now: Time, from: MachineId, id: ResultId, 
 }
 
 pub fn Sender.hear_stalled(edit self, booking: Booking, held: Int) {
+  @timetable = none
   if @cargo(booking.parcel.id).hear_canceled(booking, held) {
     @peers.note_letdown(booking.route.receiver)
   }
 }
 
 pub fn Sender.hear_outbid(edit self, booking: Booking, held: Int) {
+  @timetable = none
   _ = @cargo(booking.parcel.id).hear_canceled(booking, held)
 }
 
@@ -126,11 +136,13 @@ spec fn may_send(packet: Packet, leaving: Set<MachineId>) -> Bool {
 fn Sender.revise(edit self, now: Time, cluster: Cluster, leaving: Set<MachineId>) {
   claim @has_no_more_grants_than(old self)
 
+  if not leaving.is_empty() { @timetable = none }
   for _, edit each in @hold {
     each.avoid(leaving)
     if each.silent_machine(now, cluster.max_delay) is some(machine) {
       each.stage = :waiting
       @peers.note_letdown(machine)
+      @timetable = none
     }
   }
 }
@@ -164,10 +176,9 @@ fn Sender.follow_plan(
   claim @has_no_more_grants_than(old self)
 
   start = now + cluster.round_trip()
-  staying = List
-    .filled_by(cluster.capacities.size, at => MachineId(at))
-    .filter(machine => machine != @me and not leaving.has(machine))
-  ours = @hold.filter_map((_, each) => each.booking()).filter(each => each.until > start)
+  staying = cluster.others(@me).filter(machine => not leaving.has(machine))
+  @follow_timetable(start, edit out)
+  ours = @bookings_from(start)
   capacities = staying.map(machine => Int(cluster.capacity(machine)))
   outlook = Outlook {
     seconds: @evicted_at - start,
@@ -179,8 +190,8 @@ fn Sender.follow_plan(
   chosen = plan.choose(@hold.filter_map((_, each) => each.candidate()), outlook)
   ready = chosen.filter(each => each.seconds_left == 0).sorted_by(each => -each.density())
   prospects = @peers.prospects(cluster, staying, ours, start)
-  var spare = Pace.steady(@link.capacity)
-  for each in ours { spare = spare.minus(each.pace_from(start)) }
+  var spare = calendar.left_by(ours, @link.capacity, start)
+  if @timetable is some(current) { spare = spare.minus(current.spare(ours, start)) }
 
   // A bid ties up our link until it's answered, so machines that seem dead get only what's left.
   @place_bids(ready, prospects.filter(each => not each.seems_dead()), edit spare, start, edit out)
@@ -191,6 +202,22 @@ fn Sender.follow_plan(
     @cargo(task.parcel.id).compute()
     if task.seconds_left == 1 { @just_finished = task.parcel.id }
   }
+}
+
+// Its bids and transfers that will still be going at `start`.
+fn Sender.bookings_from(self, start: Time) -> List<Booking> {
+  @hold.filter_map((_, each) => each.booking()).filter(each => each.until > start)
+}
+
+// Bids for the timetable's next results.
+fn Sender.follow_timetable(edit self, start: Time, edit out: Outbox) {
+  current = copy @timetable else return
+  var spare = current.spare(@bookings_from(start), start)
+  prospect = Prospect { machine: current.receiver, spare, letdowns: 0 }
+  @place_bids(current.results, [prospect], edit spare, start, edit out)
+
+  // It has run out of results, or a slow grant has left no time for those that remain.
+  if spare.first > 0 { @timetable = none }
 }
 
 spec fn is_among(machine: MachineId, prospects: [Prospect]) -> Bool {

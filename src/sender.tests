@@ -8,7 +8,7 @@ const cluster = Cluster { capacities: [100, 100, 10], max_delay: 1 }
 const model = Parcel { id: ResultId(0), size: 1000, cost: 3600 }
 
 fn sender_of_model(seconds_left: Int = 0) -> Sender {
-  Sender(me, cluster, 120, [Cargo(model, seconds_left)], random.new(1))
+  Sender(me, cluster, 0, 120, [Cargo(model, seconds_left)], random.new(1))
 }
 
 fn booking_at(receiver: MachineId, rate: Int, start: Time, offset: Int = 0) -> Booking {
@@ -127,4 +127,32 @@ test "a partial copy on a machine that's leaving doesn't hide one elsewhere" {
 
   // There's time for only the last 500 MB.
   expect sender.sent(60, leaving: [fast]) == says(slow, :bid(bid_at(10, 62)))
+}
+
+test "at any sign of a rival or a fault, it stops counting on the fastest survivor" {
+  load = List.filled_by(3, at => Cargo(Parcel { ..model, id: ResultId(at) }, 0))
+  var sender = Sender(me, cluster, 0, 120, load, random.new(1))
+  expect sender.sent(0) == says(fast, :bid(bid_at(100, 2)))
+  booking = booking_at(fast, 100, 2)
+  sign = each("none", "rival", "refusal", "stall", "outbid", "silence")
+  if sign != "silence" { sender.hear_grant(booking) }
+  if sign == "refusal" {
+    sender.hear_refusal(fast, Refusal { bid: bid_at(100, 2), spare: 0, until: 50 })
+  }
+
+  if sign == "stall" { sender.hear_stalled(booking, 0) }
+  if sign == "outbid" { sender.hear_outbid(booking, 0) }
+  _ = sender.sent(2, leaving: if sign == "rival" { [slow][..] } else { [] })
+  expect (sender.timetable is none) == (sign != "none")
+}
+
+test "when a slow grant leaves no time for the timetable, a smaller result goes instead" {
+  large = Parcel { id: ResultId(1), size: 10_800, cost: 3000 }
+  small = Parcel { id: ResultId(2), size: 1000, cost: 1 }
+  load = [model, large, small].map(parcel => Cargo(parcel, 0))
+  var sender = Sender(me, cluster, 0, 120, load, random.new(1))
+  expect sender.sent(0) == says(fast, :bid(bid_at(100, 2)))
+  sender.hear_grant(booking_at(fast, 50, 2))
+  expect sender.sent(1).packets.map(packet => packet.message)
+    == [:bid(Bid { ..bid_at(50, 3), parcel: small })]
 }

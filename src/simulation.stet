@@ -49,7 +49,8 @@ pub fn run<E>(setup: Scenario, seed: u64, watch: fn(Time, Event) fails E) -> Lis
         if setup.machines[at].notice_at == now {
           watch(now, :notice(me))
           own = works.filter(work => work.home == me)
-          packets = nodes[at].give_notice(cluster, evicted_at, own, random.stream(seed, at + 1))
+          packets =
+            nodes[at].give_notice(cluster, now, evicted_at, own, random.stream(seed, at + 1))
         }
 
         if now == evicted_at { watch(now, :eviction(me)) }

@@ -1,0 +1,38 @@
+// What a leaving machine can be sure to save, if nobody competes with it and nothing fails.
+//
+// A plan pools the survivors' bandwidth, though each result goes to one of them, so it can come to
+// less than it hoped. A timetable counts on the fastest alone, and sends to it without a gap.
+import random { Rng }
+import ./booking { Booking }
+import ./calendar
+import ./pace { Pace }
+import ./peers { Cluster }
+import ./plan { Candidate, Outlook }
+import ./units { MachineId, Time }
+
+pub data Timetable { receiver: MachineId, rate: Int, results: List<Candidate> }
+
+// `seconds` is the time in which data can be sent. There's no timetable for a machine with tasks.
+pub fn draw_up(
+  me: MachineId,
+  cluster: Cluster,
+  seconds: Int,
+  candidates: [Candidate],
+  edit rng: Rng,
+) -> Timetable? {
+  if candidates.any(each => each.seconds_left > 0) { return none }
+
+  // Machines that get notice together don't know it yet, so they mustn't all break ties alike.
+  var others = cluster.others(me)
+  rng.shuffle(edit others)
+  receiver = try others.max_by(machine => min(cluster.capacity(me), cluster.capacity(machine)))
+  rate = min(cluster.capacity(me), cluster.capacity(receiver))
+  outlook = Outlook { seconds, total_rate: rate, top_rate: rate, booked_megabytes: 0 }
+  results = plan.choose(candidates, outlook).sorted_by(each => -each.density())
+  Timetable { receiver, rate, results }
+}
+
+// What the machine's bookings leave of the timetable's bandwidth. No other result may take it.
+pub fn Timetable.spare(self, ours: [Booking], start: Time) -> Pace {
+  calendar.left_by(ours.filter(each => each.route.receiver == @receiver), @rate, start)
+}
