@@ -79,6 +79,12 @@ test "what the fastest survivor leaves of the link carries more than the room" (
   expect Simple { items, survivors: [40, 60] }.lost(seed) == []
 }
 
+test "a result that's denser by one part in 10^18 comes first in its list" (seed: u64) {
+  items: List<Item> = [(999_999_999, 500_000_000), (999_999_997, 499_999_999), (103, 40)]
+  simple = Simple { items, rate: 10_000_001, survivors: [10_000_001], notice_seconds: 102 }
+  expect simple.lost(seed) == [items[0]]
+}
+
 // The rest of this file is a model of the promise, from the ticket's words.
 fn Simple.top_rate(self) -> Int { min(@rate, @survivors.max() else 0) }
 fn Simple.room(self) -> Int { @top_rate() * max(@notice_seconds - 2 * @delay, 0) }
