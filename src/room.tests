@@ -159,6 +159,21 @@ test "when there's too much, at least as much is preserved as by the better list
   }
 }
 
+// The large results are as close in cost per megabyte as whole numbers allow. One of them fits, and
+// which one decides whether the small result does.
+test "the promise holds at the largest sizes, where the lists have near ties" (seed: u64) {
+  var rng = random.new(seed)
+  step = rng.between(2, 9)
+  var items = List.filled_by(4, _ => {
+    cost = units.largest / step - rng.between(200, 205)
+    (Megabytes(cost * step + rng.between(-1, 1)), Seconds(cost))
+  })
+
+  rate = items[rng.below(4)].0 + 20 * step
+  items.push((20 * step, 10))
+  Simple { items, rate, survivors: [rate], notice_seconds: 3 }.check_promise(seed)
+}
+
 test "the promise holds with any notice, and with no survivor or no results" (
   sizes: Sizes,
   rate: Small,
