@@ -15,13 +15,19 @@ pub data Outlook {
 
 pub fn Candidate.density(self) -> F64 { @parcel.density(@megabytes) }
 
+// This is exact, where `density` can't tell two very large results apart.
+fn Candidate.is_denser_than(self, other: Candidate) -> Bool {
+  @parcel.cost * other.megabytes > other.parcel.cost * @megabytes
+}
+
 // Returns the candidates to try for, with the tasks in the order in which to run them.
 //
 // This is a knapsack problem, and each greedy order has cases that fool it: a small, dense result
 // can crowd out a precious one, and a long task several short ones. So it keeps the best of three.
 pub fn choose(candidates: [Candidate], outlook: Outlook) -> List<Candidate> {
   if outlook.top_rate <= 0 or outlook.seconds <= 0 { return [] }
-  by_density = candidates.sorted_by(each => -each.density())
+  var by_density = copy candidates
+  by_density.sort_with((a, b) => a.is_denser_than(b))
   by_cost = candidates.sorted_by(each => -each.parcel.cost)
   by_yield = candidates.sorted_by(each => -cost_per_second(each, outlook))
   var best = fill(by_density, outlook)
