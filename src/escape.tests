@@ -116,3 +116,21 @@ test "with room for it, everything escapes despite outages, and holders that get
   setup = scenario_of(leaver, survivor, others, clear(delay))
   expect lost(with_room(setup, extra: 70), seed) == []
 }
+
+// The waste that's ruled out for a simple scenario (room.tests) mustn't come back with a task.
+test "with a task to finish too, a slow transfer doesn't strand a checkpoint" (seed: u64) {
+  results = [
+    FinishedResult { name: "metrics", size_mb: 120, cost_seconds: 3600 },
+    FinishedResult { name: "checkpoint", size_mb: 10_700, cost_seconds: 36_000 },
+    FinishedResult { name: "cache", size_mb: 900, cost_seconds: 60 },
+  ]
+
+  tasks = [RunningTask { name: "sweep", size_mb: 10, cost_seconds: 30, seconds_left: 30 }]
+  machines = [
+    Machine { name: "home", mb_per_second: 100, notice_at: 0, results, tasks },
+    Machine { name: "fast", mb_per_second: 100 },
+    Machine { name: "slow", mb_per_second: 60 },
+  ]
+
+  expect not lost(Scenario { machines }, seed).has("home/checkpoint")
+}

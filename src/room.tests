@@ -70,7 +70,7 @@ test "when there's too much, the checkpoint escapes and the cheap data is lost" 
 }
 
 test "a slower survivor doesn't get the bandwidth that a checkpoint needs" (seed: u64) {
-  items: List<Item> = [(600, 3600), (10_700, 36_000), (500, 60)]
+  items: List<Item> = [(120, 3600), (10_700, 36_000), (900, 60)]
   expect Simple { items, survivors: [60, 100, 90] }.lost(seed) == []
 }
 
