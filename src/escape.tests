@@ -1,5 +1,6 @@
 // Machines that never sent anything would keep all the other rules. These tests check, on generated
 // scenarios, that results do escape when there's room for them.
+import random
 import ./drafts { Delay, Draft, Drafts, Small, Weather, scenario_of }
 import ./scenario { Conditions, FinishedResult, Machine, RunningTask, Scenario }
 import ./simulation
@@ -133,4 +134,39 @@ test "with a task to finish too, a slow transfer doesn't strand a checkpoint" (s
   ]
 
   expect not lost(Scenario { machines }, seed).has("home/checkpoint")
+}
+
+test "a result or task that's worth more than all the rest escapes if it could alone" (seed: u64) {
+  var rng = random.new(seed)
+  rate = rng.between(10, 100)
+  survivors = List.filled_by(rng.between(1, 4), at => {
+    Machine { name: "s{at}", mb_per_second: rng.between(10, 100) }
+  })
+
+  top_rate = min(rate, survivors.map(each => each.mb_per_second).max() else panic("there's one"))
+  var results = List.filled_by(rng.between(1, 8), at => {
+    size_mb = rng.between(1, top_rate << rng.below(5))
+    FinishedResult { name: "r{at}", size_mb, cost_seconds: rng.between(1, 100) }
+  })
+
+  // It needs most of the time that's left once it's ready.
+  seconds_left = if rng.below(3) == 0 { rng.between(1, 30) } else { 0 }
+  size_mb = rng.between(top_rate * (32 - seconds_left), top_rate * (40 - seconds_left))
+  var tasks = List<RunningTask>()
+  if seconds_left > 0 {
+    tasks.push(RunningTask { name: "dear", size_mb, cost_seconds: 1000, seconds_left })
+  } else {
+    results.push(FinishedResult { name: "dear", size_mb, cost_seconds: 1000 })
+    tasks.push(RunningTask { name: "minor", size_mb: 1, cost_seconds: 9, seconds_left: 9 })
+  }
+
+  delay = rng.between(1, 4)
+  setup = Scenario {
+    notice_seconds: 40 + 2 * delay,
+    machines: [Machine { name: "home", mb_per_second: rate, notice_at: 0, results, tasks }]
+      + survivors,
+    network: Conditions { max_delay_seconds: delay },
+  }
+
+  expect not lost(setup, seed).has("home/dear")
 }
