@@ -3,6 +3,7 @@ import random { Rng }
 import ./booking { Booking, Chunk, Route }
 import ./calendar { Calendar }
 import ./cargo { Cargo }
+import ./lookahead { Lookahead }
 import ./pace { Pace }
 import ./peers { Cluster, Peers, Prospect }
 import ./plan { Candidate, Outlook }
@@ -193,9 +194,21 @@ fn Sender.follow_plan(
   var spare = calendar.left_by(ours, @link.capacity, start)
   if @timetable is some(current) { spare = spare.minus(current.spare(ours, start)) }
 
+  var ahead = Lookahead {
+    dearest: chosen.max_by(each => each.parcel.cost),
+    ours,
+    capacity: @link.capacity,
+    cluster,
+    staying,
+    start,
+    deadline: @evicted_at,
+  }
+
   // A bid ties up our link until it's answered, so machines that seem dead get only what's left.
-  @place_bids(ready, prospects.filter(each => not each.seems_dead()), edit spare, start, edit out)
-  @place_bids(ready, prospects.filter(each => each.seems_dead()), edit spare, start, edit out)
+  for seems_dead in [false, true] {
+    asked = prospects.filter(each => each.seems_dead() == seems_dead)
+    @place_bids(ready, asked, edit spare, start, edit out, booking => ahead.admit(booking))
+  }
 
   @just_finished = none
   if chosen.first_where(each => each.seconds_left > 0) is some(task) {
@@ -214,7 +227,7 @@ fn Sender.follow_timetable(edit self, start: Time, edit out: Outbox) {
   current = copy @timetable else return
   var spare = current.spare(@bookings_from(start), start)
   prospect = Prospect { machine: current.receiver, spare, letdowns: 0 }
-  @place_bids(current.results, [prospect], edit spare, start, edit out)
+  @place_bids(current.results, [prospect], edit spare, start, edit out, _ => true)
 
   // It has run out of results, or a slow grant has left no time for those that remain.
   if spare.first > 0 { @timetable = none }
@@ -232,6 +245,7 @@ fn Sender.place_bids(
   edit spare: Pace,
   start: Time,
   edit out: Outbox,
+  admit: fn(Booking) -> Bool,
 ) {
   claim @has_no_more_grants_than(old self)
 
@@ -253,6 +267,7 @@ fn Sender.place_bids(
       each.hope_for(route, prospect.spare.at_most(spare), start, @evicted_at)
     }) else continue
 
+    if not admit(booking) { continue }
     prove is_among(booking.route.receiver, old prospects)
     each.stage = :asked(booking)
     bid = Bid { parcel: each.parcel, pace: booking.pace, start, deadline: @evicted_at }
