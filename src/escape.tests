@@ -170,3 +170,18 @@ test "a result or task that's worth more than all the rest escapes if it could a
 
   expect not lost(setup, seed).has("home/dear")
 }
+
+// Each leaving machine has the same shards, and there's a survivor for each. All links are alike.
+fn sharded(leavers: Int, count: Int, size_mb: Int) -> Scenario {
+  results = List.filled_by(count, at => FinishedResult { name: "r{at}", size_mb, cost_seconds: 60 })
+  machines = List.filled_by(leavers, at => {
+    Machine { name: "m{at}", mb_per_second: 100, notice_at: 0, results }
+  })
+
+  survivors = List.filled_by(leavers, at => Machine { name: "s{at}", mb_per_second: 100 })
+  Scenario { machines: machines + survivors }
+}
+
+test "two machines with shards settle on a survivor each, and lose none" {
+  expect lost(sharded(2, 100, 110), u64(each(1..=3))) == []
+}
