@@ -185,3 +185,16 @@ fn sharded(leavers: Int, count: Int, size_mb: Int) -> Scenario {
 test "two machines with shards settle on a survivor each, and lose none" {
   expect lost(sharded(2, 100, 110), u64(each(1..=3))) == []
 }
+
+// Luck decides how soon rivals settle, so this is about the total of many runs.
+test "rivals that have a survivor each save nine tenths of what their links could carry" {
+  var rng = random.new(1), shards = 0, lost_shards = 0
+  for seed in 0..20 {
+    size_mb = rng.between(50, 600)
+    setup = sharded(rng.between(2, 4), 11_800 / size_mb, size_mb)
+    shards += setup.works().size
+    lost_shards += lost(setup, u64(seed)).size
+  }
+
+  expect 10 * lost_shards <= shards
+}
