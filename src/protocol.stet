@@ -18,7 +18,12 @@ pub type Message =
 pub data Bid { parcel: Parcel, pace: Pace, start: Time, deadline: Time }
 
 // Only the rate `spare` is free for now, and it's worth asking for more from `until` on.
-pub data Refusal { bid: Bid, spare: Int, until: Time }
+pub data Refusal {
+  bid: Bid,
+  spare: Int,
+  until: Time,
+  is_own_doing: Bool = false,  // only the bidder's own transfers are in the way
+}
 
 pub data Packet { from: MachineId, to: MachineId, message: Message }
 

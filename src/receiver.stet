@@ -211,7 +211,7 @@ fn Receiver.answer(edit self, bidder: Bidder, edit out: Outbox) -> Message {
     return :grant(booking)
   }
 
-  :refusal(@refusal(bid))
+  :refusal(@refusal(bidder))
 }
 
 // Cancels less valuable bookings, if that lets the bid finish. They must be worth less for each
@@ -271,8 +271,16 @@ fn Receiver.offer(self, bidder: Bidder, spare: Pace) -> Booking? {
 }
 
 // Tells the bidder to come back when half of the rate that it wants will be free.
-fn Receiver.refusal(self, bid: Bid) -> Refusal {
+fn Receiver.refusal(self, bidder: Bidder) -> Refusal {
+  bid = bidder.bid
   ends = @link.bookings.map(booking => booking.until).filter(end => end > bid.start).sorted()
   busy = ends.partition_point(end => 2 * @link.spare(end).first < bid.pace.rate)
-  Refusal { bid, spare: @link.spare(bid.start).rate, until: ends.get(busy) else bid.deadline }
+  Refusal {
+    bid,
+    spare: @link.spare(bid.start).rate,
+    until: ends.get(busy) else bid.deadline,
+    is_own_doing: @link.bookings.all(each => {
+      each.until <= bid.start or each.route.sender == bidder.machine
+    }),
+  }
 }

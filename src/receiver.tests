@@ -120,3 +120,12 @@ test outbids {
   2000, 1000     => false  // worth more, but less dense
   20_000, 99_999 => false  // couldn't finish even with the whole link
 }
+
+test "a refusal says whether only the bidder's own transfers are in the way" {
+  first = bidder(1, 100, 3600, 100)
+  next = Bidder { ..bidder(2, 100, 60, 100), machine: MachineId(each(1, 2)) }
+  var receiver = Receiver(me, 100, 1)
+  is_own_doing = next.machine == first.machine
+  expect receiver.answers(1, [first, next], [])[1]
+    == :refusal(Refusal { bid: next.bid, spare: 100, until: 3, is_own_doing })
+}

@@ -55,6 +55,7 @@ fn Sender.cargo(self, id: ResultId) -> edit Cargo {
 }
 
 pub fn Sender.hear_grant(edit self, booking: Booking) {
+  @peers.note_grant(booking.route.receiver)
   @cargo(booking.parcel.id).hear_grant(booking)
 }
 
@@ -226,7 +227,7 @@ fn Sender.bookings_from(self, start: Time) -> List<Booking> {
 fn Sender.follow_timetable(edit self, start: Time, edit out: Outbox) {
   current = copy @timetable else return
   var spare = current.spare(@bookings_from(start), start)
-  prospect = Prospect { machine: current.receiver, spare, letdowns: 0 }
+  prospect = Prospect { machine: current.receiver, spare }
   @place_bids(current.results, [prospect], edit spare, start, edit out, _ => true)
 
   // It has run out of results, or a slow grant has left no time for those that remain.
