@@ -33,6 +33,8 @@ pub fn Booking.new(parcel: Parcel, route: Route, offset: Int, pace: Pace, start:
 
 // The megabytes that it reserves in this second.
 pub fn Booking.reserved_in(self, second: Time) -> Int {
+  claim result >= 0
+
   if not @start <= second < @until { return 0 }
   if second == @until - 1 { @last } else if second == @start { @pace.first } else { @pace.rate }
 }

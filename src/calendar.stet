@@ -35,6 +35,10 @@ pub fn Calendar.release(edit self, matches: fn(Booking) -> Bool) -> ignorable Li
   claim @bookings == (old @bookings).filter(each => not matches(each))
   claim result == (old @bookings).filter(each => matches(each))
 
+  prove every second: Int {
+    every each in @bookings { each.reserved_in(second) >= 0 }
+  }
+
   released = @bookings.filter(matches)
   @bookings.retain(each => not matches(each))
   released

@@ -175,8 +175,13 @@ fn Receiver.auction(edit self, start: Time, edit out: Outbox) {
 }
 
 spec fn Receiver.has_room_for(self, bid: Bid) -> Bool {
+  first = min(bid.pace.first, @link.spare(bid.start).first)
+  rate = min(bid.pace.rate, @link.spare(bid.start).rate)
   megabytes_left = bid.parcel.size - @shelf.held(bid.parcel.id)
-  bid.pace.at_most(@link.spare(bid.start)).can_send(megabytes_left, bid.deadline - bid.start)
+  first > 0
+    and rate >= 0
+    and bid.start < bid.deadline
+    and first + rate * (bid.deadline - bid.start - 1) >= megabytes_left
     and every booking in @link.bookings { booking.parcel.id != bid.parcel.id }
 }
 

@@ -138,7 +138,6 @@ spec fn may_send(packet: Packet, leaving: Set<MachineId>) -> Bool {
 fn Sender.revise(edit self, now: Time, cluster: Cluster, leaving: Set<MachineId>) {
   claim @has_no_more_grants_than(old self)
 
-  if not leaving.is_empty() { @timetable = none }
   for _, edit each in @hold {
     each.avoid(leaving)
     if each.silent_machine(now, cluster.max_delay) is some(machine) {
@@ -178,8 +177,10 @@ fn Sender.follow_plan(
   claim @has_no_more_grants_than(old self)
 
   start = now + cluster.round_trip()
-  staying = cluster.others(@me).filter(machine => not leaving.has(machine))
+  if not leaving.is_empty() { @timetable = none }
   @follow_timetable(start, edit out)
+
+  staying = cluster.others(@me).filter(machine => not leaving.has(machine))
   ours = @bookings_from(start)
   capacities = staying.map(machine => Int(cluster.capacity(machine)))
   outlook = Outlook {
