@@ -20,6 +20,14 @@ fn Candidate.is_denser_than(self, other: Candidate) -> Bool {
   @parcel.cost * other.megabytes > other.parcel.cost * @megabytes
 }
 
+pub spec fn total_size(candidates: [Candidate]) -> Int { candidates.sum(each => each.megabytes) }
+
+// They're all finished, and add up to no more than the room.
+pub spec fn all_fit(candidates: [Candidate], room: Int) -> Bool {
+  total_size(candidates) <= room
+    and every each in candidates { each.seconds_left == 0 and each.megabytes > 0 }
+}
+
 // Returns the candidates to try for, with the tasks in the order in which to run them.
 //
 // This is a knapsack problem, and each greedy order has cases that fool it: a small, dense result
@@ -48,6 +56,13 @@ fn cost_per_second(candidate: Candidate, outlook: Outlook) -> F64 {
 
 // Takes each candidate that still fits. Time on the link is counted in megabytes.
 fn fill(candidates: [Candidate], outlook: Outlook) -> List<Candidate> {
+  spec room = outlook.total_rate * outlook.seconds - outlook.booked_megabytes
+  spec is_one_link = outlook.top_rate == outlook.total_rate and outlook.top_rate > 0
+  claim result == [] or total_size(result) <= room
+  claim if is_one_link and outlook.booked_megabytes == 0 and all_fit(candidates, room) {
+    result == candidates
+  }
+
   link_closes = outlook.total_rate * outlook.seconds
   var chosen = List<Candidate>(), megabytes = outlook.booked_megabytes
   var last_task_done = 0, last_task_sent = 0

@@ -20,6 +20,27 @@ pub fn draw_up(
   candidates: [Candidate],
   edit rng: Rng,
 ) -> Timetable? {
+  claim if cluster.capacities.size > 1 and candidates.all(each => each.seconds_left == 0) {
+    result is not none
+  }
+
+  // It counts on the fastest survivor, and on no more than that one's room. If all the results fit
+  // in that room, it has them all.
+  claim if result is some(drawn_up) {
+    drawn_up.receiver != me
+      and drawn_up.rate == min(cluster.capacity(me), cluster.capacity(drawn_up.receiver))
+      and every at, capacity in cluster.capacities {
+        at == Int(me) or min(cluster.capacity(me), capacity) <= drawn_up.rate
+      }
+  }
+
+  claim if result is some(drawn_up) and seconds > 0 {
+    plan.total_size(drawn_up.results) <= drawn_up.rate * seconds
+      and if plan.all_fit(candidates, drawn_up.rate * seconds) {
+        is_permutation(drawn_up.results, candidates)
+      }
+  }
+
   if candidates.any(each => each.seconds_left > 0) { return none }
 
   // Machines that get notice together don't know it yet, so they mustn't all break ties alike.
