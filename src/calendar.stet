@@ -14,10 +14,12 @@ pub fn Calendar.spare(self, start: Time) -> Pace { left_by(@bookings, @capacity,
 // What these bookings leave of a link in the second `start`, and in every one after it. Machines
 // book in order of starting time, so no more than that rate is free in the very next second.
 pub fn left_by(bookings: [Booking], capacity: Int, start: Time) -> Pace {
-  Pace {
-    first: capacity - bookings.sum(each => each.pace_from(start).first),
-    rate: capacity - bookings.sum(each => each.pace_from(start).rate),
-  }
+  claim result.first == capacity - bookings.sum(each => each.pace_from(start).first)
+  claim result.rate == capacity - bookings.sum(each => each.pace_from(start).rate)
+
+  var left = Pace.steady(capacity)
+  for each in bookings { left = left.minus(each.pace_from(start)) }
+  left
 }
 
 // Adds the booking if there's room for it, and returns whether there was.

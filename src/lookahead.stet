@@ -15,32 +15,41 @@ pub data Lookahead {
   staying: [MachineId],
   start: Time,
   deadline: Time,
+  chance: Time? = none,  // a second in which the dearest is known to be able to start
 }
 
 // Counts the booking as made, unless it would cost the dearest result its last chance.
 pub fn Lookahead.admit(edit self, booking: Booking) -> Bool {
-  if @dearest?.parcel.id == booking.parcel.id { @dearest = none }
-  dearest = @dearest else return true
-  is_at_stake = dearest.parcel.cost > booking.parcel.cost and @could_send(dearest)
+  if @dearest is some(dearest) and @chance is none { @chance = @find_chance(dearest) }
+  if @chance is none or @dearest?.parcel.id == booking.parcel.id { @dearest = none }
+  (some(dearest), some(chance)) = (@dearest, @chance) else return true
+
   @ours.push(booking)
-  if not is_at_stake or @could_send(dearest) { return true }
-  _ = @ours.pop()
-  false
+  if booking.until <= chance { return true }
+  later_chance = @find_chance(dearest)
+  if later_chance is none and booking.parcel.cost < dearest.parcel.cost {
+    _ = @ours.pop()
+    return false
+  }
+
+  @chance = later_chance
+  true
 }
 
-// Whether it could go as soon as it's ready, or else when one of our transfers has ended.
-fn Lookahead.could_send(self, candidate: Candidate) -> Bool {
+// It could start as soon as it's ready, or as one of our transfers ends. This finds the latest.
+fn Lookahead.find_chance(self, candidate: Candidate) -> Time? {
   ready = @start + candidate.seconds_left
-  @could_start(candidate, ready)
-    or Set.of(@ours.map(each => each.until))
-      .any(end => end > ready and @could_start(candidate, end))
+  starts = Set.of(@ours.map(each => max(each.until, ready)) + [ready]).keys().sorted()
+  starts.last_where(start => @could_start(candidate, start))
 }
 
 fn Lookahead.could_start(self, candidate: Candidate, start: Time) -> Bool {
+  seconds = @deadline - start
   own = calendar.left_by(@ours, @capacity, start)
-  own.can_send(candidate.megabytes, @deadline - start) and @staying.any(machine => {
-    theirs = @ours.filter(each => each.route.receiver == machine)
-    pace = own.at_most(calendar.left_by(theirs, @cluster.capacity(machine), start))
-    pace.can_send(candidate.megabytes, @deadline - start)
+  if not own.can_send(candidate.megabytes, seconds) { return false }
+  going = @ours.filter(each => each.until > start).group_by(each => each.route.receiver)
+  @staying.any(machine => {
+    theirs = calendar.left_by(going.get(machine) else [], @cluster.capacity(machine), start)
+    own.at_most(theirs).can_send(candidate.megabytes, seconds)
   })
 }
