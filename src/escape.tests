@@ -2,6 +2,7 @@
 // scenarios, that results do escape when there's room for them.
 import random
 import ./drafts { Delay, Draft, Drafts, Small, Weather, scenario_of }
+import ./generate { Recipe }
 import ./scenario { Conditions, FinishedResult, Machine, RunningTask, Scenario }
 import ./simulation
 
@@ -197,4 +198,26 @@ test "rivals that have a survivor each save nine tenths of what their links coul
   }
 
   expect 10 * lost_shards <= shards
+}
+
+// One scenario's outcome turns on luck, so a change to the rules is judged by the total of many.
+// Each floor is what was preserved, in seconds, when a transfer had one rate and no timetable.
+test "over many generated scenarios, the computing time preserved hasn't fallen" {
+  set_time_limit(120s)
+  (recipe, floor) = each(
+    (Recipe {}, 24_438_240),
+    (Recipe { leaving: 6, staying: 6, spread: 60 }, 52_479_660),
+    (Recipe { leaving: 1, staying: 3, results: 12, loss: 15, stalls: 5 }, 14_555_520),
+    (Recipe { results: 15, tasks: 0, delay: 3, loss: 0, stalls: 0 }, 51_850_020),
+  )
+
+  var preserved = 0
+  for number in 0..200 {
+    seed = u64(number)
+    for entry in simulation.run(generate.from(Recipe { ..recipe, seed }), seed, (_, _) => {}) {
+      if entry.fate is :saved(_) { preserved += entry.work.parcel.cost }
+    }
+  }
+
+  expect preserved >= floor
 }

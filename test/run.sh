@@ -34,3 +34,17 @@ expect_exit 0 "$PROGRAM" run fleet.json
 expect_text out 'safe-200'
 [ "$(grep -c '^  spot-' out)" = 20000 ]
 [ "$(awk '/^  spot-/ { print $1, $2 }' out | sort -u | wc -l)" -eq 20000 ]
+
+# A large simple scenario: 50,000 results fill the room of 118 seconds at 50,000 MB/s exactly.
+awk 'BEGIN {
+  printf "{\"machines\": [{\"name\": \"slow\", \"mb_per_second\": 30000},"
+  printf "{\"name\": \"fast\", \"mb_per_second\": 50000},"
+  printf "{\"name\": \"home\", \"mb_per_second\": 50000, \"notice_at\": 0, \"results\": ["
+  for (i = 0; i < 50000; i++) {
+    printf "%s{\"name\": \"r%d\", \"size_mb\": %d, \"cost_seconds\": %d}",
+      i ? "," : "", i, i % 2 ? 7 : 229, i % 1000
+  }
+  print "]}]}"
+}' > full.json
+expect_exit 0 "$PROGRAM" run full.json
+expect_text out 'Escaped: 50000'
