@@ -63,10 +63,11 @@ pub fn Receiver.take_chunks(edit self, now: Time, chunks: [Chunk], edit out: Out
   for chunk in chunks {
     invariant @shelf.total() + still_to_come(due, @shelf)
       <= (old @shelf).total() + still_to_come(due, old @shelf)
-    invariant grew_only_by(chunks, old @shelf, @shelf)
+    invariant grew_only_by(chunks, old @shelf, @shelf)  // Only the inbox's data is stored.
 
     spec before = @shelf
     if due.has(chunk) and @shelf.add(chunk.booking.parcel, chunk.from, chunk.to) {
+      // This is why a chunk that's repeated can't take the total past the link's speed.
       proof storing_uses_up(due, chunk, before, @shelf)
       @acknowledge(chunk, edit out)
     } else {
