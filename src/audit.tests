@@ -8,7 +8,7 @@ import ./network_audit { NetworkAuditor }
 import ./protocol { Packet }
 import ./report
 import ./report_audit
-import ./scenario { Conditions, FinishedResult, Machine, RunningTask, Scenario, Work }
+import ./scenario { Conditions, FinishedResult, Machine, Outage, RunningTask, Scenario, Work }
 import ./simulation { Event }
 import ./units { MachineId, Parcel, ResultId, Time }
 
@@ -238,6 +238,25 @@ test "every rule holds when data keeps coming for a booking that was outbid" (se
 
   network = Conditions { max_delay_seconds: 3, loss_percent: 10 }
   audit(Scenario { notice_seconds: 45, machines, network }, seed)
+}
+
+// At 16 s, data from the first sender's canceled booking arrives just before the holder's.
+test "every rule holds when two machines' data for one result arrives in the same second" {
+  results = [FinishedResult { name: "x", size_mb: 4, cost_seconds: 0 }]
+  machines = [
+    Machine { name: "first", mb_per_second: 4, notice_at: 0, results },
+    Machine { name: "s", mb_per_second: 1, outages: [Outage { from: 7, until: 10 }] },
+    Machine {
+      name: "holder",
+      mb_per_second: 4,
+      notice_at: 7,
+      outages: [Outage { from: 3, until: 4 }],
+    },
+    Machine { name: "idle", mb_per_second: 1, notice_at: 0 },
+  ]
+
+  network = Conditions { loss_percent: 14, stall_percent: 2, max_stall_seconds: 4 }
+  audit(Scenario { notice_seconds: 16, machines, network }, 10)
 }
 
 test "every rule holds at a real size, with notices that come one after another" {

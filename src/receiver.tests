@@ -129,3 +129,12 @@ test "a refusal says whether only the bidder's own transfers are in the way" {
   expect receiver.answers(1, [first, next], [])[1]
     == :refusal(Refusal { bid: next.bid, spare: 100, until: 3, is_own_doing })
 }
+
+test "a cancellation counts all the data that was stored in its second" {
+  first = bidder(1, 300, 60, 100)
+  stale = Bidder { ..first, machine: MachineId(2) }.booking(100)
+  var receiver = Receiver(me, 100, 1)
+  _ = receiver.answers(1, [first], [])
+  chunks = [stale, first.booking(100)].map(booking => Chunk { booking, from: 0, to: 100 })
+  expect receiver.answers(3, [], chunks).has(:stalled(stale, 100))
+}
