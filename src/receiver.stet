@@ -60,6 +60,7 @@ pub fn Receiver.take_chunks(edit self, now: Time, chunks: [Chunk], edit out: Out
   }
 
   due = @link.chunks_at(now - 1)
+  var dropped = List<Booking>()
   for chunk in chunks {
     invariant @shelf.total() + still_to_come(due, @shelf)
       <= (old @shelf).total() + still_to_come(due, old @shelf)
@@ -71,9 +72,12 @@ pub fn Receiver.take_chunks(edit self, now: Time, chunks: [Chunk], edit out: Out
       proof storing_uses_up(due, chunk, before, @shelf)
       @acknowledge(chunk, edit out)
     } else {
-      @report_stall(chunk.booking, edit out)
+      dropped.push(chunk.booking)
     }
   }
+
+  // These come last, since another machine's chunk may have added to the same copy.
+  for booking in dropped { @report_stall(booking, edit out) }
 }
 
 // No copy shrank, and each megabyte that was added came in one of these chunks.
