@@ -172,6 +172,23 @@ test "a result or task that's worth more than all the rest escapes if it could a
   expect not lost(setup, seed).has("home/dear")
 }
 
+// The cache leaves the training run 40 MB/s, which is enough only if it's run before the sweep.
+test "a cheap task doesn't keep the processor until it's too late for a costly one" (seed: u64) {
+  results = [FinishedResult { name: "cache", size_mb: 4500, cost_seconds: 60 }]
+  tasks = [
+    RunningTask { name: "training", size_mb: 3000, cost_seconds: 36_000, seconds_left: 10 },
+    RunningTask { name: "sweep", size_mb: 5, cost_seconds: 110, seconds_left: 53 },
+  ]
+
+  machines = [
+    Machine { name: "home", mb_per_second: 100, notice_at: 0, results, tasks },
+    Machine { name: "s", mb_per_second: 60 },
+    Machine { name: "t", mb_per_second: 60 },
+  ]
+
+  expect lost(Scenario { machines }, seed) == []
+}
+
 // Each leaving machine has the same shards, and there's a survivor for each. All links are alike.
 fn sharded(leavers: Int, count: Int, size_mb: Int) -> Scenario {
   results = List.filled_by(count, at => FinishedResult { name: "r{at}", size_mb, cost_seconds: 60 })
