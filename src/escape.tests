@@ -1,6 +1,6 @@
 // Machines that never sent anything would keep all the other rules. These tests check, on generated
 // scenarios, that results do escape when there's room for them.
-import random
+import random { Rng }
 import ./drafts { Delay, Draft, Drafts, Small, Weather, scenario_of }
 import ./generate { Recipe }
 import ./scenario { Conditions, FinishedResult, Machine, RunningTask, Scenario }
@@ -187,6 +187,48 @@ test "a cheap task doesn't keep the processor until it's too late for a costly o
   ]
 
   expect lost(Scenario { machines }, seed) == []
+}
+
+// The cheap results take a while to send, and the cheap tasks a while to run. No survivor is as
+// fast as the machine's own link, so its transfers overlap.
+fn with_one_dear_task(edit rng: Rng) -> Scenario {
+  survivors = List.filled_by(rng.between(2, 3), at => {
+    Machine { name: "s{at}", mb_per_second: rng.between(50, 70) }
+  })
+
+  results = List.filled_by(rng.between(1, 2), at => {
+    FinishedResult {
+      name: "r{at}",
+      size_mb: rng.between(500, 2500),
+      cost_seconds: rng.between(1, 99),
+    }
+  })
+
+  var tasks = List.filled_by(rng.between(1, 4), at => {
+    size_mb = rng.between(1, 1 << rng.below(6))
+    RunningTask { name: "t{at}", size_mb, cost_seconds: 99, seconds_left: rng.between(1, 25) }
+  })
+
+  top_rate = survivors.map(each => each.mb_per_second).max() else panic("there's one")
+  seconds_left = rng.between(1, 20)
+  size_mb = rng.between(1, top_rate * (40 - seconds_left))
+  tasks.push(RunningTask { name: "dear", size_mb, cost_seconds: 1000, seconds_left })
+  delay = rng.between(1, 4)
+  Scenario {
+    notice_seconds: 40 + 2 * delay,
+    machines: [Machine { name: "home", mb_per_second: 100, notice_at: 0, results, tasks }]
+      + survivors,
+    network: Conditions { max_delay_seconds: delay },
+  }
+}
+
+test "a task that's worth more than all the rest escapes, however many others there are" (
+  seed: u64,
+) {
+  var rng = random.new(seed)
+  for _ in 0..20 {
+    expect not lost(with_one_dear_task(edit rng), seed).has("home/dear")
+  }
 }
 
 // Each leaving machine has the same shards, and there's a survivor for each. All links are alike.
