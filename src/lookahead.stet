@@ -6,7 +6,7 @@ import ./peers { Cluster }
 import ./plan { Candidate }
 import ./units { MachineId, Rate, Time }
 
-// Looks after one result while the bids for one second are placed.
+// Looks after one result or task while the choices for one second are made.
 pub data Lookahead {
   dearest: Candidate?,  // the costliest in the plan, until there's a bid for it
   ours: List<Booking>,
@@ -34,6 +34,16 @@ pub fn Lookahead.admit(edit self, booking: Booking) -> Bool {
 
   @chance = later_chance
   true
+}
+
+// The task to run in this second. That's the one that the plan puts first, unless the dearest is a
+// task too, and would lose its last chance by waiting a second for the processor.
+pub fn Lookahead.task_to_run(self, planned: Candidate) -> Candidate {
+  dearest = @dearest else return planned
+  if dearest.seconds_left == 0 or dearest.parcel.cost <= planned.parcel.cost { return planned }
+  delayed = Candidate { ..dearest, seconds_left: dearest.seconds_left + 1 }
+  is_urgent = @find_chance(delayed) is none and @find_chance(dearest) is not none
+  if is_urgent { dearest } else { planned }
 }
 
 // It could start as soon as it's ready, or as one of our transfers ends. This finds the latest.

@@ -213,7 +213,8 @@ fn Sender.follow_plan(
   }
 
   @just_finished = none
-  if chosen.first_where(each => each.seconds_left > 0) is some(task) {
+  if chosen.first_where(each => each.seconds_left > 0) is some(planned) {
+    task = ahead.task_to_run(planned)
     @cargo(task.parcel.id).compute()
     if task.seconds_left == 1 { @just_finished = task.parcel.id }
   }
