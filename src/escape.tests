@@ -231,6 +231,29 @@ test "a task that's worth more than all the rest escapes, however many others th
   }
 }
 
+// Its one result is worth more than any other, and fills a link of 100 MB/s almost to the end.
+fn hog(name: Str, delay: Delay) -> Machine {
+  size_mb = 100 * (120 - 4 * delay)
+  results = [FinishedResult { name: "precious", size_mb, cost_seconds: 1_000_000 }]
+  Machine { name, mb_per_second: 100, notice_at: 0, results }
+}
+
+test "a result that has lost the only survivor that could take it lets another go" (seed: u64) {
+  results = [
+    FinishedResult { name: "checkpoint", size_mb: 7000, cost_seconds: 9000 },
+    FinishedResult { name: "embeddings", size_mb: each(4000, 5000), cost_seconds: 8000 },
+  ]
+
+  machines = [
+    hog("rival", 1),
+    Machine { name: "home", mb_per_second: 100, notice_at: 0, results },
+    Machine { name: "fast", mb_per_second: 100 },
+    Machine { name: "slow", mb_per_second: 50 },
+  ]
+
+  expect lost(Scenario { machines }, seed) == ["home/checkpoint"]
+}
+
 // Each leaving machine has the same shards, and there's a survivor for each. All links are alike.
 fn sharded(leavers: Int, count: Int, size_mb: Int) -> Scenario {
   results = List.filled_by(count, at => FinishedResult { name: "r{at}", size_mb, cost_seconds: 60 })
