@@ -232,7 +232,7 @@ test "a task that's worth more than all the rest escapes, however many others th
 }
 
 // Its one result is worth more than any other, and fills a link of 100 MB/s almost to the end.
-fn hog(name: Str, delay: Delay) -> Machine {
+fn hog(name: Str, delay: Int) -> Machine {
   size_mb = 100 * (120 - 4 * delay)
   results = [FinishedResult { name: "precious", size_mb, cost_seconds: 1_000_000 }]
   Machine { name, mb_per_second: 100, notice_at: 0, results }
@@ -252,6 +252,18 @@ test "a result that has lost the only survivor that could take it lets another g
   ]
 
   expect lost(Scenario { machines }, seed) == ["home/checkpoint"]
+}
+
+test "a machine that's refused for a long time turns to a slower survivor" (seed: u64) {
+  results = [FinishedResult { name: "checkpoint", size_mb: 2000, cost_seconds: 9000 }]
+  machines = [
+    hog("rival", 5),
+    Machine { name: "home", mb_per_second: 100, notice_at: 0, results },
+    Machine { name: "fast", mb_per_second: 100 },
+    Machine { name: "slow", mb_per_second: 50 },
+  ]
+
+  expect lost(Scenario { machines, network: Conditions { max_delay_seconds: 5 } }, seed) == []
 }
 
 // Each leaving machine has the same shards, and there's a survivor for each. All links are alike.
