@@ -266,6 +266,55 @@ test "a machine that's refused for a long time turns to a slower survivor" (seed
   expect lost(Scenario { machines, network: Conditions { max_delay_seconds: 5 } }, seed) == []
 }
 
+// The dear result is too large for the slow survivor, and the rest need up to 80 seconds of it.
+test "what a slow survivor has room for escapes, when a rival has won the fast one" (seed: u64) {
+  var rng = random.new(seed)
+  for _ in 0..20 {
+    slow_rate = rng.between(20, 60)
+    count = rng.between(1, 3)
+    var results = List.filled_by(count, at => {
+      size_mb = slow_rate * rng.between(60, 80) / count
+      FinishedResult { name: "r{at}", size_mb, cost_seconds: rng.between(1, 1000) }
+    })
+
+    size_mb = rng.between(120 * slow_rate, 11_000)
+    results.push(FinishedResult { name: "dear", size_mb, cost_seconds: rng.between(1000, 9000) })
+    delay = rng.between(1, 2)
+    machines = [
+      hog("rival", delay),
+      Machine { name: "home", mb_per_second: 100, notice_at: 0, results },
+      Machine { name: "fast", mb_per_second: 100 },
+      Machine { name: "slow", mb_per_second: slow_rate },
+    ]
+
+    setup = Scenario { machines, network: Conditions { max_delay_seconds: delay } }
+    expect lost(setup, seed) == ["home/dear"]
+  }
+}
+
+// It may take three round trips to rule out each rival and its survivor.
+test "a result goes to an idle survivor, however many faster ones are busy" (seed: u64) {
+  var rng = random.new(seed)
+  for _ in 0..20 {
+    delay = rng.between(1, 6)
+    rivals = rng.between(1, 12 / delay)
+    slow_rate = rng.between(5, 60)
+    size_mb = rng.between(1, slow_rate * (120 - 2 * delay * (1 + 3 * rivals)))
+    results = [FinishedResult { name: "x", size_mb, cost_seconds: rng.between(0, 9000) }]
+    var machines: List<Machine> = [
+      Machine { name: "home", mb_per_second: 100, notice_at: 0, results },
+      Machine { name: "slow", mb_per_second: slow_rate },
+    ]
+
+    for at in 0..rivals {
+      machines += [hog("rival{at}", delay), Machine { name: "fast{at}", mb_per_second: 100 }]
+    }
+
+    setup = Scenario { machines, network: Conditions { max_delay_seconds: delay } }
+    expect not lost(setup, seed).has("home/x")
+  }
+}
+
 // Each leaving machine has the same shards, and there's a survivor for each. All links are alike.
 fn sharded(leavers: Int, count: Int, size_mb: Int) -> Scenario {
   results = List.filled_by(count, at => FinishedResult { name: "r{at}", size_mb, cost_seconds: 60 })
