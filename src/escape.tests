@@ -266,6 +266,19 @@ test "a machine that's refused for a long time turns to a slower survivor" (seed
   expect lost(Scenario { machines, network: Conditions { max_delay_seconds: 5 } }, seed) == []
 }
 
+// The fast survivor is free from about 112 s, and a bid for just before then is answered too late.
+test "a machine that waits for a busy survivor doesn't miss its turn" (seed: u64) {
+  results = [FinishedResult { name: "x", size_mb: 552, cost_seconds: 5420 }]
+  machines = [
+    hog("rival", 5),
+    Machine { name: "home", mb_per_second: 100, notice_at: 0, results },
+    Machine { name: "fast", mb_per_second: 100 },
+    Machine { name: "slow", mb_per_second: 7 },
+  ]
+
+  expect lost(Scenario { machines, network: Conditions { max_delay_seconds: 5 } }, seed) == []
+}
+
 // The dear result is too large for the slow survivor, and the rest need up to 80 seconds of it.
 test "what a slow survivor has room for escapes, when a rival has won the fast one" (seed: u64) {
   var rng = random.new(seed)

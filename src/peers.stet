@@ -15,13 +15,11 @@ pub fn Cluster.others(self, me: MachineId) -> List<MachineId> {
   List.filled_by(@capacities.size, at => MachineId(at)).filter(machine => machine != me)
 }
 
-// Bandwidth can come free early, so a refusal is believed for this many seconds at most.
+// Bandwidth can come free early, so a busy machine may be asked again after this many seconds.
 const refusal_lifetime = 5
 
-data Busy { spare: Int, until: Time }
-
 pub type Peers {
-  busy: Map<MachineId, Busy> = Map(),
+  refusals: Map<MachineId, Refusal> = Map(),  // its latest
   letdowns: Map<MachineId, Int> = Map(),  // silences and stalls since its last receipt or refusal
   // it has sent a grant since it last let us down or favored a rival
   obliging: Set<MachineId> = Set(),
@@ -32,8 +30,7 @@ pub fn Peers.new() -> Peers { Peers {} }
 pub fn Peers.note_grant(edit self, machine: MachineId) { @obliging.add(machine) }
 
 pub fn Peers.note_refusal(edit self, machine: MachineId, refusal: Refusal) {
-  until = min(refusal.until, refusal.bid.start + refusal_lifetime)
-  @busy[machine] = Busy { spare: refusal.spare, until }
+  @refusals[machine] = refusal
   _ = @letdowns.swap_remove(machine)
   if not refusal.is_own_doing { _ = @obliging.swap_remove(machine) }
 }
@@ -46,7 +43,13 @@ pub fn Peers.note_letdown(edit self, machine: MachineId) {
 pub fn Peers.note_receipt(edit self, machine: MachineId) { _ = @letdowns.swap_remove(machine) }
 
 // A machine that could be asked, and the bandwidth that it may have to spare.
-pub data Prospect { machine: MachineId, spare: Pace, letdowns: Int = 0, is_obliging: Bool = false }
+pub data Prospect {
+  machine: MachineId,
+  spare: Pace,
+  wait: Int = 0,  // the seconds until that comes free, if an old refusal is still true
+  letdowns: Int = 0,
+  is_obliging: Bool = false,
+}
 
 // One lost message says little. Even after three it's not ruled out, since it may be the only one.
 pub fn Prospect.seems_dead(self) -> Bool { @letdowns >= 3 }
@@ -70,12 +73,19 @@ pub fn Peers.prospects(
   staying.map(machine => {
     var spare = Pace.steady(cluster.capacity(machine))
     if taken.get(machine) is some(pace) { spare = spare.minus(pace) }
-    if @busy.get(machine) is some(busy) and start < busy.until {
-      spare = spare.at_most(Pace.steady(busy.spare))
+    is_obliging = @obliging.has(machine)
+    var wait = 0
+    if @refusals.get(machine) is some(refusal) and start < refusal.until {
+      // Asking just too early would leave us waiting for the answer when it's time to ask.
+      is_almost_over = refusal.until < start + cluster.round_trip()
+      if start < refusal.bid.start + refusal_lifetime or is_almost_over {
+        spare = spare.at_most(Pace.steady(refusal.spare))
+      } else if not is_obliging {
+        wait = refusal.until - start
+      }
     }
 
-    letdowns = @letdowns.get(machine) else 0
-    Prospect { machine, spare, letdowns, is_obliging: @obliging.has(machine) }
+    Prospect { machine, spare, wait, letdowns: @letdowns.get(machine) else 0, is_obliging }
   })
 }
 
@@ -84,12 +94,19 @@ pub fn Peers.prospects(
 // If every machine asked the quickest, they'd all be refused while the others stood idle. So each
 // estimate is stretched at random, to as much as twice its length, and again for each letdown. An
 // obliging machine is spared the luck, or rivals that had settled on one each would collide again.
-pub fn pick(prospects: [Prospect], edit rng: Rng, hope_for: fn(Prospect) -> Booking?) -> Booking? {
-  var best: Booking? = none, best_score = F64.infinity()
+// One that has said that it's busy until too late comes last, whatever the luck.
+pub fn pick(
+  prospects: [Prospect],
+  deadline: Time,
+  edit rng: Rng,
+  hope_for: fn(Prospect) -> Booking?,
+) -> Booking? {
+  var best: Booking? = none, best_score = (true, F64.infinity())
   for prospect in prospects {
     booking = hope_for(prospect) else continue
+    end = booking.until + prospect.wait
     luck = if prospect.is_obliging { 1.0 } else { 1.0 + rng.float() }
-    score = F64(booking.until - booking.start) * luck * F64(1 + prospect.letdowns)
+    score = (end > deadline, F64(end - booking.start) * luck * F64(1 + prospect.letdowns))
     if score < best_score {
       best = booking
       best_score = score

@@ -265,7 +265,7 @@ fn Sender.place_bids(
     prospects.retain(prospect => prospect.spare.first > 0)
     edit each = @hold.get(candidate.parcel.id) else panic("the candidates come from the hold")
     if each.stage is not :waiting { continue }
-    booking = peers.pick(prospects, edit @rng, prospect => {
+    booking = peers.pick(prospects, @evicted_at, edit @rng, prospect => {
       route = Route { sender: @me, receiver: prospect.machine }
       each.hope_for(route, prospect.spare.at_most(spare), start, @evicted_at)
     }) else continue

@@ -56,6 +56,27 @@ test "after a refusal it asks someone else" {
   expect sender.sent(2) == says(slow, :bid(bid_at(10, 4)))
 }
 
+// The fast survivor would take 10 seconds, and the slow one 100.
+test "it never prefers a survivor that has said that it's busy until too late" (seed: u64) {
+  var sender = Sender(me, cluster, 0, 120, [Cargo(model, 0)], random.new(seed))
+  _ = sender.sent(0)
+  sender.hear_refusal(fast, Refusal { bid: bid_at(100, 2), spare: 0, until: 111 })
+  expect sender.sent(10) == says(slow, :bid(bid_at(10, 12)))
+}
+
+test "it asks a busy survivor again from time to time, and for the second that it comes free" {
+  var sender = sender_of_model(), starts = List<Time>()
+  for now in 0..=16 {
+    for packet in sender.sent(now, leaving: [slow]).packets {
+      :bid(bid) = packet.message else panic("a sender only bids")
+      starts.push(bid.start)
+      sender.hear_refusal(fast, Refusal { bid, spare: 0, until: 18 })
+    }
+  }
+
+  expect starts == [2, 7, 12, 18]
+}
+
 test "it stops sending to a machine that's leaving, and asks someone else" {
   var sender = sender_of_model()
   _ = sender.sent(0)
