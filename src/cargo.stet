@@ -2,6 +2,7 @@
 import ./booking { Booking, Route }
 import ./pace { Pace }
 import ./plan { Candidate }
+import ./protocol { Refusal }
 import ./units { MachineId, Parcel, Seconds, Time }
 
 pub type Stage =
@@ -15,7 +16,12 @@ pub type Stage =
 // The longest partial copy that it has heard of. A transfer to that machine resumes from its end.
 pub data HeadStart { holder: MachineId, megabytes: Int }
 
-pub data Cargo { parcel: Parcel, stage: Stage, head_start: HeadStart? = none }
+pub data Cargo {
+  parcel: Parcel,
+  stage: Stage,
+  head_start: HeadStart? = none,
+  refusals: Map<MachineId, Refusal> = Map(),  // from each machine whose last answer was one
+}
 
 // How many receipts in a row can be missed before a transfer is given up.
 const patience = 4
@@ -45,6 +51,17 @@ pub fn Cargo.candidate(self) -> Candidate? {
   }
 }
 
+// Whether it has been refused, and no machine could take it in time unless a rival falls through.
+// `rates` has the most that it could be sent at, for each machine that seems to be staying.
+pub fn Cargo.is_long_shot(self, rates: [(MachineId, Int)], start: Time, deadline: Time) -> Bool {
+  if @refusals.is_empty() { return false }
+  waiting = @candidate() else return false
+  rates.all(((machine, rate)) => {
+    free_from = max(start, @refusals.get(machine)?.until else start)
+    not Pace.steady(rate).can_send(waiting.megabytes, deadline - free_from)
+  })
+}
+
 // The booking to ask for, if `pace` is enough. It asks for no more than it can use.
 pub fn Cargo.hope_for(self, route: Route, pace: Pace, start: Time, deadline: Time) -> Booking? {
   offset = if @head_start is some(ahead) and ahead.holder == route.receiver {
@@ -67,10 +84,12 @@ pub fn Cargo.compute(edit self) {
 // An answer is for the latest bid only if it has the same start.
 pub fn Cargo.hear_grant(edit self, booking: Booking) {
   if @stage is :asked(asked) and asked.start == booking.start { @stage = :granted(booking) }
+  _ = @refusals.swap_remove(booking.route.receiver)
 }
 
-pub fn Cargo.hear_refusal(edit self, start: Time) {
-  if @stage is :asked(asked) and asked.start == start { @stage = :waiting }
+pub fn Cargo.hear_refusal(edit self, from: MachineId, refusal: Refusal) {
+  if @stage is :asked(asked) and asked.start == refusal.bid.start { @stage = :waiting }
+  @refusals[from] = refusal
 }
 
 pub fn Cargo.hear_receipt(edit self, now: Time, holder: MachineId, held: Int) {

@@ -46,6 +46,11 @@ pub fn choose(candidates: [Candidate], outlook: Outlook) -> List<Candidate> {
   best
 }
 
+// The finished ones, with the most computing time for each megabyte first.
+pub fn in_bidding_order(chosen: [Candidate]) -> List<Candidate> {
+  chosen.filter(each => each.seconds_left == 0).sorted_by(each => -each.density())
+}
+
 fn total_cost(chosen: [Candidate]) -> Int { chosen.sum(each => Int(each.parcel.cost)) }
 
 // The computing time that it preserves, for each second that it takes to finish and send.

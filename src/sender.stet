@@ -62,7 +62,7 @@ pub fn Sender.hear_grant(edit self, booking: Booking) {
 pub fn Sender.hear_refusal(edit self, from: MachineId, refusal: Refusal) {
   @timetable = none
   @peers.note_refusal(from, refusal)
-  @cargo(refusal.bid.parcel.id).hear_refusal(refusal.bid.start)
+  @cargo(refusal.bid.parcel.id).hear_refusal(from, refusal)
 }
 
 pub fn Sender.hear_receipt(edit self, now: Time, from: MachineId, id: ResultId, held: Int) {
@@ -182,16 +182,23 @@ fn Sender.follow_plan(
 
   staying = cluster.others(@me).filter(machine => not leaving.has(machine))
   ours = @bookings_from(start)
-  capacities = staying.map(machine => Int(cluster.capacity(machine)))
+  rates = staying.map(machine => (machine, Int(min(@link.capacity, cluster.capacity(machine)))))
   outlook = Outlook {
     seconds: @evicted_at - start,
-    total_rate: min(@link.capacity, capacities.sum()),
-    top_rate: min(@link.capacity, capacities.max() else 0),
+    total_rate: min(@link.capacity, rates.sum(each => each.1)),
+    top_rate: rates.map(each => each.1).max() else 0,
     booked_megabytes: ours.sum(each => each.parcel.size - each.sent_before(start)),
   }
 
-  chosen = plan.choose(@hold.filter_map((_, each) => each.candidate()), outlook)
-  ready = chosen.filter(each => each.seconds_left == 0).sorted_by(each => -each.density())
+  // The plan keeps no room for a long shot, which gets only what the others leave of our link.
+  var candidates = List<Candidate>(), long_shots = List<Candidate>()
+  for _, each in @hold {
+    edit group = if each.is_long_shot(rates, start, @evicted_at) { long_shots } else { candidates }
+    if each.candidate() is some(candidate) { group.push(candidate) }
+  }
+
+  chosen = plan.choose(candidates, outlook)
+  ready = plan.in_bidding_order(chosen) + plan.in_bidding_order(plan.choose(long_shots, outlook))
   prospects = @peers.prospects(cluster, staying, ours, start)
   var spare = calendar.left_by(ours, @link.capacity, start)
   if @timetable is some(current) { spare = spare.minus(current.spare(ours, start)) }
