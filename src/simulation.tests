@@ -148,6 +148,17 @@ test "a sender sends again if the holder gets notice, and can't pass it on" (see
   expect escaped(Scenario { machines }, seed) == ["x@s"]
 }
 
+// The holder asks first, and its copy of x takes half of the survivor's link.
+test "a sender goes on to its next result while the holder passes one on" (seed: u64) {
+  machines = [
+    leaver("a", [done("x", 2500, 9000), done("y", 8000, 3600)]),
+    leaver("b", [], notice_at: 31),
+    Machine { ..late_survivor(31), mb_per_second: 200 },
+  ]
+
+  expect escaped(Scenario { machines }, seed) == ["x@s", "y@s"]
+}
+
 test "a confirmed copy is recomputed if its holder is evicted too" {
   machines = [leaver("a", [done("x", 1000, 60)]), leaver("b", [], notice_at: 200)]
   expect run(Scenario { machines }, 1, (_, _) => {})[0].fate
