@@ -3,7 +3,7 @@
 import random { Rng }
 import ./drafts { Delay, Draft, Drafts, Small, Weather, scenario_of }
 import ./generate { Recipe }
-import ./scenario { Conditions, FinishedResult, Machine, RunningTask, Scenario }
+import ./scenario { Conditions, FinishedResult, Machine, Outage, RunningTask, Scenario }
 import ./simulation
 
 fn lost(setup: Scenario, seed: u64) -> List<Text> {
@@ -326,6 +326,33 @@ test "a result goes to an idle survivor, however many faster ones are busy" (see
     setup = Scenario { machines, network: Conditions { max_delay_seconds: delay } }
     expect not lost(setup, seed).has("home/x")
   }
+}
+
+// The survivor is cut off until the holder's notice, by when the holder has all of x. Then it has
+// room for both machines, and y needs all but four round trips of the time that's left.
+test "a result that two machines hold takes the bandwidth of only one" (seed: u64) {
+  var rng = random.new(seed)
+  rate = rng.between(1, 100)
+  delay = rng.between(1, 3)
+  seconds = rng.between(5, 25)
+  notice_at = 4 * delay + seconds + rng.between(2, 6)
+  results = [
+    FinishedResult { name: "x", size_mb: rate * seconds, cost_seconds: 9000 },
+    FinishedResult {
+      name: "y",
+      size_mb: rate * (120 - notice_at - 8 * delay),
+      cost_seconds: rng.between(0, 9000),
+    },
+  ]
+
+  outages = [Outage { from: 0, until: notice_at }]
+  machines = [
+    Machine { name: "home", mb_per_second: rate, notice_at: 0, results },
+    Machine { name: "holder", mb_per_second: rate, notice_at },
+    Machine { name: "s", mb_per_second: rate * rng.between(2, 4), outages },
+  ]
+
+  expect lost(Scenario { machines, network: Conditions { max_delay_seconds: delay } }, seed) == []
 }
 
 // Each leaving machine has the same shards, and there's a survivor for each. All links are alike.
