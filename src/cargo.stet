@@ -51,12 +51,19 @@ pub fn Cargo.candidate(self) -> Candidate? {
   }
 }
 
-// Whether it has been refused, and no machine could take it in time unless a rival falls through.
+// Whether it has been refused, and won't go from here unless another transfer falls through. Either
+// another machine is sending it, or none could take it in time.
 // `rates` has the most that it could be sent at, for each machine that seems to be staying.
 pub fn Cargo.is_long_shot(self, rates: [(MachineId, Int)], start: Time, deadline: Time) -> Bool {
   if @refusals.is_empty() { return false }
   waiting = @candidate() else return false
-  rates.all(((machine, rate)) => {
+  is_on_its_way = rates.any(((machine, _)) => {
+    @refusals.get(machine) is some(refusal)
+      and refusal.obstacle is :same_result
+      and start < refusal.until
+  })
+
+  is_on_its_way or rates.all(((machine, rate)) => {
     free_from = max(start, @refusals.get(machine)?.until else start)
     not Pace.steady(rate).can_send(waiting.megabytes, deadline - free_from)
   })

@@ -130,6 +130,20 @@ test "the timeline tells of a refusal" with scenarios {
   })
 }
 
+const passed_on = `
+  {"machines": [{"name": "a", "mb_per_second": 100, "notice_at": 0,
+      "results": [{"name": "x", "size_mb": 2500, "cost_seconds": 9000}]},
+    {"name": "b", "mb_per_second": 100, "notice_at": 31},
+    {"name": "s", "mb_per_second": 200, "outages": [{"from": 0, "until": 31}]}]}
+  `
+
+test "the timeline doesn't call a survivor busy when it refuses a second copy" with scenarios {
+  with_tool(() => {
+    printed = run_command("run - --timeline", input: passed_on).stdout
+    expect printed.contains("  33s  s > a: refuses a/x, on its way here already\n")
+  })
+}
+
 const sharing = `
   {"machines": [{"name": "s", "mb_per_second": 100}, {"name": "a", "mb_per_second": 100,
     "notice_at": 0, "results": [

@@ -19,7 +19,7 @@ pub fn Cluster.others(self, me: MachineId) -> List<MachineId> {
 const refusal_lifetime = 5
 
 pub type Peers {
-  refusals: Map<MachineId, Refusal> = Map(),  // its latest
+  refusals: Map<MachineId, Refusal> = Map(),  // its latest for lack of bandwidth
   letdowns: Map<MachineId, Int> = Map(),  // silences and stalls since its last receipt or refusal
   // it has sent a grant since it last let us down or favored a rival
   obliging: Set<MachineId> = Set(),
@@ -30,9 +30,10 @@ pub fn Peers.new() -> Peers { Peers {} }
 pub fn Peers.note_grant(edit self, machine: MachineId) { @obliging.add(machine) }
 
 pub fn Peers.note_refusal(edit self, machine: MachineId, refusal: Refusal) {
-  @refusals[machine] = refusal
   _ = @letdowns.swap_remove(machine)
-  if not refusal.is_own_doing { _ = @obliging.swap_remove(machine) }
+  if refusal.obstacle is :same_result { return }
+  @refusals[machine] = refusal
+  if refusal.obstacle is :rivals { _ = @obliging.swap_remove(machine) }
 }
 
 pub fn Peers.note_letdown(edit self, machine: MachineId) {

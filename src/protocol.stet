@@ -18,12 +18,12 @@ pub type Message =
 pub data Bid { parcel: Parcel, pace: Pace, start: Time, deadline: Time }
 
 // Only the rate `spare` is free for now, and it's worth asking for more from `until` on.
-pub data Refusal {
-  bid: Bid,
-  spare: Int,
-  until: Time,
-  is_own_doing: Bool = false,  // only the bidder's own transfers are in the way
-}
+pub data Refusal { bid: Bid, spare: Int, until: Time, obstacle: Obstacle = :rivals }
+
+pub type Obstacle =
+  | rivals
+  | own_transfers  // only the bidder's own are in the way
+  | same_result    // it's on its way there already, which says nothing about the bandwidth
 
 pub data Packet { from: MachineId, to: MachineId, message: Message }
 

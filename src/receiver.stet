@@ -213,7 +213,8 @@ fn Receiver.answer(edit self, bidder: Bidder, edit out: Outbox) -> Message {
 
   // Two leaving machines can hold the same result. One copy is enough.
   if @link.bookings.first_where(each => each.parcel.id == bid.parcel.id) is some(other) {
-    return :refusal(Refusal { bid, spare: 0, until: other.until })
+    until = other.until + @max_delay  // A bid for this start is answered by the receipt.
+    return :refusal(Refusal { bid, spare: 0, until, obstacle: :same_result })
   }
 
   if @offer(bidder, @link.spare(bid.start)) is none { @make_room(bidder, edit out) }
@@ -285,12 +286,14 @@ fn Receiver.refusal(self, bidder: Bidder) -> Refusal {
   bid = bidder.bid
   ends = @link.bookings.map(booking => booking.until).filter(end => end > bid.start).sorted()
   busy = ends.partition_point(end => 2 * @link.spare(end).first < bid.pace.rate)
+  is_own_doing = @link.bookings.all(each => {
+    each.until <= bid.start or each.route.sender == bidder.machine
+  })
+
   Refusal {
     bid,
     spare: @link.spare(bid.start).rate,
     until: ends.get(busy) else bid.deadline,
-    is_own_doing: @link.bookings.all(each => {
-      each.until <= bid.start or each.route.sender == bidder.machine
-    }),
+    obstacle: if is_own_doing { :own_transfers } else { :rivals },
   }
 }

@@ -1,3 +1,4 @@
+import ./protocol { Obstacle }
 import ./units { Megabytes, ResultId, Seconds }
 
 const me = MachineId(0)
@@ -97,8 +98,8 @@ test "two machines aren't both booked to send the same result" {
   first = bidder(1, 100, 60, 10)
   second = Bidder { ..first, machine: MachineId(2) }
   var receiver = Receiver(me, 100, 1)
-  expect receiver.answers(1, [first, second], [])
-    == [:grant(first.booking(10)), :refusal(Refusal { bid: second.bid, spare: 0, until: 12 })]
+  refusal = Refusal { bid: second.bid, spare: 0, until: 13, obstacle: :same_result }
+  expect receiver.answers(1, [first, second], []) == [:grant(first.booking(10)), :refusal(refusal)]
 }
 
 // A booking of 1,000 MB that costs 600 has the whole link. Returns whether this bid displaces it.
@@ -125,9 +126,9 @@ test "a refusal says whether only the bidder's own transfers are in the way" {
   first = bidder(1, 100, 3600, 100)
   next = Bidder { ..bidder(2, 100, 60, 100), machine: MachineId(each(1, 2)) }
   var receiver = Receiver(me, 100, 1)
-  is_own_doing = next.machine == first.machine
+  obstacle: Obstacle = if next.machine == first.machine { :own_transfers } else { :rivals }
   expect receiver.answers(1, [first, next], [])[1]
-    == :refusal(Refusal { bid: next.bid, spare: 100, until: 3, is_own_doing })
+    == :refusal(Refusal { bid: next.bid, spare: 100, until: 3, obstacle })
 }
 
 test "a cancellation counts all the data that was stored in its second" {

@@ -159,6 +159,17 @@ test "a sender goes on to its next result while the holder passes one on" (seed:
   expect escaped(Scenario { machines }, seed) == ["x@s", "y@s"]
 }
 
+test "a sender doesn't ask again for a result that the holder has nearly passed on" (seed: u64) {
+  machines = [
+    leaver("a", [done("x", 500, 9000), done("y", 8800, 3600)]),
+    leaver("b", [], notice_at: 16),
+    Machine { ..late_survivor(16), mb_per_second: 200 },
+  ]
+
+  network = Conditions { max_delay_seconds: 2 }
+  expect escaped(Scenario { machines, network }, seed) == ["x@s", "y@s"]
+}
+
 test "a confirmed copy is recomputed if its holder is evicted too" {
   machines = [leaver("a", [done("x", 1000, 60)]), leaver("b", [], notice_at: 200)]
   expect run(Scenario { machines }, 1, (_, _) => {})[0].fate

@@ -53,6 +53,8 @@ fn Timeline.say(self, message: Message) -> Text? {
     :leaving => "says it's leaving"
     :bid(bid) => "bids for {wanted(bid)} for {@title(bid.parcel.id)}"
     :grant(booking) => "grants {reserved(booking)} for {@title(booking.parcel.id)}"
+    :refusal(refusal) if refusal.obstacle is :same_result =>
+      "refuses {@title(refusal.bid.parcel.id)}, on its way here already"
     :refusal(refusal) => "refuses {@title(refusal.bid.parcel.id)}, busy until {refusal.until}s"
     :receipt(id, held) => if held == @works[Int(id)].parcel.size {
       "confirms {@title(id)}"
