@@ -17,6 +17,7 @@ type Auditor {
   works: List<Work>,
   told_leaving: List<(MachineId, MachineId, Time)> = [],  // who was told, of whom, and when
   grants_heard: Map<Booking, Time> = Map(),
+  cancellations_heard: List<(Booking, Time)> = [],
   promised: List<Booking> = [],  // granted, and not canceled since
   sent: Map<(MachineId, Time), Int> = Map(),
   tasks_offered: Set<ResultId> = Set(),
@@ -128,6 +129,7 @@ fn Auditor.see_packet(edit self, now: Time, packet: Packet, arrives_at: Time?) {
     :stalled(booking, held) | :outbid(booking, held) => {
       expect held == @held(packet.from, booking.parcel.id)
       @promised.retain(other => other != booking)
+      if arrives_at is some(second) { @cancellations_heard.push((booking, second)) }
     }
     :receipt(id, held) => {
       expect held == @held(packet.from, id)
@@ -156,6 +158,7 @@ fn Auditor.see_chunk(edit self, now: Time, chunk: Chunk) {
   expect not @knows_leaving(route.sender, route.receiver, now)
 
   expect @grants_heard.get(booking) is some(heard_at) and heard_at <= booking.start <= now
+  expect not @cancellations_heard.any(heard => heard.0 == booking and heard.1 <= now)
   var could_send = 0
   for second in now..min(booking.until, @eviction(route.sender)) {
     could_send += reserved(booking, second)
@@ -238,6 +241,22 @@ test "every rule holds when data keeps coming for a booking that was outbid" (se
 
   network = Conditions { max_delay_seconds: 3, loss_percent: 10 }
   audit(Scenario { notice_seconds: 45, machines, network }, seed)
+}
+
+// The cancellation is sent a second after the grant, and may overtake it.
+test "every rule holds when a booking is outbid before it starts" (seed: u64) {
+  cheap = FinishedResult { name: "cheap", size_mb: 200, cost_seconds: 60 }
+  dear = RunningTask { name: "dear", size_mb: 200, cost_seconds: 3600, seconds_left: 1 }
+  machines = [
+    Machine { name: "a", mb_per_second: 10, notice_at: 0, results: [cheap] },
+    Machine { name: "b", mb_per_second: 10, notice_at: 0, tasks: [dear] },
+    Machine { name: "s", mb_per_second: 10 },
+  ]
+
+  audit(
+    Scenario { notice_seconds: 45, machines, network: Conditions { max_delay_seconds: 4 } },
+    seed,
+  )
 }
 
 // At 16 s, data from the first sender's canceled booking arrives just before the holder's.
