@@ -52,8 +52,8 @@ pub fn Cargo.candidate(self) -> Candidate? {
 }
 
 // Whether it has been refused, and won't go from here unless another transfer falls through. Either
-// another machine is sending it, or none could take it in time.
-// `rates` has the most that it could be sent at, for each machine that seems to be staying.
+// another machine is sending it, or no survivor could take it in time. `rates` has the most that it
+// could be sent at, for each machine that seems to be staying.
 pub fn Cargo.is_long_shot(self, rates: [(MachineId, Int)], start: Time, deadline: Time) -> Bool {
   if @refusals.is_empty() { return false }
   waiting = @candidate() else return false
