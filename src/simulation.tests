@@ -245,3 +245,27 @@ test "a sender that missed its receiver's announcement is told when more data ar
   // The data of second 10 is answered in second 11, and that answer is heard in second 12.
   expect last_data_at == 11
 }
+
+test "a transfer speeds up when its rival has finished, and leaves time for the next" {
+  machines = [
+    leaver("ada", [done("model", 5000, 36_000), done("features", 5800, 18_000)]),
+    Machine { ..leaver("bayes", [done("metrics", 500, 7200)]), mb_per_second: 50 },
+    survivor("harbor", 100),
+  ]
+
+  expect escaped(Scenario { machines }, 1) == ["model@harbor", "features@harbor", "metrics@harbor"]
+}
+
+// The survivor has 50 MB/s free until the index is done, and from then all of the sender's 90.
+test "what comes free later counts toward beating the eviction, to the last megabyte" {
+  (notice_at, delay, most) = each((2, 1, 8300), (4, 3, 8020))
+  size = each(most, most + 1)
+  machines = [
+    Machine { ..leaver("ada", [done("model", size, 28_800)], notice_at), mb_per_second: 90 },
+    leaver("bayes", [done("index", 6000, 36_000)]),
+    survivor("harbor", 150),
+  ]
+
+  saved = escaped(Scenario { machines, network: Conditions { max_delay_seconds: delay } }, 1)
+  expect saved.has("index@harbor") and saved.has("model@harbor") == (size == most)
+}
