@@ -1,11 +1,12 @@
 // Checks the rules in NOTES.md on generated scenarios. The auditor sees only what crosses the
 // network, and keeps its own books, so it shares no logic with the machines or the ledger.
+import random
 import ./booking { Booking, Chunk, Route }
 import ./drafts { Draft, Drafts, Small, Weather, scenario_of }
 import ./generate { Recipe }
 import ./ledger { Entry, Fate }
 import ./network_audit { NetworkAuditor }
-import ./protocol { Packet }
+import ./protocol { Bid, Packet }
 import ./report
 import ./report_audit
 import ./scenario { Conditions, FinishedResult, Machine, Outage, RunningTask, Scenario, Work }
@@ -70,6 +71,34 @@ fn reserved(booking: Booking, second: Time) -> Int {
   min(booking.pace.rate, left - sent)
 }
 
+fn asked(bid: Bid, second: Time) -> Int {
+  if second == bid.start { bid.pace.first } else { bid.pace.rate }
+}
+
+fn Auditor.unreserved(self, machine: MachineId, second: Time) -> Int {
+  promised = @promised.filter(each => {
+    each.route.receiver == machine and each.start <= second < each.until
+  })
+
+  @machine(machine).mb_per_second - promised.sum(each => reserved(each, second))
+}
+
+// A survivor may refuse only a second copy, a bid in whose first second it has nothing free, or one
+// that its unreserved bandwidth couldn't finish in time.
+fn Auditor.check_refusal(self, now: Time, machine: MachineId, bid: Bid) {
+  is_second_copy = @promised.any(each => {
+    each.route.receiver == machine and each.parcel.id == bid.parcel.id and each.until > now
+  })
+
+  if is_second_copy or @unreserved(machine, bid.start) == 0 { return }
+  var could_take = 0
+  for second in bid.start..bid.deadline {
+    could_take += min(asked(bid, second), @unreserved(machine, second))
+  }
+
+  expect could_take < bid.parcel.size - @held(machine, bid.parcel.id)
+}
+
 fn Auditor.see(edit self, now: Time, event: Event) {
   match event {
     :posted(packet, arrives_at) => @see_packet(now, packet, arrives_at)
@@ -108,9 +137,11 @@ fn Auditor.see_packet(edit self, now: Time, packet: Packet, arrives_at: Time?) {
   }
 
   match packet.message {
-    :leaving | :refusal(_) => {}
+    :leaving => {}
+    :refusal(refusal) => @check_refusal(now, packet.from, refusal.bid)
     :bid(bid) => {
       expect not @knows_leaving(packet.from, packet.to, now)
+      expect bid.deadline == @eviction(packet.from)
       expect bid.parcel == @works[Int(bid.parcel.id)].parcel
       @check_possession(now, packet.from, bid.parcel.id)
     }
@@ -118,13 +149,7 @@ fn Auditor.see_packet(edit self, now: Time, packet: Packet, arrives_at: Time?) {
       expect booking.route == Route { sender: packet.to, receiver: packet.from }
       if arrives_at is some(second) { @grants_heard[booking] = second }
       @promised.push(booking)
-      for second in booking.start..booking.until {
-        promised = @promised.filter(other => {
-          other.route.receiver == packet.from and other.start <= second < other.until
-        })
-
-        expect promised.sum(other => reserved(other, second)) <= @machine(packet.from).mb_per_second
-      }
+      for second in booking.start..booking.until { expect @unreserved(packet.from, second) >= 0 }
     }
     :stalled(booking, held) | :outbid(booking, held) => {
       expect held == @held(packet.from, booking.parcel.id)
@@ -282,4 +307,25 @@ test "every rule holds at a real size, with notices that come one after another"
   seed = u64(each(1..=3))
   recipe = Recipe { leaving: 5, staying: 2, spread: 150, loss: 15, stalls: 3, delay: 2, seed }
   audit(generate.from(recipe), seed)
+}
+
+// Their links differ and they ask for more than there is, so the survivors' bandwidth is in pieces.
+test "every rule holds when machines of mixed speeds crowd the survivors" (seed: u64) {
+  var rng = random.new(seed)
+  var machines = List.filled_by(rng.between(1, 2), at => {
+    Machine { name: "s{at}", mb_per_second: rng.between(8, 20) }
+  })
+
+  for number in 0..rng.between(2, 5) {
+    results = List.filled_by(rng.between(1, 4), at => {
+      size_mb = rng.between(1, 200)
+      FinishedResult { name: "r{at}", size_mb, cost_seconds: rng.between(0, 999) }
+    })
+
+    mb_per_second = rng.between(2, 15)
+    machines.push(Machine { name: "m{number}", mb_per_second, notice_at: rng.below(9), results })
+  }
+
+  network = Conditions { max_delay_seconds: rng.between(1, 3), loss_percent: 10 * rng.below(3) }
+  audit(Scenario { notice_seconds: 40, machines, network }, seed)
 }

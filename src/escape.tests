@@ -355,6 +355,58 @@ test "a result that two machines hold takes the bandwidth of only one" (seed: u6
   expect lost(Scenario { machines, network: Conditions { max_delay_seconds: delay } }, seed) == []
 }
 
+// The rival is faster than the machine, so it asks the survivor, and it's too dear to be outbid.
+test "a result escapes if what a rival leaves of a survivor would carry it" (seed: u64) {
+  var rng = random.new(seed)
+  rate = rng.between(2, 100)
+  rival_rate = rate + rng.between(1, 50)
+  left_over = rng.between(1, rate - 1)
+  delay = rng.between(1, 4)
+  notice_at = delay + rng.between(1, 5)
+  rival_size = rng.between(20 * rival_rate, 100 * rival_rate)
+  var most = 0
+  for second in notice_at..notice_at + 120 - 2 * delay {
+    taken = (rival_size - rival_rate * second).clamp(0, rival_rate)
+    most += min(rate, rival_rate + left_over - taken)
+  }
+
+  size_mb = each(most, most + 1)
+  results = [FinishedResult { name: "x", size_mb, cost_seconds: 60 }]
+  theirs = [FinishedResult { name: "x", size_mb: rival_size, cost_seconds: 9000 }]
+  machines = [
+    Machine { name: "home", mb_per_second: rate, notice_at, results },
+    Machine { name: "rival", mb_per_second: rival_rate, notice_at: 0, results: theirs },
+    Machine { name: "s", mb_per_second: rival_rate + left_over },
+  ]
+
+  setup = Scenario { machines, network: Conditions { max_delay_seconds: delay } }
+  expect lost(setup, seed).is_empty() == (size_mb == most)
+}
+
+// Each survivor takes more than half of the machine's link, and neither has room for both results.
+test "a result escapes if what another leaves of their own link would carry it" (seed: u64) {
+  var rng = random.new(seed)
+  survivor_rate = rng.between(2, 100)
+  left_over = rng.between(1, survivor_rate - 1)
+  delay = rng.between(1, 4)
+  seconds = rng.between(1, 60)
+  most = left_over * seconds + survivor_rate * (120 - 2 * delay - seconds)
+  size_mb = each(most, most + 1)
+  results = [
+    FinishedResult { name: "first", size_mb: survivor_rate * seconds, cost_seconds: 9000 },
+    FinishedResult { name: "second", size_mb, cost_seconds: 60 },
+  ]
+
+  machines = [
+    Machine { name: "home", mb_per_second: survivor_rate + left_over, notice_at: 0, results },
+    Machine { name: "s", mb_per_second: survivor_rate },
+    Machine { name: "t", mb_per_second: survivor_rate },
+  ]
+
+  setup = Scenario { machines, network: Conditions { max_delay_seconds: delay } }
+  expect lost(setup, seed).is_empty() == (size_mb == most)
+}
+
 // Each leaving machine has the same shards, and there's a survivor for each. All links are alike.
 fn sharded(leavers: Int, count: Int, size_mb: Int) -> Scenario {
   results = List.filled_by(count, at => FinishedResult { name: "r{at}", size_mb, cost_seconds: 60 })
