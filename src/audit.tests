@@ -6,6 +6,7 @@ import ./drafts { Draft, Drafts, Small, Weather, scenario_of }
 import ./generate { Recipe }
 import ./ledger { Entry, Fate }
 import ./network_audit { NetworkAuditor }
+import ./pace { Pace }
 import ./protocol { Bid, Packet }
 import ./report
 import ./report_audit
@@ -63,17 +64,11 @@ fn Auditor.has_all(self, holder: MachineId, id: ResultId) -> Bool {
   @held(holder, id) == @works[Int(id)].parcel.size
 }
 
-// In each of its seconds, a grant reserves what its pace allows of what's still to be sent.
-fn reserved(booking: Booking, second: Time) -> Int {
-  left = booking.parcel.size - booking.offset
-  if second == booking.start { return min(booking.pace.first, left) }
-  sent = booking.pace.first + booking.pace.rate * (second - booking.start - 1)
-  min(booking.pace.rate, left - sent)
+fn rate_in(pace: Pace, second: Time) -> Int {
+  pace.steps.last_where(step => step.from <= second)?.rate else pace.initial
 }
 
-fn asked(bid: Bid, second: Time) -> Int {
-  if second == bid.start { bid.pace.first } else { bid.pace.rate }
-}
+fn reserved(booking: Booking, second: Time) -> Int { rate_in(booking.pace, second) }
 
 fn Auditor.unreserved(self, machine: MachineId, second: Time) -> Int {
   promised = @promised.filter(each => {
@@ -93,7 +88,7 @@ fn Auditor.check_refusal(self, now: Time, machine: MachineId, bid: Bid) {
   if is_second_copy or @unreserved(machine, bid.start) == 0 { return }
   var could_take = 0
   for second in bid.start..bid.deadline {
-    could_take += min(asked(bid, second), @unreserved(machine, second))
+    could_take += min(rate_in(bid.pace, second), @unreserved(machine, second))
   }
 
   expect could_take < bid.parcel.size - @held(machine, bid.parcel.id)
@@ -149,7 +144,14 @@ fn Auditor.see_packet(edit self, now: Time, packet: Packet, arrives_at: Time?) {
       expect booking.route == Route { sender: packet.to, receiver: packet.from }
       if arrives_at is some(second) { @grants_heard[booking] = second }
       @promised.push(booking)
-      for second in booking.start..booking.until { expect @unreserved(packet.from, second) >= 0 }
+      var megabytes = booking.offset
+      for second in booking.start..booking.until {
+        expect @unreserved(packet.from, second) >= 0
+        megabytes += reserved(booking, second)
+      }
+
+      // It reserves just enough for the rest of the result.
+      expect megabytes == booking.parcel.size
     }
     :stalled(booking, held) | :outbid(booking, held) => {
       expect held == @held(packet.from, booking.parcel.id)

@@ -3,32 +3,33 @@ import ./booking { Booking, Chunk }
 import ./pace { Pace }
 import ./units { Rate, Time }
 
-pub type Calendar { pub readonly capacity: Rate, pub readonly bookings: List<Booking> = [] }
+pub type Calendar {
+  pub readonly capacity: Rate,
+  pub readonly bookings: List<Booking> = [],
+  pub readonly spare: Pace,
+}
   // The link is never overbooked.
   claim every second: Int { @bookings.sum(each => each.reserved_in(second)) <= @capacity }
 
-pub fn Calendar.new(capacity: Rate) -> Calendar { Calendar { capacity } }
+pub fn Calendar.new(capacity: Rate) -> Calendar {
+  Calendar { capacity, spare: Pace.steady(capacity) }
+}
 
-pub fn Calendar.spare(self, start: Time) -> Pace { left_by(@bookings, @capacity, start) }
-
-// What these bookings leave of a link in the second `start`, and in every one after it. Machines
-// book in order of starting time, so no more than that rate is free in the very next second.
-pub fn left_by(bookings: [Booking], capacity: Int, start: Time) -> Pace {
-  claim result.first == capacity - bookings.sum(each => each.pace_from(start).first)
-  claim result.rate == capacity - bookings.sum(each => each.pace_from(start).rate)
-
+// What these bookings leave of a link.
+pub fn left_by(bookings: [Booking], capacity: Size) -> Pace {
   var left = Pace.steady(capacity)
-  for each in bookings { left = left.minus(each.pace_from(start)) }
+  for each in bookings { left = left.minus(each.pace) }
   left
 }
 
 // Adds the booking if there's room for it, and returns whether there was.
 pub fn Calendar.book(edit self, booking: Booking) -> Bool {
-  claim result == (old self).spare(booking.start).covers(booking.pace_from(booking.start))
+  claim result == (old @spare).covers(booking.pace)
   claim @bookings == if result { old @bookings + [booking] } else { old @bookings }
 
-  if not @spare(booking.start).covers(booking.pace_from(booking.start)) { return false }
+  if not @spare.covers(booking.pace) { return false }
   @bookings.push(booking)
+  @spare = @spare.minus(booking.pace)
   true
 }
 
@@ -43,6 +44,7 @@ pub fn Calendar.release(edit self, matches: fn(Booking) -> Bool) -> ignorable Li
 
   released = @bookings.filter(matches)
   @bookings.retain(each => not matches(each))
+  for each in released { @spare = @spare.plus(each.pace) }
   released
 }
 

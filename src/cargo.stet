@@ -2,7 +2,7 @@
 import ./booking { Booking, Route }
 import ./pace { Pace }
 import ./plan { Candidate }
-import ./protocol { Refusal }
+import ./protocol { Bid, Refusal }
 import ./units { MachineId, Parcel, Seconds, Time }
 
 pub type Stage =
@@ -65,21 +65,24 @@ pub fn Cargo.is_long_shot(self, rates: [(MachineId, Int)], start: Time, deadline
 
   is_on_its_way or rates.all(((machine, rate)) => {
     free_from = max(start, @refusals.get(machine)?.until else start)
-    not Pace.steady(rate).can_send(waiting.megabytes, deadline - free_from)
+    rate * (deadline - free_from) < waiting.megabytes
   })
 }
 
-// The booking to ask for, if `pace` is enough. It asks for no more than it can use.
-pub fn Cargo.hope_for(self, route: Route, pace: Pace, start: Time, deadline: Time) -> Booking? {
-  offset = if @head_start is some(ahead) and ahead.holder == route.receiver {
-    ahead.megabytes
-  } else {
-    0
-  }
+// How much of it that machine is known to have.
+pub fn Cargo.offset_at(self, machine: MachineId) -> Int {
+  if @head_start is some(ahead) and ahead.holder == machine { ahead.megabytes } else { 0 }
+}
 
-  left = @parcel.size - offset
-  if not pace.can_send(left, deadline - start) { return none }
-  Booking(@parcel, route, offset, pace.at_most(Pace.steady(left)), start)
+// The bid for a pace that's enough, and the booking that it hopes for. It asks for no more than it
+// can use in a second, but asks up to the deadline, in case the grant is slower.
+pub fn Cargo.bid(self, route: Route, spare: Pace, start: Time, deadline: Time) -> (Bid, Booking) {
+  offset = @offset_at(route.receiver)
+  usable = spare.at_most(Pace.steady(@parcel.size - offset))
+  pace = usable.since(start, usable.at(start))
+  booking = Booking.within(@parcel, route, offset, pace, spare, start, deadline)
+    else panic("a machine bids only for a pace that's enough")
+  (Bid { parcel: @parcel, pace, start, deadline }, booking)
 }
 
 // Gives a task one second on the processor.
@@ -127,6 +130,15 @@ pub fn Cargo.avoid(edit self, leaving: Set<MachineId>) {
   if @head_start is some(ahead) and leaving.has(ahead.holder) { @head_start = none }
   destination = if @stage is :confirmed(holder) { holder } else { @booking()?.route.receiver }
   if destination is some(machine) and leaving.has(machine) { @stage = :waiting }
+}
+
+// No receipts are due while a transfer is paused, so those seconds don't count as silence.
+pub fn Cargo.allow_for_pause(edit self, now: Time) {
+  if @stage is :sending(booking, heard_at)
+      and now < booking.until
+      and booking.reserved_in(now) == 0 {
+    @stage = :sending(booking, heard_at + 1)
+  }
 }
 
 // The machine that it should have heard from by now, and hasn't.

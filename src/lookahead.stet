@@ -1,5 +1,5 @@
-// Bids go in order of computing time per megabyte, and a transfer keeps its pace to the end. So a
-// cheap one that's slow can be in the way of a costly one, though the plan has room for both.
+// Bids go in order of computing time per megabyte, and a grant isn't slowed to fit another in. So a
+// cheap transfer that's slow can be in the way of a costly one, though the plan has room for both.
 import ./booking { Booking }
 import ./calendar
 import ./peers { Cluster }
@@ -15,25 +15,20 @@ pub data Lookahead {
   staying: [MachineId],
   start: Time,
   deadline: Time,
-  chance: Time? = none,  // a second in which the dearest is known to be able to start
 }
 
 // Counts the booking as made, unless it would cost the dearest result its last chance.
 pub fn Lookahead.admit(edit self, booking: Booking) -> Bool {
-  if @dearest is some(dearest) and @chance is none { @chance = @find_chance(dearest) }
-  if @chance is none or @dearest?.parcel.id == booking.parcel.id { @dearest = none }
-  (some(dearest), some(chance)) = (@dearest, @chance) else return true
-
-  @ours.push(booking)
-  if booking.until <= chance { return true }
-  later_chance = @find_chance(dearest)
-  if later_chance is none and booking.parcel.cost < dearest.parcel.cost {
-    _ = @ours.pop()
-    return false
+  dearest = copy @dearest else return true
+  if dearest.parcel.id == booking.parcel.id or not @could_finish(dearest) {
+    @dearest = none
+    return true
   }
 
-  @chance = later_chance
-  true
+  @ours.push(booking)
+  if booking.parcel.cost >= dearest.parcel.cost or @could_finish(dearest) { return true }
+  _ = @ours.pop()
+  false
 }
 
 // The task to run in this second. That's the one that the plan puts first, unless the dearest is a
@@ -42,24 +37,18 @@ pub fn Lookahead.task_to_run(self, planned: Candidate) -> Candidate {
   dearest = @dearest else return planned
   if dearest.seconds_left == 0 or dearest.parcel.cost <= planned.parcel.cost { return planned }
   delayed = Candidate { ..dearest, seconds_left: dearest.seconds_left + 1 }
-  is_urgent = @find_chance(delayed) is none and @find_chance(dearest) is not none
+  is_urgent = not @could_finish(delayed) and @could_finish(dearest)
   if is_urgent { dearest } else { planned }
 }
 
-// It could start as soon as it's ready, or as one of our transfers ends. This finds the latest.
-fn Lookahead.find_chance(self, candidate: Candidate) -> Time? {
+// Whether what our transfers leave would carry it to some machine, once it's ready.
+fn Lookahead.could_finish(self, candidate: Candidate) -> Bool {
   ready = @start + candidate.seconds_left
-  starts = Set.of(@ours.map(each => max(each.until, ready)) + [ready]).keys().sorted()
-  starts.last_where(start => @could_start(candidate, start))
-}
-
-fn Lookahead.could_start(self, candidate: Candidate, start: Time) -> Bool {
-  seconds = @deadline - start
-  own = calendar.left_by(@ours, @capacity, start)
-  if not own.can_send(candidate.megabytes, seconds) { return false }
-  going = @ours.filter(each => each.until > start).group_by(each => each.route.receiver)
+  own = calendar.left_by(@ours, @capacity)
+  if own.megabytes_in(ready, @deadline) < candidate.megabytes { return false }
+  going = @ours.group_by(each => each.route.receiver)
   @staying.any(machine => {
-    theirs = calendar.left_by(going.get(machine) else [], @cluster.capacity(machine), start)
-    own.at_most(theirs).can_send(candidate.megabytes, seconds)
+    theirs = calendar.left_by(going.get(machine) else [], @cluster.capacity(machine))
+    own.end_of(theirs, candidate.megabytes, ready, @deadline) is not none
   })
 }

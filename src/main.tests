@@ -165,3 +165,22 @@ test "the timeline tells how much a grant reserves in each second" with scenario
       """
   })
 }
+
+const rising = `
+  {"machines": [{"name": "s", "mb_per_second": 100},
+    {"name": "a", "mb_per_second": 100, "notice_at": 3,
+      "results": [{"name": "model", "size_mb": 5000, "cost_seconds": 3600}]},
+    {"name": "b", "mb_per_second": 50, "notice_at": 0, "outages": [{"from": 0, "until": 1}],
+      "results": [{"name": "x", "size_mb": 500, "cost_seconds": 7200}]},
+    {"name": "c", "mb_per_second": 20, "notice_at": 0,
+      "results": [{"name": "y", "size_mb": 610, "cost_seconds": 7200}]}]}
+  `
+
+test "the timeline lists each step of a grant that rises" with scenarios {
+  with_tool(() => {
+    lines = run_command("run - --timeline", input: rising).stdout.lines()
+    expect lines.filter(line => line.contains("s > a: grants")).join("\n")
+      == "   4s  s > a: grants 30 MB/s from 5s to 14s, 80 MB/s from 14s to 34s, "
+        + "90 MB/s from 34s to 35s, 100 MB/s from 35s to 65s, 40 MB/s from 65s to 66s for a/model"
+  })
+}

@@ -1,5 +1,5 @@
 // The audit checks that each loss has a cause. These check how often luck causes one.
-import ./booking { Booking }
+import ./booking { booking_of }
 import ./pace { Pace }
 import ./scenario { Machine }
 import ./units { Parcel, ResultId }
@@ -7,7 +7,7 @@ import ./units { Parcel, ResultId }
 const route = Route { sender: MachineId(0), receiver: MachineId(1) }
 const hello = Packet { from: route.sender, to: route.receiver, message: :leaving }
 const parcel = Parcel { id: ResultId(0), size: 1, cost: 1 }
-const piece = Chunk { booking: Booking(parcel, route, 0, Pace.steady(1), 0), from: 0, to: 1 }
+const piece = Chunk { booking: booking_of(parcel, route, 0, Pace.steady(1), 0), from: 0, to: 1 }
 
 fn wire_with(
   network: Conditions,

@@ -1,6 +1,7 @@
 // What a leaving machine believes about the others' bandwidth, and whom it asks for some.
 import random { Rng }
 import ./booking { Booking }
+import ./calendar
 import ./pace { Pace }
 import ./protocol { Refusal }
 import ./units { MachineId, PositiveSeconds, Rate, Time }
@@ -65,15 +66,9 @@ pub fn Peers.prospects(
 ) -> List<Prospect> {
   claim every prospect in result { staying.has(prospect.machine) }
 
-  var taken = Map<MachineId, Pace>()
-  for each in ours {
-    edit pace = taken.get_or_insert(each.route.receiver, Pace.steady(0))
-    pace = pace.plus(each.pace_from(start))
-  }
-
+  going = ours.group_by(each => each.route.receiver)
   staying.map(machine => {
-    var spare = Pace.steady(cluster.capacity(machine))
-    if taken.get(machine) is some(pace) { spare = spare.minus(pace) }
+    var spare = calendar.left_by(going.get(machine) else [], cluster.capacity(machine))
     is_obliging = @obliging.has(machine)
     var wait = 0
     if @refusals.get(machine) is some(refusal) and start < refusal.until {
@@ -90,7 +85,8 @@ pub fn Peers.prospects(
   })
 }
 
-// Returns the booking to bid for. `hope_for` gives none for a prospect that's too slow.
+// Returns the position of the one to ask. `end_with` says when a prospect would have the whole
+// result, or gives none if it's too slow.
 //
 // If every machine asked the quickest, they'd all be refused while the others stood idle. So each
 // estimate is stretched at random, to as much as twice its length, and again for each letdown. An
@@ -98,18 +94,19 @@ pub fn Peers.prospects(
 // One that has said that it's busy until too late comes last, whatever the luck.
 pub fn pick(
   prospects: [Prospect],
+  start: Time,
   deadline: Time,
   edit rng: Rng,
-  hope_for: fn(Prospect) -> Booking?,
-) -> Booking? {
-  var best: Booking? = none, best_score = (true, F64.infinity())
-  for prospect in prospects {
-    booking = hope_for(prospect) else continue
-    end = booking.until + prospect.wait
+  end_with: fn(Prospect) -> Time?,
+) -> Int? {
+  var best: Int? = none, best_score = (true, F64.infinity())
+  for at, prospect in prospects {
+    unhindered = end_with(prospect) else continue
+    end = unhindered + prospect.wait
     luck = if prospect.is_obliging { 1.0 } else { 1.0 + rng.float() }
-    score = (end > deadline, F64(end - booking.start) * luck * F64(1 + prospect.letdowns))
+    score = (end > deadline, F64(end - start) * luck * F64(1 + prospect.letdowns))
     if score < best_score {
-      best = booking
+      best = at
       best_score = score
     }
   }

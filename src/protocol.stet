@@ -8,7 +8,7 @@ import ./units { MachineId, Parcel, ResultId, Time }
 pub type Message =
   | leaving  // the sender has had its notice, and takes no more data
   | bid(Bid)
-  | grant(Booking)  // may be slower than the bid asked for, but ends by its deadline
+  | grant(Booking)  // may be slower than the bid asked for in any second, but ends by its deadline
   | refusal(Refusal)
   | receipt(ResultId, held: Int)  // confirms the result, once `held` is its whole size
   | stalled(Booking, held: Int)   // the booking's data didn't come, so it has been canceled
@@ -18,7 +18,7 @@ pub type Message =
 pub data Bid { parcel: Parcel, pace: Pace, start: Time, deadline: Time }
 
 // Only the rate `spare` is free for now, and it's worth asking for more from `until` on.
-pub data Refusal { bid: Bid, spare: Int, until: Time, obstacle: Obstacle = :rivals }
+pub data Refusal { bid: Bid, spare: Size, until: Time, obstacle: Obstacle = :rivals }
 
 pub type Obstacle =
   | rivals

@@ -179,17 +179,6 @@ fn Receiver.auction(edit self, start: Time, edit out: Outbox) {
   for bidder in contenders { out.send(bidder.machine, @answer(bidder, edit out)) }
 }
 
-spec fn Receiver.has_room_for(self, bid: Bid) -> Bool {
-  first = min(bid.pace.first, @link.spare(bid.start).first)
-  rate = min(bid.pace.rate, @link.spare(bid.start).rate)
-  megabytes_left = bid.parcel.size - @shelf.held(bid.parcel.id)
-  first > 0
-    and rate >= 0
-    and bid.start < bid.deadline
-    and first + rate * (bid.deadline - bid.start - 1) >= megabytes_left
-    and every booking in @link.bookings { booking.parcel.id != bid.parcel.id }
-}
-
 fn Receiver.answer(edit self, bidder: Bidder, edit out: Outbox) -> Message {
   claim (old out.packets).is_prefix_of(out.packets)
   claim every packet in out.packets {
@@ -206,9 +195,6 @@ fn Receiver.answer(edit self, bidder: Bidder, edit out: Outbox) -> Message {
     else => result is :refusal(_)
   }
 
-  // A bid that could finish at the spare pace is granted, unless its result is on its way already.
-  claim if old @has_room_for(bidder.bid) { result is :grant(_) }
-
   bid = bidder.bid
 
   // Two leaving machines can hold the same result. One copy is enough.
@@ -217,10 +203,8 @@ fn Receiver.answer(edit self, bidder: Bidder, edit out: Outbox) -> Message {
     return :refusal(Refusal { bid, spare: 0, until, obstacle: :same_result })
   }
 
-  if @offer(bidder, @link.spare(bid.start)) is none { @make_room(bidder, edit out) }
-  if @offer(bidder, @link.spare(bid.start)) is some(booking) and @link.book(booking) {
-    return :grant(booking)
-  }
+  if @offer(bidder, @link.spare) is none { @make_room(bidder, edit out) }
+  if @offer(bidder, @link.spare) is some(booking) and @link.book(booking) { return :grant(booking) }
 
   :refusal(@refusal(bidder))
 }
@@ -241,16 +225,21 @@ fn Receiver.make_room(edit self, bidder: Bidder, edit out: Outbox) {
   weaker = @link.bookings.filter(
     each => each.until > bid.start and @density(each.parcel) < @density(bid.parcel)
   )
-  var losers = List<Booking>(), spare = @link.spare(bid.start), cost = 0
+  quickest = @offer(bidder, Pace.steady(@link.capacity)) else return
+  var losers = List<Booking>(), spare = copy @link.spare, cost = 0
   for each in weaker.sorted_by(each => @density(each.parcel)) {
-    if spare.covers(bid.pace) { break }
+    if spare.covers(quickest.pace) { break }
     if cost + each.parcel.cost >= bid.parcel.cost { continue }
+    if not each.uses_any(bid.pace.minus(spare), bid.start) { continue }
     losers.push(each)
-    spare = spare.plus(each.pace_from(bid.start))
+    spare = spare.plus(each.pace)
     cost += each.parcel.cost
   }
 
-  if @offer(bidder, spare) is none { return }
+  // One that's paused until the winner has finished isn't in its way.
+  winner = @offer(bidder, spare) else return
+  shortfall = winner.pace.minus(@link.spare)
+  losers.retain(each => each.uses_any(shortfall, bid.start))
   outbid = @link.release(each => losers.has(each))
   for at, each in outbid {
     invariant every done in outbid[..at] { cancels(out.packets, done) }
@@ -264,36 +253,29 @@ fn Receiver.density(self, parcel: Parcel) -> F64 {
   parcel.density(parcel.size - @shelf.held(parcel.id))
 }
 
-// The best booking that `spare` allows, unless it would be too slow.
+// The best booking that `spare` allows, unless it would be too slow. A bid that wants to start when
+// nothing is free gets none, since it may do better elsewhere than in a queue here.
 fn Receiver.offer(self, bidder: Bidder, spare: Pace) -> Booking? {
-  claim if result is some(booking) {
-    booking.until <= bidder.bid.deadline and bidder.bid.pace.at_most(spare).covers(booking.pace)
-  }
-
-  spec megabytes_left = bidder.bid.parcel.size - @shelf.held(bidder.bid.parcel.id)
-  spec seconds = bidder.bid.deadline - bidder.bid.start
-  claim (result is not none) == bidder.bid.pace.at_most(spare).can_send(megabytes_left, seconds)
-
   bid = bidder.bid
+  if spare.at(bid.start) == 0 and bid.pace.at(bid.start) > 0 { return none }
+  route = Route { sender: bidder.machine, receiver: @me }
   held = @shelf.held(bid.parcel.id)
-  pace = bid.pace.at_most(spare)
-  if not pace.can_send(bid.parcel.size - held, bid.deadline - bid.start) { return none }
-  Booking(bid.parcel, Route { sender: bidder.machine, receiver: @me }, held, pace, bid.start)
+  Booking.within(bid.parcel, route, held, bid.pace, spare, bid.start, bid.deadline)
 }
 
-// Tells the bidder to come back when half of the rate that it wants will be free.
+// Tells the bidder to come back when more will be free.
 fn Receiver.refusal(self, bidder: Bidder) -> Refusal {
   bid = bidder.bid
-  ends = @link.bookings.map(booking => booking.until).filter(end => end > bid.start).sorted()
-  busy = ends.partition_point(end => 2 * @link.spare(end).first < bid.pace.rate)
+  spare = @link.spare.at(bid.start)
+  rise = @link.spare.steps.first_where(step => step.from > bid.start and step.rate > spare)
   is_own_doing = @link.bookings.all(each => {
     each.until <= bid.start or each.route.sender == bidder.machine
   })
 
   Refusal {
     bid,
-    spare: @link.spare(bid.start).rate,
-    until: ends.get(busy) else bid.deadline,
+    spare,
+    until: rise?.from else bid.deadline,
     obstacle: if is_own_doing { :own_transfers } else { :rivals },
   }
 }

@@ -1,3 +1,4 @@
+import ./booking { booking_of, pace_of }
 import ./protocol { Obstacle }
 import ./units { Megabytes, ResultId, Seconds }
 
@@ -13,13 +14,22 @@ fn bidder(number: Int, size: Megabytes, cost: Seconds, rate: Rate, start: Time =
 }
 
 fn Bidder.booking(self, rate: Rate, offset: Int = 0) -> Booking {
-  Booking(
+  booking_of(
     @bid.parcel,
     Route { sender: @machine, receiver: me },
     offset,
     Pace.steady(rate),
     @bid.start,
   )
+}
+
+fn Bidder.asking(self, rates: [Int]) -> Bidder {
+  Bidder { ..self, bid: Bid { ..@bid, pace: pace_of(rates, @bid.start) } }
+}
+
+fn Bidder.booking_at(self, rates: [Int]) -> Booking {
+  route = Route { sender: @machine, receiver: me }
+  booking_of(@bid.parcel, route, 0, pace_of(rates, @bid.start), @bid.start)
 }
 
 // Runs one second, and returns what the receiver says in it.
@@ -40,16 +50,51 @@ test "the most computing time for each megabyte wins, whoever asked first" {
     == [:grant(dear.booking(100)), :refusal(Refusal { bid: cheap.bid, spare: 0, until: 12 })]
 }
 
+// The first leaves 10 MB/s for ten seconds, and then all 100 for 108.
 test "what's left over is offered only to a bid that could finish with it" {
   first = bidder(1, 900, 3600, 90)
-  too_large = bidder(2, 1181, 600, 100)
-  just_fits = bidder(3, 1180, 60, 100)
+  too_large = bidder(2, 10_901, 600, 100)
+  just_fits = bidder(3, 10_900, 60, 100)
   var receiver = Receiver(me, 100, 1)
   expect receiver.answers(1, [first, too_large, just_fits], []) == [
     :grant(first.booking(90)),
     :refusal(Refusal { bid: too_large.bid, spare: 10, until: 12 }),
-    :grant(just_fits.booking(10)),
+    :grant(just_fits.booking_at(List.filled(10, 10) + [100])),
   ]
+}
+
+test "a grant rises in as many steps as there are rivals, up to what's asked" {
+  rivals = [bidder(1, 30, 900, 30), bidder(2, 50, 900, 25), bidder(3, 70, 900, 20)]
+  last = bidder(4, 1000, 60, 95)
+  var receiver = Receiver(me, 100, 1)
+  expect receiver.answers(1, rivals + [last], [])[3]
+    == :grant(last.booking_at([25, 55, 80, 90, 95]))
+}
+
+test "a grant pauses while an earlier one has the whole link" {
+  first = bidder(1, 260, 900, 100).asking([30, 30, 100])
+  next = bidder(2, 300, 60, 100)
+  booking = next.booking_at([70, 70, 0, 0, 100])
+  var receiver = Receiver(me, 100, 1)
+  expect receiver.answers(1, [first, next], [])
+    == [:grant(first.booking_at([30, 30, 100])), :grant(booking)]
+
+  // It isn't taken for stalled.
+  for now in 3..=8 {
+    _ = receiver.answers(now, [], receiver.link.chunks_at(now - 1))
+  }
+
+  expect receiver.shelf.held(ResultId(2)) == 300
+}
+
+test "a transfer that's paused until the bid has finished isn't outbid" {
+  paused = bidder(1, 110, 1, 100).asking([10, 0, 0, 0, 0, 100])
+  in_the_way = bidder(2, 390, 2, 100)
+  dear = bidder(3, 200, 3600, 100, start: 3)
+  var receiver = Receiver(me, 100, 1)
+  _ = receiver.answers(1, [paused, in_the_way], [])
+  expect receiver.answers(2, [dear], [])
+    == [:outbid(in_the_way.booking_at([90, 100]), 0), :grant(dear.booking(100))]
 }
 
 test "a whole copy is confirmed, and a second bid for it gets the receipt again" {
@@ -128,7 +173,7 @@ test "a refusal says whether only the bidder's own transfers are in the way" {
   var receiver = Receiver(me, 100, 1)
   obstacle: Obstacle = if next.machine == first.machine { :own_transfers } else { :rivals }
   expect receiver.answers(1, [first, next], [])[1]
-    == :refusal(Refusal { bid: next.bid, spare: 100, until: 3, obstacle })
+    == :refusal(Refusal { bid: next.bid, spare: 0, until: 3, obstacle })
 }
 
 test "a cancellation counts all the data that was stored in its second" {

@@ -7,7 +7,7 @@ import ./lookahead { Lookahead }
 import ./pace { Pace }
 import ./peers { Cluster, Peers, Prospect }
 import ./plan { Candidate, Outlook }
-import ./protocol { Bid, Outbox, Packet, Refusal }
+import ./protocol { Outbox, Packet, Refusal }
 import ./timetable { Timetable }
 import ./units { MachineId, ResultId, Time }
 
@@ -140,6 +140,7 @@ fn Sender.revise(edit self, now: Time, cluster: Cluster, leaving: Set<MachineId>
 
   for _, edit each in @hold {
     each.avoid(leaving)
+    each.allow_for_pause(now)
     if each.silent_machine(now, cluster.max_delay) is some(machine) {
       each.stage = :waiting
       @peers.note_letdown(machine)
@@ -200,8 +201,11 @@ fn Sender.follow_plan(
   chosen = plan.choose(candidates, outlook)
   ready = plan.in_bidding_order(chosen) + plan.in_bidding_order(plan.choose(long_shots, outlook))
   prospects = @peers.prospects(cluster, staying, ours, start)
-  var spare = calendar.left_by(ours, @link.capacity, start)
-  if @timetable is some(current) { spare = spare.minus(current.spare(ours, start)) }
+  var spare = calendar.left_by(ours, @link.capacity)
+  if @timetable is some(current) {
+    waiting = current.results.filter_map(each => @cargo(each.parcel.id).candidate())
+    spare = spare.minus(current.kept(ours, waiting.sum(each => each.megabytes), start, @evicted_at))
+  }
 
   var ahead = Lookahead {
     dearest: chosen.max_by(each => each.parcel.cost),
@@ -235,12 +239,12 @@ fn Sender.bookings_from(self, start: Time) -> List<Booking> {
 // Bids for the timetable's next results.
 fn Sender.follow_timetable(edit self, start: Time, edit out: Outbox) {
   current = copy @timetable else return
-  var spare = current.spare(@bookings_from(start), start)
+  var spare = current.spare(@bookings_from(start))
   prospect = Prospect { machine: current.receiver, spare }
   @place_bids(current.results, [prospect], edit spare, start, edit out, _ => true)
 
   // It has run out of results, or a slow grant has left no time for those that remain.
-  if spare.first > 0 { @timetable = none }
+  if spare.at(start) > 0 { @timetable = none }
 }
 
 spec fn is_among(machine: MachineId, prospects: [Prospect]) -> Bool {
@@ -268,24 +272,22 @@ fn Sender.place_bids(
   for candidate in ready {
     invariant every prospect in prospects { is_among(prospect.machine, old prospects) }
 
-    if spare.first <= 0 { break }
-    prospects.retain(prospect => prospect.spare.first > 0)
+    if spare.at(start) == 0 { break }
+    prospects.retain(prospect => prospect.spare.at(start) > 0)
     edit each = @hold.get(candidate.parcel.id) else panic("the candidates come from the hold")
     if each.stage is not :waiting { continue }
-    booking = peers.pick(prospects, @evicted_at, edit @rng, prospect => {
-      route = Route { sender: @me, receiver: prospect.machine }
-      each.hope_for(route, prospect.spare.at_most(spare), start, @evicted_at)
+    at = peers.pick(prospects, start, @evicted_at, edit @rng, prospect => {
+      left = each.parcel.size - each.offset_at(prospect.machine)
+      spare.end_of(prospect.spare, left, start, @evicted_at)
     }) else continue
 
+    edit prospect = prospects[at]
+    route = Route { sender: @me, receiver: prospect.machine }
+    (bid, booking) = each.bid(route, spare.at_most(prospect.spare), start, @evicted_at)
     if not admit(booking) { continue }
-    prove is_among(booking.route.receiver, old prospects)
     each.stage = :asked(booking)
-    bid = Bid { parcel: each.parcel, pace: booking.pace, start, deadline: @evicted_at }
-    out.send(booking.route.receiver, :bid(bid))
-    taken = booking.pace_from(start)
-    spare = spare.minus(taken)
-    for edit prospect in prospects {
-      if prospect.machine == booking.route.receiver { prospect.spare = prospect.spare.minus(taken) }
-    }
+    out.send(prospect.machine, :bid(bid))
+    spare = spare.minus(booking.pace)
+    prospect.spare = prospect.spare.minus(booking.pace)
   }
 }

@@ -1,4 +1,5 @@
-import ./protocol { Message, Packet }
+import ./booking { booking_of, pace_of }
+import ./protocol { Bid, Message, Packet }
 import ./units { Parcel }
 
 const me = MachineId(0)
@@ -12,7 +13,7 @@ fn sender_of_model(seconds_left: Int = 0) -> Sender {
 }
 
 fn booking_at(receiver: MachineId, rate: Int, start: Time, offset: Int = 0) -> Booking {
-  Booking(model, Route { sender: me, receiver }, offset, Pace.steady(rate), start)
+  booking_of(model, Route { sender: me, receiver }, offset, Pace.steady(rate), start)
 }
 
 fn bid_at(rate: Int, start: Time) -> Bid {
@@ -124,6 +125,17 @@ test "it gives up a transfer when the receipts stop" {
   expect sender.sent(9) == says(fast, :bid(bid_at(100, 11)))
 }
 
+test "it doesn't take a pause for silence" {
+  var sender = sender_of_model()
+  _ = sender.sent(0)
+  pace = pace_of([100] + List.filled(20, 0) + [100], 2)
+  sender.hear_grant(booking_of(model, Route { sender: me, receiver: fast }, 0, pace, 2))
+  expect sender.sent(2).chunks.size == 1
+  for now in 3..23 { expect sender.sent(now) == Sent {} }
+  for now in 23..27 { expect sender.sent(now).chunks.size == 1 }
+  expect sender.sent(27) == says(fast, :bid(bid_at(100, 29)))
+}
+
 test "a machine that was silent is trusted again once it answers" {
   var sender = sender_of_model()
   for now in 0..=6 { _ = sender.sent(now) }
@@ -175,5 +187,5 @@ test "when a slow grant leaves no time for the timetable, a smaller result goes 
   expect sender.sent(0) == says(fast, :bid(bid_at(100, 2)))
   sender.hear_grant(booking_at(fast, 50, 2))
   expect sender.sent(1).packets.map(packet => packet.message)
-    == [:bid(Bid { ..bid_at(50, 3), parcel: small })]
+    == [:bid(Bid { ..bid_at(50, 3), parcel: small, pace: pace_of([50, 100], 21) })]
 }

@@ -1,5 +1,6 @@
 // Words the simulation's events, for `run --timeline`.
 import ./booking { Booking, Chunk }
+import ./pace { Pace }
 import ./protocol { Bid, Message }
 import ./scenario { Scenario, Work }
 import ./simulation { Event }
@@ -66,25 +67,26 @@ fn Timeline.say(self, message: Message) -> Text? {
   }
 }
 
+// Lists the rate that it asks for at first, and each change to that.
 fn wanted(bid: Bid) -> Text {
-  first = "{bid.pace.first} MB/s from {bid.start}s"
-  if bid.pace.rate == bid.pace.first { return first }
-  "{first}, {bid.pace.rate} MB/s from {bid.start + 1}s"
+  stretches(bid.pace, bid.start, bid.deadline)
+    .map(((rate, from, _)) => "{rate} MB/s from {from}s")
+    .join(", ")
 }
 
-// Lists each stretch of seconds in which the booking reserves one rate.
 fn reserved(booking: Booking) -> Text {
-  var starts = [booking.start, booking.start + 1, booking.until - 1].filter(second => {
-    second < booking.until and booking.reserved_in(second) != booking.reserved_in(second - 1)
-  })
-
-  starts.dedup()
-  List
-    .filled_by(starts.size, at => {
-      until = starts.get(at + 1) else booking.until
-      "{booking.reserved_in(starts[at])} MB/s from {starts[at]}s to {until}s"
-    })
+  stretches(booking.pace, booking.start, booking.until)
+    .map(((rate, from, until)) => "{rate} MB/s from {from}s to {until}s")
     .join(", ")
+}
+
+// Each rate that the pace has in `start..until`, with the seconds in which that begins and ends.
+fn stretches(pace: Pace, start: Time, until: Time) -> List<(Size, Time, Time)> {
+  starts = [start] + pace.steps.map(step => step.from).filter(second => start < second < until)
+  List.filled_by(
+    starts.size,
+    at => (pace.at(starts[at]), starts[at], starts.get(at + 1) else until),
+  )
 }
 
 fn Timeline.send(self, chunk: Chunk, got_through: Bool) -> Text? {

@@ -53,7 +53,15 @@ pub fn draw_up(
   Timetable { receiver, rate, results }
 }
 
-// What the machine's bookings leave of the timetable's bandwidth. No other result may take it.
-pub fn Timetable.spare(self, ours: [Booking], start: Time) -> Pace {
-  calendar.left_by(ours.filter(each => each.route.receiver == @receiver), @rate, start)
+// What the machine's bookings leave of the timetable's bandwidth.
+pub fn Timetable.spare(self, ours: [Booking]) -> Pace {
+  calendar.left_by(ours.filter(each => each.route.receiver == @receiver), @rate)
+}
+
+// As much of that as it takes to send these megabytes. No other result may have it.
+pub fn Timetable.kept(self, ours: [Booking], megabytes: Int, start: Time, deadline: Time) -> Pace {
+  if megabytes == 0 { return Pace.steady(0) }
+  var kept = @spare(ours)
+  if kept.end_of(kept, megabytes, start, deadline) is some(end) { kept.change(end, 0) }
+  kept
 }
