@@ -64,8 +64,14 @@ pub fn Cargo.is_long_shot(self, rates: [(MachineId, Int)], start: Time, deadline
   })
 
   is_on_its_way or rates.all(((machine, rate)) => {
-    free_from = max(start, @refusals.get(machine)?.until else start)
-    rate * (deadline - free_from) < waiting.megabytes
+    most = Pace.steady(rate)
+    spare = if @refusals.get(machine) is some(refusal) and refusal.obstacle is not :same_result {
+      refusal.spare
+    } else {
+      most
+    }
+
+    most.end_of(spare, waiting.megabytes, start, deadline) is none
   })
 }
 
@@ -78,8 +84,7 @@ pub fn Cargo.offset_at(self, machine: MachineId) -> Int {
 // can use in a second, but asks up to the deadline, in case the grant is slower.
 pub fn Cargo.bid(self, route: Route, spare: Pace, start: Time, deadline: Time) -> (Bid, Booking) {
   offset = @offset_at(route.receiver)
-  usable = spare.at_most(Pace.steady(@parcel.size - offset))
-  pace = usable.since(start, usable.at(start))
+  pace = spare.at_most(Pace.steady(@parcel.size - offset)).from(start)
   booking = Booking.within(@parcel, route, offset, pace, spare, start, deadline)
     else panic("a machine bids only for a pace that's enough")
   (Bid { parcel: @parcel, pace, start, deadline }, booking)

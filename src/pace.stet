@@ -34,6 +34,9 @@ pub fn Pace.since(self, start: Time, earlier: Size) -> Pace {
   rest
 }
 
+// The same from `start` on, with no trace of what came before.
+pub fn Pace.from(self, start: Time) -> Pace { @since(start, @at(start)) }
+
 fn sooner(a: Time?, b: Time?) -> Time? {
   if (a, b) is (some(one), some(other)) { min(one, other) } else { a else b }
 }

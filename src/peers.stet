@@ -48,7 +48,7 @@ pub fn Peers.note_receipt(edit self, machine: MachineId) { _ = @letdowns.swap_re
 pub data Prospect {
   machine: MachineId,
   spare: Pace,
-  wait: Int = 0,  // the seconds until that comes free, if an old refusal is still true
+  rumor: Pace? = none,  // what it has to spare, if an old refusal is still true
   letdowns: Int = 0,
   is_obliging: Bool = false,
 }
@@ -70,23 +70,23 @@ pub fn Peers.prospects(
   staying.map(machine => {
     var spare = calendar.left_by(going.get(machine) else [], cluster.capacity(machine))
     is_obliging = @obliging.has(machine)
-    var wait = 0
-    if @refusals.get(machine) is some(refusal) and start < refusal.until {
+    var rumor: Pace? = none
+    if @refusals.get(machine) is some(refusal) {
       // Asking just too early would leave us waiting for the answer when it's time to ask.
-      is_almost_over = refusal.until < start + cluster.round_trip()
+      is_almost_over = start < refusal.until < start + cluster.round_trip()
       if start < refusal.bid.start + refusal_lifetime or is_almost_over {
-        spare = spare.at_most(Pace.steady(refusal.spare))
+        spare = spare.at_most(refusal.spare)
       } else if not is_obliging {
-        wait = refusal.until - start
+        rumor = spare.at_most(refusal.spare)
       }
     }
 
-    Prospect { machine, spare, wait, letdowns: @letdowns.get(machine) else 0, is_obliging }
+    Prospect { machine, spare, rumor, letdowns: @letdowns.get(machine) else 0, is_obliging }
   })
 }
 
-// Returns the position of the one to ask. `end_with` says when a prospect would have the whole
-// result, or gives none if it's too slow.
+// Returns the position of the one to ask. `end_with` says when a machine with this much to spare
+// would have the whole result, or gives none if that's too late.
 //
 // If every machine asked the quickest, they'd all be refused while the others stood idle. So each
 // estimate is stretched at random, to as much as twice its length, and again for each letdown. An
@@ -95,16 +95,15 @@ pub fn Peers.prospects(
 pub fn pick(
   prospects: [Prospect],
   start: Time,
-  deadline: Time,
   edit rng: Rng,
-  end_with: fn(Prospect) -> Time?,
+  end_with: fn(MachineId, Pace) -> Time?,
 ) -> Int? {
   var best: Int? = none, best_score = (true, F64.infinity())
   for at, prospect in prospects {
-    unhindered = end_with(prospect) else continue
-    end = unhindered + prospect.wait
+    hoped = end_with(prospect.machine, prospect.spare) else continue
+    end = if prospect.rumor is some(rumor) { end_with(prospect.machine, rumor) } else { hoped }
     luck = if prospect.is_obliging { 1.0 } else { 1.0 + rng.float() }
-    score = (end > deadline, F64(end - start) * luck * F64(1 + prospect.letdowns))
+    score = (end is none, F64((end else hoped) - start) * luck * F64(1 + prospect.letdowns))
     if score < best_score {
       best = at
       best_score = score

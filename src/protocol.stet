@@ -17,8 +17,8 @@ pub type Message =
 // Asks for up to `pace`, from `start` on, to send a result by `deadline`.
 pub data Bid { parcel: Parcel, pace: Pace, start: Time, deadline: Time }
 
-// Only the rate `spare` is free for now, and it's worth asking for more from `until` on.
-pub data Refusal { bid: Bid, spare: Size, until: Time, obstacle: Obstacle = :rivals }
+// `spare` is what the survivor has unreserved, and it's worth asking again from `until` on.
+pub data Refusal { bid: Bid, spare: Pace, until: Time, obstacle: Obstacle = :rivals }
 
 pub type Obstacle =
   | rivals

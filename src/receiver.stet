@@ -200,7 +200,7 @@ fn Receiver.answer(edit self, bidder: Bidder, edit out: Outbox) -> Message {
   // Two leaving machines can hold the same result. One copy is enough.
   if @link.bookings.first_where(each => each.parcel.id == bid.parcel.id) is some(other) {
     until = other.until + @max_delay  // A bid for this start is answered by the receipt.
-    return :refusal(Refusal { bid, spare: 0, until, obstacle: :same_result })
+    return :refusal(Refusal { bid, spare: Pace.steady(0), until, obstacle: :same_result })
   }
 
   if @offer(bidder, @link.spare) is none { @make_room(bidder, edit out) }
@@ -266,8 +266,8 @@ fn Receiver.offer(self, bidder: Bidder, spare: Pace) -> Booking? {
 // Tells the bidder to come back when more will be free.
 fn Receiver.refusal(self, bidder: Bidder) -> Refusal {
   bid = bidder.bid
-  spare = @link.spare.at(bid.start)
-  rise = @link.spare.steps.first_where(step => step.from > bid.start and step.rate > spare)
+  spare = @link.spare.from(bid.start)
+  rise = spare.steps.first_where(step => step.rate > spare.initial)
   is_own_doing = @link.bookings.all(each => {
     each.until <= bid.start or each.route.sender == bidder.machine
   })

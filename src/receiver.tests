@@ -46,8 +46,10 @@ test "the most computing time for each megabyte wins, whoever asked first" {
   dear = bidder(2, 1000, 3600, 100)
   var receiver = Receiver(me, 100, 1)
   expect receiver.answers(0, [cheap], []) == []
-  expect receiver.answers(1, [dear], [])
-    == [:grant(dear.booking(100)), :refusal(Refusal { bid: cheap.bid, spare: 0, until: 12 })]
+  expect receiver.answers(1, [dear], []) == [
+    :grant(dear.booking(100)),
+    :refusal(Refusal { bid: cheap.bid, spare: pace_of([0, 100], 11), until: 12 }),
+  ]
 }
 
 // The first leaves 10 MB/s for ten seconds, and then all 100 for 108.
@@ -58,7 +60,7 @@ test "what's left over is offered only to a bid that could finish with it" {
   var receiver = Receiver(me, 100, 1)
   expect receiver.answers(1, [first, too_large, just_fits], []) == [
     :grant(first.booking(90)),
-    :refusal(Refusal { bid: too_large.bid, spare: 10, until: 12 }),
+    :refusal(Refusal { bid: too_large.bid, spare: pace_of([10, 100], 11), until: 12 }),
     :grant(just_fits.booking_at(List.filled(10, 10) + [100])),
   ]
 }
@@ -143,7 +145,7 @@ test "two machines aren't both booked to send the same result" {
   first = bidder(1, 100, 60, 10)
   second = Bidder { ..first, machine: MachineId(2) }
   var receiver = Receiver(me, 100, 1)
-  refusal = Refusal { bid: second.bid, spare: 0, until: 13, obstacle: :same_result }
+  refusal = Refusal { bid: second.bid, spare: Pace.steady(0), until: 13, obstacle: :same_result }
   expect receiver.answers(1, [first, second], []) == [:grant(first.booking(10)), :refusal(refusal)]
 }
 
@@ -173,7 +175,7 @@ test "a refusal says whether only the bidder's own transfers are in the way" {
   var receiver = Receiver(me, 100, 1)
   obstacle: Obstacle = if next.machine == first.machine { :own_transfers } else { :rivals }
   expect receiver.answers(1, [first, next], [])[1]
-    == :refusal(Refusal { bid: next.bid, spare: 0, until: 3, obstacle })
+    == :refusal(Refusal { bid: next.bid, spare: pace_of([0, 100], 2), until: 3, obstacle })
 }
 
 test "a cancellation counts all the data that was stored in its second" {

@@ -276,9 +276,9 @@ fn Sender.place_bids(
     prospects.retain(prospect => prospect.spare.at(start) > 0)
     edit each = @hold.get(candidate.parcel.id) else panic("the candidates come from the hold")
     if each.stage is not :waiting { continue }
-    at = peers.pick(prospects, start, @evicted_at, edit @rng, prospect => {
-      left = each.parcel.size - each.offset_at(prospect.machine)
-      spare.end_of(prospect.spare, left, start, @evicted_at)
+    at = peers.pick(prospects, start, edit @rng, (machine, theirs) => {
+      left = each.parcel.size - each.offset_at(machine)
+      spare.end_of(theirs, left, start, @evicted_at)
     }) else continue
 
     edit prospect = prospects[at]

@@ -20,6 +20,11 @@ fn bid_at(rate: Int, start: Time) -> Bid {
   Bid { parcel: model, pace: Pace.steady(rate), start, deadline: 120 }
 }
 
+// Nothing is free before `until`, and then all that it asked for.
+fn busy(bid: Bid, until: Time) -> Refusal {
+  Refusal { bid, spare: pace_of([0, bid.pace.at(until)], until - 1), until }
+}
+
 data Sent { packets: List<Packet> = [], chunks: List<Chunk> = [] }
 
 fn says(to: MachineId, message: Message) -> Sent {
@@ -53,7 +58,7 @@ test "a grant that's too slow to beat the eviction is never started" {
 test "after a refusal it asks someone else" {
   var sender = sender_of_model()
   _ = sender.sent(0)
-  sender.hear_refusal(fast, Refusal { bid: bid_at(100, 2), spare: 0, until: 50 })
+  sender.hear_refusal(fast, busy(bid_at(100, 2), until: 50))
   expect sender.sent(2) == says(slow, :bid(bid_at(10, 4)))
 }
 
@@ -61,8 +66,20 @@ test "after a refusal it asks someone else" {
 test "it never prefers a survivor that has said that it's busy until too late" (seed: u64) {
   var sender = Sender(me, cluster, 0, 120, [Cargo(model, 0)], random.new(seed))
   _ = sender.sent(0)
-  sender.hear_refusal(fast, Refusal { bid: bid_at(100, 2), spare: 0, until: 111 })
+  sender.hear_refusal(fast, busy(bid_at(100, 2), until: 111))
   expect sender.sent(10) == says(slow, :bid(bid_at(10, 12)))
+}
+
+// The first second's 20 MB/s wouldn't be enough by themselves.
+test "after a refusal, it bids for a smaller result with all that the survivor said it has" {
+  large = Parcel { id: ResultId(1), size: 11_000, cost: 99_999 }
+  small = Parcel { ..model, size: 4000 }
+  var sender = Sender(me, cluster, 0, 120, [Cargo(large, 0), Cargo(small, 0)], random.new(1))
+  bid = Bid { ..bid_at(100, 2), parcel: large }
+  expect sender.sent(0) == says(fast, :bid(bid))
+  spare = pace_of([20, 100], 59)
+  sender.hear_refusal(fast, Refusal { bid, spare, until: 60 })
+  expect sender.sent(2) == says(fast, :bid(Bid { ..bid_at(20, 4), parcel: small, pace: spare }))
 }
 
 test "it asks a busy survivor again from time to time, and for the second that it comes free" {
@@ -71,7 +88,7 @@ test "it asks a busy survivor again from time to time, and for the second that i
     for packet in sender.sent(now, leaving: [slow]).packets {
       :bid(bid) = packet.message else panic("a sender only bids")
       starts.push(bid.start)
-      sender.hear_refusal(fast, Refusal { bid, spare: 0, until: 18 })
+      sender.hear_refusal(fast, busy(bid, until: 18))
     }
   }
 
@@ -140,7 +157,7 @@ test "a machine that was silent is trusted again once it answers" {
   var sender = sender_of_model()
   for now in 0..=6 { _ = sender.sent(now) }
   expect sender.peers.prospects(cluster, [fast], [], 10)[0].seems_dead()
-  sender.hear_refusal(fast, Refusal { bid: bid_at(100, 8), spare: 0, until: 9 })
+  sender.hear_refusal(fast, busy(bid_at(100, 8), until: 9))
   expect sender.peers.prospects(cluster, [fast], [], 10)[0].letdowns == 0
 }
 
@@ -169,9 +186,7 @@ test "at any sign of a rival or a fault, it stops counting on the fastest surviv
   booking = booking_at(fast, 100, 2)
   sign = each("none", "rival", "refusal", "stall", "outbid", "silence")
   if sign != "silence" { sender.hear_grant(booking) }
-  if sign == "refusal" {
-    sender.hear_refusal(fast, Refusal { bid: bid_at(100, 2), spare: 0, until: 50 })
-  }
+  if sign == "refusal" { sender.hear_refusal(fast, busy(bid_at(100, 2), until: 50)) }
 
   if sign == "stall" { sender.hear_stalled(booking, 0) }
   if sign == "outbid" { sender.hear_outbid(booking, 0) }
