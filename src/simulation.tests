@@ -269,3 +269,20 @@ test "what comes free later counts toward beating the eviction, to the last mega
   saved = escaped(Scenario { machines, network: Conditions { max_delay_seconds: delay } }, 1)
   expect saved.has("index@harbor") and saved.has("model@harbor") == (size == most)
 }
+
+// Only the harbor is fast enough for the checkpoint.
+fn harbor_down(until: Seconds, results: [FinishedResult]) -> Scenario {
+  harbor = Machine { ..survivor("harbor", 100), outages: [Outage { from: 0, until }] }
+  Scenario { machines: [leaver("ada", results), harbor, survivor("attic", 50)] }
+}
+
+test "a machine doesn't wait for a dead survivor while another stands idle" (seed: u64) {
+  results = [done("checkpoint", each(9000, 7000), 36_000), done("features", 4000, 32_400)]
+  expect escaped(harbor_down(1000, results), seed) == ["features@attic"]
+  expect escaped(harbor_down(20, results), seed) == ["checkpoint@harbor"]
+}
+
+test "a result goes to a slow survivor while the fast one is down, and both escape" (seed: u64) {
+  results = [done("checkpoint", 7500, 36_000), done("features", 1400, 32_400)]
+  expect escaped(harbor_down(40, results), seed) == ["checkpoint@harbor", "features@attic"]
+}
