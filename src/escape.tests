@@ -407,6 +407,57 @@ test "a result escapes if what another leaves of their own link would carry it" 
   expect lost(setup, seed).is_empty() == (size_mb == most)
 }
 
+fn down(name: Str, until: Int) -> Machine {
+  Machine { name, mb_per_second: 100, outages: [Outage { from: 0, until }] }
+}
+
+// The dear result is too large for the slow survivor. It takes three round trips to rule out each
+// dead one, and the rest need all the time that's left after that.
+test "what a slow survivor has room for escapes, when the fast ones are dead" (seed: u64) {
+  var rng = random.new(seed)
+  for _ in 0..10 {
+    (slow_rate, delay, dead) = (rng.between(20, 60), rng.between(1, 3), rng.between(1, 3))
+    room = slow_rate * (120 - 2 * delay * (1 + 3 * dead))
+    count = rng.between(1, 4)
+    var results = List.filled_by(count, at => {
+      FinishedResult { name: "r{at}", size_mb: room / count, cost_seconds: rng.between(1, 1000) }
+    })
+
+    size_mb = rng.between(120 * slow_rate, 11_000)
+    results.push(FinishedResult { name: "dear", size_mb, cost_seconds: rng.between(1000, 9000) })
+    machines = List.filled_by(dead, at => down("dead{at}", 999)) + [
+      Machine { name: "home", mb_per_second: 100, notice_at: 0, results },
+      Machine { name: "slow", mb_per_second: slow_rate },
+    ]
+
+    setup = Scenario { machines, network: Conditions { max_delay_seconds: delay } }
+    expect lost(setup, seed) == ["home/dear"]
+  }
+}
+
+// A bid gets through within a round trip of the outage's end, and its answer takes another.
+test "a result that's worth more than all the rest escapes if its survivor is back in time" (
+  seed: u64,
+) {
+  var rng = random.new(seed)
+  for _ in 0..10 {
+    (delay, back_at) = (rng.between(1, 3), rng.between(1, 40))
+    var results = List.filled_by(rng.between(1, 8), at => {
+      size_mb = rng.between(1, 100 << rng.below(7))
+      FinishedResult { name: "r{at}", size_mb, cost_seconds: rng.between(0, 1000) }
+    })
+
+    size_mb = 100 * (120 - back_at - 4 * delay) - rng.below(1 << rng.below(11))
+    results.push(FinishedResult { name: "dear", size_mb, cost_seconds: 9000 })
+    machines = List.filled_by(rng.between(1, 3), at => {
+      Machine { name: "slow{at}", mb_per_second: rng.between(10, 45) }
+    }) + [Machine { name: "home", mb_per_second: 100, notice_at: 0, results }, down("s", back_at)]
+
+    setup = Scenario { machines, network: Conditions { max_delay_seconds: delay } }
+    expect not lost(setup, seed).has("home/dear")
+  }
+}
+
 // Each leaving machine has the same shards, and there's a survivor for each. All links are alike.
 fn sharded(leavers: Int, count: Int, size_mb: Int) -> Scenario {
   results = List.filled_by(count, at => FinishedResult { name: "r{at}", size_mb, cost_seconds: 60 })
