@@ -19,6 +19,9 @@ pub data HeadStart { holder: MachineId, megabytes: Int }
 pub data Cargo {
   parcel: Parcel,
   stage: Stage,
+  // What it hopes for from a silent machine. That bid, a call, ties up neither the result nor the
+  // link, so it's not a stage.
+  call: Booking? = none,
   head_start: HeadStart? = none,
   refusals: Map<MachineId, Refusal> = Map(),  // from each machine whose last answer was one
 }
@@ -38,15 +41,17 @@ pub fn Cargo.booking(self) -> Booking? {
   }
 }
 
+// What's left to send of a finished result.
+pub fn Cargo.unsent(self) -> Candidate {
+  megabytes = @parcel.size - (@head_start?.megabytes else 0)
+  Candidate { parcel: @parcel, megabytes, seconds_left: 0 }
+}
+
 // It's a candidate for the plan unless it's on its way or has arrived.
 pub fn Cargo.candidate(self) -> Candidate? {
   match @stage {
     :running(seconds_left) => Candidate { parcel: @parcel, megabytes: @parcel.size, seconds_left }
-    :waiting => Candidate {
-      parcel: @parcel,
-      megabytes: @parcel.size - (@head_start?.megabytes else 0),
-      seconds_left: 0,
-    }
+    :waiting => @unsent()
     :asked(_) | :granted(_) | :sending(..) | :confirmed(_) => none
   }
 }
@@ -96,14 +101,67 @@ pub fn Cargo.compute(edit self) {
   @stage = if seconds_left > 1 { :running(seconds_left - 1) } else { :waiting }
 }
 
-// An answer is for the latest bid only if it has the same start.
+// Whether the only bid that it has out is to a machine that refused it last time.
+pub fn Cargo.is_asking_again(self) -> Bool {
+  @stage is :asked(asked) and @refusals.has(asked.route.receiver)
+}
+
+// Whether it's free to be bid for. Busy machines can be asked again without end, so that doesn't
+// hold up a call.
+pub fn Cargo.can_ask(self, is_call: Bool) -> Bool {
+  if not is_call { return @stage is :waiting }
+  @call is none and (@stage is :waiting or @is_asking_again())
+}
+
+// What it would have of the link, if this silent machine granted what it's been asked for.
+pub fn Cargo.booking_if_back(self, machine: MachineId) -> Booking? {
+  if @stage is not (:waiting | :asked(_)) { return @booking() }
+  if @call?.route.receiver == machine {
+    @call
+  } else if @is_asking_again() {
+    none
+  } else {
+    @booking()
+  }
+}
+
+pub fn Cargo.candidate_if_back(self, machine: MachineId) -> Candidate? {
+  if @booking_if_back(machine) is not none { return none }
+  if @is_asking_again() { @unsent() } else { @candidate() }
+}
+
+// A bid is a call for just as long as its machine is silent.
+pub fn Cargo.sort_bids(edit self, is_silent: fn(MachineId) -> Bool) {
+  if @stage is :waiting and @call is some(call) and not is_silent(call.route.receiver) {
+    @stage = :asked(call)
+    @call = none
+  } else if @stage is :asked(asked) and is_silent(asked.route.receiver) {
+    @call = asked
+    @stage = :waiting
+  }
+}
+
+// News is of a booking only if it's from the same machine, and has the same start.
+fn is_about(booking: Booking?, machine: MachineId, start: Time) -> Bool {
+  booking is some(ours) and ours.route.receiver == machine and ours.start == start
+}
+
 pub fn Cargo.hear_grant(edit self, booking: Booking) {
-  if @stage is :asked(asked) and asked.start == booking.start { @stage = :granted(booking) }
-  _ = @refusals.swap_remove(booking.route.receiver)
+  from = booking.route.receiver
+  if is_about(@call, from, booking.start) {
+    @call = none
+    if @stage is :waiting | :asked(_) { @stage = :granted(booking) }
+  } else if @stage is :asked(_) and is_about(@booking(), from, booking.start) {
+    @stage = :granted(booking)
+  }
+
+  _ = @refusals.swap_remove(from)
 }
 
 pub fn Cargo.hear_refusal(edit self, from: MachineId, refusal: Refusal) {
-  if @stage is :asked(asked) and asked.start == refusal.bid.start { @stage = :waiting }
+  start = refusal.bid.start
+  if is_about(@call, from, start) { @call = none }
+  if @stage is :asked(_) and is_about(@booking(), from, start) { @stage = :waiting }
   @refusals[from] = refusal
 }
 
@@ -117,7 +175,8 @@ pub fn Cargo.hear_receipt(edit self, now: Time, holder: MachineId, held: Int) {
 // Returns whether the news ended its current booking.
 pub fn Cargo.hear_canceled(edit self, booking: Booking, held: Int) -> Bool {
   @note_copy(booking.route.receiver, held)
-  if @booking()?.start != booking.start { return false }
+  if is_about(@call, booking.route.receiver, booking.start) { @call = none }
+  if not is_about(@booking(), booking.route.receiver, booking.start) { return false }
   @stage = :waiting
   true
 }
@@ -133,6 +192,7 @@ fn Cargo.note_copy(edit self, holder: MachineId, held: Int) {
 // Stops counting on machines that are leaving.
 pub fn Cargo.avoid(edit self, leaving: Set<MachineId>) {
   if @head_start is some(ahead) and leaving.has(ahead.holder) { @head_start = none }
+  if @call is some(call) and leaving.has(call.route.receiver) { @call = none }
   destination = if @stage is :confirmed(holder) { holder } else { @booking()?.route.receiver }
   if destination is some(machine) and leaving.has(machine) { @stage = :waiting }
 }
@@ -147,7 +207,7 @@ pub fn Cargo.allow_for_pause(edit self, now: Time) {
 }
 
 // The machine that it should have heard from by now, and hasn't.
-pub fn Cargo.silent_machine(self, now: Time, max_delay: Int) -> MachineId? {
+pub fn Cargo.overdue_machine(self, now: Time, max_delay: Int) -> MachineId? {
   match @stage {
     :asked(booking) if now >= booking.start => booking.route.receiver
     :sending(booking, heard_at) if now >= heard_at + max_delay + patience => booking.route.receiver

@@ -2,7 +2,6 @@
 // cheap transfer that's slow can be in the way of a costly one, though the plan has room for both.
 import ./booking { Booking }
 import ./calendar
-import ./peers { Cluster }
 import ./plan { Candidate }
 import ./units { MachineId, Rate, Time }
 
@@ -10,9 +9,8 @@ import ./units { MachineId, Rate, Time }
 pub data Lookahead {
   dearest: Candidate?,  // the costliest in the plan, until there's a bid for it
   ours: List<Booking>,
-  capacity: Rate,  // of the machine's own link
-  cluster: read Cluster,
-  staying: [MachineId],
+  capacity: Rate,                 // of the machine's own link
+  rates: List<(MachineId, Int)>,  // the most that each survivor could be sent
   start: Time,
   deadline: Time,
 }
@@ -47,8 +45,8 @@ fn Lookahead.could_finish(self, candidate: Candidate) -> Bool {
   own = calendar.left_by(@ours, @capacity)
   if own.megabytes_in(ready, @deadline) < candidate.megabytes { return false }
   going = @ours.group_by(each => each.route.receiver)
-  @staying.any(machine => {
-    theirs = calendar.left_by(going.get(machine) else [], @cluster.capacity(machine))
+  @rates.any(((machine, rate)) => {
+    theirs = calendar.left_by(going.get(machine) else [], rate)
     own.end_of(theirs, candidate.megabytes, ready, @deadline) is not none
   })
 }

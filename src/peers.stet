@@ -19,9 +19,15 @@ pub fn Cluster.others(self, me: MachineId) -> List<MachineId> {
 // Bandwidth can come free early, so a busy machine may be asked again after this many seconds.
 const refusal_lifetime = 5
 
+// How many bids in a row a machine can leave unanswered before nothing is kept for it.
+const silence_limit = 3
+
+data Silence { bids: Int, noticed_at: Time }
+
 pub type Peers {
   refusals: Map<MachineId, Refusal> = Map(),  // its latest for lack of bandwidth
   letdowns: Map<MachineId, Int> = Map(),  // silences and stalls since its last receipt or refusal
+  silences: Map<MachineId, Silence> = Map(),  // the bids unanswered since it was last heard from
   // it has sent a grant since it last let us down or favored a rival
   obliging: Set<MachineId> = Set(),
 }
@@ -43,6 +49,28 @@ pub fn Peers.note_letdown(edit self, machine: MachineId) {
 }
 
 pub fn Peers.note_receipt(edit self, machine: MachineId) { _ = @letdowns.swap_remove(machine) }
+
+pub fn Peers.note_unanswered(edit self, machine: MachineId, now: Time) {
+  @silences[machine] = Silence { bids: (@silences.get(machine)?.bids else 0) + 1, noticed_at: now }
+}
+
+// Any word from a machine ends its silence.
+pub fn Peers.note_answer(edit self, machine: MachineId) {
+  if @is_silent(machine) { _ = @letdowns.swap_remove(machine) }
+  _ = @silences.swap_remove(machine)
+}
+
+pub fn Peers.is_silent(self, machine: MachineId) -> Bool {
+  @silences.get(machine) is some(silence) and silence.bids >= silence_limit
+}
+
+// The silent machines, beginning with the one that was asked longest ago.
+pub fn Peers.silent_machines(self) -> List<MachineId> {
+  @silences.entry_list()
+    .filter(each => @is_silent(each.key))
+    .sorted_by(each => each.value.noticed_at)
+    .map(each => each.key)
+}
 
 // A machine that could be asked, and the bandwidth that it may have to spare.
 pub data Prospect {

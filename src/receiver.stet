@@ -133,8 +133,11 @@ pub fn Receiver.step(edit self, now: Time, edit out: Outbox) {
   }
 
   // Use it or lose it. This also frees a booking whose grant was lost, or that its sender gave up.
+  // No data is due during a pause, so there it takes a new bid to show that.
+  asked_again = Set.of(@bidders.map(each => (each.machine, each.bid.parcel.id)))
   behind = @link.release(booking => {
-    booking.chunk_at(now - 1) is some(due) and @shelf.held(booking.parcel.id) < due.to
+    (booking.chunk_at(now - 1) is some(due) and @shelf.held(booking.parcel.id) < due.to)
+      or (now < booking.until and asked_again.has((booking.route.sender, booking.parcel.id)))
   })
 
   for booking in behind {

@@ -99,6 +99,14 @@ test "a transfer that's paused until the bid has finished isn't outbid" {
     == [:outbid(in_the_way.booking_at([90, 100]), 0), :grant(dear.booking(100))]
 }
 
+test "a paused booking is freed when its sender bids for that result again" {
+  first = bidder(1, 100, 60, 100).asking(List.filled(50, 0) + [100])
+  again = bidder(1, 100, 60, 100, start: 4)
+  var receiver = Receiver(me, 100, 1)
+  [:grant(booking)] = receiver.answers(1, [first], []) else panic("the link is idle")
+  expect receiver.answers(3, [again], []) == [:stalled(booking, 0), :grant(again.booking(100))]
+}
+
 test "a whole copy is confirmed, and a second bid for it gets the receipt again" {
   first = bidder(1, 50, 60, 50)
   chunk = Chunk { booking: first.booking(50), from: 0, to: 50 }

@@ -55,23 +55,27 @@ fn Sender.cargo(self, id: ResultId) -> edit Cargo {
 }
 
 pub fn Sender.hear_grant(edit self, booking: Booking) {
+  @peers.note_answer(booking.route.receiver)
   @peers.note_grant(booking.route.receiver)
   @cargo(booking.parcel.id).hear_grant(booking)
 }
 
 pub fn Sender.hear_refusal(edit self, from: MachineId, refusal: Refusal) {
   @timetable = none
+  @peers.note_answer(from)
   @peers.note_refusal(from, refusal)
   @cargo(refusal.bid.parcel.id).hear_refusal(from, refusal)
 }
 
 pub fn Sender.hear_receipt(edit self, now: Time, from: MachineId, id: ResultId, held: Int) {
+  @peers.note_answer(from)
   @peers.note_receipt(from)
   @cargo(id).hear_receipt(now, from, held)
 }
 
 pub fn Sender.hear_stalled(edit self, booking: Booking, held: Int) {
   @timetable = none
+  @peers.note_answer(booking.route.receiver)
   if @cargo(booking.parcel.id).hear_canceled(booking, held) {
     @peers.note_letdown(booking.route.receiver)
   }
@@ -79,6 +83,7 @@ pub fn Sender.hear_stalled(edit self, booking: Booking, held: Int) {
 
 pub fn Sender.hear_outbid(edit self, booking: Booking, held: Int) {
   @timetable = none
+  @peers.note_answer(booking.route.receiver)
   _ = @cargo(booking.parcel.id).hear_canceled(booking, held)
 }
 
@@ -141,12 +146,20 @@ fn Sender.revise(edit self, now: Time, cluster: Cluster, leaving: Set<MachineId>
   for _, edit each in @hold {
     each.avoid(leaving)
     each.allow_for_pause(now)
-    if each.silent_machine(now, cluster.max_delay) is some(machine) {
+    if each.call is some(call) and now >= call.start {
+      @peers.note_unanswered(call.route.receiver, now)
+      each.call = none
+    }
+
+    if each.overdue_machine(now, cluster.max_delay) is some(machine) {
+      if each.stage is :asked(_) { @peers.note_unanswered(machine, now) }
       each.stage = :waiting
       @peers.note_letdown(machine)
       @timetable = none
     }
   }
+
+  for _, edit each in @hold { each.sort_bids(machine => @peers.is_silent(machine)) }
 }
 
 // Frees the link of transfers that are over, and starts those that are due.
@@ -181,8 +194,57 @@ fn Sender.follow_plan(
   if not leaving.is_empty() { @timetable = none }
   @follow_timetable(start, edit out)
 
+  // The plan counts on nothing from a silent machine, so the others get all that they can take.
+  silent = @peers.silent_machines().filter(machine => not leaving.has(machine))
   staying = cluster.others(@me).filter(machine => not leaving.has(machine))
+  answering = staying.filter(machine => not silent.has(machine))
   ours = @bookings_from(start)
+  var choice = @choose(cluster, answering, ours, start, each => each.candidate())
+  var spare = calendar.left_by(ours, @link.capacity)
+  if @timetable is some(current) {
+    waiting = current.results.filter_map(each => @cargo(each.parcel.id).candidate())
+    spare = spare.minus(current.kept(ours, waiting.sum(each => each.megabytes), start, @evicted_at))
+  }
+
+  // A bid ties up our link until it's answered, so machines that seem dead get only what's left.
+  prospects = @peers.prospects(cluster, answering, ours, start)
+  for seems_dead in [false, true] {
+    asked = prospects.filter(each => each.seems_dead() == seems_dead)
+    @place_bids(choice.ready, asked, :bid, edit spare, start, edit out, booking => {
+      choice.ahead.admit(booking)
+    })
+  }
+
+  // Only the link is taken from a silent machine. The processor still works for it.
+  var task = choice.task()
+  if not silent.is_empty() {
+    hopeful = @choose(cluster, staying, @bookings_from(start), start, each => each.candidate())
+    task = hopeful.task() else task
+  }
+
+  for machine in silent { @call_on(machine, answering, cluster, start, edit out) }
+
+  @just_finished = none
+  if task is some(running) {
+    @cargo(running.parcel.id).compute()
+    if running.seconds_left == 1 { @just_finished = running.parcel.id }
+  }
+}
+
+// The plan for one second, with the results to bid for in order.
+data Choice { ready: List<Candidate>, first_task: Candidate?, ahead: Lookahead }
+
+fn Choice.task(self) -> Candidate? { @ahead.task_to_run(try @first_task) }
+
+// Plans as if these machines were the only survivors, and `ours` were all that's on our link.
+fn Sender.choose(
+  self,
+  cluster: Cluster,
+  staying: [MachineId],
+  ours: [Booking],
+  start: Time,
+  candidate_of: fn(Cargo) -> Candidate?,
+) -> Choice {
   rates = staying.map(machine => (machine, Int(min(@link.capacity, cluster.capacity(machine)))))
   outlook = Outlook {
     seconds: @evicted_at - start,
@@ -195,41 +257,50 @@ fn Sender.follow_plan(
   var candidates = List<Candidate>(), long_shots = List<Candidate>()
   for _, each in @hold {
     edit group = if each.is_long_shot(rates, start, @evicted_at) { long_shots } else { candidates }
-    if each.candidate() is some(candidate) { group.push(candidate) }
+    if candidate_of(each) is some(candidate) { group.push(candidate) }
   }
 
   chosen = plan.choose(candidates, outlook)
-  ready = plan.in_bidding_order(chosen) + plan.in_bidding_order(plan.choose(long_shots, outlook))
-  prospects = @peers.prospects(cluster, staying, ours, start)
-  var spare = calendar.left_by(ours, @link.capacity)
-  if @timetable is some(current) {
-    waiting = current.results.filter_map(each => @cargo(each.parcel.id).candidate())
-    spare = spare.minus(current.kept(ours, waiting.sum(each => each.megabytes), start, @evicted_at))
-  }
-
-  var ahead = Lookahead {
-    dearest: chosen.max_by(each => each.parcel.cost),
-    ours,
-    capacity: @link.capacity,
-    cluster,
-    staying,
-    start,
-    deadline: @evicted_at,
-  }
-
-  // A bid ties up our link until it's answered, so machines that seem dead get only what's left.
-  for seems_dead in [false, true] {
-    asked = prospects.filter(each => each.seems_dead() == seems_dead)
-    @place_bids(ready, asked, edit spare, start, edit out, booking => ahead.admit(booking))
-  }
-
-  @just_finished = none
-  if chosen.first_where(each => each.seconds_left > 0) is some(planned) {
-    task = ahead.task_to_run(planned)
-    @cargo(task.parcel.id).compute()
-    if task.seconds_left == 1 { @just_finished = task.parcel.id }
+  Choice {
+    ready: plan.in_bidding_order(chosen) + plan.in_bidding_order(plan.choose(long_shots, outlook)),
+    first_task: chosen.first_where(each => each.seconds_left > 0),
+    ahead: Lookahead {
+      dearest: chosen.max_by(each => each.parcel.cost),
+      ours,
+      capacity: @link.capacity,
+      rates,
+      start,
+      deadline: @evicted_at,
+    },
   }
 }
+
+// Goes on asking a silent machine for what it would be sent if it were back.
+fn Sender.call_on(
+  edit self,
+  machine: MachineId,
+  answering: [MachineId],
+  cluster: Cluster,
+  start: Time,
+  edit out: Outbox,
+) {
+  if not @hold.any((_, each) => each.can_ask(is_call: true)) { return }
+  ours = @hold.filter_map((_, each) => each.booking_if_back(machine))
+  var spare = calendar.left_by(ours, @link.capacity)
+  is_due = not @hold.any((_, each) => each.call?.route.receiver == machine)
+  if not is_due and spare.at(start) == 0 { return }
+
+  able = answering + [machine]
+  var choice = @choose(cluster, able, ours, start, each => each.candidate_if_back(machine))
+  prospects = @peers.prospects(cluster, [machine], ours, start)
+  manner = Manner.call(is_due)
+  @place_bids(choice.ready, prospects, manner, edit spare, start, edit out, booking => {
+    choice.ahead.admit(booking)
+  })
+}
+
+// A call that's due is made even if our link is full, and asks for what will come free.
+type Manner = bid | call(is_due: Bool)
 
 // Its bids and transfers that will still be going at `start`.
 fn Sender.bookings_from(self, start: Time) -> List<Booking> {
@@ -241,7 +312,7 @@ fn Sender.follow_timetable(edit self, start: Time, edit out: Outbox) {
   current = copy @timetable else return
   var spare = current.spare(@bookings_from(start))
   prospect = Prospect { machine: current.receiver, spare }
-  @place_bids(current.results, [prospect], edit spare, start, edit out, _ => true)
+  @place_bids(current.results, [prospect], :bid, edit spare, start, edit out, _ => true)
 
   // It has run out of results, or a slow grant has left no time for those that remain.
   if spare.at(start) > 0 { @timetable = none }
@@ -256,6 +327,7 @@ fn Sender.place_bids(
   edit self,
   ready: [Candidate],
   take prospects: List<Prospect>,
+  manner: Manner,
   edit spare: Pace,
   start: Time,
   edit out: Outbox,
@@ -269,13 +341,14 @@ fn Sender.place_bids(
       or (packet.message is :bid(_) and is_among(packet.to, old prospects))
   }
 
+  var must_ask = manner is :call(true)
   for candidate in ready {
     invariant every prospect in prospects { is_among(prospect.machine, old prospects) }
 
-    if spare.at(start) == 0 { break }
+    if spare.at(start) == 0 and not must_ask { break }
     prospects.retain(prospect => prospect.spare.at(start) > 0)
     edit each = @hold.get(candidate.parcel.id) else panic("the candidates come from the hold")
-    if each.stage is not :waiting { continue }
+    if not each.can_ask(manner is :call(_)) { continue }
     at = peers.pick(prospects, start, edit @rng, (machine, theirs) => {
       left = each.parcel.size - each.offset_at(machine)
       spare.end_of(theirs, left, start, @evicted_at)
@@ -285,7 +358,8 @@ fn Sender.place_bids(
     route = Route { sender: @me, receiver: prospect.machine }
     (bid, booking) = each.bid(route, spare.at_most(prospect.spare), start, @evicted_at)
     if not admit(booking) { continue }
-    each.stage = :asked(booking)
+    if manner is :call(_) { each.call = booking } else { each.stage = :asked(booking) }
+    must_ask = false
     out.send(prospect.machine, :bid(bid))
     spare = spare.minus(booking.pace)
     prospect.spare = prospect.spare.minus(booking.pace)

@@ -31,9 +31,9 @@ fn says(to: MachineId, message: Message) -> Sent {
   Sent { packets: [Packet { from: me, to, message }] }
 }
 
-fn Sender.sent(edit self, now: Time, leaving: [MachineId] = []) -> Sent {
+fn Sender.sent(edit self, now: Time, leaving: [MachineId] = [], among: Cluster = cluster) -> Sent {
   var out = Outbox { from: me }
-  chunks = @step(now, cluster, Set.of(leaving), edit out)
+  chunks = @step(now, among, Set.of(leaving), edit out)
   Sent { packets: out.packets, chunks }
 }
 
@@ -72,7 +72,6 @@ test "it never prefers a survivor that has said that it's busy until too late" (
 
 // The first second's 20 MB/s wouldn't be enough by themselves.
 test "after a refusal, it bids for a smaller result with all that the survivor said it has" {
-  large = Parcel { id: ResultId(1), size: 11_000, cost: 99_999 }
   small = Parcel { ..model, size: 4000 }
   var sender = Sender(me, cluster, 0, 120, [Cargo(large, 0), Cargo(small, 0)], random.new(1))
   bid = Bid { ..bid_at(100, 2), parcel: large }
@@ -161,6 +160,50 @@ test "a machine that was silent is trusted again once it answers" {
   expect sender.peers.prospects(cluster, [fast], [], 10)[0].letdowns == 0
 }
 
+// Only the fast survivor could take the large result, and the two don't fit together.
+const large = Parcel { id: ResultId(1), size: 11_000, cost: 99_999 }
+
+fn sender_with_large(other: Parcel) -> Sender {
+  Sender(me, cluster, 0, 120, [Cargo(other, 0), Cargo(large, 0)], random.new(1))
+}
+
+fn Sent.bids(self) -> List<(MachineId, ResultId)> {
+  @packets.filter_map(packet => {
+    :bid(bid) = packet.message else return none
+    (packet.to, bid.parcel.id)
+  })
+}
+
+test "after three unanswered bids, and no sooner, it keeps none of its link for that survivor" {
+  var sender = sender_with_large(Parcel { ..model, size: 1100 })
+  for now in [0, 2, 4] { expect sender.sent(now).bids() == [(fast, large.id)] }
+  expect sender.sent(6).bids()[0] == (slow, model.id)
+}
+
+test "it goes on asking a silent survivor while its link is full, for what will come free" {
+  equals = Cluster { capacities: [100, 100, 100], max_delay: 1 }
+  waiting = Parcel { ..large, size: 2000, cost: 1 }
+  var sender = Sender(me, equals, 0, 120, [Cargo(model, 0), Cargo(waiting, 0)], random.new(1))
+  sender.timetable = none
+  for _ in 0..3 { sender.peers.note_unanswered(fast, 0) }
+  later = Bid { parcel: waiting, pace: pace_of([0, 100], 11), start: 2, deadline: 120 }
+  expect sender.sent(0, among: equals).packets
+    == says(slow, :bid(bid_at(100, 2))).packets + says(fast, :bid(later)).packets
+
+  sender.hear_grant(booking_at(slow, 100, 2))
+  expect sender.sent(1, among: equals) == Sent {}
+  expect sender.sent(2, among: equals).bids() == [(fast, waiting.id)]
+}
+
+test "a result that's offered to a silent survivor goes elsewhere as soon as it can" {
+  var sender = sender_of_model()
+  sender.timetable = none
+  for _ in 0..3 { sender.peers.note_unanswered(fast, 0) }
+  sender.hear_refusal(slow, busy(bid_at(10, 0), until: 4))
+  expect sender.sent(1).bids() == [(fast, model.id)]
+  expect sender.sent(2).bids() == [(slow, model.id)]
+}
+
 test "a grant for an earlier bid isn't taken as the answer to a later one" {
   var sender = sender_of_model()
   _ = sender.sent(0)
@@ -195,9 +238,9 @@ test "at any sign of a rival or a fault, it stops counting on the fastest surviv
 }
 
 test "when a slow grant leaves no time for the timetable, a smaller result goes instead" {
-  large = Parcel { id: ResultId(1), size: 10_800, cost: 3000 }
+  tight = Parcel { id: ResultId(1), size: 10_800, cost: 3000 }
   small = Parcel { id: ResultId(2), size: 1000, cost: 1 }
-  load = [model, large, small].map(parcel => Cargo(parcel, 0))
+  load = [model, tight, small].map(parcel => Cargo(parcel, 0))
   var sender = Sender(me, cluster, 0, 120, load, random.new(1))
   expect sender.sent(0) == says(fast, :bid(bid_at(100, 2)))
   sender.hear_grant(booking_at(fast, 50, 2))
