@@ -81,8 +81,20 @@ pub fn Cargo.is_long_shot(self, rates: [(MachineId, Int)], start: Time, deadline
 }
 
 // How much of it that machine is known to have.
-pub fn Cargo.offset_at(self, machine: MachineId) -> Int {
+fn Cargo.offset_at(self, machine: MachineId) -> Int {
   if @head_start is some(ahead) and ahead.holder == machine { ahead.megabytes } else { 0 }
+}
+
+// When that machine would have all of it, if there's this much to spare at each end.
+pub fn Cargo.end_at(
+  self,
+  machine: MachineId,
+  ours: Pace,
+  theirs: Pace,
+  start: Time,
+  deadline: Time,
+) -> Time? {
+  ours.end_of(theirs, @parcel.size - @offset_at(machine), start, deadline)
 }
 
 // The bid for a pace that's enough, and the booking that it hopes for. It asks for no more than it
@@ -102,18 +114,17 @@ pub fn Cargo.compute(edit self) {
 }
 
 // Whether the only bid that it has out is to a machine that refused it last time.
-pub fn Cargo.is_asking_again(self) -> Bool {
+fn Cargo.is_asking_again(self) -> Bool {
   @stage is :asked(asked) and @refusals.has(asked.route.receiver)
 }
 
-// Whether it's free to be bid for. Busy machines can be asked again without end, so that doesn't
-// hold up a call.
-pub fn Cargo.can_ask(self, is_call: Bool) -> Bool {
-  if not is_call { return @stage is :waiting }
-  @call is none and (@stage is :waiting or @is_asking_again())
+// Busy machines can be asked again without end, so that doesn't hold up a call to another.
+pub fn Cargo.can_call(self, machine: MachineId) -> Bool {
+  @call is none
+    and (@stage is :waiting or (@is_asking_again() and @booking()?.route.receiver != machine))
 }
 
-// What it would have of the link, if this silent machine granted what it's been asked for.
+// What it would have of the link, if this machine granted what it's been asked for.
 pub fn Cargo.booking_if_back(self, machine: MachineId) -> Booking? {
   if @stage is not (:waiting | :asked(_)) { return @booking() }
   if @call?.route.receiver == machine {
@@ -130,7 +141,7 @@ pub fn Cargo.candidate_if_back(self, machine: MachineId) -> Candidate? {
   if @is_asking_again() { @unsent() } else { @candidate() }
 }
 
-// A bid is a call for just as long as its machine is silent.
+// A bid becomes a call when its machine falls silent, and a call becomes a bid once it isn't.
 pub fn Cargo.sort_bids(edit self, is_silent: fn(MachineId) -> Bool) {
   if @stage is :waiting and @call is some(call) and not is_silent(call.route.receiver) {
     @stage = :asked(call)

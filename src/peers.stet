@@ -57,18 +57,21 @@ pub fn Peers.note_unanswered(edit self, machine: MachineId, now: Time) {
 // Any word from a machine ends its silence.
 pub fn Peers.note_answer(edit self, machine: MachineId) {
   if @is_silent(machine) { _ = @letdowns.swap_remove(machine) }
-  _ = @silences.swap_remove(machine)
+  if edit @silences.get(machine) is some(silence) { silence.bids = 0 }
 }
 
 pub fn Peers.is_silent(self, machine: MachineId) -> Bool {
   @silences.get(machine) is some(silence) and silence.bids >= silence_limit
 }
 
-// The silent machines, beginning with the one that was asked longest ago.
-pub fn Peers.silent_machines(self) -> List<MachineId> {
+// Whether it has ever left a bid unanswered.
+pub fn Peers.has_missed(self, machine: MachineId) -> Bool { @silences.has(machine) }
+
+// All those machines, in the order in which to call them. The silent ones come last, and take
+// turns.
+pub fn Peers.missed(self) -> List<MachineId> {
   @silences.entry_list()
-    .filter(each => @is_silent(each.key))
-    .sorted_by(each => each.value.noticed_at)
+    .sorted_by(each => (@is_silent(each.key), each.value.noticed_at))
     .map(each => each.key)
 }
 

@@ -1,4 +1,6 @@
 // The rules of a machine that has had its notice: plan, finish tasks, bid, and send.
+part recall
+
 import random { Rng }
 import ./booking { Booking, Chunk, Route }
 import ./calendar { Calendar }
@@ -7,7 +9,8 @@ import ./lookahead { Lookahead }
 import ./pace { Pace }
 import ./peers { Cluster, Peers, Prospect }
 import ./plan { Candidate, Outlook }
-import ./protocol { Outbox, Packet, Refusal }
+import ./protocol { Bid, Outbox, Packet, Refusal }
+import ./rescue
 import ./timetable { Timetable }
 import ./units { MachineId, ResultId, Time }
 
@@ -115,6 +118,7 @@ pub fn Sender.step(
   }
 
   @revise(now, cluster, leaving)
+  @make_way(now)
   @start_transfers(now)
   @follow_plan(now, cluster, leaving, edit out)
   @link.release(booking => leaving.has(booking.route.receiver))
@@ -195,7 +199,8 @@ fn Sender.follow_plan(
   @follow_timetable(start, edit out)
 
   // The plan counts on nothing from a silent machine, so the others get all that they can take.
-  silent = @peers.silent_machines().filter(machine => not leaving.has(machine))
+  missed = @peers.missed().filter(machine => not leaving.has(machine))
+  silent = missed.filter(machine => @peers.is_silent(machine))
   staying = cluster.others(@me).filter(machine => not leaving.has(machine))
   answering = staying.filter(machine => not silent.has(machine))
   ours = @bookings_from(start)
@@ -222,7 +227,7 @@ fn Sender.follow_plan(
     task = hopeful.task() else task
   }
 
-  for machine in silent { @call_on(machine, answering, cluster, start, edit out) }
+  for machine in missed { @call_on(machine, answering, cluster, start, edit out) }
 
   @just_finished = none
   if task is some(running) {
@@ -275,30 +280,6 @@ fn Sender.choose(
   }
 }
 
-// Goes on asking a silent machine for what it would be sent if it were back.
-fn Sender.call_on(
-  edit self,
-  machine: MachineId,
-  answering: [MachineId],
-  cluster: Cluster,
-  start: Time,
-  edit out: Outbox,
-) {
-  if not @hold.any((_, each) => each.can_ask(is_call: true)) { return }
-  ours = @hold.filter_map((_, each) => each.booking_if_back(machine))
-  var spare = calendar.left_by(ours, @link.capacity)
-  is_due = not @hold.any((_, each) => each.call?.route.receiver == machine)
-  if not is_due and spare.at(start) == 0 { return }
-
-  able = answering + [machine]
-  var choice = @choose(cluster, able, ours, start, each => each.candidate_if_back(machine))
-  prospects = @peers.prospects(cluster, [machine], ours, start)
-  manner = Manner.call(is_due)
-  @place_bids(choice.ready, prospects, manner, edit spare, start, edit out, booking => {
-    choice.ahead.admit(booking)
-  })
-}
-
 // A call that's due is made even if our link is full, and asks for what will come free.
 type Manner = bid | call(is_due: Bool)
 
@@ -348,10 +329,14 @@ fn Sender.place_bids(
     if spare.at(start) == 0 and not must_ask { break }
     prospects.retain(prospect => prospect.spare.at(start) > 0)
     edit each = @hold.get(candidate.parcel.id) else panic("the candidates come from the hold")
-    if not each.can_ask(manner is :call(_)) { continue }
+    is_free = match manner {
+      :bid => each.stage is :waiting
+      :call(_) => prospects.all(prospect => each.can_call(prospect.machine))
+    }
+
+    if not is_free { continue }
     at = peers.pick(prospects, start, edit @rng, (machine, theirs) => {
-      left = each.parcel.size - each.offset_at(machine)
-      spare.end_of(theirs, left, start, @evicted_at)
+      each.end_at(machine, spare, theirs, start, @evicted_at)
     }) else continue
 
     edit prospect = prospects[at]

@@ -1,5 +1,5 @@
 import ./booking { booking_of, pace_of }
-import ./protocol { Bid, Message, Packet }
+import ./protocol { Message, Packet }
 import ./units { Parcel }
 
 const me = MachineId(0)

@@ -286,3 +286,42 @@ test "a result goes to a slow survivor while the fast one is down, and both esca
   results = [done("checkpoint", 7500, 36_000), done("features", 1400, 32_400)]
   expect escaped(harbor_down(40, results), seed) == ["checkpoint@harbor", "features@attic"]
 }
+
+// Only 100 MB/s gets the checkpoint out from then on, so both of the others are in its way.
+test "transfers are dropped for a survivor that's back only if together they're worth less" (
+  seed: u64,
+) {
+  cost = each(17_999, 18_000)
+  results = [done("checkpoint", 9800, 36_000), done("a", 2500, 18_000), done("b", 2500, cost)]
+  machines = [
+    leaver("ada", results),
+    Machine { ..survivor("harbor", 100), outages: [Outage { from: 0, until: 19 }] },
+    survivor("attic", 25),
+    survivor("cellar", 25),
+  ]
+
+  saved = escaped(Scenario { machines }, seed)
+  expect if cost < 18_000 { saved == ["checkpoint@harbor"] } else { saved.size == 2 }
+}
+
+test "nothing is dropped for a result that can finish beside it" (seed: u64) {
+  results = [done("checkpoint", 6000, 36_000), done("features", 3000, 32_400)]
+  expect escaped(harbor_down(20, results), seed).size == 2
+}
+
+// The archive is worth more than the one shard that's being sent, but would take the place of all.
+test "a transfer isn't dropped for a result that would crowd out more than it's worth" (seed: u64) {
+  shards = List.filled_by(9, at => done("r{at}", 1000, 18_000))
+  saved = escaped(harbor_down(each(15..=20), shards + [done("archive", 9800, 36_000)]), seed)
+  expect saved.size == 9
+}
+
+test "a survivor that's back is found, though another stays dead" (seed: u64) {
+  var setup = harbor_down(20, [done("checkpoint", 9000, 36_000), done("features", 4000, 32_400)])
+  setup.machines.push(Machine {
+    ..survivor("dead", 100),
+    outages: [Outage { from: 0, until: 999 }],
+  })
+
+  expect escaped(setup, seed) == ["checkpoint@harbor"]
+}

@@ -1,0 +1,116 @@
+// How a sender goes on asking the survivors that have left bids unanswered, and what it gives up
+// when one answers. These bids are calls, which tie up neither the link nor the result.
+part of sender
+
+fn Sender.call_on(
+  edit self,
+  machine: MachineId,
+  answering: [MachineId],
+  cluster: Cluster,
+  start: Time,
+  edit out: Outbox,
+) {
+  claim @has_no_more_grants_than(old self)
+  claim every packet in out.packets {
+    (old out.packets).has(packet) or (packet.message is :bid(_) and packet.to == machine)
+  }
+
+  if not @hold.any((_, each) => each.can_call(machine)) { return }
+  if @rescue_bid(machine, answering, cluster, start) is some((bid, booking)) {
+    @cargo(bid.parcel.id).call = booking
+    out.send(machine, :bid(bid))
+  }
+
+  // A silent machine is also asked for whatever it would be sent if it were back.
+  if not @peers.is_silent(machine) { return }
+  ours = @bookings_if_back(machine, start)
+  var spare = calendar.left_by(ours, @link.capacity)
+  is_due = not @hold.any((_, each) => each.call?.route.receiver == machine)
+  if not is_due and spare.at(start) == 0 { return }
+
+  able = answering + [machine]
+  var choice = @choose(cluster, able, ours, start, each => each.candidate_if_back(machine))
+  prospects = @peers.prospects(cluster, [machine], ours, start)
+  @place_bids(choice.ready, prospects, :call(is_due), edit spare, start, edit out, booking => {
+    choice.ahead.admit(booking)
+  })
+}
+
+fn Sender.bookings_if_back(self, machine: MachineId, start: Time) -> List<Booking> {
+  @hold.filter_map((_, each) => each.booking_if_back(machine)).filter(each => each.until > start)
+}
+
+// The bid for the costliest result that could get to this machine only if cheaper transfers were
+// dropped. They go on until it's granted.
+fn Sender.rescue_bid(
+  self,
+  machine: MachineId,
+  answering: [MachineId],
+  cluster: Cluster,
+  start: Time,
+) -> (Bid, Booking)? {
+  ours = @bookings_if_back(machine, start)
+  elsewhere = ours.filter(each => each.route.receiver != machine)
+  if elsewhere.is_empty() { return none }
+  theirs = @peers.prospects(cluster, [machine], ours, start)[0].spare
+  if theirs.at(start) == 0 { return none }
+
+  spare = calendar.left_by(ours, @link.capacity)
+  link = calendar.left_by(ours.filter(each => each.route.receiver == machine), @link.capacity)
+  stranded = @hold.filter_map((_, each) => {
+    is_stranded = each.can_call(machine)
+      and each.end_at(machine, spare, theirs, start, @evicted_at) is none
+      and each.end_at(machine, link, theirs, start, @evicted_at) is not none
+    if is_stranded { each.parcel } else { none }
+  })
+
+  for parcel in stranded.sorted_by(each => -each.cost) {
+    waiting = @cargo(parcel.id)
+    dropped = rescue.in_the_way(elsewhere, link, parcel.cost, freed => {
+      waiting.end_at(machine, freed, theirs, start, @evicted_at) is not none
+    }) else continue
+
+    has_other_way = @peers.prospects(cluster, answering, ours, start).any(other => {
+      likely = other.rumor else other.spare
+      waiting.end_at(other.machine, spare, likely, start, @evicted_at) is not none
+    })
+
+    if has_other_way { continue }
+
+    // A large result can be worth more than what's being sent now, and still crowd out more than
+    // it's worth of what's waiting. So the plan has to want it.
+    kept = ours.filter(each => not dropped.has(each))
+    able = answering.filter(each => each != machine) + [machine]
+    replanned = @choose(cluster, able, kept, start, each => {
+      is_dropped = dropped.any(transfer => transfer.parcel.id == each.parcel.id)
+      if is_dropped { each.unsent() } else { each.candidate_if_back(machine) }
+    })
+
+    if not replanned.ready.any(each => each.parcel.id == parcel.id) { continue }
+    freed = calendar.left_by(kept, @link.capacity).at_most(theirs)
+    return waiting.bid(Route { sender: @me, receiver: machine }, freed, start, @evicted_at)
+  }
+
+  none
+}
+
+// Drops the cheaper transfers that are in the way of such a machine's grants, as they fall due.
+fn Sender.make_way(edit self, now: Time) {
+  claim @has_no_more_grants_than(old self)
+
+  due = @hold.filter_map((_, each) => {
+    :granted(booking) = each.stage else return none
+    if booking.start <= now and @peers.has_missed(booking.route.receiver) { booking } else { none }
+  })
+
+  for booking in due.sorted_by(each => -each.parcel.cost) {
+    if @cargo(booking.parcel.id).stage is not :granted(_) { continue }
+    others = @bookings_from(now).filter(each => each.parcel.id != booking.parcel.id)
+    link = Pace.steady(@link.capacity)
+    dropped = rescue.in_the_way(others, link, booking.parcel.cost, spare => {
+      spare.covers(booking.pace)
+    }) else continue
+
+    for each in dropped { @cargo(each.parcel.id).stage = :waiting }
+  }
+}
