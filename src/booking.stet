@@ -39,6 +39,15 @@ pub fn Booking.within(
 // The megabytes that it reserves in this second.
 pub fn Booking.reserved_in(self, second: Time) -> Int { @pace.at(second) }
 
+// When it goes on after its last pause of more than this many seconds, if it has one.
+pub fn Booking.resumes_at(self, seconds: Int) -> Time? {
+  pause = try @pace.steps.last_where(step => {
+    step.rate == 0 and @pace.next_change(step.from) is some(end) and end - step.from > seconds
+  })
+
+  @pace.next_change(pause.from)
+}
+
 // Whether it has any of this bandwidth, from `start` on.
 pub fn Booking.uses_any(self, bandwidth: Pace, start: Time) -> Bool {
   @pace.end_of(bandwidth, 1, start, @until) is not none

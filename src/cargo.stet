@@ -208,11 +208,16 @@ pub fn Cargo.avoid(edit self, leaving: Set<MachineId>) {
   if destination is some(machine) and leaving.has(machine) { @stage = :waiting }
 }
 
+// Whether its transfer isn't over, but has nothing reserved in the seconds `from..until`.
+pub fn Cargo.is_paused(self, from: Time, until: Time) -> Bool {
+  @stage is :sending(booking, _)
+    and from < booking.until
+    and booking.pace.megabytes_in(from, until) == 0
+}
+
 // No receipts are due while a transfer is paused, so those seconds don't count as silence.
 pub fn Cargo.allow_for_pause(edit self, now: Time) {
-  if @stage is :sending(booking, heard_at)
-      and now < booking.until
-      and booking.reserved_in(now) == 0 {
+  if @is_paused(now, now + 1) and @stage is :sending(booking, heard_at) {
     @stage = :sending(booking, heard_at + 1)
   }
 }

@@ -14,6 +14,8 @@ import ./rescue
 import ./timetable { Timetable }
 import ./units { MachineId, ResultId, Time }
 
+const long_pause = 5  // seconds
+
 pub type Sender {
   me: MachineId,
   pub readonly evicted_at: Time,
@@ -21,6 +23,7 @@ pub type Sender {
   hold: Map<ResultId, Cargo>,
   peers: Peers,
   rng: Rng,
+  has_stalled: Bool = false,  // a survivor has canceled one of its transfers for that
   timetable: Timetable?,  // until it's done, or there's any sign of a rival or a fault
   pub readonly just_finished: ResultId? = none,  // the task that the last step completed
 }
@@ -81,6 +84,7 @@ pub fn Sender.hear_stalled(edit self, booking: Booking, held: Int) {
   @peers.note_answer(booking.route.receiver)
   if @cargo(booking.parcel.id).hear_canceled(booking, held) {
     @peers.note_letdown(booking.route.receiver)
+    @has_stalled = true
   }
 }
 
@@ -118,6 +122,7 @@ pub fn Sender.step(
   }
 
   @revise(now, cluster, leaving)
+  if @has_stalled { @give_up_pauses(now, now + cluster.round_trip()) }
   @make_way(now)
   @start_transfers(now)
   @follow_plan(now, cluster, leaving, edit out)
@@ -164,6 +169,17 @@ fn Sender.revise(edit self, now: Time, cluster: Cluster, leaving: Set<MachineId>
   }
 
   for _, edit each in @hold { each.sort_bids(machine => @peers.is_silent(machine)) }
+}
+
+// What a transfer paused for may have stalled since. If our link is idle and a new bid could start
+// sooner, the result goes back into the plan.
+fn Sender.give_up_pauses(edit self, now: Time, start: Time) {
+  claim @has_no_more_grants_than(old self)
+
+  if calendar.left_by(@bookings_from(start), @link.capacity).at(start) == 0 { return }
+  for _, edit each in @hold {
+    if each.is_paused(now, start + 2) { each.stage = :waiting }
+  }
 }
 
 // Frees the link of transfers that are over, and starts those that are due.
@@ -342,6 +358,13 @@ fn Sender.place_bids(
     edit prospect = prospects[at]
     route = Route { sender: @me, receiver: prospect.machine }
     (bid, booking) = each.bid(route, spare.at_most(prospect.spare), start, @evicted_at)
+    if not must_ask and booking.resumes_at(long_pause) is some(later) {
+      // A pause would outlast any cancellation of what it's for, so it's better to start after it.
+      if each.end_at(prospect.machine, spare, prospect.spare, later, @evicted_at) is not none {
+        continue
+      }
+    }
+
     if not admit(booking) { continue }
     if manner is :call(_) { each.call = booking } else { each.stage = :asked(booking) }
     must_ask = false

@@ -152,6 +152,28 @@ test "it doesn't take a pause for silence" {
   expect sender.sent(27) == says(fast, :bid(bid_at(100, 29)))
 }
 
+// The survivor has 50 MB/s for ten seconds, then nothing until 60 s, and then all 100.
+test "it bids for a transfer with a long pause only if it couldn't wait until after that" {
+  size = each(6000, 6001)
+  var sender = Sender(me, cluster, 0, 120, [Cargo(Parcel { ..model, size }, 0)], random.new(1))
+  spare = pace_of(List.filled(10, 50) + List.filled(48, 0) + [100], 2)
+  sender.hear_refusal(fast, Refusal { bid: bid_at(100, 1), spare, until: 60 })
+  expect sender.sent(0).packets.size == if size == 6000 { 0 } else { 1 }
+}
+
+test "after a stall, it bids again for a transfer that's paused while its link is idle" {
+  other = Parcel { ..model, id: ResultId(1), cost: 1 }
+  var sender = Sender(me, cluster, 0, 120, [Cargo(model, 0), Cargo(other, 0)], random.new(1))
+  route = Route { sender: me, receiver: fast }
+  paused = booking_of(model, route, 0, pace_of([50] + List.filled(50, 0) + [100], 2), 2)
+  stalling = booking_of(other, route, 0, pace_of([50, 100], 2), 2)
+  sender.hold[model.id] = Cargo { parcel: model, stage: :granted(paused) }
+  sender.hold[other.id] = Cargo { parcel: other, stage: :granted(stalling) }
+  expect sender.sent(2).chunks.size == 2
+  sender.hear_stalled(stalling, 0)
+  expect sender.sent(4).bids().has((fast, model.id))
+}
+
 test "a machine that was silent is trusted again once it answers" {
   var sender = sender_of_model()
   for now in 0..=6 { _ = sender.sent(now) }
