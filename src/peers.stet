@@ -22,12 +22,13 @@ const refusal_lifetime = 5
 // How many bids in a row a machine can leave unanswered before nothing is kept for it.
 const silence_limit = 3
 
-data Silence { bids: Int, noticed_at: Time }
+// `bids` have gone unanswered since the machine was last heard from.
+data Silence { bids: Int = 0, noticed_at: Time = 0, has_reached_limit: Bool = false }
 
 pub type Peers {
   refusals: Map<MachineId, Refusal> = Map(),  // its latest for lack of bandwidth
   letdowns: Map<MachineId, Int> = Map(),  // silences and stalls since its last receipt or refusal
-  silences: Map<MachineId, Silence> = Map(),  // the bids unanswered since it was last heard from
+  silences: Map<MachineId, Silence> = Map(),  // of each that has ever left a bid unanswered
   // it has sent a grant since it last let us down or favored a rival
   obliging: Set<MachineId> = Set(),
 }
@@ -51,7 +52,10 @@ pub fn Peers.note_letdown(edit self, machine: MachineId) {
 pub fn Peers.note_receipt(edit self, machine: MachineId) { _ = @letdowns.swap_remove(machine) }
 
 pub fn Peers.note_unanswered(edit self, machine: MachineId, now: Time) {
-  @silences[machine] = Silence { bids: (@silences.get(machine)?.bids else 0) + 1, noticed_at: now }
+  edit silence = @silences.get_or_insert(machine, Silence {})
+  silence.bids += 1
+  silence.noticed_at = now
+  if silence.bids >= silence_limit { silence.has_reached_limit = true }
 }
 
 // Any word from a machine ends its silence.
@@ -67,10 +71,11 @@ pub fn Peers.is_silent(self, machine: MachineId) -> Bool {
 // Whether it has ever left a bid unanswered.
 pub fn Peers.has_missed(self, machine: MachineId) -> Bool { @silences.has(machine) }
 
-// All those machines, in the order in which to call them. The silent ones come last, and take
-// turns.
-pub fn Peers.missed(self) -> List<MachineId> {
+// The machines that are silent, that once were, or that have left a bid unanswered since `lately`.
+// The silent ones come last, and take turns.
+pub fn Peers.to_call(self, lately: Time) -> List<MachineId> {
   @silences.entry_list()
+    .filter(each => each.value.has_reached_limit or each.value.noticed_at >= lately)
     .sorted_by(each => (@is_silent(each.key), each.value.noticed_at))
     .map(each => each.key)
 }
@@ -85,7 +90,7 @@ pub data Prospect {
 }
 
 // One lost message says little. Even after three it's not ruled out, since it may be the only one.
-pub fn Prospect.seems_dead(self) -> Bool { @letdowns >= 3 }
+pub fn Peers.seems_dead(self, machine: MachineId) -> Bool { (@letdowns.get(machine) else 0) >= 3 }
 
 // `ours` are the asker's own bids and transfers that will still be going at `start`.
 pub fn Peers.prospects(

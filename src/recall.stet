@@ -56,39 +56,42 @@ fn Sender.rescue_bid(
   if theirs.at(start) == 0 { return none }
 
   spare = calendar.left_by(ours, @link.capacity)
-  link = calendar.left_by(ours.filter(each => each.route.receiver == machine), @link.capacity)
-  stranded = @hold.filter_map((_, each) => {
+  settled = ours.filter(each => each.route.receiver == machine)
+  link = calendar.left_by(settled, @link.capacity)
+  stranded = Set.of(@hold.filter_map((id, each) => {
     is_stranded = each.can_call(machine)
       and each.end_at(machine, spare, theirs, start, @evicted_at) is none
       and each.end_at(machine, link, theirs, start, @evicted_at) is not none
-    if is_stranded { each.parcel } else { none }
+    if is_stranded { id } else { none }
+  }))
+
+  if stranded.is_empty() { return none }
+
+  // A large result can be worth more than what's being sent now, and still crowd out more than it's
+  // worth of what's waiting. So it has to be in the plan that we'd make if nothing had started.
+  able = answering.filter(each => each != machine) + [machine]
+  afresh = @choose(cluster, able, settled, start, each => {
+    booking = each.booking_if_back(machine) else return each.candidate_if_back(machine)
+    if booking.until > start and booking.route.receiver != machine { each.unsent() } else { none }
   })
 
-  for parcel in stranded.sorted_by(each => -each.cost) {
+  wanted = afresh.ready.map(each => each.parcel).filter(parcel => stranded.has(parcel.id))
+  others = @peers.prospects(cluster, answering, ours, start)
+  for parcel in wanted.sorted_by(each => -each.cost) {
     waiting = @cargo(parcel.id)
-    dropped = rescue.in_the_way(elsewhere, link, parcel.cost, freed => {
-      waiting.end_at(machine, freed, theirs, start, @evicted_at) is not none
-    }) else continue
-
-    has_other_way = @peers.prospects(cluster, answering, ours, start).any(other => {
+    has_other_way = others.any(other => {
       likely = other.rumor else other.spare
       waiting.end_at(other.machine, spare, likely, start, @evicted_at) is not none
     })
 
     if has_other_way { continue }
+    dropped = rescue.in_the_way(elsewhere, link, parcel.cost, freed => {
+      waiting.end_at(machine, freed, theirs, start, @evicted_at) is not none
+    }) else continue
 
-    // A large result can be worth more than what's being sent now, and still crowd out more than
-    // it's worth of what's waiting. So the plan has to want it.
-    kept = ours.filter(each => not dropped.has(each))
-    able = answering.filter(each => each != machine) + [machine]
-    replanned = @choose(cluster, able, kept, start, each => {
-      is_dropped = dropped.any(transfer => transfer.parcel.id == each.parcel.id)
-      if is_dropped { each.unsent() } else { each.candidate_if_back(machine) }
-    })
-
-    if not replanned.ready.any(each => each.parcel.id == parcel.id) { continue }
-    freed = calendar.left_by(kept, @link.capacity).at_most(theirs)
-    return waiting.bid(Route { sender: @me, receiver: machine }, freed, start, @evicted_at)
+    freed = calendar.left_by(ours.filter(each => not dropped.has(each)), @link.capacity)
+    route = Route { sender: @me, receiver: machine }
+    return waiting.bid(route, freed.at_most(theirs), start, @evicted_at)
   }
 
   none

@@ -21,6 +21,8 @@ pub type Sender {
   pub readonly evicted_at: Time,
   pub readonly link: Calendar,  // the transfers that are going on now
   hold: Map<ResultId, Cargo>,
+  // the others, less those that it had heard were leaving at its last plan
+  staying: List<MachineId>,
   peers: Peers,
   rng: Rng,
   has_stalled: Bool = false,  // a survivor has canceled one of its transfers for that
@@ -53,7 +55,8 @@ pub fn Sender.new(
   candidates = load.filter_map(each => each.candidate())
   drawn_up = timetable.draw_up(me, cluster, seconds, candidates, edit rng)
   link = Calendar(cluster.capacity(me))
-  Sender { me, evicted_at, link, hold, peers: Peers.new(), rng, timetable: drawn_up }
+  staying = cluster.others(me)
+  Sender { me, evicted_at, link, hold, staying, peers: Peers.new(), rng, timetable: drawn_up }
 }
 
 fn Sender.cargo(self, id: ResultId) -> edit Cargo {
@@ -213,12 +216,14 @@ fn Sender.follow_plan(
   start = now + cluster.round_trip()
   if not leaving.is_empty() { @timetable = none }
   @follow_timetable(start, edit out)
+  @just_finished = none
+  if @hold.all((_, each) => each.stage is :granted(_) | :sending(..) | :confirmed(_)) { return }
 
   // The plan counts on nothing from a silent machine, so the others get all that they can take.
-  missed = @peers.missed().filter(machine => not leaving.has(machine))
+  missed = @peers.to_call(now - cluster.round_trip()).filter(machine => not leaving.has(machine))
   silent = missed.filter(machine => @peers.is_silent(machine))
-  staying = cluster.others(@me).filter(machine => not leaving.has(machine))
-  answering = staying.filter(machine => not silent.has(machine))
+  @staying.retain(machine => not leaving.has(machine))
+  answering = @staying.filter(machine => not silent.has(machine))
   ours = @bookings_from(start)
   var choice = @choose(cluster, answering, ours, start, each => each.candidate())
   var spare = calendar.left_by(ours, @link.capacity)
@@ -228,9 +233,10 @@ fn Sender.follow_plan(
   }
 
   // A bid ties up our link until it's answered, so machines that seem dead get only what's left.
-  prospects = @peers.prospects(cluster, answering, ours, start)
   for seems_dead in [false, true] {
-    asked = prospects.filter(each => each.seems_dead() == seems_dead)
+    if choice.ready.is_empty() or spare.at(start) == 0 { break }
+    machines = answering.filter(machine => @peers.seems_dead(machine) == seems_dead)
+    asked = @peers.prospects(cluster, machines, @bookings_from(start), start)
     @place_bids(choice.ready, asked, :bid, edit spare, start, edit out, booking => {
       choice.ahead.admit(booking)
     })
@@ -239,13 +245,12 @@ fn Sender.follow_plan(
   // Only the link is taken from a silent machine. The processor still works for it.
   var task = choice.task()
   if not silent.is_empty() {
-    hopeful = @choose(cluster, staying, @bookings_from(start), start, each => each.candidate())
+    hopeful = @choose(cluster, @staying, @bookings_from(start), start, each => each.candidate())
     task = hopeful.task() else task
   }
 
   for machine in missed { @call_on(machine, answering, cluster, start, edit out) }
 
-  @just_finished = none
   if task is some(running) {
     @cargo(running.parcel.id).compute()
     if running.seconds_left == 1 { @just_finished = running.parcel.id }
@@ -360,9 +365,8 @@ fn Sender.place_bids(
     (bid, booking) = each.bid(route, spare.at_most(prospect.spare), start, @evicted_at)
     if not must_ask and booking.resumes_at(long_pause) is some(later) {
       // A pause would outlast any cancellation of what it's for, so it's better to start after it.
-      if each.end_at(prospect.machine, spare, prospect.spare, later, @evicted_at) is not none {
-        continue
-      }
+      end = each.end_at(prospect.machine, spare, prospect.spare, later, @evicted_at)
+      if end is not none { continue }
     }
 
     if not admit(booking) { continue }
