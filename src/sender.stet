@@ -16,6 +16,9 @@ import ./units { MachineId, ResultId, Time }
 
 const long_pause = 5  // seconds
 
+// With fewer stalls than this, a paused transfer's place is worth more than a new bid.
+const frequent_stalls = 4
+
 pub type Sender {
   me: MachineId,
   pub readonly evicted_at: Time,
@@ -25,7 +28,7 @@ pub type Sender {
   staying: List<MachineId>,
   peers: Peers,
   rng: Rng,
-  has_stalled: Bool = false,  // a survivor has canceled one of its transfers for that
+  stalls: Int = 0,  // how many of its transfers have been canceled for that
   timetable: Timetable?,  // until it's done, or there's any sign of a rival or a fault
   pub readonly just_finished: ResultId? = none,  // the task that the last step completed
 }
@@ -87,7 +90,7 @@ pub fn Sender.hear_stalled(edit self, booking: Booking, held: Int) {
   @peers.note_answer(booking.route.receiver)
   if @cargo(booking.parcel.id).hear_canceled(booking, held) {
     @peers.note_letdown(booking.route.receiver)
-    @has_stalled = true
+    @stalls += 1
   }
 }
 
@@ -125,7 +128,7 @@ pub fn Sender.step(
   }
 
   @revise(now, cluster, leaving)
-  if @has_stalled { @give_up_pauses(now, now + cluster.round_trip()) }
+  if @stalls >= frequent_stalls { @give_up_pauses(now, now + cluster.round_trip()) }
   @make_way(now)
   @start_transfers(now)
   @follow_plan(now, cluster, leaving, edit out)
@@ -365,8 +368,9 @@ fn Sender.place_bids(
     (bid, booking) = each.bid(route, spare.at_most(prospect.spare), start, @evicted_at)
     if not must_ask and booking.resumes_at(long_pause) is some(later) {
       // A pause would outlast any cancellation of what it's for, so it's better to start after it.
+      // The results behind this one wait too, or they'd take its place.
       end = each.end_at(prospect.machine, spare, prospect.spare, later, @evicted_at)
-      if end is not none { continue }
+      if end is not none { break }
     }
 
     if not admit(booking) { continue }

@@ -161,7 +161,7 @@ test "it bids for a transfer with a long pause only if it couldn't wait until af
   expect sender.sent(0).packets.size == if size == 6000 { 0 } else { 1 }
 }
 
-test "after a stall, it bids again for a transfer that's paused while its link is idle" {
+test "when stalls are frequent, it bids again for a transfer that's paused while its link is idle" {
   other = Parcel { ..model, id: ResultId(1), cost: 1 }
   var sender = Sender(me, cluster, 0, 120, [Cargo(model, 0), Cargo(other, 0)], random.new(1))
   route = Route { sender: me, receiver: fast }
@@ -170,8 +170,9 @@ test "after a stall, it bids again for a transfer that's paused while its link i
   sender.hold[model.id] = Cargo { parcel: model, stage: :granted(paused) }
   sender.hold[other.id] = Cargo { parcel: other, stage: :granted(stalling) }
   expect sender.sent(2).chunks.size == 2
+  sender.stalls = each(2, 3)
   sender.hear_stalled(stalling, 0)
-  expect sender.sent(4).bids().has((fast, model.id))
+  expect sender.sent(4).bids().has((fast, model.id)) == (sender.stalls == 4)
 }
 
 test "a machine that was silent is trusted again once it answers" {
