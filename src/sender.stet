@@ -368,9 +368,8 @@ fn Sender.place_bids(
     (bid, booking) = each.bid(route, spare.at_most(prospect.spare), start, @evicted_at)
     if not must_ask and booking.resumes_at(long_pause) is some(later) {
       // A pause would outlast any cancellation of what it's for, so it's better to start after it.
-      // The results behind this one wait too, or they'd take its place.
       end = each.end_at(prospect.machine, spare, prospect.spare, later, @evicted_at)
-      if end is not none { break }
+      if end is not none { continue }
     }
 
     if not admit(booking) { continue }

@@ -325,3 +325,17 @@ test "a survivor that's back is found, though another stays dead" (seed: u64) {
 
   expect escaped(setup, seed) == ["checkpoint@harbor"]
 }
+
+// At 4 s a small result could have only a reservation with a pause, and waits for a better one.
+test "a result that waits out a pause doesn't hold up a costlier one" {
+  small = [done("a", 536, 7036), done("b", 1046, 6774), done("c", 842, 4118), done("d", 448, 4720)]
+  machines = [
+    Machine { ..leaver("ada", [done("checkpoint", 10_670, 36_000)] + small), mb_per_second: 150 },
+    Machine { ..survivor("harbor", 100), outages: [Outage { from: 0, until: 10 }] },
+    survivor("s", 46),
+    survivor("t", 32),
+    survivor("u", 44),
+  ]
+
+  expect escaped(Scenario { machines }, 17_668).has("checkpoint@harbor")
+}
