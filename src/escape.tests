@@ -487,14 +487,14 @@ test "rivals that have a survivor each save nine tenths of what their links coul
 }
 
 // One scenario's outcome turns on luck, so a change to the rules is judged by the total of many.
-// Each floor is what was preserved, in seconds, when a transfer had one rate and no timetable.
+// Each floor is what was preserved, in seconds, before reservations could rise.
 test "over many generated scenarios, the computing time preserved hasn't fallen" {
   set_time_limit(120s)
   (recipe, floor) = each(
-    (Recipe {}, 24_438_240),
-    (Recipe { leaving: 6, staying: 6, spread: 60 }, 52_479_660),
-    (Recipe { leaving: 1, staying: 3, results: 12, loss: 15, stalls: 5 }, 14_555_520),
-    (Recipe { results: 15, tasks: 0, delay: 3, loss: 0, stalls: 0 }, 51_850_020),
+    (Recipe {}, 24_960_900),
+    (Recipe { leaving: 6, staying: 6, spread: 60 }, 53_521_200),
+    (Recipe { leaving: 1, staying: 3, results: 12, loss: 15, stalls: 5 }, 14_957_460),
+    (Recipe { results: 15, tasks: 0, delay: 3, loss: 0, stalls: 0 }, 53_183_880),
   )
 
   var preserved = 0

@@ -72,11 +72,11 @@ pub fn Peers.is_silent(self, machine: MachineId) -> Bool {
 pub fn Peers.has_missed(self, machine: MachineId) -> Bool { @silences.has(machine) }
 
 // The machines that are silent, that once were, or that have left a bid unanswered since `lately`.
-// The silent ones come last, and take turns.
+// The one that was asked longest ago comes first, so that they take turns.
 pub fn Peers.to_call(self, lately: Time) -> List<MachineId> {
   @silences.entry_list()
     .filter(each => each.value.has_reached_limit or each.value.noticed_at >= lately)
-    .sorted_by(each => (@is_silent(each.key), each.value.noticed_at))
+    .sorted_by(each => each.value.noticed_at)
     .map(each => each.key)
 }
 

@@ -1,5 +1,5 @@
 // How a sender goes on asking the survivors that have left bids unanswered, and what it gives up
-// when one answers. These bids are calls, which tie up neither the link nor the result.
+// when one answers. A bid to a silent one is a call, which ties up neither the link nor the result.
 part of sender
 
 fn Sender.call_on(
@@ -17,7 +17,9 @@ fn Sender.call_on(
 
   if not @hold.any((_, each) => each.can_call(machine)) { return }
   if @rescue_bid(machine, answering, cluster, start) is some((bid, booking)) {
-    @cargo(bid.parcel.id).call = booking
+    edit rescued = @hold.get(bid.parcel.id) else panic("a bid is for a result in the hold")
+    rescued.call = booking
+    rescued.sort_bids(each => @peers.is_silent(each))
     out.send(machine, :bid(bid))
   }
 

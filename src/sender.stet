@@ -227,6 +227,12 @@ fn Sender.follow_plan(
   silent = missed.filter(machine => @peers.is_silent(machine))
   @staying.retain(machine => not leaving.has(machine))
   answering = @staying.filter(machine => not silent.has(machine))
+
+  // A rescue comes first, or other bids would take its place at that machine.
+  for machine in missed {
+    if not silent.has(machine) { @call_on(machine, answering, cluster, start, edit out) }
+  }
+
   ours = @bookings_from(start)
   var choice = @choose(cluster, answering, ours, start, each => each.candidate())
   var spare = calendar.left_by(ours, @link.capacity)
@@ -252,7 +258,7 @@ fn Sender.follow_plan(
     task = hopeful.task() else task
   }
 
-  for machine in missed { @call_on(machine, answering, cluster, start, edit out) }
+  for machine in silent { @call_on(machine, answering, cluster, start, edit out) }
 
   if task is some(running) {
     @cargo(running.parcel.id).compute()

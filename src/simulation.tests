@@ -339,3 +339,12 @@ test "a result that waits out a pause doesn't hold up a costlier one" {
 
   expect escaped(Scenario { machines }, 17_668).has("checkpoint@harbor")
 }
+
+// The checkpoint's bid is lost, and two seconds later it needs what the metrics are using.
+test "cheaper results don't take the place of one that a transfer has to be dropped for" (
+  seed: u64,
+) {
+  small = [done("metrics", 245, 9823), done("a", 1344, 5792), done("b", 1124, 4472)]
+  setup = harbor_down(4, [done("checkpoint", 11_323, 36_000)] + small)
+  expect escaped(setup, seed).has("checkpoint@harbor")
+}
