@@ -124,21 +124,19 @@ pub fn Cargo.can_call(self, machine: MachineId) -> Bool {
     and (@stage is :waiting or (@is_asking_again() and @booking()?.route.receiver != machine))
 }
 
-// What it would have of the link, if this machine granted what it's been asked for.
-pub fn Cargo.booking_if_back(self, machine: MachineId) -> Booking? {
-  if @stage is not (:waiting | :asked(_)) { return @booking() }
-  if @call?.route.receiver == machine {
-    @call
-  } else if @is_asking_again() {
-    none
-  } else {
-    @booking()
-  }
+// Its booking, unless that's only a bid which is likely to be refused again.
+pub fn Cargo.firm_booking(self) -> Booking? {
+  if @is_asking_again() { none } else { @booking() }
 }
 
-pub fn Cargo.candidate_if_back(self, machine: MachineId) -> Candidate? {
-  if @booking_if_back(machine) is not none { return none }
+// What it is for the plan, if it has no firm booking.
+pub fn Cargo.loose_candidate(self) -> Candidate? {
   if @is_asking_again() { @unsent() } else { @candidate() }
+}
+
+// Its call to this machine, unless it has found a place elsewhere since.
+pub fn Cargo.call_to(self, machine: MachineId) -> Booking? {
+  if @call?.route.receiver == machine and @stage is :waiting | :asked(_) { @call } else { none }
 }
 
 // A bid becomes a call when its machine falls silent, and a call becomes a bid once it isn't.

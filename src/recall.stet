@@ -25,25 +25,27 @@ fn Sender.call_on(
 
   // A silent machine is also asked for whatever it would be sent if it were back.
   if not @peers.is_silent(machine) { return }
-  ours = @bookings_if_back(machine, start)
+  ours = @hold
+    .filter_map((_, each) => each.call_to(machine) else each.firm_booking())
+    .filter(each => each.until > start)
   var spare = calendar.left_by(ours, @link.capacity)
   is_due = not @hold.any((_, each) => each.call?.route.receiver == machine)
   if not is_due and spare.at(start) == 0 { return }
 
   able = answering + [machine]
-  var choice = @choose(cluster, able, ours, start, each => each.candidate_if_back(machine))
+  var choice = @choose(cluster, able, ours, start, each => {
+    if each.call_to(machine) is none { each.loose_candidate() } else { none }
+  })
+
   prospects = @peers.prospects(cluster, [machine], ours, start)
   @place_bids(choice.ready, prospects, :call(is_due), edit spare, start, edit out, booking => {
     choice.ahead.admit(booking)
   })
 }
 
-fn Sender.bookings_if_back(self, machine: MachineId, start: Time) -> List<Booking> {
-  @hold.filter_map((_, each) => each.booking_if_back(machine)).filter(each => each.until > start)
-}
-
 // The bid for the costliest result that could get to this machine only if cheaper transfers were
-// dropped. They go on until it's granted.
+// dropped. They go on until it's granted. The calls that are out will probably be lost, so they
+// don't stand in the way of a costlier result.
 fn Sender.rescue_bid(
   self,
   machine: MachineId,
@@ -51,7 +53,7 @@ fn Sender.rescue_bid(
   cluster: Cluster,
   start: Time,
 ) -> (Bid, Booking)? {
-  ours = @bookings_if_back(machine, start)
+  ours = @hold.filter_map((_, each) => each.firm_booking()).filter(each => each.until > start)
   elsewhere = ours.filter(each => each.route.receiver != machine)
   if elsewhere.is_empty() { return none }
   theirs = @peers.prospects(cluster, [machine], ours, start)[0].spare
@@ -60,8 +62,10 @@ fn Sender.rescue_bid(
   spare = calendar.left_by(ours, @link.capacity)
   settled = ours.filter(each => each.route.receiver == machine)
   link = calendar.left_by(settled, @link.capacity)
+  called = @hold.filter_map((_, each) => each.call_to(machine))
   stranded = Set.of(@hold.filter_map((id, each) => {
     is_stranded = each.can_call(machine)
+      and called.all(call => call.parcel.cost < each.parcel.cost)
       and each.end_at(machine, spare, theirs, start, @evicted_at) is none
       and each.end_at(machine, link, theirs, start, @evicted_at) is not none
     if is_stranded { id } else { none }
@@ -73,7 +77,7 @@ fn Sender.rescue_bid(
   // worth of what's waiting. So it has to be in the plan that we'd make if nothing had started.
   able = answering.filter(each => each != machine) + [machine]
   afresh = @choose(cluster, able, settled, start, each => {
-    booking = each.booking_if_back(machine) else return each.candidate_if_back(machine)
+    booking = each.firm_booking() else return each.loose_candidate()
     if booking.until > start and booking.route.receiver != machine { each.unsent() } else { none }
   })
 

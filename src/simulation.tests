@@ -348,3 +348,11 @@ test "cheaper results don't take the place of one that a transfer has to be drop
   setup = harbor_down(4, [done("checkpoint", 11_323, 36_000)] + small)
   expect escaped(setup, seed).has("checkpoint@harbor")
 }
+
+// While a goes to the attic, b is worth dropping it for, and so is the checkpoint.
+test "bids that a silent survivor hasn't answered don't crowd out a costlier result" (seed: u64) {
+  small = [done("a", 591, 10_446), done("b", 733, 11_608), done("c", 757, 1812)]
+  var setup = harbor_down(16, [done("checkpoint", 9941, 36_000)] + small)
+  setup.machines[2].mb_per_second = 20
+  expect escaped(setup, seed).has("checkpoint@harbor")
+}
