@@ -120,8 +120,7 @@ fn Cargo.is_asking_again(self) -> Bool {
 
 // Busy machines can be asked again without end, so that doesn't hold up a call to another.
 pub fn Cargo.can_call(self, machine: MachineId) -> Bool {
-  @call is none
-    and (@stage is :waiting or (@is_asking_again() and @booking()?.route.receiver != machine))
+  @call is none and not @awaits(machine) and (@stage is :waiting or @is_asking_again())
 }
 
 // Its booking, unless that's only a bid which is likely to be refused again.
@@ -132,6 +131,11 @@ pub fn Cargo.firm_booking(self) -> Booking? {
 // What it is for the plan, if it has no firm booking.
 pub fn Cargo.loose_candidate(self) -> Candidate? {
   if @is_asking_again() { @unsent() } else { @candidate() }
+}
+
+// Whether it has a bid or a call out to this machine.
+pub fn Cargo.awaits(self, machine: MachineId) -> Bool {
+  @call?.route.receiver == machine or (@stage is :asked(asked) and asked.route.receiver == machine)
 }
 
 // Its call to this machine, unless it has found a place elsewhere since.

@@ -29,7 +29,7 @@ fn Sender.call_on(
     .filter_map((_, each) => each.call_to(machine) else each.firm_booking())
     .filter(each => each.until > start)
   var spare = calendar.left_by(ours, @link.capacity)
-  is_due = not @hold.any((_, each) => each.call?.route.receiver == machine)
+  is_due = not @hold.any((_, each) => each.awaits(machine))
   if not is_due and spare.at(start) == 0 { return }
 
   able = answering + [machine]
@@ -45,7 +45,7 @@ fn Sender.call_on(
 
 // The bid for the costliest result that could get to this machine only if cheaper transfers were
 // dropped. They go on until it's granted. The calls that are out will probably be lost, so they
-// don't stand in the way of a costlier result.
+// don't stand in the way of a costlier result, and a cheaper one isn't fitted around any bid.
 fn Sender.rescue_bid(
   self,
   machine: MachineId,
@@ -62,10 +62,10 @@ fn Sender.rescue_bid(
   spare = calendar.left_by(ours, @link.capacity)
   settled = ours.filter(each => each.route.receiver == machine)
   link = calendar.left_by(settled, @link.capacity)
-  called = @hold.filter_map((_, each) => each.call_to(machine))
+  unanswered = @hold.filter_map((_, each) => if each.awaits(machine) { each.parcel } else { none })
   stranded = Set.of(@hold.filter_map((id, each) => {
     is_stranded = each.can_call(machine)
-      and called.all(call => call.parcel.cost < each.parcel.cost)
+      and unanswered.all(other => other.cost < each.parcel.cost)
       and each.end_at(machine, spare, theirs, start, @evicted_at) is none
       and each.end_at(machine, link, theirs, start, @evicted_at) is not none
     if is_stranded { id } else { none }

@@ -356,3 +356,12 @@ test "bids that a silent survivor hasn't answered don't crowd out a costlier res
   setup.machines[2].mb_per_second = 20
   expect escaped(setup, seed).has("checkpoint@harbor")
 }
+
+// The checkpoint's bid at 8 s is lost, and one a second later would be answered.
+test "a cheaper result isn't fitted around a bid that a survivor may never have heard" {
+  results = [done("checkpoint", 8445, 36_000), done("a", 620, 14_727), done("b", 2127, 15_543)]
+  var setup = harbor_down(10, results)
+  setup.machines.insert(2, survivor("cellar", 20))
+  setup.network.max_delay_seconds = 2
+  expect escaped(setup, 95_765).has("checkpoint@harbor")
+}
