@@ -1,5 +1,5 @@
 // A reservation of bandwidth for one transfer, and the data that's sent under it.
-import ./pace { Pace }
+import ./pace { Pace, carried, carried_adds_up, carried_alike }
 import ./units { MachineId, Parcel, Time }
 
 pub data Route { sender: MachineId, receiver: MachineId }
@@ -15,6 +15,10 @@ pub type Booking {
   pub readonly start: Time,
   pub readonly until: Time,
 }
+  // It reserves just enough for all the rest of the result.
+  claim 0 <= @offset < @parcel.size and @start < @until
+  claim every second: Time { @start <= second < @until or @pace.at(second) == 0 }
+  claim @offset + @pace.total(@start, @until) == @parcel.size
 
 // The quickest booking that keeps within both paces, unless it would end after the deadline.
 pub fn Booking.within(
@@ -27,17 +31,33 @@ pub fn Booking.within(
   deadline: Time,
 ) -> Booking? {
   require 0 <= offset < parcel.size
+  claim (result is not none) == (carried(wanted, spare, start, deadline) >= parcel.size - offset)
+  claim if result is some(booking) {
+    booking.parcel == parcel
+      and booking.route == route
+      and booking.start == start
+      and booking.until <= deadline
+      and every second: Time {
+        booking.pace.at(second) <= min(wanted.at(second), spare.at(second))
+      }
+  }
 
   left = parcel.size - offset
   until = try wanted.end_of(spare, left, start, deadline)
   var pace = wanted.at_most(spare).since(start, 0)
+  proof carried_alike(wanted, spare, pace, start, until - 1)
   pace.change(until - 1, left - pace.megabytes_in(start, until - 1))
   pace.change(until, 0)
+  proof carried_alike(wanted, spare, pace, start, until - 1)
   Booking { parcel, route, offset, pace, start, until }
 }
 
 // The megabytes that it reserves in this second.
-pub fn Booking.reserved_in(self, second: Time) -> Int { @pace.at(second) }
+pub fn Booking.reserved_in(self, second: Time) -> Int {
+  claim result >= 0
+
+  @pace.at(second)
+}
 
 // When it goes on after its last pause of more than this many seconds, if it has one.
 pub fn Booking.resumes_at(self, seconds: Int) -> Time? {
@@ -74,12 +94,17 @@ pub fn Booking.chunk_at(self, second: Time) -> Chunk? {
 
   if @reserved_in(second) == 0 { return none }
   from = @sent_before(second)
+  proof carried_adds_up(@pace, @pace, @start, second, @until)
   Chunk { booking: self, from, to: from + @reserved_in(second) }
 }
 
 // All that it reserves, from this second to its end.
 pub spec fn Booking.reserved_from(self, second: Int) -> Int {
   decreases @until - second
+  claim result >= 0
+  claim if @start <= second <= @until {
+    @offset + @pace.total(@start, second) + result == @parcel.size
+  }
 
   if @start <= second < @until { @reserved_in(second) + @reserved_from(second + 1) } else { 0 }
 }

@@ -11,20 +11,36 @@ pub type Calendar {
   // The link is never overbooked.
   claim every second: Int { @bookings.sum(each => each.reserved_in(second)) <= @capacity }
 
+  // What it calls spare is just what the bookings leave.
+  claim every second: Int {
+    @spare.at(second) == @capacity - @bookings.sum(each => each.reserved_in(second))
+  }
+
 pub fn Calendar.new(capacity: Rate) -> Calendar {
   Calendar { capacity, spare: Pace.steady(capacity) }
 }
 
 // What these bookings leave of a link.
 pub fn left_by(bookings: [Booking], capacity: Size) -> Pace {
+  claim every second: Int {
+    result.at(second) == max(capacity - bookings.sum(each => each.reserved_in(second)), 0)
+  }
+
   var left = Pace.steady(capacity)
-  for each in bookings { left = left.minus(each.pace) }
+  for at, each in bookings {
+    invariant every second: Int {
+      left.at(second) == max(capacity - bookings[..at].sum(done => done.reserved_in(second)), 0)
+    }
+
+    left = left.minus(each.pace)
+  }
+
   left
 }
 
 // Adds the booking if there's room for it, and returns whether there was.
 pub fn Calendar.book(edit self, booking: Booking) -> Bool {
-  claim result == (old @spare).covers(booking.pace)
+  claim result == every second: Int { (old @spare).at(second) >= booking.reserved_in(second) }
   claim @bookings == if result { old @bookings + [booking] } else { old @bookings }
 
   if not @spare.covers(booking.pace) { return false }
@@ -44,8 +60,33 @@ pub fn Calendar.release(edit self, matches: fn(Booking) -> Bool) -> ignorable Li
 
   released = @bookings.filter(matches)
   @bookings.retain(each => not matches(each))
-  for each in released { @spare = @spare.plus(each.pace) }
+  prove every second: Int {
+    (old @bookings).sum(each => each.reserved_in(second))
+      == @bookings.sum(each => each.reserved_in(second))
+        + released.sum(each => each.reserved_in(second))
+  } by {
+    sum_splits(old @bookings, matches, second)
+  }
+
+  for at, each in released {
+    invariant every second: Int {
+      @spare.at(second)
+        == (old @spare).at(second) + released[..at].sum(done => done.reserved_in(second))
+    }
+
+    @spare = @spare.plus(each.pace)
+  }
+
   released
+}
+
+proof fn sum_splits(bookings: [Booking], matches: fn(Booking) -> Bool, second: Int) {
+  decreases bookings.size
+  claim bookings.sum(each => each.reserved_in(second))
+    == bookings.filter(each => not matches(each)).sum(each => each.reserved_in(second))
+      + bookings.filter(each => matches(each)).sum(each => each.reserved_in(second))
+
+  if bookings.size > 0 { sum_splits(bookings[..bookings.size - 1], matches, second) }
 }
 
 // The data that's due to be sent in this second.

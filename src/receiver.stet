@@ -1,7 +1,7 @@
 // The rules of a machine that has had no notice: auction its bandwidth, and store what arrives.
 import ./booking { Booking, Chunk, Route }
 import ./calendar { Calendar }
-import ./pace { Pace }
+import ./pace { Pace, carried }
 import ./protocol { Bid, Message, Outbox, Packet, Refusal }
 import ./shelf { Shelf }
 import ./units { MachineId, Parcel, PositiveSeconds, Rate, ResultId, Time }
@@ -182,6 +182,25 @@ fn Receiver.auction(edit self, start: Time, edit out: Outbox) {
   for bidder in contenders { out.send(bidder.machine, @answer(bidder, edit out)) }
 }
 
+spec fn Receiver.unreserved(self, second: Time) -> Int {
+  @link.capacity - @link.bookings.sum(each => each.reserved_in(second))
+}
+
+// What it has unreserved from the bid's start to `until`, second by second and up to what's asked.
+spec fn Receiver.could_take(self, bid: Bid, until: Time) -> Int {
+  decreases until - bid.start
+  claim result == carried(bid.pace, @link.spare, bid.start, until)
+
+  if until <= bid.start { return 0 }
+  @could_take(bid, until - 1) + min(bid.pace.at(until - 1), @unreserved(until - 1))
+}
+
+spec fn Receiver.has_room_for(self, bid: Bid) -> Bool {
+  @could_take(bid, bid.deadline) >= bid.parcel.size - @shelf.held(bid.parcel.id)
+    and @unreserved(bid.start) > 0
+    and every booking in @link.bookings { booking.parcel.id != bid.parcel.id }
+}
+
 fn Receiver.answer(edit self, bidder: Bidder, edit out: Outbox) -> Message {
   claim (old out.packets).is_prefix_of(out.packets)
   claim every packet in out.packets {
@@ -196,6 +215,19 @@ fn Receiver.answer(edit self, bidder: Bidder, edit out: Outbox) -> Message {
     :grant(booking) => @link.bookings.has(booking)
       and booking.route == Route { sender: bidder.machine, receiver: @me }
     else => result is :refusal(_)
+  }
+
+  // A bid is granted if the unreserved bandwidth could finish it in time, unless its result is on
+  // its way already, or nothing is free in its first second. Nothing is canceled for such a bid.
+  claim if old @has_room_for(bidder.bid) {
+    result is :grant(booking) and @link.bookings == old @link.bookings + [booking]
+  }
+
+  // A grant is for the bid's result, within what was asked in every second, and ends in time.
+  claim if result is :grant(booking) {
+    booking.parcel == bidder.bid.parcel
+      and booking.until <= bidder.bid.deadline
+      and every second: Time { booking.reserved_in(second) <= bidder.bid.pace.at(second) }
   }
 
   bid = bidder.bid
