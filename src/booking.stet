@@ -1,5 +1,5 @@
 // A reservation of bandwidth for one transfer, and the data that's sent under it.
-import ./pace { Pace, carried, carried_adds_up, carried_alike }
+import ./pace { Pace, carried }
 import ./units { MachineId, Parcel, Time }
 
 pub data Route { sender: MachineId, receiver: MachineId }
@@ -45,10 +45,8 @@ pub fn Booking.within(
   left = parcel.size - offset
   until = try wanted.end_of(spare, left, start, deadline)
   var pace = wanted.at_most(spare).since(start, 0)
-  proof carried_alike(wanted, spare, pace, start, until - 1)
   pace.change(until - 1, left - pace.megabytes_in(start, until - 1))
   pace.change(until, 0)
-  proof carried_alike(wanted, spare, pace, start, until - 1)
   Booking { parcel, route, offset, pace, start, until }
 }
 
@@ -94,7 +92,6 @@ pub fn Booking.chunk_at(self, second: Time) -> Chunk? {
 
   if @reserved_in(second) == 0 { return none }
   from = @sent_before(second)
-  proof carried_adds_up(@pace, @pace, @start, second, @until)
   Chunk { booking: self, from, to: from + @reserved_in(second) }
 }
 

@@ -120,15 +120,7 @@ pub spec fn carried(one: Pace, other: Pace, from: Time, until: Time) -> Int {
 
 pub spec fn Pace.total(self, from: Time, until: Time) -> Int { carried(self, self, from, until) }
 
-pub proof fn carried_adds_up(one: Pace, other: Pace, from: Time, middle: Time, until: Time) {
-  require from <= middle <= until
-  decreases until - middle
-  claim carried(one, other, from, until)
-    == carried(one, other, from, middle) + carried(one, other, middle, until)
-
-  if middle < until { carried_adds_up(one, other, from, middle, until - 1) }
-}
-
+// While neither pace changes, each second carries the same.
 proof fn carried_steadily(
   one: Pace,
   other: Pace,
@@ -146,22 +138,12 @@ proof fn carried_steadily(
   if middle < until { carried_steadily(one, other, from, middle, until - 1, rate) }
 }
 
-pub proof fn carried_alike(one: Pace, other: Pace, both: Pace, from: Time, until: Time) {
-  require every second in from..until { both.at(second) == min(one.at(second), other.at(second)) }
-  decreases until - from
-  claim both.total(from, until) == carried(one, other, from, until)
-
-  if from < until { carried_alike(one, other, both, from, until - 1) }
-}
-
 // All that it carries in the seconds `from..until`.
 pub fn Pace.megabytes_in(self, from: Time, until: Time) -> Int {
   claim result == @total(from, until)
 
   var second = from, megabytes = 0
   while second < until {
-    invariant from <= second <= max(from, until) and megabytes == @total(from, second)
-
     end = min(@next_change(second) else until, until)
     proof carried_steadily(self, self, from, second, end, @at(second))
     megabytes += @at(second) * (end - second)
@@ -183,16 +165,13 @@ pub fn Pace.end_of(self, limit: Pace, megabytes: Int, start: Time, deadline: Tim
 
   var second = start, left = megabytes
   while second < deadline {
-    invariant start <= second <= max(start, deadline)
     invariant left > 0 and left == megabytes - carried(self, limit, start, second)
 
     rate = min(@at(second), limit.at(second))
     end = min(sooner(@next_change(second), limit.next_change(second)) else deadline, deadline)
     if rate * (end - second) >= left {
       done = second + left.ceil_div(rate)
-      proof carried_steadily(self, limit, start, second, done - 1, rate)
       proof carried_steadily(self, limit, start, second, done, rate)
-      proof carried_adds_up(self, limit, start, done, deadline)
       return done
     }
 

@@ -227,6 +227,8 @@ fn Sender.follow_plan(
   silent = missed.filter(machine => @peers.is_silent(machine))
   @staying.retain(machine => not leaving.has(machine))
   answering = @staying.filter(machine => not silent.has(machine))
+  prove every machine in answering { not leaving.has(machine) }
+  prove every machine in silent { not leaving.has(machine) }
 
   // A rescue comes first, or other bids would take its place at that machine.
   for machine in missed {
@@ -246,6 +248,7 @@ fn Sender.follow_plan(
     if choice.ready.is_empty() or spare.at(start) == 0 { break }
     machines = answering.filter(machine => @peers.seems_dead(machine) == seems_dead)
     asked = @peers.prospects(cluster, machines, @bookings_from(start), start)
+    prove every prospect in asked { not leaving.has(prospect.machine) }
     @place_bids(choice.ready, asked, :bid, edit spare, start, edit out, booking => {
       choice.ahead.admit(booking)
     })
