@@ -331,3 +331,28 @@ test "every rule holds when machines of mixed speeds crowd the survivors" (seed:
   network = Conditions { max_delay_seconds: rng.between(1, 3), loss_percent: 10 * rng.below(3) }
   audit(Scenario { notice_seconds: 40, machines, network }, seed)
 }
+
+// The fast survivors are down at first, so the machines turn to the slow ones, and then drop those
+// transfers. A grant may be lost too.
+test "every rule holds when survivors fall silent and come back" (seed: u64) {
+  var rng = random.new(seed)
+  var machines = List<Machine>()
+  for at in 0..rng.between(1, 2) {
+    from = rng.below(4)
+    outages = [Outage { from, until: from + rng.between(2, 20) }]
+    machines.push(Machine { name: "fast{at}", mb_per_second: 10, outages })
+    machines.push(Machine { name: "slow{at}", mb_per_second: rng.between(2, 6) })
+  }
+
+  for number in 0..rng.between(1, 2) {
+    var results = List.filled_by(rng.between(1, 4), at => {
+      FinishedResult { name: "r{at}", size_mb: rng.between(1, 120), cost_seconds: rng.below(500) }
+    })
+
+    results.push(FinishedResult { name: "dear", size_mb: rng.between(150, 300), cost_seconds: 999 })
+    machines.push(Machine { name: "m{number}", mb_per_second: 10, notice_at: 0, results })
+  }
+
+  network = Conditions { max_delay_seconds: rng.between(1, 2), loss_percent: 10 * rng.below(3) }
+  audit(Scenario { notice_seconds: 40, machines, network }, seed)
+}

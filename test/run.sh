@@ -35,6 +35,11 @@ expect_text out 'safe-200'
 [ "$(grep -c '^  spot-' out)" = 20000 ]
 [ "$(awk '/^  spot-/ { print $1, $2 }' out | sort -u | wc -l)" -eq 20000 ]
 
+# The owner's fleet, which takes about three seconds.
+"$PROGRAM" generate --leaving 1000 --staying 300 > fleet.json
+expect_exit 0 timeout 60 "$PROGRAM" run fleet.json
+[ "$(grep -c '^  spot-' out)" = 7000 ]
+
 # A large simple scenario: 50,000 results fill the room of 118 seconds at 50,000 MB/s exactly.
 awk 'BEGIN {
   printf "{\"machines\": [{\"name\": \"slow\", \"mb_per_second\": 30000},"
