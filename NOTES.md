@@ -1,21 +1,12 @@
 # Notes
 
 ## Open questions about the spec
-1. How long should a machine keep its link for a survivor that has gone silent? Today it waits as
-   long as its costliest result could still get there. Say the only fast survivor is down for good,
-   and a machine has 7,000 MB that only that one could take, and 4,000 MB that a slow one could. It
-   loses both. Giving up after three silences would save the second, but a short outage would then
-   cost a checkpoint, and on drawn scenarios that lost far more than it gained. To have both, a
-   machine would have to drop its own cheaper transfers when the survivor answers again.
-2. Should a transfer speed up when bandwidth comes free? Today it doesn't. If a rival has half of a
-   survivor's 100 MB/s for ten seconds, 5,000 MB go at half speed to their end, and 6,000 MB that
-   would have fitted behind them are lost. The alternative is to bid again for a running transfer.
-3. May a machine bid for a task's output before the task ends? Today it doesn't, so a task with 60 s
-   left can send for 58 s, not 60. Bidding ahead would reserve bandwidth for what may never exist.
-4. How large a scenario must run quickly? The spec gives no size. 500 leaving machines with 20,000
-   results take 2 s. But 40,000 bids to one survivor in one second take 30 s, 4,000 machines take
-   20 s, and a notice of a billion seconds would take five minutes. The alternatives are to refuse
-   such scenarios, or to index the bookings and skip idle seconds.
+1. When a silent survivor answers, should a transfer be dropped for a result that would crowd out
+   more than it's worth? Today it isn't. Say a 9,800 MB archive (10 hours) waits with nine 1,000 MB
+   shards (5 hours each), and one shard is in its way. By the ticket's words that shard is dropped,
+   and the archive then takes the time of nearly all the others. On drawn scenarios of that kind,
+   the totals fell by 2% to 6%, which the ticket also rules out. So the result must be one that the
+   machine's plan would choose. The alternative is to remove that check from `rescue_bid`.
 
 ## Rules that must always hold
 1. A transfer starts only if its reserved bandwidth could finish it before the eviction.
@@ -31,13 +22,22 @@
    least as much is preserved as by the better of the lists by cost and by cost per megabyte.
    README.md defines those terms.
 8. A machine runs one task at a time. A task is finished and sent, or recomputed in full.
+9. A survivor never refuses a bid that its unreserved bandwidth, second by second and up to what's
+   asked, could finish in time. The exceptions are a second copy, and a bid in whose first second it
+   has nothing free. A grant is never slowed to fit another in.
+10. A machine drops its own transfers for a result only if together they're worth less than it.
 
 ## Other rules that a user would notice
 - A survivor's own results and tasks are never at risk, so they aren't in the report or its totals.
 - Only bandwidth is scarce. A receiver has room for all that it's sent.
 - A result goes to one receiver, and is never split among several.
-- A transfer keeps the pace that it was granted, even if more bandwidth comes free.
-- A machine keeps room for its costliest result even if only a silent survivor could take it.
+- A refusal's "busy until" is the next second in which the survivor has more free than in the bid's
+  first, or else the bidder's eviction.
+- A machine doesn't bid for a reservation with a pause of over 5 seconds if it could finish by
+  starting after the pause. After four stalls, it gives up a paused transfer whenever its link is
+  idle, and bids again.
+- A survivor cancels a booking when its sender bids for that result again.
+- Bids that are sent in the same second each count toward a survivor's three.
 - Bargaining takes two of the longest message delays, so at most 118 of 120 seconds carry data. For
   a task's output, it begins when the task ends.
 - An outage stops a message if it covers the second in which that's sent, or the one in which it
@@ -49,7 +49,5 @@
   counts its whole cost as time to redo.
 - If a holder gets notice, it and a sender that's still alive both try to save the result. It counts
   once, and the report names the first survivor in the file that has it.
-- A run takes time in proportion to the seconds in which some machine is under notice. Time grows
-  with the square of the number of machines, and of the bids that one survivor gets in a second.
 - A scenario with an unknown field is refused, and so is one that repeats a machine's name, or the
   name of a result or task within one machine.
