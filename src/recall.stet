@@ -16,7 +16,15 @@ fn Sender.call_on(
   }
 
   if not @hold.any((_, each) => each.can_call(machine)) { return }
-  if @rescue_bid(machine, answering, cluster, start) is some((bid, booking)) {
+
+  // The calls that are out may have got through, so a rescue leaves room for them if it can.
+  calls = @hold.filter_map((_, each) => each.call_to(machine))
+  var found = @rescue_bid(machine, answering, calls, cluster, start)
+  if found is none and not calls.is_empty() {
+    found = @rescue_bid(machine, answering, [], cluster, start)
+  }
+
+  if found is some((bid, booking)) {
     edit rescued = @hold.get(bid.parcel.id) else panic("a bid is for a result in the hold")
     rescued.call = booking
     rescued.sort_bids(each => @peers.is_silent(each))
@@ -44,21 +52,21 @@ fn Sender.call_on(
 }
 
 // The bid for the costliest result that could get to this machine only if cheaper transfers were
-// dropped. They go on until it's granted. The calls that are out will probably be lost, so they
-// don't stand in the way of a costlier result, and a cheaper one isn't fitted around any bid.
+// dropped. They go on until it's granted. It's never fitted around a costlier result's unanswered
+// bid, whose place it would take if that had been lost.
 fn Sender.rescue_bid(
   self,
   machine: MachineId,
   answering: [MachineId],
+  calls: [Booking],
   cluster: Cluster,
   start: Time,
 ) -> (Bid, Booking)? {
-  ours = @hold.filter_map((_, each) => each.firm_booking()).filter(each => each.until > start)
+  ours =
+    (@hold.filter_map((_, each) => each.firm_booking()) + calls).filter(each => each.until > start)
   elsewhere = ours.filter(each => each.route.receiver != machine)
   if elsewhere.is_empty() { return none }
   theirs = @peers.prospects(cluster, [machine], ours, start)[0].spare
-  if theirs.at(start) == 0 { return none }
-
   spare = calendar.left_by(ours, @link.capacity)
   settled = ours.filter(each => each.route.receiver == machine)
   link = calendar.left_by(settled, @link.capacity)
@@ -77,6 +85,7 @@ fn Sender.rescue_bid(
   // worth of what's waiting. So it has to be in the plan that we'd make if nothing had started.
   able = answering.filter(each => each != machine) + [machine]
   afresh = @choose(cluster, able, settled, start, each => {
+    if calls.any(call => call.parcel.id == each.parcel.id) { return none }
     booking = each.firm_booking() else return each.loose_candidate()
     if booking.until > start and booking.route.receiver != machine { each.unsent() } else { none }
   })

@@ -247,7 +247,10 @@ fn Sender.follow_plan(
   for seems_dead in [false, true] {
     if choice.ready.is_empty() or spare.at(start) == 0 { break }
     machines = answering.filter(machine => @peers.seems_dead(machine) == seems_dead)
-    asked = @peers.prospects(cluster, machines, @bookings_from(start), start)
+
+    // A machine that has just answered may be granting our calls too.
+    taken = @bookings_from(start) + @hold.filter_map((_, each) => each.call)
+    asked = @peers.prospects(cluster, machines, taken, start)
     prove every prospect in asked { not leaving.has(prospect.machine) }
     @place_bids(choice.ready, asked, :bid, edit spare, start, edit out, booking => {
       choice.ahead.admit(booking)

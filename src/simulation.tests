@@ -365,3 +365,12 @@ test "a cheaper result isn't fitted around a bid that a survivor may never have 
   setup.network.max_delay_seconds = 2
   expect escaped(setup, 95_765).has("checkpoint@harbor")
 }
+
+// The harbor hears the call for a, and the checkpoint's is made before the answer comes.
+test "a call that a survivor does grant doesn't get a costlier result refused" (seed: u64) {
+  small = [done("a", 725, 964), done("b", 70, 340), done("c", 25, 250)]
+  var setup = harbor_down(9, small + [done("checkpoint", 9883, 9000)])
+  setup.machines[2].mb_per_second = 21
+  setup.network.max_delay_seconds = 3
+  expect escaped(setup, seed).has("checkpoint@harbor")
+}
