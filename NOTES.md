@@ -1,31 +1,36 @@
 # Notes
 
 ## Open questions about the spec
-1. When a silent survivor answers, should a transfer be dropped for a result that would crowd out
-   more than it's worth? Today it isn't. Say a 9,800 MB archive (10 hours) waits with nine 1,000 MB
-   shards (5 hours each), and one shard is in its way. By the ticket's words that shard is dropped,
-   and the archive then takes the time of nearly all the others. On drawn scenarios of that kind,
-   the totals fell by 2% to 6%, which the ticket also rules out. So the result must be one that the
-   machine's plan would choose. The alternative is to remove that check from `rescue_bid`.
+None.
 
 ## Rules that must always hold
 1. A transfer starts only if its reserved bandwidth could finish it before the eviction.
 2. No data and no bid is sent to a machine that the sender has heard is leaving. Other messages
    may be, since a survivor has to answer a bid.
 3. Every result and task of an evicted machine is in the report exactly once: confirmed on a
-   machine that survives, or listed for recomputation. A whole copy on a survivor is confirmed,
-   even if its receipt was lost.
+   machine that survives, to resume from a checkpoint on one, or listed for recomputation. Its time
+   counts once, and the time preserved and the time to redo add up to the total. A whole copy on a
+   survivor is confirmed, even if its receipt was lost.
 4. A partial copy never counts as saved.
 5. No link promises or carries more than its speed in any second, to send or to receive.
 6. The same scenario and seed always give the same report.
 7. In a simple scenario, with any seed, everything escapes if it fits in the room. Otherwise at
    least as much is preserved as by the better of the lists by cost and by cost per megabyte.
    README.md defines those terms.
-8. A machine runs one task at a time. A task is finished and sent, or recomputed in full.
+8. A machine runs one task or writes one checkpoint at a time. It never checkpoints a finished
+   task, or one that had done nothing by the notice.
 9. A survivor never refuses a bid that its unreserved bandwidth, second by second and up to what's
    asked, could finish in time. The exceptions are a second copy, and a bid in whose first second it
    has nothing free. A grant is never slowed to fit another in.
 10. A machine drops its own transfers for a result only if together they're worth less than it.
+11. A checkpoint preserves time only if it was fully written and a survivor holds every megabyte,
+    and never more than was done by the notice. That's its worth in every plan, auction and drop.
+12. In a scenario that would be simple but for its tasks, with any seed, a lone task escapes if
+    there's time to finish, bargain and send. Otherwise its checkpoint does, just when there's time
+    to write, bargain and send. If every task has more seconds left than the notice and a checkpoint
+    that keeps something, all results and checkpoints escape if they fit in the room of a notice
+    shortened by all the writing.
+13. Checkpoints change nothing in the report or the timeline of a scenario that has none.
 
 ## Other rules that a user would notice
 - A survivor's own results and tasks are never at risk, so they aren't in the report or its totals.
@@ -39,14 +44,15 @@
 - A survivor cancels a booking when its sender bids for that result again.
 - Bids that are sent in the same second each count toward a survivor's three.
 - Bargaining takes two of the longest message delays, so at most 118 of 120 seconds carry data. For
-  a task's output, it begins when the task ends.
+  a task's output, it begins when the task ends, and for a checkpoint when the writing does.
 - An outage stops a message if it covers the second in which that's sent, or the one in which it
   would arrive. It stops data, at either end, if it covers the second in which that's sent.
 - Data that's sent in the last second before the eviction still arrives.
 - Data that arrives in the second of the receiver's own notice, or later, isn't stored.
 - Data for a canceled booking is dropped, and takes none of the receiver's bandwidth.
 - A saved task counts its whole cost as preserved, including what ran after the notice. A lost one
-  counts its whole cost as time to redo.
+  counts its whole cost as time to redo. What ran after the notice adds nothing to a checkpoint.
+- Writing can be interrupted and taken up again, as running a task can.
 - If a holder gets notice, it and a sender that's still alive both try to save the result. It counts
   once, and the report names the first survivor in the file that has it.
 - A scenario with an unknown field is refused, and so is one that repeats a machine's name, or the
