@@ -10,12 +10,15 @@ fn is_name(text: Str) -> Bool {
 
 pub data FinishedResult { name: Name, size_mb: Megabytes, cost_seconds: Seconds }
 
+pub data Checkpoint { size_mb: Megabytes, write_seconds: PositiveSeconds }
+
 // `seconds_left` is how much of `cost_seconds` remains to be done when the notice arrives.
 pub data RunningTask {
   name: Name,
   size_mb: Megabytes,
   cost_seconds: Seconds,
   seconds_left: PositiveSeconds,
+  checkpoint: Checkpoint? = none,
 } where seconds_left <= cost_seconds, "seconds_left can't be above cost_seconds"
 
 // Nothing gets in or out of the machine in the seconds `from..until`.
@@ -55,10 +58,39 @@ fn are_distinct(names: [Name]) -> Bool { Set.of(names).size == names.size }
 pub fn parse(source: [u8]) -> Scenario { json.decode_strict<Scenario>(source) }
 
 // A result or a task that an eviction puts at risk. A result has no seconds left.
-pub data Work { parcel: Parcel, name: Text, home: MachineId, seconds_left: Seconds }
+pub data Work {
+  parcel: Parcel,
+  name: Text,
+  home: MachineId,
+  seconds_left: Seconds,
+  checkpoint: Checkpoint? = none,
+}
+
+// The computing time that had been done by the notice.
+pub fn Work.done(self) -> Seconds { @parcel.cost - @seconds_left }
+
+// Its checkpoint as it travels, unless it has none, or that would keep nothing.
+pub fn Work.checkpoint_parcel(self) -> Parcel? {
+  claim (result is not none) == (@checkpoint is not none and @seconds_left < @parcel.cost)
+  claim if result is some(parcel) {
+    parcel.cost == @parcel.cost - @seconds_left
+      and parcel.size == @checkpoint?.size_mb
+      and parcel.id != @parcel.id
+  }
+
+  size = (try @checkpoint).size_mb
+  if @done() == 0 { none } else { Parcel { id: @parcel.id.checkpoint(), size, cost: @done() } }
+}
 
 // What the file says of a result or a task.
-pub spec data Item { home: Int, name: [u8], size: Int, cost: Int, seconds_left: Int }
+pub spec data Item {
+  home: Int,
+  name: [u8],
+  size: Int,
+  cost: Int,
+  seconds_left: Int,
+  checkpoint: Checkpoint?,
+}
 
 pub spec fn Work.item(self) -> Item {
   Item {
@@ -67,15 +99,30 @@ pub spec fn Work.item(self) -> Item {
     size: @parcel.size,
     cost: @parcel.cost,
     seconds_left: @seconds_left,
+    checkpoint: @checkpoint,
   }
 }
 
 spec fn FinishedResult.item(self, home: Int) -> Item {
-  Item { home, name: @name.bytes, size: @size_mb, cost: @cost_seconds, seconds_left: 0 }
+  Item {
+    home,
+    name: @name.bytes,
+    size: @size_mb,
+    cost: @cost_seconds,
+    seconds_left: 0,
+    checkpoint: none,
+  }
 }
 
 spec fn RunningTask.item(self, home: Int) -> Item {
-  Item { home, name: @name.bytes, size: @size_mb, cost: @cost_seconds, seconds_left: @seconds_left }
+  Item {
+    home,
+    name: @name.bytes,
+    size: @size_mb,
+    cost: @cost_seconds,
+    seconds_left: @seconds_left,
+    checkpoint: @checkpoint,
+  }
 }
 
 // The results and tasks of the machines that get notice, in the file's order.
@@ -116,7 +163,13 @@ pub fn Scenario.works(self) -> List<Work> {
           + machine.tasks[..at].map(done => done.item(index))
 
       parcel = Parcel { id: ResultId(works.size), size: each.size_mb, cost: each.cost_seconds }
-      works.push(Work { parcel, name: each.name, home, seconds_left: each.seconds_left })
+      works.push(Work {
+        parcel,
+        name: each.name,
+        home,
+        seconds_left: each.seconds_left,
+        checkpoint: each.checkpoint,
+      })
     }
   }
 

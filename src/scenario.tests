@@ -42,3 +42,31 @@ test complaint {
 }
 
 expect complaint("notice_at", "notice").ends_with("Did you mean notice_at?")
+
+fn with_checkpoint(fields: Str) -> Text { `30, "checkpoint": {` + fields + "}" }
+
+test "a checkpoint is worth what was done by the notice, and there's none if that's nothing" {
+  source = two_machines.replace("30", with_checkpoint(`"size_mb": 70, "write_seconds": 9`))
+  [model, sweep] = parse(source).works() else panic("there are two works")
+  expect model.checkpoint_parcel() is none
+  expect sweep.checkpoint == Checkpoint { size_mb: 70, write_seconds: 9 }
+  expect sweep.checkpoint_parcel() == Parcel { id: ResultId(1).checkpoint(), size: 70, cost: 570 }
+  expect Work { ..sweep, seconds_left: 600 }.checkpoint_parcel() is none
+}
+
+fn checkpoint_complaint(fields: Str) -> Text {
+  complaint("30", with_checkpoint(fields)).trim_prefix(`"machines[1].tasks[0].checkpoint.`)
+}
+
+test checkpoint_complaint {
+  `"size_mb": 1, "write_seconds": 1` => "accepted"
+  `"size_mb": 0, "write_seconds": 1` => `size_mb": must be 1 to 1000000000`
+  `"size_mb": 1, "write_seconds": 0` => `write_seconds": must be 1 to 1000000000`
+  `"size_mb": 1`                     => `write_seconds": is needed`
+  `"write_seconds": 1`               => `size_mb": is needed`
+}
+
+test "a result can't have a checkpoint" {
+  said = complaint("3600", with_checkpoint(`"size_mb": 1, "write_seconds": 1`))
+  expect said == `"machines[1].results[0]": line 5: the name at column 71 isn't allowed here`
+}

@@ -12,7 +12,17 @@ pub type Rate = Int where 1 <= it <= largest  // in megabytes a second
 pub type Time = Int
 
 pub type MachineId = distinct Int  // a position in the scenario's list of machines
-pub type ResultId = distinct Int   // a position in `Scenario.works`
+
+// A position in `Scenario.works`. A checkpoint travels as a result of its own, under a negative id.
+pub type ResultId = distinct Int
+
+pub fn ResultId.checkpoint(self) -> ResultId { ResultId(-1 - Int(self)) }
+pub fn ResultId.is_checkpoint(self) -> Bool { Int(self) < 0 }
+
+// The task that a checkpoint was written of. Any other id is its own work's.
+pub fn ResultId.work(self) -> ResultId {
+  if @is_checkpoint() { ResultId(-1 - Int(self)) } else { self }
+}
 
 // What machines tell each other about a result. `cost` is the time that it takes to recompute.
 pub data Parcel { id: ResultId, size: Megabytes, cost: Seconds }
