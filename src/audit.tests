@@ -209,7 +209,7 @@ fn Auditor.fate_of(self, work: Work) -> Fate {
   }
 
   if holders.first() is some(holder) { return :recompute(:holder_evicted(holder)) }
-  if work.seconds_left > 0 and not @tasks_finished.has(id) { return :recompute(:unfinished) }
+  if work.seconds_left > 0 and not @tasks_finished.has(id) { return :unfinished(:never_arrived) }
   longest = everyone.map(each => @held(each, id)).max() else 0
   :recompute(if longest > 0 { :partial(longest) } else { :never_arrived })
 }

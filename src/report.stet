@@ -2,30 +2,45 @@
 import unicode
 import ./ledger { Entry, Fate }
 import ./scenario { Scenario }
+import ./units { Parcel }
 
 pub fn write(setup: Scenario, entries: [Entry]) -> Text uses nothing {
-  // What's saved is in the first section and counts as preserved. All the rest is in the second.
+  // What's saved is in the first section, what can be resumed in the second, and all the rest in
+  // the third. Each entry's time counts once.
   spec saved = entries.filter(entry => entry.fate is :saved(_))
-  spec others = entries.filter(entry => entry.fate is not :saved(_))
+  spec resumable = entries.filter(entry => entry.fate is :resume(_))
+  spec others = entries.filter(entry => entry.fate is not :saved(_) | :resume(_))
   claim if not entries.is_empty() {
     result
-      == section(setup, "Escaped", "now on", saved)
-        + section(setup, "To recompute", "why", others)
-        + summary(total_cost(saved), total_cost(entries))
+      == section(setup, "Escaped", ["cost", "now on"], saved)
+        + resume_section(setup, resumable)
+        + section(setup, "To recompute", ["cost", "why"], others)
+        + summary(total_preserved(entries), total_cost(entries))
   }
 
   if entries.is_empty() { return "Nothing was at risk.\n" }
   escaped = entries.filter(entry => entry.fate is :saved(_))
-  lost = entries.filter(entry => entry.fate is :recompute(_))
-  section(setup, "Escaped", "now on", escaped)
-    + section(setup, "To recompute", "why", lost)
-    + summary(total_cost(escaped), total_cost(entries))
+  checkpointed = entries.filter(entry => entry.fate is :resume(_))
+  lost = entries.filter(entry => entry.fate is :recompute(_) | :unfinished(_))
+  section(setup, "Escaped", ["cost", "now on"], escaped)
+    + resume_section(setup, checkpointed)
+    + section(setup, "To recompute", ["cost", "why"], lost)
+    + summary(total_preserved(entries), total_cost(entries))
 }
 
 fn total_cost(entries: [Entry]) -> Int { entries.sum(entry => Int(entry.work.parcel.cost)) }
+fn total_preserved(entries: [Entry]) -> Int { entries.sum(entry => entry.preserved()) }
 
-// The costliest come first.
-fn section(setup: Scenario, title: Str, last_heading: Str, entries: [Entry]) -> Text {
+fn resume_section(setup: Scenario, entries: [Entry]) -> Text {
+  if entries.is_empty() {
+    ""
+  } else {
+    section(setup, "To resume", ["kept", "left", "now on"], entries)
+  }
+}
+
+// The costliest come first. All the columns between the name and the last are numbers.
+fn section(setup: Scenario, title: Str, last_headings: [Text], entries: [Entry]) -> Text {
   // Its table has the headings, and then one row for each entry.
   claim if not entries.is_empty() {
     any unicode.format_table(rows, _) returned table {
@@ -36,31 +51,44 @@ fn section(setup: Scenario, title: Str, last_heading: Str, entries: [Entry]) -> 
   }
 
   if entries.is_empty() { return "{title}: nothing\n\n" }
-  var rows: List<List<Text>> = [["  machine", "name", "size", "cost", last_heading]]
-  by_cost = entries.sorted_by(entry => -entry.work.parcel.cost)
+  var rows: List<List<Text>> = [["  machine", "name", "size"] + last_headings]
+  by_cost = entries.sorted_by(entry => -shown(entry).cost)
   rows += by_cost.map(entry => row(setup, entry))
   prove identical(rows[1..], by_cost.map(entry => row(setup, entry)))
-  "{title}: {entries.size}\n{unicode.format_table(rows, [:left, :left, :right, :right])}\n"
+  sides = List.filled(2, unicode.Align.left) + List.filled(last_headings.size, unicode.Align.right)
+  "{title}: {entries.size}\n{unicode.format_table(rows, sides)}\n"
+}
+
+// What a row gives the size and the cost of.
+fn shown(entry: Entry) -> Parcel {
+  if entry.fate is not :resume(_) { return entry.work.parcel }
+  entry.work.checkpoint_parcel() else panic("only a task with a checkpoint is resumed")
 }
 
 fn row(setup: Scenario, entry: Entry) -> List<Text> {
   work = entry.work
-  [
+  var cells: List<Text> = [
     "  {setup.name_of(work.home)}",
     if work.seconds_left > 0 { "{work.name} (task)" } else { work.name },
-    "{work.parcel.size.with_commas()} MB",
-    duration(work.parcel.cost),
-    explain(setup, entry.fate),
+    "{shown(entry).size.with_commas()} MB",
+    duration(shown(entry).cost),
   ]
+
+  if entry.fate is :resume(_) { cells.push(duration(work.seconds_left)) }
+  cells + [explain(setup, entry.fate)]
 }
 
 fn explain(setup: Scenario, fate: Fate) -> Text {
   match fate {
-    :saved(holder) => setup.name_of(holder)
-    :recompute(:unfinished) => "not finished"
+    :saved(holder) | :resume(holder) => setup.name_of(holder)
     :recompute(:never_arrived) => "none of it got out"
     :recompute(:partial(megabytes)) => "only {megabytes.with_commas()} MB got out"
     :recompute(:holder_evicted(holder)) => "reached {setup.name_of(holder)}, which was evicted too"
+    :unfinished(:never_arrived) => "not finished"
+    :unfinished(:partial(megabytes)) =>
+      "only {megabytes.with_commas()} MB of its checkpoint got out"
+    :unfinished(:holder_evicted(holder)) =>
+      "its checkpoint reached {setup.name_of(holder)}, which was evicted too"
   }
 }
 
