@@ -2,9 +2,9 @@
 // network, and keeps its own books, so it shares no logic with the machines or the ledger.
 import random
 import ./booking { Booking, Chunk, Route }
-import ./drafts { Draft, Drafts, Small, Weather, scenario_of }
+import ./drafts { Draft, Drafts, Small, Weather, scenario_of, with_checkpoints }
 import ./generate { Recipe }
-import ./ledger { Entry, Fate }
+import ./ledger { Entry, Fate, Loss }
 import ./network_audit { NetworkAuditor }
 import ./pace { Pace }
 import ./protocol { Bid, Packet }
@@ -22,6 +22,7 @@ type Auditor {
   cancellations_heard: List<(Booking, Time)> = [],
   promised: List<Booking> = [],  // granted, and not canceled since
   sent: Map<(MachineId, Time), Int> = Map(),
+  offers: Set<(MachineId, ResultId)> = Set(),
   tasks_offered: Set<ResultId> = Set(),
   tasks_finished: Set<ResultId> = Set(),
   stored: Map<(MachineId, ResultId), Set<Int>> = Map(),  // each megabyte, by its number
@@ -33,17 +34,42 @@ fn Auditor.new(setup: Scenario) -> Auditor {
   var works = List<Work>()
   for at, machine in setup.machines {
     if machine.notice_at is none { continue }
-    items = machine.results.map(each => (each.name, each.size_mb, each.cost_seconds, 0))
-      + machine.tasks.map(
-        each => (each.name, each.size_mb, each.cost_seconds, Int(each.seconds_left))
-      )
-    for (name, size, cost, seconds_left) in items {
-      parcel = Parcel { id: ResultId(works.size), size, cost }
-      works.push(Work { parcel, name, home: MachineId(at), seconds_left })
+    home = MachineId(at)
+    for each in machine.results {
+      parcel = Parcel { id: ResultId(works.size), size: each.size_mb, cost: each.cost_seconds }
+      works.push(Work { parcel, name: each.name, home, seconds_left: 0 })
+    }
+
+    for each in machine.tasks {
+      parcel = Parcel { id: ResultId(works.size), size: each.size_mb, cost: each.cost_seconds }
+      works.push(Work {
+        parcel,
+        name: each.name,
+        home,
+        seconds_left: each.seconds_left,
+        checkpoint: each.checkpoint,
+      })
     }
   }
 
   Auditor { setup, works }
+}
+
+// The id of a task's checkpoint, or of a checkpoint's task.
+fn twin(id: ResultId) -> ResultId { ResultId(-1 - Int(id)) }
+
+// What the scenario says of it. A checkpoint's seconds left are those of its writing.
+fn Auditor.work(self, id: ResultId) -> Work {
+  if Int(id) >= 0 { return @works[Int(id)] }
+  task = @works[Int(twin(id))]
+  checkpoint = task.checkpoint else panic("the task has no checkpoint")
+  parcel = Parcel { id, size: checkpoint.size_mb, cost: task.parcel.cost - task.seconds_left }
+  Work { parcel, name: task.name, home: task.home, seconds_left: checkpoint.write_seconds }
+}
+
+// The processor's time for those of these that are the machine's own.
+fn Auditor.seconds_for(self, machine: MachineId, ids: Set<ResultId>) -> Int {
+  ids.map(id => @work(id)).filter(work => work.home == machine).sum(work => Int(work.seconds_left))
 }
 
 fn Auditor.machine(self, id: MachineId) -> read Machine { @setup.machines[Int(id)] }
@@ -61,7 +87,7 @@ fn Auditor.held(self, holder: MachineId, id: ResultId) -> Int {
 }
 
 fn Auditor.has_all(self, holder: MachineId, id: ResultId) -> Bool {
-  @held(holder, id) == @works[Int(id)].parcel.size
+  @held(holder, id) == @work(id).parcel.size
 }
 
 fn rate_in(pace: Pace, second: Time) -> Int {
@@ -116,13 +142,17 @@ fn Auditor.see_arrivals(edit self, now: Time, machine: MachineId, chunks: [Chunk
   }
 }
 
-// A machine has one processor, so its finished tasks have had their seconds one after another.
+// A machine has one processor, so its finished tasks and checkpoints have had their seconds one
+// after another. A checkpoint keeps something, and is never of a finished task.
 fn Auditor.see_finished(edit self, now: Time, machine: MachineId, id: ResultId) {
-  expect @works[Int(id)].home == machine and not @tasks_finished.has(id)
+  expect @work(id).home == machine and not @tasks_finished.has(id)
   @tasks_finished.add(id)
-  computed = @works.filter(work => work.home == machine and @tasks_finished.has(work.parcel.id))
+  if Int(id) < 0 {
+    expect @work(id).parcel.cost > 0 and not @tasks_finished.has(twin(id))
+  }
+
   notice_at = @machine(machine).notice_at else panic("only a leaving machine's tasks are run")
-  expect notice_at + computed.sum(work => Int(work.seconds_left)) <= now + 1
+  expect notice_at + @seconds_for(machine, @tasks_finished) <= now + 1
 }
 
 fn Auditor.see_packet(edit self, now: Time, packet: Packet, arrives_at: Time?) {
@@ -137,7 +167,7 @@ fn Auditor.see_packet(edit self, now: Time, packet: Packet, arrives_at: Time?) {
     :bid(bid) => {
       expect not @knows_leaving(packet.from, packet.to, now)
       expect bid.deadline == @eviction(packet.from)
-      expect bid.parcel == @works[Int(bid.parcel.id)].parcel
+      @check_worth(packet.from, bid.parcel)
       @check_possession(now, packet.from, bid.parcel.id)
     }
     :grant(booking) => {
@@ -165,18 +195,30 @@ fn Auditor.see_packet(edit self, now: Time, packet: Packet, arrives_at: Time?) {
   }
 }
 
+// A bid is at the full worth, except for an output whose checkpoint the same machine has offered.
+fn Auditor.check_worth(edit self, machine: MachineId, parcel: Parcel) {
+  whole = @work(parcel.id).parcel
+  @offers.add((machine, parcel.id))
+  if parcel == whole { return }
+  expect Int(parcel.id) >= 0 and @offers.has((machine, twin(parcel.id)))
+  expect parcel == Parcel {
+    ..whole,
+    cost: @work(parcel.id).seconds_left,
+    covered: @work(twin(parcel.id)).parcel.cost,
+  }
+}
+
 // A machine offers only what it has received whole, or has had the time to compute.
 fn Auditor.check_possession(edit self, now: Time, machine: MachineId, id: ResultId) {
-  if @works[Int(id)].home != machine {
+  if @work(id).home != machine {
     expect @confirmed.has((machine, id))
     return
   }
 
-  expect @works[Int(id)].seconds_left == 0 or @tasks_finished.has(id)
+  expect @work(id).seconds_left == 0 or @tasks_finished.has(id)
   @tasks_offered.add(id)
-  computed = @works.filter(work => work.home == machine and @tasks_offered.has(work.parcel.id))
   notice_at = @machine(machine).notice_at else panic("only a leaving machine bids")
-  expect notice_at + computed.sum(work => Int(work.seconds_left)) <= now
+  expect notice_at + @seconds_for(machine, @tasks_offered) <= now
 }
 
 fn Auditor.see_chunk(edit self, now: Time, chunk: Chunk) {
@@ -191,7 +233,7 @@ fn Auditor.see_chunk(edit self, now: Time, chunk: Chunk) {
     could_send += reserved(booking, second)
   }
 
-  expect could_send >= @works[Int(booking.parcel.id)].parcel.size - chunk.from
+  expect could_send >= @work(booking.parcel.id).parcel.size - chunk.from
   expect 0 < chunk.to - chunk.from <= reserved(booking, now)
 
   edit sent = @sent.get_or_insert((route.sender, now), 0)
@@ -199,19 +241,31 @@ fn Auditor.see_chunk(edit self, now: Time, chunk: Chunk) {
   expect sent <= @setup.machines[Int(route.sender)].mb_per_second
 }
 
+fn Auditor.everyone(self) -> List<MachineId> {
+  List.filled_by(@setup.machines.size, at => MachineId(at))
+}
+
+fn Auditor.survivor_with(self, id: ResultId) -> MachineId? {
+  @everyone().first_where(each => @machine(each).notice_at is none and @has_all(each, id))
+}
+
+fn Auditor.loss_of(self, id: ResultId) -> Loss {
+  if @everyone().first_where(each => @has_all(each, id)) is some(holder) {
+    return :holder_evicted(holder)
+  }
+
+  longest = @everyone().map(each => @held(each, id)).max() else 0
+  if longest > 0 { :partial(longest) } else { :never_arrived }
+}
+
 // What the auditor's own books say became of this work.
 fn Auditor.fate_of(self, work: Work) -> Fate {
   id = work.parcel.id
-  everyone = List.filled_by(@setup.machines.size, at => MachineId(at))
-  holders = everyone.filter(each => @has_all(each, id))
-  if holders.first_where(each => @machine(each).notice_at is none) is some(survivor) {
-    return :saved(survivor)
-  }
-
-  if holders.first() is some(holder) { return :recompute(:holder_evicted(holder)) }
-  if work.seconds_left > 0 and not @tasks_finished.has(id) { return :unfinished(:never_arrived) }
-  longest = everyone.map(each => @held(each, id)).max() else 0
-  :recompute(if longest > 0 { :partial(longest) } else { :never_arrived })
+  if @survivor_with(id) is some(survivor) { return :saved(survivor) }
+  is_written = @tasks_finished.has(twin(id))
+  if is_written and @survivor_with(twin(id)) is some(survivor) { return :resume(survivor) }
+  if work.seconds_left == 0 or @tasks_finished.has(id) { return :recompute(@loss_of(id)) }
+  :unfinished(if is_written { @loss_of(twin(id)) } else { :never_arrived })
 }
 
 fn Auditor.check_ledger(self, entries: [Entry]) {
@@ -254,6 +308,39 @@ test "every rule holds when notices are short, with quiet times between them" (
 ) {
   setup = scenario_of(leaver, survivor, others, weather)
   audit(Scenario { ..setup, notice_seconds: notice - 1 }, seed)
+}
+
+test "every rule holds when tasks have checkpoints" (
+  leaver: Draft,
+  survivor: Draft,
+  others: Drafts,
+  weather: Weather,
+  seed: u64,
+) {
+  audit(with_checkpoints(scenario_of(leaver, survivor, others, weather), seed), seed)
+}
+
+// The survivor is down at first, so both forms of a task go to machines that get notice later.
+test "every rule holds when checkpoints and outputs are passed on" (seed: u64) {
+  var rng = random.new(seed)
+  outages = [Outage { from: 0, until: rng.between(10, 50) }]
+  var machines: List<Machine> = [Machine { name: "s", mb_per_second: 20, outages }]
+  for number in 0..rng.between(2, 4) {
+    tasks = List.filled_by(rng.between(1, 4), at => {
+      size_mb = rng.between(1, 200)
+      RunningTask { name: "t{at}", size_mb, cost_seconds: 999, seconds_left: rng.between(5, 30) }
+    })
+
+    machines.push(Machine {
+      name: "m{number}",
+      mb_per_second: 20,
+      notice_at: number * rng.between(10, 40),
+      tasks,
+    })
+  }
+
+  network = Conditions { loss_percent: 10 * rng.below(3), stall_percent: rng.below(5) }
+  audit(with_checkpoints(Scenario { notice_seconds: 40, machines, network }, seed), seed)
 }
 
 // The link is full when the booking is displaced, and its sender may hear of that late or never.

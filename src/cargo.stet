@@ -1,4 +1,4 @@
-// One result on a leaving machine, and how far it has got.
+// One result or checkpoint on a leaving machine, and how far it has got.
 import ./booking { Booking, Route }
 import ./pace { Pace }
 import ./plan { Candidate }
@@ -6,7 +6,7 @@ import ./protocol { Bid, Refusal }
 import ./units { MachineId, Parcel, Seconds, Time }
 
 pub type Stage =
-  | running(seconds_left: Int)
+  | running(seconds_left: Int)  // for a checkpoint, of writing
   | waiting
   | asked(hoped_for: Booking)
   | granted(Booking)
@@ -24,6 +24,7 @@ pub data Cargo {
   call: Booking? = none,
   head_start: HeadStart? = none,
   refusals: Map<MachineId, Refusal> = Map(),  // from each machine whose last answer was one
+  is_needless: Bool = false,                  // it's a checkpoint that the plan must leave out
 }
 
 // How many receipts in a row can be missed before a transfer is given up.
@@ -38,6 +39,18 @@ pub fn Cargo.booking(self) -> Booking? {
   match @stage {
     :asked(booking) | :granted(booking) | :sending(booking, _) => booking
     :running(_) | :waiting | :confirmed(_) => none
+  }
+}
+
+// Whether it has arrived, or can be expected to.
+pub fn Cargo.is_under_way(self) -> Bool { @stage is :confirmed(_) or @firm_booking() is not none }
+
+// A finished task can't be checkpointed, and one whose output is under way needn't be.
+pub fn Cargo.supersedes(self, checkpoint: Cargo) -> Bool {
+  if checkpoint.stage is :running(_) {
+    @stage is not :running(_)
+  } else {
+    @is_under_way() and not checkpoint.is_under_way()
   }
 }
 
@@ -107,7 +120,7 @@ pub fn Cargo.bid(self, route: Route, spare: Pace, start: Time, deadline: Time) -
   (Bid { parcel: @parcel, pace, start, deadline }, booking)
 }
 
-// Gives a task one second on the processor.
+// Gives a task, or the writing of a checkpoint, one second on the processor.
 pub fn Cargo.compute(edit self) {
   :running(seconds_left) = @stage else panic("only a running task is given the processor")
   @stage = if seconds_left > 1 { :running(seconds_left - 1) } else { :waiting }

@@ -1,5 +1,6 @@
 // Makes scenarios from generated values.
-import ./scenario { Conditions, FinishedResult, Machine, Outage, RunningTask, Scenario }
+import random
+import ./scenario { Checkpoint, Conditions, FinishedResult, Machine, Outage, RunningTask, Scenario }
 
 // The numbers are small, so that links fill up and deadlines bite.
 pub type Small = Int where 1 <= it <= 30
@@ -43,4 +44,22 @@ pub fn scenario_of(leaver: Draft, survivor: Draft, others: [Draft], weather: Wea
       max_stall_seconds: 4,
     },
   }
+}
+
+// Gives most of the tasks a checkpoint. Some tasks become too long to finish, and some have only
+// just begun, so that theirs would keep nothing.
+pub fn with_checkpoints(take setup: Scenario, seed: u64) -> Scenario {
+  var rng = random.new(seed)
+  for edit machine in setup.machines {
+    for edit task in machine.tasks {
+      if rng.below(5) == 0 { continue }
+      size_mb = rng.between(1, 20) * rng.between(1, 20)
+      seconds_left = task.seconds_left + 40 * rng.below(2)
+      done = if rng.below(8) == 0 { 0 } else { task.cost_seconds }
+      checkpoint = Checkpoint { size_mb, write_seconds: rng.between(1, 12) }
+      task = RunningTask { ..task, cost_seconds: done + seconds_left, seconds_left, checkpoint }
+    }
+  }
+
+  setup
 }

@@ -66,9 +66,13 @@ pub fn Node.give_notice(
     at == Int(@me) or any packet in result { Int(packet.to) == at }
   }
 
-  // The results that it took in for others are now at risk too.
+  // The results that it took in for others are now at risk too. It can't tell whether a checkpoint
+  // that covered one is safe.
   load = works.map(work => Cargo(work.parcel, work.seconds_left))
-    + @receiver.shelf.whole_copies().map(parcel => Cargo(parcel, 0))
+    + works.filter_map(
+      work => Cargo(try work.checkpoint_parcel(), try work.checkpoint?.write_seconds)
+    )
+    + @receiver.shelf.whole_copies().map(parcel => Cargo(parcel.covered_by(0), 0))
   @sender = Sender(@me, cluster, now, evicted_at, load, rng)
   var out = Outbox { from: @me }
   for at in 0..cluster.capacities.size {

@@ -51,16 +51,16 @@ pub fn in_bidding_order(chosen: [Candidate]) -> List<Candidate> {
   chosen.filter(each => each.seconds_left == 0).sorted_by(each => -each.density())
 }
 
-fn total_cost(chosen: [Candidate]) -> Int { chosen.sum(each => Int(each.parcel.cost)) }
+pub fn total_cost(chosen: [Candidate]) -> Int { chosen.sum(each => Int(each.parcel.cost)) }
 
 // The computing time that it preserves, for each second that it takes to finish and send.
-fn cost_per_second(candidate: Candidate, outlook: Outlook) -> F64 {
+pub fn cost_per_second(candidate: Candidate, outlook: Outlook) -> F64 {
   sending = F64(candidate.megabytes) / F64(outlook.total_rate)
   F64(candidate.parcel.cost) / (F64(candidate.seconds_left) + sending)
 }
 
-// Takes each candidate that still fits. Time on the link is counted in megabytes.
-fn fill(candidates: [Candidate], outlook: Outlook) -> List<Candidate> {
+// Takes each candidate that still fits.
+pub fn fill(candidates: [Candidate], outlook: Outlook) -> List<Candidate> {
   spec room = outlook.total_rate * outlook.seconds - outlook.booked_megabytes
   spec is_one_link = outlook.top_rate == outlook.total_rate and outlook.top_rate > 0
   claim result == [] or total_size(result) <= room
@@ -68,26 +68,35 @@ fn fill(candidates: [Candidate], outlook: Outlook) -> List<Candidate> {
     result == candidates
   }
 
-  link_closes = outlook.total_rate * outlook.seconds
-  var chosen = List<Candidate>(), megabytes = outlook.booked_megabytes
-  var last_task_done = 0, last_task_sent = 0
+  var chosen = List<Candidate>(), load = Load(outlook)
   for each in candidates {
-    is_task = each.seconds_left > 0
-    done = if is_task { last_task_done + each.seconds_left } else { 0 }
-    if done + each.megabytes.ceil_div(outlook.top_rate) > outlook.seconds { continue }
-    if megabytes + each.megabytes > link_closes { continue }
-
-    // A task's output waits for the task, and for the outputs of those before it.
-    if is_task {
-      sent = max(last_task_sent, done * outlook.total_rate) + each.megabytes
-      if sent > link_closes { continue }
-      last_task_done = done
-      last_task_sent = sent
-    }
-
-    megabytes += each.megabytes
+    load = load.plus(each, outlook) else continue
     chosen.push(each)
   }
 
   chosen
+}
+
+// What a plan asks of the processor and the link. Time on the link is counted in megabytes.
+pub data Load { megabytes: Int, last_task_done: Int = 0, last_task_sent: Int = 0 }
+
+pub fn Load.new(outlook: Outlook) -> Load { Load { megabytes: outlook.booked_megabytes } }
+
+// The load with this candidate after the others, unless it doesn't fit.
+pub fn Load.plus(self, next: Candidate, outlook: Outlook) -> Load? {
+  link_closes = outlook.total_rate * outlook.seconds
+  is_task = next.seconds_left > 0
+  done = if is_task { @last_task_done + next.seconds_left } else { 0 }
+  if done + next.megabytes.ceil_div(outlook.top_rate) > outlook.seconds { return none }
+  megabytes = @megabytes + next.megabytes
+  if megabytes > link_closes { return none }
+  if not is_task { return Load { ..self, megabytes } }
+
+  // A task's output waits for the task, and for the outputs of those before it.
+  sent = max(@last_task_sent, done * outlook.total_rate) + next.megabytes
+  if sent > link_closes {
+    none
+  } else {
+    Load { megabytes, last_task_done: done, last_task_sent: sent }
+  }
 }

@@ -5,6 +5,7 @@ import random { Rng }
 import ./booking { Booking, Chunk, Route }
 import ./calendar { Calendar }
 import ./cargo { Cargo }
+import ./forms
 import ./lookahead { Lookahead }
 import ./pace { Pace }
 import ./peers { Cluster, Peers, Prospect }
@@ -28,9 +29,10 @@ pub type Sender {
   staying: List<MachineId>,
   peers: Peers,
   rng: Rng,
-  stalls: Int = 0,  // how many of its transfers have been canceled for that
+  stalls: Int = 0,        // how many of its transfers have been canceled for that
   timetable: Timetable?,  // until it's done, or there's any sign of a rival or a fault
-  pub readonly just_finished: ResultId? = none,  // the task that the last step completed
+  // the task or checkpoint that the last step completed
+  pub readonly just_finished: ResultId? = none,
 }
   claim every booking in @link.bookings { booking.until <= @evicted_at }
 
@@ -101,7 +103,11 @@ pub fn Sender.hear_outbid(edit self, booking: Booking, held: Int) {
 }
 
 pub fn Sender.unfinished_tasks(self) -> List<ResultId> {
-  @hold.filter_map((id, each) => if each.stage is :running(_) { id } else { none })
+  @hold.filter_map((id, each) => if each.stage is :running(_) and not id.is_checkpoint() {
+    id
+  } else {
+    none
+  })
 }
 
 // Call this once a second, after passing on all that arrived in it. Returns the data to send.
@@ -131,6 +137,7 @@ pub fn Sender.step(
   if @stalls >= frequent_stalls { @give_up_pauses(now, now + cluster.round_trip()) }
   @make_way(now)
   @start_transfers(now)
+  @weigh_checkpoints()
   @follow_plan(now, cluster, leaving, edit out)
   @link.release(booking => leaving.has(booking.route.receiver))
   @link.chunks_at(now)
@@ -203,6 +210,21 @@ fn Sender.start_transfers(edit self, now: Time) {
     // A slower grant lasts longer than was hoped, which can leave no room for a later one.
     can_start = booking.until <= @evicted_at and @link.book(booking)
     each.stage = if can_start { :sending(booking, now) } else { :waiting }
+  }
+}
+
+// A task's time counts once, so each of its two forms is worth only what it adds to the other.
+fn Sender.weigh_checkpoints(edit self) {
+  claim @has_no_more_grants_than(old self)
+
+  for id in @hold.filter_map((id, _) => if id.is_checkpoint() { id } else { none }) {
+    output = @hold.get(id.work()) else continue
+    checkpoint = @cargo(id)
+    is_needless = output.supersedes(checkpoint)
+    parcel =
+      output.parcel.covered_by(if checkpoint.is_under_way() { checkpoint.parcel.cost } else { 0 })
+    @cargo(id).is_needless = is_needless
+    @cargo(id.work()).parcel = parcel
   }
 }
 
@@ -297,13 +319,14 @@ fn Sender.choose(
   // The plan keeps no room for a long shot, which gets only what the others leave of our link.
   var candidates = List<Candidate>(), long_shots = List<Candidate>()
   for _, each in @hold {
+    if each.is_needless { continue }
     edit group = if each.is_long_shot(rates, start, @evicted_at) { long_shots } else { candidates }
     if candidate_of(each) is some(candidate) { group.push(candidate) }
   }
 
-  chosen = plan.choose(candidates, outlook)
+  chosen = forms.choose(candidates, outlook)
   Choice {
-    ready: plan.in_bidding_order(chosen) + plan.in_bidding_order(plan.choose(long_shots, outlook)),
+    ready: plan.in_bidding_order(chosen) + plan.in_bidding_order(forms.choose(long_shots, outlook)),
     first_task: chosen.first_where(each => each.seconds_left > 0),
     ahead: Lookahead {
       dearest: chosen.max_by(each => each.parcel.cost),

@@ -14,7 +14,7 @@ pub type Event =
   | notice(MachineId)
   | eviction(MachineId)
   | turn(MachineId, inbox: read Traffic)  // the machine is about to run for a second
-  | finished(MachineId, task: ResultId)
+  | finished(MachineId, task: ResultId)   // or written, if the id is a checkpoint's
   | posted(Packet, arrives_at: Time?)
   | carried(Chunk, got_through: Bool)
 

@@ -30,6 +30,8 @@ fn Timeline.describe(self, event: Event) -> Text? {
     :notice(machine) => "{@setup.name_of(machine)} gets its notice"
     :eviction(machine) => "{@setup.name_of(machine)} is evicted"
     :turn(..) => none
+    :finished(machine, id) if id.is_checkpoint() =>
+      "{@setup.name_of(machine)} checkpoints {@title(id.work())}"
     :finished(machine, id) => "{@setup.name_of(machine)} finishes {@title(id)}"
     :posted(packet, arrives_at) =>
       @hop(packet.from, packet.to, try @say(packet.message), arrives_at is none)
@@ -41,8 +43,13 @@ fn Timeline.describe(self, event: Event) -> Text? {
 }
 
 fn Timeline.title(self, id: ResultId) -> Text {
-  work = @works[Int(id)]
-  "{@setup.name_of(work.home)}/{work.name}"
+  work = @works[Int(id.work())]
+  "{@setup.name_of(work.home)}/{work.name}{if id.is_checkpoint() { " (checkpoint)" } else { "" }}"
+}
+
+fn Timeline.is_whole(self, id: ResultId, held: Int) -> Bool {
+  work = @works[Int(id.work())]
+  if id.is_checkpoint() { work.checkpoint?.size_mb == held } else { work.parcel.size == held }
 }
 
 fn Timeline.hop(self, from: MachineId, to: MachineId, words: Str, is_lost: Bool) -> Text {
@@ -57,11 +64,7 @@ fn Timeline.say(self, message: Message) -> Text? {
     :refusal(refusal) if refusal.obstacle is :same_result =>
       "refuses {@title(refusal.bid.parcel.id)}, on its way here already"
     :refusal(refusal) => "refuses {@title(refusal.bid.parcel.id)}, busy until {refusal.until}s"
-    :receipt(id, held) => if held == @works[Int(id)].parcel.size {
-      "confirms {@title(id)}"
-    } else {
-      none
-    }
+    :receipt(id, held) => if @is_whole(id, held) { "confirms {@title(id)}" } else { none }
     :stalled(booking, held) => "cancels {@progress(booking, held)}, stalled"
     :outbid(booking, held) => "cancels {@progress(booking, held)}, outbid"
   }

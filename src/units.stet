@@ -24,8 +24,13 @@ pub fn ResultId.work(self) -> ResultId {
   if @is_checkpoint() { ResultId(-1 - Int(self)) } else { self }
 }
 
-// What machines tell each other about a result. `cost` is the time that it takes to recompute.
-pub data Parcel { id: ResultId, size: Megabytes, cost: Seconds }
+// What machines tell each other about a result. `cost` is the computing time that saving it would
+// preserve. For a task's output, that leaves out what's `covered` by a checkpoint on its way.
+pub data Parcel { id: ResultId, size: Megabytes, cost: Seconds, covered: Seconds = 0 }
+
+pub fn Parcel.covered_by(self, kept: Seconds) -> Parcel {
+  Parcel { ..self, cost: @cost + @covered - kept, covered: kept }
+}
 
 // The computing time that each megabyte preserves, if this many remain to be sent. Bandwidth goes
 // to the highest first.

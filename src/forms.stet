@@ -1,0 +1,92 @@
+// A task with a checkpoint can leave in either of two forms, and saving both is worth no more than
+// saving its output. So a plan has at most one form of each.
+import ./plan { Candidate, Load, Outlook }
+import ./units { ResultId }
+
+// Every choice is tried for this many results and tasks. Each one more can triple the time.
+const search_size = 8
+
+// As `plan.choose`, but it never chooses both a task's output and its checkpoint.
+//
+// It keeps the best of three greedy plans, which prefer outputs, checkpoints, and whichever is the
+// quicker to pay. A search among the costliest candidates replaces that only if it does better,
+// since a greedy plan does the most valuable things first.
+pub fn choose(candidates: [Candidate], outlook: Outlook) -> List<Candidate> {
+  if not candidates.any(each => each.parcel.id.is_checkpoint()) {
+    return plan.choose(candidates, outlook)
+  }
+
+  if outlook.top_rate <= 0 or outlook.seconds <= 0 { return [] }
+  possible = candidates.filter(each => Load(outlook).plus(each, outlook) is not none)
+  works = possible.group_by(each => each.parcel.id.work()).values()
+  quickest = one_of_each(works, each => plan.cost_per_second(each, outlook))
+  plans = [
+    plan.choose(candidates.filter(each => not each.parcel.id.is_checkpoint()), outlook),
+    plan.choose(
+      one_of_each(works, each => if each.parcel.id.is_checkpoint() { 1.0 } else { 0.0 }),
+      outlook,
+    ),
+    plan.choose(quickest, outlook),
+    search(works, quickest, outlook),
+  ]
+
+  plans.max_by(each => plan.total_cost(each)) else panic("there are four")
+}
+
+fn one_of_each(works: [List<Candidate>], merit: fn(Candidate) -> F64) -> List<Candidate> {
+  works.map(forms => forms.max_by(merit) else panic("a group isn't empty"))
+}
+
+// The best choice among the costliest works, followed by what still fits of the others.
+fn search(works: [List<Candidate>], others: [Candidate], outlook: Outlook) -> List<Candidate> {
+  costliest = works.sorted_by(forms => -(forms.map(each => Int(each.parcel.cost)).max() else 0))
+  var order = costliest.first_items(search_size).flat_map(forms => forms)
+  order.sort_by(each => turn_of(each, outlook))
+  var found = Search { order, outlook }
+  found.explore(0, Load(outlook), 0)
+  rest = others.filter(each => not has_form_of(found.best, each))
+  plan.fill(found.best + rest.sorted_by(each => -each.density()), outlook)
+}
+
+// Johnson's rule, which gets any set through the processor and then the link soonest: first those
+// that take longer to send than to make, the quickest to make first, and then the rest, the
+// quickest to send last.
+fn turn_of(candidate: Candidate, outlook: Outlook) -> (Int, Int) {
+  if candidate.seconds_left * outlook.total_rate < candidate.megabytes {
+    (0, candidate.seconds_left)
+  } else {
+    (1, -candidate.megabytes)
+  }
+}
+
+fn has_form_of(chosen: [Candidate], candidate: Candidate) -> Bool {
+  chosen.any(each => each.parcel.id.work() == candidate.parcel.id.work())
+}
+
+data Search {
+  order: List<Candidate>,
+  outlook: Outlook,
+  chosen: List<Candidate> = [],
+  best: List<Candidate> = [],
+  best_cost: Int = -1,
+}
+
+// Tries each way to add to what's chosen, from this position in the order on.
+fn Search.explore(edit self, from: Int, load: Load, cost: Int) {
+  if cost > @best_cost {
+    @best = @chosen
+    @best_cost = cost
+  }
+
+  var at_most = cost + plan.total_cost(@order[from..])
+  for at in from..@order.size {
+    if at_most <= @best_cost { return }
+    each = copy @order[at]
+    at_most -= each.parcel.cost
+    if has_form_of(@chosen, each) { continue }
+    more = load.plus(each, @outlook) else continue
+    @chosen.push(each)
+    @explore(at + 1, more, cost + each.parcel.cost)
+    _ = @chosen.pop()
+  }
+}
