@@ -184,3 +184,176 @@ test "the timeline lists each step of a grant that rises" with scenarios {
         + "90 MB/s from 34s to 35s, 100 MB/s from 35s to 65s, 40 MB/s from 65s to 66s for a/model"
   })
 }
+
+// ada has one task, whose checkpoint has these fields. The others are the rest of the machines.
+fn training(
+  checkpoint: Str = `"size_mb": 2000, "write_seconds": 10`,
+  others: Str = harbor,
+) -> Text {
+  `{"machines": [{"name": "ada", "mb_per_second": 100, "notice_at": 0, "tasks": [{"name": "train",`
+    + `"size_mb": 500, "cost_seconds": 36000, "seconds_left": 600, "checkpoint": {`
+    + "{checkpoint}}}]}, {others}]}"
+}
+
+const harbor = `{"name": "harbor", "mb_per_second": 100}`
+
+fn report_of(input: Str) -> Text { run_command("run -", input: input).stdout }
+
+test "a task that can't finish is resumed from its checkpoint, which a holder passes on"
+    with scenarios {
+  with_tool(() => {
+    expected = """
+      Escaped: nothing
+
+      To resume: 1
+        machine  name              size     kept     left  now on
+        ada      train (task)  2,000 MB  9:50:00  0:10:00  harbor
+
+      To recompute: nothing
+
+      Computing time preserved: 9:50:00 of 10:00:00 (98%)
+      Computing time to redo: 0:10:00
+
+      """
+    expect report_of(training()) == expected
+    others = `{"name": "bayes", "mb_per_second": 100, "notice_at": 110},`
+      + `{"name": "harbor", "mb_per_second": 100, "outages": [{"from": 0, "until": 125}]}`
+    expect report_of(training(others: others)) == expected
+    expect report_of(training(others: others.replace("125", "999")))
+      .contains("10:00:00  its checkpoint reached bayes, which was evicted too\n")
+  })
+}
+
+test "a checkpoint that's a megabyte too large, or cut off, preserves nothing" with scenarios {
+  with_tool(() => {
+    expected = """
+      Escaped: nothing
+
+      To recompute: 1
+        machine  name            size      cost  why
+        ada      train (task)  500 MB  10:00:00  not finished
+
+      Computing time preserved: 0:00:00 of 10:00:00 (0%)
+      Computing time to redo: 10:00:00
+
+      """
+    expect report_of(training(`"size_mb": 10001, "write_seconds": 18`)) == expected
+    cut_off = `{"name": "harbor", "mb_per_second": 100, "outages": [{"from": 30, "until": 1000}]}`
+    expect report_of(training(others: cut_off))
+      == expected.replace("not finished", "only 1,800 MB of its checkpoint got out")
+  })
+}
+
+test "a checkpoint that takes no time to write is refused" with scenarios {
+  with_tool(() => {
+    ran = run_command("run -", input: training(`"size_mb": 2000, "write_seconds": 0`))
+    expect ran.exit_code == 2 and ran.stdout == "" and ran.stderr.contains("write_seconds")
+  })
+}
+
+test "the timeline tells of a checkpoint" with scenarios {
+  with_tool(() => {
+    expect run_command("run - --timeline", input: training()).stdout.cut_text("\n\n").0 == """
+         0s  ada gets its notice
+         0s  ada > harbor: says it's leaving
+         9s  ada checkpoints ada/train
+        10s  ada > harbor: bids for 100 MB/s from 12s for ada/train (checkpoint)
+        11s  harbor > ada: grants 100 MB/s from 12s to 32s for ada/train (checkpoint)
+        12s  ada > harbor: starts ada/train (checkpoint) at 0 of 2,000 MB
+        32s  harbor > ada: confirms ada/train (checkpoint)
+       120s  ada is evicted
+      """
+  })
+}
+
+const two_long_tasks = `
+  {"machines": [{"name": "ada", "mb_per_second": 100, "notice_at": 0,
+    "results": [{"name": "metrics", "size_mb": 1000, "cost_seconds": 1800}],
+    "tasks": [
+      {"name": "train", "size_mb": 500, "cost_seconds": 36000, "seconds_left": 28800,
+        "checkpoint": {"size_mb": 6000, "write_seconds": 12}},
+      {"name": "tune", "size_mb": 300, "cost_seconds": 14400, "seconds_left": 900,
+        "checkpoint": {"size_mb": 3000, "write_seconds": 6}}]},
+    {"name": "harbor", "mb_per_second": 100}]}
+  `
+
+test "checkpoints and results share the link" with scenarios {
+  with_tool(() => {
+    expect report_of(two_long_tasks) == """
+      Escaped: 1
+        machine  name         size     cost  now on
+        ada      metrics  1,000 MB  0:30:00  harbor
+
+      To resume: 2
+        machine  name              size     kept     left  now on
+        ada      tune (task)   3,000 MB  3:45:00  0:15:00  harbor
+        ada      train (task)  6,000 MB  2:00:00  8:00:00  harbor
+
+      To recompute: nothing
+
+      Computing time preserved: 6:15:00 of 14:30:00 (43%)
+      Computing time to redo: 8:15:00
+
+      """
+  })
+}
+
+const just_in_time = `
+  {"machines": [{"name": "ada", "mb_per_second": 100, "notice_at": 0,
+    "tasks": [
+      {"name": "train", "size_mb": 800, "cost_seconds": 36000, "seconds_left": 110,
+        "checkpoint": {"size_mb": 2000, "write_seconds": 10}}]},
+    {"name": "harbor", "mb_per_second": 100}]}
+  `
+
+test "a task that can just finish is finished" with scenarios {
+  with_tool(() => {
+    expect report_of(just_in_time) == """
+      Escaped: 1
+        machine  name            size      cost  now on
+        ada      train (task)  800 MB  10:00:00  harbor
+
+      To recompute: nothing
+
+      Computing time preserved: 10:00:00 of 10:00:00 (100%)
+      Computing time to redo: 0:00:00
+
+      """
+  })
+}
+
+const crowded = `
+  {"machines": [{"name": "ada", "mb_per_second": 100, "notice_at": 0,
+    "results": [{"name": "features", "size_mb": 7000, "cost_seconds": 18000}],
+    "tasks": [
+      {"name": "sweep", "size_mb": 200, "cost_seconds": 5400, "seconds_left": 90},
+      {"name": "train", "size_mb": 500, "cost_seconds": 36000, "seconds_left": 60,
+        "checkpoint": {"size_mb": 1000, "write_seconds": 5}},
+      {"name": "fresh", "size_mb": 500, "cost_seconds": 72000, "seconds_left": 68400,
+        "checkpoint": {"size_mb": 7000, "write_seconds": 5}}]},
+    {"name": "harbor", "mb_per_second": 100}]}
+  `
+
+test "a task is checkpointed to leave time for another, and a poor checkpoint is left"
+    with scenarios {
+  with_tool(() => {
+    expect report_of(crowded) == """
+      Escaped: 2
+        machine  name              size     cost  now on
+        ada      features      7,000 MB  5:00:00  harbor
+        ada      sweep (task)    200 MB  1:30:00  harbor
+
+      To resume: 1
+        machine  name              size     kept     left  now on
+        ada      train (task)  1,000 MB  9:59:00  0:01:00  harbor
+
+      To recompute: 1
+        machine  name            size      cost  why
+        ada      fresh (task)  500 MB  20:00:00  not finished
+
+      Computing time preserved: 16:29:00 of 36:30:00 (45%)
+      Computing time to redo: 20:01:00
+
+      """
+  })
+}
