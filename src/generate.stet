@@ -1,7 +1,9 @@
 // Makes up a scenario, to run as it is or to edit.
 import cli
 import random { Rng }
-import ./scenario { Conditions, FinishedResult, Machine, Percent, RunningTask, Scenario }
+import ./scenario {
+  Checkpoint, Conditions, FinishedResult, Machine, Percent, RunningTask, Scenario,
+}
 import ./units { Megabytes, PositiveSeconds, Seconds }
 
 pub type Count = Int where 0 <= it <= units.largest
@@ -11,6 +13,7 @@ pub data Recipe {
   staying: Count = 2,          // machines that don't
   results: Count = 5,          // results on each leaving machine
   tasks: Count = 2,            // running tasks on each leaving machine
+  checkpoints: Percent = 0,    // percent of tasks that have a checkpoint
   spread: Seconds = 0,         // the notices come within this many seconds
   loss: Percent = 5,           // percent of messages that vanish
   stalls: Percent = 1,         // percent chance each second that a transfer stalls
@@ -25,6 +28,14 @@ pub fn from(recipe: Recipe) -> Scenario {
   for number in 1..=recipe.leaving { machines.push(leaver("spot-{number}", recipe, edit rng)) }
   for number in 1..=recipe.staying {
     machines.push(Machine { name: "safe-{number}", mb_per_second: link_speed(edit rng) })
+  }
+
+  // These are drawn last, and for every task, so that a higher percentage only adds checkpoints.
+  for edit machine in machines {
+    for edit task in machine.tasks {
+      checkpoint = Checkpoint { size_mb: size(edit rng), write_seconds: rng.between(2, 20) }
+      if rng.below(100) < recipe.checkpoints { task.checkpoint = checkpoint }
+    }
   }
 
   network = Conditions {

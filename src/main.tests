@@ -50,6 +50,9 @@ test "a generated scenario can be run, and its seed decides it" with scenarios {
     expect scenario.parse(run_command("generate --loss 7 --stalls 8 --delay 9").stdout).network
       == scenario.Conditions { loss_percent: 7, stall_percent: 8, max_delay_seconds: 9 }
     expect run_command("generate --loss 101").exit_code == 2
+    expect not made.contains("checkpoint")
+    expect run_command("generate --checkpoints 100").stdout.count("write_seconds") == 6
+    expect run_command("generate --checkpoints 101").exit_code == 2
   })
 }
 
