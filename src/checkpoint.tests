@@ -1,0 +1,185 @@
+// What's promised of checkpoints, in a scenario that would be simple but for its tasks.
+import random { Rng }
+import ./drafts { Delay, Small }
+import ./generate { Recipe }
+import ./ledger { Fate }
+import ./scenario { Checkpoint, Conditions, FinishedResult, Machine, RunningTask, Scenario }
+import ./simulation
+
+fn fates(setup: Scenario, seed: u64) -> List<Fate> {
+  simulation.run(setup, seed, (_, _) => {}).map(entry => entry.fate)
+}
+
+fn survivors_at(rates: [Int]) -> List<Machine> {
+  List.filled_by(rates.size, at => Machine { name: "s{at}", mb_per_second: rates[at] })
+}
+
+type Rates = List<Small> where 1 <= it.size <= 4
+
+// Each form is as small as can be, just fits, or is a megabyte too large.
+test "a lone task is finished if there's time, and otherwise checkpointed if there's time" (
+  rate: Small,
+  survivor_rates: Rates,
+  seconds: Small,
+  seconds_left: Small,
+  write_seconds: Small,
+  done: u8,
+  delay: Delay,
+  seed: u64,
+) {
+  top_rate = min(rate, survivor_rates.max() else panic("there's a survivor"))
+  output_room = top_rate * (seconds - seconds_left)
+  checkpoint_room = top_rate * (seconds - write_seconds)
+  size_mb = max(each(1, output_room, output_room + 1), 1)
+  checkpoint = Checkpoint {
+    size_mb: max(each(1, checkpoint_room, checkpoint_room + 1), 1),
+    write_seconds,
+  }
+
+  task = RunningTask {
+    name: "x",
+    size_mb,
+    cost_seconds: Int(done) + seconds_left,
+    seconds_left,
+    checkpoint,
+  }
+
+  home = Machine { name: "home", mb_per_second: rate, notice_at: 7, tasks: [task] }
+  setup = Scenario {
+    notice_seconds: seconds + 2 * delay,
+    machines: survivors_at(survivor_rates.map(each => Int(each))) + [home],
+    network: Conditions { max_delay_seconds: delay },
+  }
+
+  fate = fates(setup, seed)[0]
+  if size_mb <= output_room {
+    expect fate is :saved(_)
+  } else if done > 0 and checkpoint.size_mb <= checkpoint_room {
+    expect fate is :resume(_)
+  } else {
+    expect fate == :unfinished(:never_arrived)
+  }
+}
+
+// Draws a number up to a limit that's drawn too, so that small and large ones are mixed.
+fn up_to(most: Int, edit rng: Rng) -> Int { rng.between(1, max(most >> rng.below(5), 1)) }
+
+// No task can finish. The results and checkpoints add up to just the room that the writing leaves.
+fn with_full_room(edit rng: Rng) -> Scenario {
+  (unit, delay, seconds) = (up_to(40, edit rng), up_to(6, edit rng), up_to(40, edit rng))
+  rate = unit * rng.between(1, 8)
+  rates = List.filled_by(rng.between(1, 4), _ => unit * rng.between(1, 6))
+  var room = seconds * min(rate, rates.max() else 0), notice_seconds = seconds + 2 * delay
+  var home = Machine { name: "home", mb_per_second: rate, notice_at: rng.below(3) }
+  for at in 0..12 {
+    if room == 0 { break }
+    size_mb = if at < 11 { up_to(room, edit rng) } else { room }
+    room -= size_mb
+    worth = up_to(1000, edit rng)
+    if rng.below(2) == 0 {
+      home.results.push(FinishedResult { name: "w{at}", size_mb, cost_seconds: worth - 1 })
+      continue
+    }
+
+    checkpoint = Checkpoint { size_mb, write_seconds: up_to(10, edit rng) }
+    notice_seconds += checkpoint.write_seconds
+    home.tasks.push(RunningTask {
+      name: "w{at}",
+      size_mb: 1,
+      cost_seconds: 999 + worth,
+      seconds_left: 999,
+      checkpoint,
+    })
+  }
+
+  Scenario {
+    notice_seconds,
+    machines: survivors_at(rates) + [home],
+    network: Conditions { max_delay_seconds: delay },
+  }
+}
+
+test "results and checkpoints that fill the room left by the writing all escape" (seed: u64) {
+  var rng = random.new(seed)
+  for _ in 0..20 {
+    expect fates(with_full_room(edit rng), seed).all(fate => fate is :saved(_) | :resume(_))
+  }
+}
+
+fn preserved(setup: Scenario, seed: u64) -> Int {
+  simulation.run(setup, seed, (_, _) => {}).sum(entry => entry.preserved())
+}
+
+// A slow model of the most that one link of 10 MB/s could preserve in 40 seconds. Each work is a
+// list of its forms: the seconds on the processor, a size and a worth. It tries every choice and
+// order.
+fn most_preserved(works: [List<(Int, Int, Int)>], computed: Int = 0, sent: Int = 0) -> Int {
+  var most = 0
+  for at, forms in works {
+    for (seconds, size, worth) in forms {
+      end = max(sent, 10 * (computed + seconds)) + size
+      if end > 400 { continue }
+      most =
+        max(most, worth + most_preserved(works[..at] + works[at + 1..], computed + seconds, end))
+    }
+  }
+
+  most
+}
+
+test "with one survivor and a few tasks, it preserves the most that could be" (seed: u64) {
+  var rng = random.new(seed)
+  for _ in 0..10 {
+    results = List.filled_by(rng.below(3), at => {
+      FinishedResult {
+        name: "r{at}",
+        size_mb: up_to(400, edit rng),
+        cost_seconds: up_to(999, edit rng),
+      }
+    })
+
+    tasks = List.filled_by(rng.between(1, 4), at => {
+      checkpoint = Checkpoint { size_mb: up_to(300, edit rng), write_seconds: up_to(10, edit rng) }
+      seconds_left = up_to(60, edit rng)
+      cost_seconds = seconds_left + up_to(999, edit rng)
+      RunningTask {
+        name: "t{at}",
+        size_mb: up_to(400, edit rng),
+        cost_seconds,
+        seconds_left,
+        checkpoint,
+      }
+    })
+
+    var works = List<List<(Int, Int, Int)>>()
+    for each in results { works.push([(0, each.size_mb, each.cost_seconds)]) }
+    for each in tasks {
+      checkpoint = each.checkpoint else panic("each has one")
+      works.push([
+        (each.seconds_left, each.size_mb, each.cost_seconds),
+        (checkpoint.write_seconds, checkpoint.size_mb, each.cost_seconds - each.seconds_left),
+      ])
+    }
+
+    home = Machine { name: "home", mb_per_second: 10, notice_at: 0, results, tasks }
+    setup = Scenario { notice_seconds: 42, machines: survivors_at([10]) + [home] }
+    expect preserved(setup, seed) == most_preserved(works)
+  }
+}
+
+test "over many generated scenarios, checkpoints raise the computing time preserved" {
+  set_time_limit(120s)
+  recipe = each(
+    Recipe {},
+    Recipe { leaving: 6, staying: 6, spread: 60 },
+    Recipe { leaving: 1, staying: 3, results: 12, loss: 15, stalls: 5 },
+  )
+
+  [without, some_of_them, all_of_them] = [0, 50, 100].map(checkpoints => {
+    List.filled_by(100, at => u64(at)).sum(seed => {
+      preserved(generate.from(Recipe { ..recipe, checkpoints, seed }), seed)
+    })
+  }) else panic("there are three")
+
+  expect without < some_of_them < all_of_them
+}
