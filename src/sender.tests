@@ -270,3 +270,44 @@ test "when a slow grant leaves no time for the timetable, a smaller result goes 
   expect sender.sent(1).packets.map(packet => packet.message)
     == [:bid(Bid { ..bid_at(50, 3), parcel: small, pace: pace_of([50, 100], 21) })]
 }
+
+const snapshot = Parcel { id: model.id.checkpoint(), size: 200, cost: 3000 }
+
+// It has both forms of one task, at these stages.
+fn sender_of_both(output: cargo.Stage, checkpoint: cargo.Stage) -> Sender {
+  load = [Cargo { parcel: model, stage: output }, Cargo { parcel: snapshot, stage: checkpoint }]
+  var sender = Sender(me, cluster, 0, 120, load, random.new(1))
+  sender.timetable = none
+  sender
+}
+
+fn Sent.parcels(self) -> List<Parcel> {
+  @packets.filter_map(packet => if packet.message is :bid(bid) { bid.parcel } else { none })
+}
+
+test "a checkpointed task is still finished, and its output is worth only what it adds" {
+  var sender = sender_of_both(:running(1), :confirmed(slow))
+  expect sender.sent(0) == Sent {}
+  expect sender.sent(1).parcels() == [Parcel { ..model, cost: 600, covered: 3000 }]
+}
+
+test "an output is worth all of its cost again when its checkpoint's holder gets notice" {
+  var sender = sender_of_both(:running(1), :confirmed(slow))
+  _ = sender.sent(0)
+  expect sender.sent(1, leaving: [slow]).parcels() == [model]
+}
+
+test "a written checkpoint is held back while the output is safe, and sent if that's lost" {
+  var sender = sender_of_both(:confirmed(fast), :waiting)
+  expect sender.sent(0) == Sent {}
+
+  // It's too late to send the output to the slow survivor.
+  expect sender.sent(50, leaving: [fast]).parcels() == [snapshot]
+}
+
+test "a finished task isn't checkpointed, even if its output can't get out" {
+  var sender = sender_of_both(:waiting, :running(1))
+  for now in 50..55 {
+    expect sender.sent(now, leaving: [fast]) == Sent {} and sender.just_finished is none
+  }
+}
