@@ -3,7 +3,7 @@ import random { Rng }
 import ./drafts { Delay, Small }
 import ./generate { Recipe }
 import ./ledger { Fate }
-import ./scenario { Checkpoint, Conditions, FinishedResult, Machine, RunningTask, Scenario }
+import ./scenario { Checkpoint, Conditions, FinishedResult, Machine, Outage, RunningTask, Scenario }
 import ./simulation
 
 fn fates(setup: Scenario, seed: u64) -> List<Fate> {
@@ -182,4 +182,51 @@ test "over many generated scenarios, checkpoints raise the computing time preser
   }) else panic("there are three")
 
   expect without < some_of_them < all_of_them
+}
+
+// The output is too large for the slow survivor. The bids for the shards show that the fast is
+// dead.
+test "a task isn't finished for a silent survivor, if another can take its checkpoint" (seed: u64) {
+  results =
+    List.filled_by(3, at => FinishedResult { name: "r{at}", size_mb: 300, cost_seconds: 60 })
+  checkpoint = Checkpoint { size_mb: 200, write_seconds: 5 }
+  tasks = [
+    RunningTask {
+      name: "train",
+      size_mb: 4000,
+      cost_seconds: 36_000,
+      seconds_left: 60,
+      checkpoint,
+    },
+  ]
+  machines = [
+    Machine { name: "home", mb_per_second: 100, notice_at: 0, results, tasks },
+    Machine { name: "dead", mb_per_second: 100, outages: [Outage { from: 0, until: 999 }] },
+    Machine { name: "slow", mb_per_second: 20 },
+  ]
+
+  expect preserved(Scenario { machines }, seed) == 3 * 60 + 35_940
+}
+
+// Each fills the survivor. The checkpoint keeps an hour of its task's ten.
+test "a checkpoint wins an auction just when it keeps more than its rival's worth" (seed: u64) {
+  rival_cost = each(3599, 3601)
+  checkpoint = Checkpoint { size_mb: 11_000, write_seconds: 5 }
+  tasks = [
+    RunningTask {
+      name: "train",
+      size_mb: 1,
+      cost_seconds: 36_000,
+      seconds_left: 32_400,
+      checkpoint,
+    },
+  ]
+  results = [FinishedResult { name: "x", size_mb: 11_000, cost_seconds: rival_cost }]
+  machines = [
+    Machine { name: "home", mb_per_second: 100, notice_at: 0, tasks },
+    Machine { name: "rival", mb_per_second: 100, notice_at: 5, results },
+    Machine { name: "s", mb_per_second: 100 },
+  ]
+
+  expect preserved(Scenario { machines }, seed) == max(rival_cost, 3600)
 }

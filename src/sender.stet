@@ -279,11 +279,14 @@ fn Sender.follow_plan(
     })
   }
 
-  // Only the link is taken from a silent machine. The processor still works for it.
+  // Only the link is taken from a silent machine. The processor still works for it, but doesn't
+  // finish a task in place of writing its checkpoint for the others, which would rule that out.
   var task = choice.task()
   if not silent.is_empty() {
     hopeful = @choose(cluster, @staying, @bookings_from(start), start, each => each.candidate())
-    task = hopeful.task() else task
+    if hopeful.task() is some(other) and task?.parcel.id != other.parcel.id.checkpoint() {
+      task = other
+    }
   }
 
   for machine in silent { @call_on(machine, answering, cluster, start, edit out) }
