@@ -64,7 +64,7 @@ pub data Work {
   home: MachineId,
   seconds_left: Seconds,
   checkpoint: Checkpoint? = none,
-}
+} where seconds_left <= parcel.cost
 
 // The computing time that had been done by the notice.
 pub fn Work.done(self) -> Seconds { @parcel.cost - @seconds_left }
@@ -75,7 +75,7 @@ pub fn Work.checkpoint_parcel(self) -> Parcel? {
   claim if result is some(parcel) {
     parcel.cost == @parcel.cost - @seconds_left
       and parcel.size == @checkpoint?.size_mb
-      and parcel.id != @parcel.id
+      and Int(parcel.id) == -1 - Int(@parcel.id)
   }
 
   size = (try @checkpoint).size_mb
