@@ -40,6 +40,18 @@ expect_text out 'safe-200'
 expect_exit 0 timeout 60 "$PROGRAM" run fleet.json
 [ "$(grep -c '^  spot-' out)" = 7000 ]
 
+# The same fleet with checkpoints. Each task is still listed once.
+"$PROGRAM" generate --leaving 1000 --staying 300 --checkpoints 100 > fleet.json
+expect_exit 0 timeout 60 "$PROGRAM" run fleet.json
+expect_text out 'To resume: '
+[ "$(grep -c '^  spot-' out)" = 7000 ]
+[ "$(awk '/^  spot-/ { print $1, $2 }' out | sort -u | wc -l)" -eq 7000 ]
+
+# One machine with far more checkpoints than its plan could try every choice of.
+"$PROGRAM" generate --leaving 1 --results 0 --tasks 20000 --checkpoints 100 > tasks.json
+expect_exit 0 timeout 60 "$PROGRAM" run tasks.json
+[ "$(grep -c '^  spot-' out)" = 20000 ]
+
 # A large simple scenario: 50,000 results fill the room of 118 seconds at 50,000 MB/s exactly.
 awk 'BEGIN {
   printf "{\"machines\": [{\"name\": \"slow\", \"mb_per_second\": 30000},"
