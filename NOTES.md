@@ -53,6 +53,10 @@ None.
 - A saved task counts its whole cost as preserved, including what ran after the notice. A lost one
   counts its whole cost as time to redo. What ran after the notice adds nothing to a checkpoint.
 - Writing can be interrupted and taken up again, as running a task can.
+- While a task's checkpoint is on its way or has arrived, its output is worth only its `seconds_left`
+  in plans, auctions and drops. A holder that passes the output on counts its whole cost, unless
+  it's passing on the checkpoint too.
+- No bid is made for a written checkpoint while the task's output is on its way or has arrived.
 - If a holder gets notice, it and a sender that's still alive both try to save the result. It counts
   once, and the report names the first survivor in the file that has it.
 - A scenario with an unknown field is refused, and so is one that repeats a machine's name, or the
