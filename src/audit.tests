@@ -10,7 +10,9 @@ import ./pace { Pace }
 import ./protocol { Bid, Packet }
 import ./report
 import ./report_audit
-import ./scenario { Conditions, FinishedResult, Machine, Outage, RunningTask, Scenario, Work }
+import ./scenario {
+  Checkpoint, Conditions, FinishedResult, Machine, Outage, RunningTask, Scenario, Work,
+}
 import ./simulation { Event }
 import ./units { MachineId, Parcel, ResultId, Time }
 
@@ -58,18 +60,23 @@ fn Auditor.new(setup: Scenario) -> Auditor {
 // The id of a task's checkpoint, or of a checkpoint's task.
 fn twin(id: ResultId) -> ResultId { ResultId(-1 - Int(id)) }
 
-// What the scenario says of it. A checkpoint's seconds left are those of its writing.
-fn Auditor.work(self, id: ResultId) -> Work {
-  if Int(id) >= 0 { return @works[Int(id)] }
-  task = @works[Int(twin(id))]
-  checkpoint = task.checkpoint else panic("the task has no checkpoint")
-  parcel = Parcel { id, size: checkpoint.size_mb, cost: task.parcel.cost - task.seconds_left }
-  Work { parcel, name: task.name, home: task.home, seconds_left: checkpoint.write_seconds }
+// What it takes to make a result, an output or a checkpoint, and what that gives.
+data Product { parcel: Parcel, home: MachineId, seconds_left: Int }
+
+fn Auditor.product(self, id: ResultId) -> Product {
+  work = @works[max(Int(id), Int(twin(id)))]
+  if Int(id) >= 0 {
+    return Product { parcel: work.parcel, home: work.home, seconds_left: work.seconds_left }
+  }
+
+  checkpoint = work.checkpoint else panic("the task has no checkpoint")
+  parcel = Parcel { id, size: checkpoint.size_mb, cost: work.parcel.cost - work.seconds_left }
+  Product { parcel, home: work.home, seconds_left: checkpoint.write_seconds }
 }
 
 // The processor's time for those of these that are the machine's own.
 fn Auditor.seconds_for(self, machine: MachineId, ids: Set<ResultId>) -> Int {
-  ids.map(id => @work(id)).filter(work => work.home == machine).sum(work => Int(work.seconds_left))
+  ids.map(id => @product(id)).filter(each => each.home == machine).sum(each => each.seconds_left)
 }
 
 fn Auditor.machine(self, id: MachineId) -> read Machine { @setup.machines[Int(id)] }
@@ -87,7 +94,7 @@ fn Auditor.held(self, holder: MachineId, id: ResultId) -> Int {
 }
 
 fn Auditor.has_all(self, holder: MachineId, id: ResultId) -> Bool {
-  @held(holder, id) == @work(id).parcel.size
+  @held(holder, id) == @product(id).parcel.size
 }
 
 fn rate_in(pace: Pace, second: Time) -> Int {
@@ -145,10 +152,10 @@ fn Auditor.see_arrivals(edit self, now: Time, machine: MachineId, chunks: [Chunk
 // A machine has one processor, so its finished tasks and checkpoints have had their seconds one
 // after another. A checkpoint keeps something, and is never of a finished task.
 fn Auditor.see_finished(edit self, now: Time, machine: MachineId, id: ResultId) {
-  expect @work(id).home == machine and not @tasks_finished.has(id)
+  expect @product(id).home == machine and not @tasks_finished.has(id)
   @tasks_finished.add(id)
   if Int(id) < 0 {
-    expect @work(id).parcel.cost > 0 and not @tasks_finished.has(twin(id))
+    expect @product(id).parcel.cost > 0 and not @tasks_finished.has(twin(id))
   }
 
   notice_at = @machine(machine).notice_at else panic("only a leaving machine's tasks are run")
@@ -197,25 +204,25 @@ fn Auditor.see_packet(edit self, now: Time, packet: Packet, arrives_at: Time?) {
 
 // A bid is at the full worth, except for an output whose checkpoint the same machine has offered.
 fn Auditor.check_worth(edit self, machine: MachineId, parcel: Parcel) {
-  whole = @work(parcel.id).parcel
+  whole = @product(parcel.id).parcel
   @offers.add((machine, parcel.id))
   if parcel == whole { return }
   expect Int(parcel.id) >= 0 and @offers.has((machine, twin(parcel.id)))
   expect parcel == Parcel {
     ..whole,
-    cost: @work(parcel.id).seconds_left,
-    covered: @work(twin(parcel.id)).parcel.cost,
+    cost: @product(parcel.id).seconds_left,
+    covered: @product(twin(parcel.id)).parcel.cost,
   }
 }
 
 // A machine offers only what it has received whole, or has had the time to compute.
 fn Auditor.check_possession(edit self, now: Time, machine: MachineId, id: ResultId) {
-  if @work(id).home != machine {
+  if @product(id).home != machine {
     expect @confirmed.has((machine, id))
     return
   }
 
-  expect @work(id).seconds_left == 0 or @tasks_finished.has(id)
+  expect @product(id).seconds_left == 0 or @tasks_finished.has(id)
   @tasks_offered.add(id)
   notice_at = @machine(machine).notice_at else panic("only a leaving machine bids")
   expect notice_at + @seconds_for(machine, @tasks_offered) <= now
@@ -233,7 +240,7 @@ fn Auditor.see_chunk(edit self, now: Time, chunk: Chunk) {
     could_send += reserved(booking, second)
   }
 
-  expect could_send >= @work(booking.parcel.id).parcel.size - chunk.from
+  expect could_send >= @product(booking.parcel.id).parcel.size - chunk.from
   expect 0 < chunk.to - chunk.from <= reserved(booking, now)
 
   edit sent = @sent.get_or_insert((route.sender, now), 0)
@@ -318,6 +325,16 @@ test "every rule holds when tasks have checkpoints" (
   seed: u64,
 ) {
   audit(with_checkpoints(scenario_of(leaver, survivor, others, weather), seed), seed)
+}
+
+test "every rule holds when a checkpoint takes longer to write than the time that it keeps" {
+  checkpoint = Checkpoint { size_mb: 10, write_seconds: 9 }
+  tasks = [RunningTask { name: "x", size_mb: 1, cost_seconds: 501, seconds_left: 500, checkpoint }]
+  machines = [
+    Machine { name: "a", mb_per_second: 10, notice_at: 0, tasks },
+    Machine { name: "s", mb_per_second: 10 },
+  ]
+  audit(Scenario { machines }, 1)
 }
 
 // The survivor is down at first, so both forms of a task go to machines that get notice later.
