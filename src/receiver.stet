@@ -66,6 +66,12 @@ pub fn Receiver.take_chunks(edit self, now: Time, chunks: [Chunk], edit out: Out
       <= (old @shelf).total() + still_to_come(due, old @shelf)
     invariant grew_only_by(chunks, old @shelf, @shelf)  // Only the inbox's data is stored.
 
+    // So far it has sent only true receipts. This is slow for the prover to find by itself.
+    invariant every packet in out.packets {
+      (old out.packets).has(packet)
+        or (packet.message is :receipt(id, held) and held <= @shelf.held(id))
+    }
+
     spec before = @shelf
     if due.has(chunk) and @shelf.add(chunk.booking.parcel, chunk.from, chunk.to) {
       // This is why a chunk that's repeated can't take the total past the link's speed.
