@@ -1,7 +1,12 @@
 # Notes
 
 ## Open questions about the spec
-None.
+- What if `copy_on` names a machine that gets notice too? The ticket puts every result with a copy
+  under "Escaped", but that copy is evicted, and rule 3 asks for a machine that survives. So rule 3
+  is kept: the scenario is accepted, and the result has escaped only if it reaches a survivor.
+  Each of the two machines counts on the other's copy until it hears that the other is leaving, and
+  then tries to save the result. If neither hears in time, neither sends it. Should such a scenario
+  be refused instead, or such a result be sent regardless?
 
 ## Rules that must always hold
 1. A transfer starts only if its reserved bandwidth could finish it before the eviction.
@@ -10,13 +15,14 @@ None.
 3. Every result and task of an evicted machine is in the report exactly once: confirmed on a
    machine that survives, to resume from a checkpoint on one, or listed for recomputation. Its time
    counts once, and the time preserved and the time to redo add up to the total. A whole copy on a
-   survivor is confirmed, even if its receipt was lost.
+   survivor is confirmed, even if its receipt was lost, and so is one that `copy_on` names there.
+   Whatever has escaped preserves its whole cost.
 4. A partial copy never counts as saved.
 5. No link promises or carries more than its speed in any second, to send or to receive.
 6. The same scenario and seed always give the same report.
 7. In a simple scenario, with any seed, everything escapes if it fits in the room. Otherwise at
    least as much is preserved as by the better of the lists by cost and by cost per megabyte.
-   README.md defines those terms.
+   README.md defines those terms. Results with `copy_on` are left out of both, and take no room.
 8. A machine runs one task or writes one checkpoint at a time. It never checkpoints a finished
    task, or one that had done nothing by the notice.
 9. A survivor never refuses a bid that its unreserved bandwidth, second by second and up to what's
@@ -31,6 +37,9 @@ None.
     that keeps something, all results and checkpoints escape if they fit in the room of a notice
     shortened by all the writing.
 13. Checkpoints change nothing in the report or the timeline of a scenario that has none.
+14. A result whose `copy_on` is a survivor has escaped to that one, whatever the network does. It's
+    never bid for or sent, so it takes no bandwidth from the others.
+15. `copy_on` changes nothing in the report or the timeline of a scenario that has none.
 
 ## Other rules that a user would notice
 - A survivor's own results and tasks are never at risk, so they aren't in the report or its totals.
@@ -59,5 +68,9 @@ None.
 - No bid is made for a written checkpoint while the task's output is on its way or has arrived.
 - If a holder gets notice, it and a sender that's still alive both try to save the result. It counts
   once, and the report names the first survivor in the file that has it.
+- A lost result that has `copy_on` is said to have reached that machine, "which was evicted too",
+  wherever else it got to.
+- A survivor's result with a copy on a leaving machine isn't sent, and its `copy_on` is checked like
+  any other.
 - A scenario with an unknown field is refused, and so is one that repeats a machine's name, or the
   name of a result or task within one machine.
