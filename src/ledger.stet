@@ -16,6 +16,7 @@ pub data Entry { work: Work, fate: Fate }
 // The computing time that won't have to be redone.
 pub fn Entry.preserved(self) -> Int {
   claim 0 <= result <= @work.parcel.cost
+  claim if @fate is :saved(_) { result == @work.parcel.cost }
   claim if @fate is :resume(_) { result + @work.seconds_left == @work.parcel.cost }
   claim if result > 0 { @fate is :saved(_) | :resume(_) }
 

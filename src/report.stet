@@ -22,6 +22,7 @@ pub fn write(setup: Scenario, entries: [Entry]) -> Text uses nothing {
   escaped = entries.filter(entry => entry.fate is :saved(_))
   checkpointed = entries.filter(entry => entry.fate is :resume(_))
   lost = entries.filter(entry => entry.fate is :recompute(_) | :unfinished(_))
+  prove identical(lost, others)
   section(setup, "Escaped", ["cost", "now on"], escaped)
     + resume_section(setup, checkpointed)
     + section(setup, "To recompute", ["cost", "why"], lost)
@@ -29,7 +30,17 @@ pub fn write(setup: Scenario, entries: [Entry]) -> Text uses nothing {
 }
 
 fn total_cost(entries: [Entry]) -> Int { entries.sum(entry => Int(entry.work.parcel.cost)) }
-fn total_preserved(entries: [Entry]) -> Int { entries.sum(entry => entry.preserved()) }
+
+fn total_preserved(entries: [Entry]) -> Int {
+  // That's the whole cost of what escaped, and what the resumed tasks had done by the notice.
+  claim result
+    == entries.filter(entry => entry.fate is :saved(_)).sum(entry => entry.work.parcel.cost)
+      + entries
+        .filter(entry => entry.fate is :resume(_))
+        .sum(entry => entry.work.parcel.cost - entry.work.seconds_left)
+
+  entries.sum(entry => entry.preserved())
+}
 
 fn resume_section(setup: Scenario, entries: [Entry]) -> Text {
   if entries.is_empty() {
@@ -61,6 +72,8 @@ fn section(setup: Scenario, title: Str, last_headings: [Text], entries: [Entry])
 
 // What a row gives the size and the cost of.
 fn shown(entry: Entry) -> Parcel {
+  claim if entry.fate is :saved(_) { result == entry.work.parcel }
+
   if entry.fate is not :resume(_) { return entry.work.parcel }
   entry.work.checkpoint_parcel() else panic("only a task with a checkpoint is resumed")
 }
