@@ -8,7 +8,12 @@ fn is_name(text: Str) -> Bool {
   not text.is_blank() and text.char_list().all(c => not c.is_unsafe_to_print())
 }
 
-pub data FinishedResult { name: Name, size_mb: Megabytes, cost_seconds: Seconds }
+pub data FinishedResult {
+  name: Name,
+  size_mb: Megabytes,
+  cost_seconds: Seconds,
+  copy_on: Text? = none,  // another machine, which has had a whole copy from the start
+}
 
 pub data Checkpoint { size_mb: Megabytes, write_seconds: PositiveSeconds }
 
@@ -54,8 +59,31 @@ pub Scenario is Json
 
 fn are_distinct(names: [Name]) -> Bool { Set.of(names).size == names.size }
 
+// A `copy_on` that doesn't name another machine.
+pub data MisplacedCopy { machine: Int, result_at: Int, name: Text, is_own: Bool }
+
+pub MisplacedCopy is Shown {
+  fn text(self) -> LogLine {
+    problem: LogLine = if @is_own { "is the result's own machine" } else { "is no machine's name" }
+    "\"machines[{@machine}].results[{@result_at}].copy_on\": {@name} {problem}"
+  }
+}
+
 // An unknown field is refused, since a misspelled `notice_at` would make a machine a survivor.
-pub fn parse(source: [u8]) -> Scenario { json.decode_strict<Scenario>(source) }
+pub fn parse(source: [u8]) -> Scenario {
+  setup = json.decode_strict<Scenario>(source)
+  for index, machine in setup.machines {
+    for at, each in machine.results {
+      name = each.copy_on else continue
+      is_own = name == machine.name
+      if is_own or setup.machine_named(name) is none {
+        fail MisplacedCopy { machine: index, result_at: at, name, is_own }
+      }
+    }
+  }
+
+  setup
+}
 
 // A result or a task that an eviction puts at risk. A result has no seconds left.
 pub data Work {
@@ -64,6 +92,7 @@ pub data Work {
   home: MachineId,
   seconds_left: Seconds,
   checkpoint: Checkpoint? = none,
+  copy_on: MachineId? = none,
 } where seconds_left <= parcel.cost
 
 // The computing time that had been done by the notice.
@@ -90,9 +119,10 @@ pub spec data Item {
   cost: Int,
   seconds_left: Int,
   checkpoint: Checkpoint?,
+  copy_on: Text?,
 }
 
-pub spec fn Work.item(self) -> Item {
+pub spec fn Work.item(self, machines: [Machine]) -> Item {
   Item {
     home: Int(@home),
     name: @name.bytes,
@@ -100,6 +130,7 @@ pub spec fn Work.item(self) -> Item {
     cost: @parcel.cost,
     seconds_left: @seconds_left,
     checkpoint: @checkpoint,
+    copy_on: if @copy_on is some(holder) { machines.get(Int(holder))?.name } else { none },
   }
 }
 
@@ -111,6 +142,7 @@ spec fn FinishedResult.item(self, home: Int) -> Item {
     cost: @cost_seconds,
     seconds_left: 0,
     checkpoint: none,
+    copy_on: @copy_on,
   }
 }
 
@@ -122,6 +154,7 @@ spec fn RunningTask.item(self, home: Int) -> Item {
     cost: @cost_seconds,
     seconds_left: @seconds_left,
     checkpoint: @checkpoint,
+    copy_on: none,
   }
 }
 
@@ -137,27 +170,28 @@ pub spec fn at_risk(machines: [Machine]) -> [Item] {
 
 // Lists all that's on the machines that get notice.
 pub fn Scenario.works(self) -> List<Work> {
-  claim result.map(work => work.item()) == at_risk(@machines)
+  claim result.map(work => work.item(@machines)) == at_risk(@machines)
 
   // No two have the same id, so a copy of one can't count for another.
   claim every at, work in result { Int(work.parcel.id) == at }
 
   var works = List<Work>()
   for index, machine in @machines {
-    invariant works.map(work => work.item()) == at_risk(@machines[..index])
+    invariant works.map(work => work.item(@machines)) == at_risk(@machines[..index])
 
     if machine.notice_at is none { continue }
     home = MachineId(index)
     for at, each in machine.results {
-      invariant works.map(work => work.item())
+      invariant works.map(work => work.item(@machines))
         == at_risk(@machines[..index]) + machine.results[..at].map(done => done.item(index))
 
       parcel = Parcel { id: ResultId(works.size), size: each.size_mb, cost: each.cost_seconds }
-      works.push(Work { parcel, name: each.name, home, seconds_left: 0 })
+      copy_on = each.copy_on.map(name => @machine_named(name) else panic("`parse` checks copy_on"))
+      works.push(Work { parcel, name: each.name, home, seconds_left: 0, copy_on })
     }
 
     for at, each in machine.tasks {
-      invariant works.map(work => work.item())
+      invariant works.map(work => work.item(@machines))
         == at_risk(@machines[..index])
           + machine.results.map(done => done.item(index))
           + machine.tasks[..at].map(done => done.item(index))
@@ -177,6 +211,10 @@ pub fn Scenario.works(self) -> List<Work> {
 }
 
 pub fn Scenario.name_of(self, machine: MachineId) -> Str { @machines[Int(machine)].name }
+
+fn Scenario.machine_named(self, name: Str) -> MachineId? {
+  MachineId(try @machines.find_where(machine => machine.name == name))
+}
 
 // The first second in which the machine is gone.
 pub fn Scenario.evicted_at(self, machine: MachineId) -> Time? {

@@ -70,3 +70,36 @@ test "a result can't have a checkpoint" {
   said = complaint("3600", with_checkpoint(`"size_mb": 1, "write_seconds": 1`))
   expect said == `"machines[1].results[0]": line 5: the name at column 71 isn't allowed here`
 }
+
+fn with_copy(name: Str) -> Text { `3600, "copy_on": "` + name + `"` }
+
+test "a result's copy is on the machine that it names" {
+  works = parse(two_machines.replace("3600", with_copy("safe"))).works()
+  expect works.map(work => work.copy_on) == [MachineId(0), none]
+}
+
+fn copy_complaint(name: Str) -> Text {
+  complaint("3600", with_copy(name)).trim_prefix(`"machines[1].results[0].copy_on": `)
+}
+
+test copy_complaint {
+  "safe"  => "accepted"
+  "spot"  => "spot is the result's own machine"
+  "attic" => "attic is no machine's name"
+  "Safe"  => "Safe is no machine's name"
+  "safe " => `"safe " is no machine's name`
+  ""      => `"" is no machine's name`
+  `a\nb`  => `"a\x0ab" is no machine's name`
+}
+
+test "a survivor's result has its copy checked too, and isn't at risk" {
+  expect complaint(": 1}", `: 1, "copy_on": "safe"}`)
+    == `"machines[0].results[0].copy_on": safe is the result's own machine`
+  expect parse(two_machines.replace(": 1}", `: 1, "copy_on": "spot"}`)).works()
+    == parse(two_machines).works()
+}
+
+test "a task can't have a copy" {
+  said = complaint(": 30", `: 30, "copy_on": "safe"`)
+  expect said.starts_with(`"machines[1].tasks[0]"`) and said.contains("isn't allowed here")
+}

@@ -22,7 +22,7 @@ pub fn run<E>(setup: Scenario, seed: u64, watch: fn(Time, Event) fails E) -> Lis
     uses nothing {
   // The roll call has each result and task of each machine that gets notice, once.
   claim if succeeds {
-    result.map(entry => entry.work.item()) == scenario.at_risk(setup.machines)
+    result.map(entry => entry.work.item(setup.machines)) == scenario.at_risk(setup.machines)
   }
 
   // A machine's claims are about its own link speed and eviction, which are the scenario's.
