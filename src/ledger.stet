@@ -54,7 +54,12 @@ spec fn is_true_loss(remains: [Remains], parcel: Parcel, loss: Loss) -> Bool {
   }
 }
 
+pub spec fn survives(machines: [Machine], machine: MachineId) -> Bool {
+  machines.get(Int(machine)) is some(each) and each.notice_at is none
+}
+
 spec fn is_true_fate(machines: [Machine], remains: [Remains], work: Work, fate: Fate) -> Bool {
+  if work.copy_on is some(holder) and survives(machines, holder) { return fate == :saved(holder) }
   is_unfinished = remains.get(Int(work.home))?.unfinished_tasks.has(work.parcel.id) == true
   is_lost = is_safe_nowhere(machines, remains, work.parcel)
   checkpoint = work.checkpoint_parcel()
@@ -64,8 +69,10 @@ spec fn is_true_fate(machines: [Machine], remains: [Remains], work: Work, fate: 
     :saved(holder) => is_safe_on(machines, remains, Int(holder), work.parcel)
     :resume(holder) =>
       is_lost and checkpoint is some(parcel) and is_safe_on(machines, remains, Int(holder), parcel)
-    :recompute(loss) =>
-      has_nothing and not is_unfinished and is_true_loss(remains, work.parcel, loss)
+    :recompute(loss) => has_nothing and not is_unfinished and match work.copy_on {
+      some(holder) => loss == :holder_evicted(holder)
+      none => is_true_loss(remains, work.parcel, loss)
+    }
     :unfinished(loss) => has_nothing and is_unfinished and match checkpoint {
       some(parcel) => is_true_loss(remains, parcel, loss)
       none => loss is :never_arrived
@@ -77,8 +84,9 @@ spec fn is_true_fate(machines: [Machine], remains: [Remains], work: Work, fate: 
 pub fn settle(setup: Scenario, works: [Work], remains: [Remains]) -> List<Entry> {
   require remains.size == setup.machines.size
 
-  // Each work is listed once. It's saved if a survivor holds all of it, and only then. Otherwise
-  // it's resumed just if one holds all of its checkpoint, and otherwise the reason is true.
+  // Each work is listed once. It's saved if a survivor holds all of it, as a copy from the start or
+  // one that was sent, and only then. Otherwise it's resumed just if one holds all of its
+  // checkpoint, and otherwise the reason is true.
   claim result.size == works.size
   claim every at, entry in result {
     entry.work == works[at] and is_true_fate(setup.machines, remains, entry.work, entry.fate)
@@ -91,6 +99,10 @@ fn fate_of(machines: [Machine], remains: [Remains], work: Work) -> Fate {
   require remains.size == machines.size
   claim is_true_fate(machines, remains, work, result)
 
+  if work.copy_on is some(holder) and machines[Int(holder)].notice_at is none {
+    return :saved(holder)
+  }
+
   if safe_holder(machines, remains, work.parcel) is some(holder) { return :saved(holder) }
   checkpoint = work.checkpoint_parcel()
   if checkpoint is some(parcel) and safe_holder(machines, remains, parcel) is some(holder) {
@@ -98,6 +110,7 @@ fn fate_of(machines: [Machine], remains: [Remains], work: Work) -> Fate {
   }
 
   if not remains[Int(work.home)].unfinished_tasks.has(work.parcel.id) {
+    if work.copy_on is some(holder) { return :recompute(:holder_evicted(holder)) }
     return :recompute(loss_of(remains, work.parcel))
   }
 

@@ -2,8 +2,8 @@ import ./scenario { Checkpoint, FinishedResult, RunningTask }
 
 // The fate of a result of 100 MB, if this much of it reached a survivor, and a machine that was
 // evicted later.
-fn fate_given(on_survivor: Int, on_evicted: Int, is_finished: Bool) -> Fate {
-  model = FinishedResult { name: "model", size_mb: 100, cost_seconds: 60 }
+fn fate_given(on_survivor: Int, on_evicted: Int, is_finished: Bool, copy_on: Text? = none) -> Fate {
+  model = FinishedResult { name: "model", size_mb: 100, cost_seconds: 60, copy_on }
   setup = Scenario {
     machines: [
       Machine { name: "home", mb_per_second: 1, notice_at: 0, results: [model] },
@@ -32,6 +32,17 @@ test fate_given {
   0, 100, true   => :recompute(:holder_evicted(MachineId(1)))
   0, 0, true     => :recompute(:never_arrived)
   0, 0, false    => :unfinished(:never_arrived)
+}
+
+fn fate_with_copy_on(holder: Text, on_survivor: Int) -> Fate {
+  fate_given(on_survivor, 0, true, holder)
+}
+
+test fate_with_copy_on {
+  "safe", 0    => :saved(MachineId(2))
+  "later", 100 => :saved(MachineId(2))
+  "later", 99  => :recompute(:holder_evicted(MachineId(1)))
+  "later", 0   => :recompute(:holder_evicted(MachineId(1)))
 }
 
 // The fate of a task and the time preserved, if a survivor and a machine that was evicted later

@@ -25,6 +25,22 @@ pub fn run<E>(setup: Scenario, seed: u64, watch: fn(Time, Event) fails E) -> Lis
     result.map(entry => entry.work.item(setup.machines)) == scenario.at_risk(setup.machines)
   }
 
+  // A result with a copy on a survivor has escaped to it, whatever the network did.
+  claim if succeeds {
+    every entry in result {
+      if entry.work.copy_on is some(holder) and ledger.survives(setup.machines, holder) {
+        entry.fate == :saved(holder)
+      }
+    }
+  }
+
+  // Nobody is told to look for their work on a machine that's gone.
+  claim if succeeds {
+    every entry in result {
+      if entry.fate is :saved(holder) | :resume(holder) { ledger.survives(setup.machines, holder) }
+    }
+  }
+
   // A machine's claims are about its own link speed and eviction, which are the scenario's.
   claim before Node.step(machine, _, _, _) { machine.is_true_to(setup) }
 
