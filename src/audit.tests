@@ -2,7 +2,7 @@
 // network, and keeps its own books, so it shares no logic with the machines or the ledger.
 import random
 import ./booking { Booking, Chunk, Route }
-import ./drafts { Draft, Drafts, Small, Weather, scenario_of, with_checkpoints }
+import ./drafts { Draft, Drafts, Small, Weather, scenario_of, with_checkpoints, with_copies }
 import ./generate { Recipe }
 import ./ledger { Entry, Fate, Loss }
 import ./network_audit { NetworkAuditor }
@@ -39,7 +39,9 @@ fn Auditor.new(setup: Scenario) -> Auditor {
     home = MachineId(at)
     for each in machine.results {
       parcel = Parcel { id: ResultId(works.size), size: each.size_mb, cost: each.cost_seconds }
-      works.push(Work { parcel, name: each.name, home, seconds_left: 0 })
+      copy_on =
+        setup.machines.find_where(other => other.name == each.copy_on).map(n => MachineId(n))
+      works.push(Work { parcel, name: each.name, home, seconds_left: 0, copy_on })
     }
 
     for each in machine.tasks {
@@ -215,8 +217,19 @@ fn Auditor.check_worth(edit self, machine: MachineId, parcel: Parcel) {
   }
 }
 
-// A machine offers only what it has received whole, or has had the time to compute.
+// A machine offers only what it has received whole, or has had the time to compute. Of two that had
+// a result from the start, one offers it only once it has been told that the other is leaving.
 fn Auditor.check_possession(edit self, now: Time, machine: MachineId, id: ResultId) {
+  if Int(id) >= 0 and @works[Int(id)].copy_on is some(holder) {
+    home = @product(id).home
+    expect @machine(holder).notice_at is not none
+    if machine == home { expect @knows_leaving(home, holder, now) }
+    if machine == holder {
+      expect @knows_leaving(holder, home, now)
+      return
+    }
+  }
+
   if @product(id).home != machine {
     expect @confirmed.has((machine, id))
     return
@@ -268,7 +281,9 @@ fn Auditor.loss_of(self, id: ResultId) -> Loss {
 // What the auditor's own books say became of this work.
 fn Auditor.fate_of(self, work: Work) -> Fate {
   id = work.parcel.id
+  if work.copy_on is some(holder) and @machine(holder).notice_at is none { return :saved(holder) }
   if @survivor_with(id) is some(survivor) { return :saved(survivor) }
+  if work.copy_on is some(holder) { return :recompute(:holder_evicted(holder)) }
   is_written = @tasks_finished.has(twin(id))
   if is_written and @survivor_with(twin(id)) is some(survivor) { return :resume(survivor) }
   if work.seconds_left == 0 or @tasks_finished.has(id) { return :recompute(@loss_of(id)) }
@@ -325,6 +340,23 @@ test "every rule holds when tasks have checkpoints" (
   seed: u64,
 ) {
   audit(with_checkpoints(scenario_of(leaver, survivor, others, weather), seed), seed)
+}
+
+test "every rule holds when results have copies, on machines that stay or leave" (
+  leaver: Draft,
+  survivor: Draft,
+  others: Drafts,
+  weather: Weather,
+  seed: u64,
+) {
+  setup = with_copies(scenario_of(leaver, survivor, others, weather), seed)
+  audit(each(setup, with_checkpoints(setup, seed)), seed)
+}
+
+test "every rule holds at a real size, with copies on machines that leave one after another" {
+  seed = u64(each(1..=3))
+  recipe = Recipe { leaving: 5, staying: 2, spread: 150, loss: 15, stalls: 3, delay: 2, seed }
+  audit(with_copies(generate.from(recipe), seed), seed)
 }
 
 test "every rule holds when a checkpoint takes longer to write than the time that it keeps" {

@@ -63,3 +63,17 @@ pub fn with_checkpoints(take setup: Scenario, seed: u64) -> Scenario {
 
   setup
 }
+
+// Gives about half of the results a copy on another machine, which may get notice too.
+pub fn with_copies(take setup: Scenario, seed: u64) -> Scenario {
+  var rng = random.new(seed)
+  names = setup.machines.map(machine => machine.name)
+  for edit machine in setup.machines {
+    others = names.filter(name => name != machine.name)
+    for edit each in machine.results {
+      if rng.below(2) == 0 { each.copy_on = others[rng.below(others.size)] }
+    }
+  }
+
+  setup
+}

@@ -44,7 +44,8 @@ pub fn Node.new(me: MachineId, cluster: Cluster) -> Node {
   Node { me, receiver: Receiver(me, cluster.capacity(me), cluster.max_delay) }
 }
 
-// `works` are the machine's own results and tasks. Returns the packets that tell the others.
+// `works` are the machine's own results and tasks, and those that it has had a copy of from the
+// start. Returns the packets that tell the others.
 pub fn Node.give_notice(
   edit self,
   cluster: Cluster,
@@ -68,7 +69,7 @@ pub fn Node.give_notice(
 
   // The results that it took in for others are now at risk too. It can't tell whether a checkpoint
   // that covered one is safe.
-  load = works.map(work => Cargo(work.parcel, work.seconds_left))
+  load = works.map(work => cargo_of(work, @me))
     + works.filter_map(
       work => Cargo(try work.checkpoint_parcel(), try work.checkpoint?.write_seconds)
     )
@@ -80,6 +81,13 @@ pub fn Node.give_notice(
   }
 
   out.packets
+}
+
+// A result that's on two machines needn't be sent by either, until it hears that the other is
+// leaving.
+fn cargo_of(work: Work, me: MachineId) -> Cargo {
+  holder = work.copy_on else return Cargo(work.parcel, work.seconds_left)
+  Cargo { parcel: work.parcel, stage: :confirmed(if holder == me { work.home } else { holder }) }
 }
 
 // Runs one second of the machine's life.

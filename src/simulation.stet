@@ -64,9 +64,9 @@ pub fn run<E>(setup: Scenario, seed: u64, watch: fn(Time, Event) fails E) -> Lis
       if setup.evicted_at(me) is some(evicted_at) {
         if setup.machines[at].notice_at == now {
           watch(now, :notice(me))
-          own = works.filter(work => work.home == me)
+          held = works.filter(work => work.home == me or work.copy_on == me)
           packets =
-            nodes[at].give_notice(cluster, now, evicted_at, own, random.stream(seed, at + 1))
+            nodes[at].give_notice(cluster, now, evicted_at, held, random.stream(seed, at + 1))
         }
 
         if now == evicted_at { watch(now, :eviction(me)) }

@@ -1,0 +1,96 @@
+// What's promised of results that have had a copy on another machine from the start.
+import ./drafts { Delay, Draft, Drafts, Weather, scenario_of, with_checkpoints, with_copies }
+import ./ledger { Fate }
+import ./scenario { Conditions, FinishedResult, Machine, Outage, Scenario }
+import ./simulation
+import ./timeline { Timeline }
+import ./units { MachineId }
+
+// The timeline, and the fate of each result and task by its machine and name.
+fn play(setup: Scenario, seed: u64) -> (Text, Map<(MachineId, Text), Fate>) {
+  var story = Timeline(setup), lines = ""
+  entries = simulation.run(setup, seed, (now, event) => {
+    if story.line(now, event) is some(line) { lines.add(line) }
+  })
+
+  (lines, Map.of(entries, entry => ((entry.work.home, entry.work.name), entry.fate)))
+}
+
+test "a result that's already safe has escaped, and all else goes as if it weren't there" (
+  leaver: Draft,
+  survivor: Draft,
+  others: Drafts,
+  weather: Weather,
+  seed: u64,
+) {
+  setup = with_copies(with_checkpoints(scenario_of(leaver, survivor, others, weather), seed), seed)
+  var without = copy setup, safe = Map<(MachineId, Text), Fate>()
+  for home, machine in setup.machines {
+    for each in machine.results {
+      holder = setup.machines.find_where(other => other.name == each.copy_on) else continue
+      if setup.machines[holder].notice_at is not none and machine.notice_at is not none { continue }
+      without.machines[home].results.retain(other => other.name != each.name)
+      if machine.notice_at is none { continue }
+      safe[(MachineId(home), each.name)] = :saved(MachineId(holder))
+    }
+  }
+
+  (lines, fates) = play(without, seed)
+  for key, fate in fates { safe[key] = fate }
+  expect play(setup, seed) == (lines, safe)
+}
+
+const harbor = MachineId(2)
+
+// ada's weights have a copy on bayes, and both get notice.
+fn both_leaving(ada_at: Int, bayes_at: Int) -> Scenario {
+  weights = FinishedResult {
+    name: "weights",
+    size_mb: 9000,
+    cost_seconds: 36_000,
+    copy_on: "bayes",
+  }
+
+  Scenario {
+    machines: [
+      Machine { name: "ada", mb_per_second: 100, notice_at: ada_at, results: [weights] },
+      Machine { name: "bayes", mb_per_second: 100, notice_at: bayes_at },
+      Machine { name: "harbor", mb_per_second: 100 },
+    ],
+  }
+}
+
+fn fates(setup: Scenario, seed: u64) -> List<Fate> { play(setup, seed).1.values() }
+
+test "a result whose copy is leaving too is sent to a survivor, whichever goes first" (
+  ada_at: u8,
+  bayes_at: u8,
+  delay: Delay,
+  seed: u64,
+) {
+  network = Conditions { max_delay_seconds: delay }
+  expect fates(Scenario { ..both_leaving(ada_at, bayes_at), network }, seed) == [:saved(harbor)]
+}
+
+test "either of the two sends it, if the other is too slow" (seed: u64) {
+  var setup = both_leaving(0, 0)
+  setup.machines[each(0, 1)].mb_per_second = 1
+  expect fates(setup, seed) == [:saved(harbor)]
+}
+
+test "a holder that leaves first keeps its link for its own results" (seed: u64) {
+  var setup = both_leaving(500, 0)
+  setup.machines[0].mb_per_second = 90  // so that bayes turns to harbor, and not to ada
+  setup.machines[1].results = [FinishedResult { name: "own", size_mb: 11_800, cost_seconds: 60 }]
+  expect fates(setup, seed) == [:saved(harbor), :saved(harbor)]
+}
+
+test "a result is lost with its copy, if no survivor gets it" (
+  ada_at: u8,
+  bayes_at: u8,
+  seed: u64,
+) {
+  var setup = both_leaving(ada_at, bayes_at)
+  setup.machines[2].outages = [Outage { from: 0, until: 999 }]
+  expect fates(setup, seed) == [:recompute(:holder_evicted(MachineId(1)))]
+}
