@@ -50,7 +50,7 @@ test "a generated scenario can be run, and its seed decides it" with scenarios {
     expect scenario.parse(run_command("generate --loss 7 --stalls 8 --delay 9").stdout).network
       == scenario.Conditions { loss_percent: 7, stall_percent: 8, max_delay_seconds: 9 }
     expect run_command("generate --loss 101").exit_code == 2
-    expect not made.contains("checkpoint")
+    expect not made.contains("checkpoint") and not made.contains("copy_on")
     expect run_command("generate --checkpoints 100").stdout.count("write_seconds") == 6
     expect run_command("generate --checkpoints 101").exit_code == 2
   })
@@ -358,5 +358,171 @@ test "a task is checkpointed to leave time for another, and a poor checkpoint is
       Computing time to redo: 20:01:00
 
       """
+  })
+}
+
+const backed_up = `
+  {"machines": [{"name": "ada", "mb_per_second": 100, "notice_at": 0, "results": [
+      {"name": "weights", "size_mb": 9000, "cost_seconds": 36000, "copy_on": "harbor"},
+      {"name": "embeddings", "size_mb": 11000, "cost_seconds": 7200},
+      {"name": "features", "size_mb": 800, "cost_seconds": 900}]},
+    {"name": "harbor", "mb_per_second": 100}]}
+  `
+
+test "a result with a copy leaves all the room to the others" with scenarios {
+  with_tool(() => {
+    expect report_of(backed_up) == """
+      Escaped: 3
+        machine  name             size      cost  now on
+        ada      weights      9,000 MB  10:00:00  harbor
+        ada      embeddings  11,000 MB   2:00:00  harbor
+        ada      features       800 MB   0:15:00  harbor
+
+      To recompute: nothing
+
+      Computing time preserved: 12:15:00 of 12:15:00 (100%)
+      Computing time to redo: 0:00:00
+
+      """
+  })
+}
+
+const out_of_reach = `
+  {"network": {"loss_percent": 100}, "machines": [
+    {"name": "ada", "mb_per_second": 100, "notice_at": 0, "results": [
+      {"name": "corpus", "size_mb": 500000, "cost_seconds": 10800, "copy_on": "attic"},
+      {"name": "metrics", "size_mb": 10, "cost_seconds": 3600}]},
+    {"name": "harbor", "mb_per_second": 100},
+    {"name": "attic", "mb_per_second": 1, "outages": [{"from": 0, "until": 500}]}]}
+  `
+
+test "a copy counts whatever its size, and whatever the network does" with scenarios {
+  with_tool(() => {
+    expect report_of(out_of_reach) == """
+      Escaped: 1
+        machine  name          size     cost  now on
+        ada      corpus  500,000 MB  3:00:00  attic
+
+      To recompute: 1
+        machine  name      size     cost  why
+        ada      metrics  10 MB  1:00:00  none of it got out
+
+      Computing time preserved: 3:00:00 of 4:00:00 (75%)
+      Computing time to redo: 1:00:00
+
+      """
+  })
+}
+
+const archived = `
+  {"machines": [{"name": "ada", "mb_per_second": 100, "notice_at": 0,
+    "results": [
+      {"name": "features", "size_mb": 3000, "cost_seconds": 1800},
+      {"name": "corpus", "size_mb": 11000, "cost_seconds": 1800, "copy_on": "attic"}],
+    "tasks": [{"name": "train", "size_mb": 200, "cost_seconds": 36000, "seconds_left": 600,
+      "checkpoint": {"size_mb": 2000, "write_seconds": 10}}]},
+    {"name": "harbor", "mb_per_second": 100},
+    {"name": "attic", "mb_per_second": 1,
+      "results": [{"name": "archive", "size_mb": 700, "cost_seconds": 5400, "copy_on": "harbor"}]}]}
+  `
+
+test "a result with a copy is listed in the usual order, unless it's a survivor's" with scenarios {
+  with_tool(() => {
+    expect report_of(archived) == """
+      Escaped: 2
+        machine  name           size     cost  now on
+        ada      features   3,000 MB  0:30:00  harbor
+        ada      corpus    11,000 MB  0:30:00  attic
+
+      To resume: 1
+        machine  name              size     kept     left  now on
+        ada      train (task)  2,000 MB  9:50:00  0:10:00  harbor
+
+      To recompute: nothing
+
+      Computing time preserved: 10:50:00 of 11:00:00 (98%)
+      Computing time to redo: 0:10:00
+
+      """
+  })
+}
+
+// ada has one result, with a copy on `holder`. The others are the rest of the machines.
+fn copied_to(holder: Str, size_mb: Int = 500, others: Str = harbor) -> Text {
+  `{"machines": [{"name": "ada", "mb_per_second": 100, "notice_at": 0, "results": [{`
+    + "\"name\": \"weights\", \"size_mb\": {size_mb}, \"cost_seconds\": 36000, "
+    + "\"copy_on\": \"{holder}\"}]}, {others}]}"
+}
+
+test "a result with a copy takes nothing from a rival" with scenarios {
+  with_tool(() => {
+    others = `{"name": "bayes", "mb_per_second": 100, "notice_at": 0,`
+      + `"results": [{"name": "features", "size_mb": 11000, "cost_seconds": 900}]}, `
+      + harbor
+    expect report_of(copied_to("harbor", 5000, others)) == """
+      Escaped: 2
+        machine  name           size      cost  now on
+        ada      weights    5,000 MB  10:00:00  harbor
+        bayes    features  11,000 MB   0:15:00  harbor
+
+      To recompute: nothing
+
+      Computing time preserved: 10:15:00 of 10:15:00 (100%)
+      Computing time to redo: 0:00:00
+
+      """
+  })
+}
+
+test "the timeline has no line for a result with a copy" with scenarios {
+  with_tool(() => {
+    expect run_command("run - --timeline", input: copied_to("harbor")).stdout == """
+         0s  ada gets its notice
+         0s  ada > harbor: says it's leaving
+       120s  ada is evicted
+
+      Escaped: 1
+        machine  name       size      cost  now on
+        ada      weights  500 MB  10:00:00  harbor
+
+      To recompute: nothing
+
+      Computing time preserved: 10:00:00 of 10:00:00 (100%)
+      Computing time to redo: 0:00:00
+
+      """
+  })
+}
+
+test "a copy on a machine that's evicted too counts only if the result gets to a survivor"
+    with scenarios {
+  with_tool(() => {
+    bayes = `{"name": "bayes", "mb_per_second": 100, "notice_at": 300}`
+    expect report_of(copied_to("bayes", others: "{bayes}, {harbor}"))
+      == report_of(copied_to("harbor"))
+    expect report_of(copied_to("bayes", others: bayes)) == """
+      Escaped: nothing
+
+      To recompute: 1
+        machine  name       size      cost  why
+        ada      weights  500 MB  10:00:00  reached bayes, which was evicted too
+
+      Computing time preserved: 0:00:00 of 10:00:00 (0%)
+      Computing time to redo: 10:00:00
+
+      """
+  })
+}
+
+test "a copy on no machine, on the result's own, or of a task is refused" with scenarios {
+  with_tool(() => {
+    field = `two-minutes: "machines[0].results[0].copy_on":`
+    expect run_command("run -", input: copied_to("harbour"))
+      == CommandResult { exit_code: 2, stderr: "{field} harbour is no machine's name\n" }
+    expect run_command("run -", input: copied_to("ada"))
+      == CommandResult { exit_code: 2, stderr: "{field} ada is the result's own machine\n" }
+    of_task = training().replace(`"seconds_left"`, `"copy_on": "harbor", "seconds_left"`)
+    ran = run_command("run -", input: of_task)
+    expect ran.exit_code == 2 and ran.stdout == ""
   })
 }
