@@ -65,3 +65,16 @@ awk 'BEGIN {
 }' > full.json
 expect_exit 0 "$PROGRAM" run full.json
 expect_text out 'Escaped: 50000'
+
+# The same, with 50,000 more results that have a copy on the slow survivor, and so take no room.
+awk '{
+  at = index($0, "\"results\": [") + 11
+  printf "%s", substr($0, 1, at)
+  for (i = 0; i < 50000; i++) {
+    printf "{\"name\": \"c%d\", \"size_mb\": 9, \"cost_seconds\": 9999, \"copy_on\": \"slow\"},", i
+  }
+  print substr($0, at + 1)
+}' full.json > copies.json
+expect_exit 0 timeout 60 "$PROGRAM" run copies.json
+expect_text out 'Escaped: 100000'
+[ "$(grep -c '^  home  *c.* slow$' out)" = 50000 ]
