@@ -487,22 +487,22 @@ test "rivals that have a survivor each save nine tenths of what their links coul
 }
 
 // One scenario's outcome turns on luck, so a change to the rules is judged by the total of many.
-// Each floor is what was preserved, in seconds, before reservations could rise.
+// Each floor is what has been preserved before, in seconds.
 test "over many generated scenarios, the computing time preserved hasn't fallen" {
   set_time_limit(120s)
   (recipe, floor) = each(
-    (Recipe {}, 24_960_900),
-    (Recipe { leaving: 6, staying: 6, spread: 60 }, 53_521_200),
-    (Recipe { leaving: 1, staying: 3, results: 12, loss: 15, stalls: 5 }, 14_957_460),
-    (Recipe { results: 15, tasks: 0, delay: 3, loss: 0, stalls: 0 }, 53_183_880),
+    (Recipe {}, 25_148_880),
+    (Recipe { leaving: 6, staying: 6, spread: 60 }, 53_798_880),
+    (Recipe { leaving: 1, staying: 3, results: 12, loss: 15, stalls: 5 }, 15_027_780),
+    (Recipe { results: 15, tasks: 0, delay: 3, loss: 0, stalls: 0 }, 53_356_500),
+    (Recipe { checkpoints: 100 }, 27_573_992),
   )
 
   var preserved = 0
   for number in 0..200 {
     seed = u64(number)
-    for entry in simulation.run(generate.from(Recipe { ..recipe, seed }), seed, (_, _) => {}) {
-      if entry.fate is :saved(_) { preserved += entry.work.parcel.cost }
-    }
+    entries = simulation.run(generate.from(Recipe { ..recipe, seed }), seed, (_, _) => {})
+    preserved += entries.sum(entry => entry.preserved())
   }
 
   expect preserved >= floor
