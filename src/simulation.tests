@@ -374,3 +374,24 @@ test "a call that a survivor does grant doesn't get a costlier result refused" (
   setup.network.max_delay_seconds = 3
   expect escaped(setup, seed).has("checkpoint@harbor")
 }
+
+fn running(name: Str, size_mb: Megabytes, cost_seconds: Seconds, seconds_left: Int) -> RunningTask {
+  RunningTask { name, size_mb, cost_seconds, seconds_left }
+}
+
+test "a short task with a large output is run before a long one with a small output" (seed: u64) {
+  tasks = [running("short", 4000, 18_000, 20), running("long", 800, 36_000, 80)]
+  machines = [Machine { ..leaver("ada", []), tasks }, survivor("harbor", 100)]
+  expect escaped(Scenario { machines }, seed) == ["short@harbor", "long@harbor"]
+}
+
+test "three tasks are run in an order that gets them all out, beside a result" (seed: u64) {
+  tasks = [
+    running("train", 200, 36_000, 20),
+    running("sweep", 3000, 14_400, 50),
+    running("ablation", 2000, 7200, 20),
+  ]
+
+  ada = Machine { ..leaver("ada", [done("features", 1000, 3600)]), tasks }
+  expect escaped(Scenario { machines: [ada, survivor("harbor", 100)] }, seed).size == 4
+}
