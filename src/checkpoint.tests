@@ -110,26 +110,32 @@ fn preserved(setup: Scenario, seed: u64) -> Int {
   simulation.run(setup, seed, (_, _) => {}).sum(entry => entry.preserved())
 }
 
-// A slow model of the most that one link of 10 MB/s could preserve in 40 seconds. Each work is a
-// list of its forms: the seconds on the processor, a size and a worth. It tries every choice and
-// order.
-fn most_preserved(works: [List<(Int, Int, Int)>], computed: Int = 0, sent: Int = 0) -> Int {
+// A slow model of the most that one link could preserve in 40 seconds. Each work is a list of its
+// forms: the seconds on the processor, a size and a worth. It tries every choice and order.
+fn most_preserved(
+  works: [List<(Int, Int, Int)>],
+  rate: Int,
+  computed: Int = 0,
+  sent: Int = 0,
+) -> Int {
   var most = 0
   for at, forms in works {
     for (seconds, size, worth) in forms {
-      end = max(sent, 10 * (computed + seconds)) + size
-      if end > 400 { continue }
-      most =
-        max(most, worth + most_preserved(works[..at] + works[at + 1..], computed + seconds, end))
+      end = max(sent, rate * (computed + seconds)) + size
+      if end > 40 * rate { continue }
+      others = works[..at] + works[at + 1..]
+      most = max(most, worth + most_preserved(others, rate, computed + seconds, end))
     }
   }
 
   most
 }
 
+// None of the tasks has a checkpoint, about half do, or all do.
 test "with one survivor and a few tasks, it preserves the most that could be" (seed: u64) {
   var rng = random.new(seed)
-  for _ in 0..10 {
+  for round in 0..30 {
+    (own_rate, survivor_rate, delay) = (rng.between(8, 14), rng.between(8, 14), rng.between(1, 3))
     results = List.filled_by(rng.below(3), at => {
       FinishedResult {
         name: "r{at}",
@@ -147,23 +153,29 @@ test "with one survivor and a few tasks, it preserves the most that could be" (s
         size_mb: up_to(400, edit rng),
         cost_seconds,
         seconds_left,
-        checkpoint,
+        checkpoint: if rng.below(2) < round % 3 { checkpoint } else { none },
       }
     })
 
     var works = List<List<(Int, Int, Int)>>()
     for each in results { works.push([(0, each.size_mb, each.cost_seconds)]) }
     for each in tasks {
-      checkpoint = each.checkpoint else panic("each has one")
-      works.push([
-        (each.seconds_left, each.size_mb, each.cost_seconds),
-        (checkpoint.write_seconds, checkpoint.size_mb, each.cost_seconds - each.seconds_left),
-      ])
+      var forms: List<(Int, Int, Int)> = [(each.seconds_left, each.size_mb, each.cost_seconds)]
+      if each.checkpoint is some(written) {
+        forms.push((written.write_seconds, written.size_mb, each.cost_seconds - each.seconds_left))
+      }
+
+      works.push(forms)
     }
 
-    home = Machine { name: "home", mb_per_second: 10, notice_at: 0, results, tasks }
-    setup = Scenario { notice_seconds: 42, machines: survivors_at([10]) + [home] }
-    expect preserved(setup, seed) == most_preserved(works)
+    home = Machine { name: "home", mb_per_second: own_rate, notice_at: 0, results, tasks }
+    setup = Scenario {
+      notice_seconds: 40 + 2 * delay,
+      machines: survivors_at([survivor_rate]) + [home],
+      network: Conditions { max_delay_seconds: delay },
+    }
+
+    expect preserved(setup, seed) == most_preserved(works, min(own_rate, survivor_rate))
   }
 }
 
