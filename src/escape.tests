@@ -487,23 +487,28 @@ test "rivals that have a survivor each save nine tenths of what their links coul
 }
 
 // One scenario's outcome turns on luck, so a change to the rules is judged by the total of many.
-// Each floor is what has been preserved before, in seconds.
+// Each recipe has a floor, in seconds. Luck still moves its total by half a percent, so the floor
+// of all together is the tight one. It's what was preserved before any result was put first.
 test "over many generated scenarios, the computing time preserved hasn't fallen" {
   set_time_limit(120s)
-  (recipe, floor) = each(
-    (Recipe {}, 25_148_880),
-    (Recipe { leaving: 6, staying: 6, spread: 60 }, 53_798_880),
-    (Recipe { leaving: 1, staying: 3, results: 12, loss: 15, stalls: 5 }, 15_027_780),
-    (Recipe { results: 15, tasks: 0, delay: 3, loss: 0, stalls: 0 }, 53_356_500),
-    (Recipe { checkpoints: 100 }, 27_573_992),
-  )
+  floors: List<(Recipe, Int)> = [
+    (Recipe {}, 24_960_900),
+    (Recipe { leaving: 6, staying: 6, spread: 60 }, 53_521_200),
+    (Recipe { leaving: 1, staying: 3, results: 12, loss: 15, stalls: 5 }, 14_957_460),
+    (Recipe { results: 15, tasks: 0, delay: 3, loss: 0, stalls: 0 }, 53_183_880),
+    (Recipe { checkpoints: 100 }, 27_430_000),
+  ]
 
-  var preserved = 0
-  for number in 0..200 {
-    seed = u64(number)
-    entries = simulation.run(generate.from(Recipe { ..recipe, seed }), seed, (_, _) => {})
-    preserved += entries.sum(entry => entry.preserved())
+  var total = 0
+  for (recipe, floor) in floors {
+    preserved = List.filled_by(200, at => u64(at)).sum(seed => {
+      entries = simulation.run(generate.from(Recipe { ..recipe, seed }), seed, (_, _) => {})
+      entries.sum(entry => entry.preserved())
+    })
+
+    expect preserved >= floor
+    total += preserved
   }
 
-  expect preserved >= floor
+  expect total >= 174_906_032
 }
