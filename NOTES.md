@@ -40,6 +40,8 @@
 14. A result whose `copy_on` is a survivor has escaped to that one, whatever the network does. It's
     never bid for or sent, so it takes no bandwidth from the others.
 15. `copy_on` changes nothing in the report or the timeline of a scenario that has none.
+16. With one leaver, one survivor, no faults, and up to two results and four tasks, as much is
+    preserved as by the best of all choices and orders, with or without checkpoints.
 
 ## Other rules that a user would notice
 - A survivor's own results and tasks are never at risk, so they aren't in the report or its totals.

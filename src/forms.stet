@@ -1,5 +1,6 @@
-// A task with a checkpoint can leave in either of two forms, and saving both is worth no more than
-// saving its output. So a plan has at most one form of each.
+// Improves on the greedy plans, by a search for the best choice and order. A task with a checkpoint
+// can leave in either of two forms, and saving both is worth no more than saving its output. So a
+// plan has at most one form of each.
 import ./plan { Candidate, Load, Outlook }
 import ./units { ResultId }
 
@@ -8,29 +9,37 @@ const search_size = 8
 
 // As `plan.choose`, but it never chooses both a task's output and its checkpoint.
 //
-// It keeps the best of three greedy plans, which prefer outputs, checkpoints, and whichever is the
-// quicker to pay. A search among the costliest candidates replaces that only if it does better,
-// since a greedy plan does the most valuable things first.
+// A search among the costliest candidates replaces the greedy plan only if it does better, since a
+// greedy plan does the most valuable things first.
 pub fn choose(candidates: [Candidate], outlook: Outlook) -> List<Candidate> {
-  if not candidates.any(each => each.parcel.id.is_checkpoint()) {
-    return plan.choose(candidates, outlook)
-  }
-
   if outlook.top_rate <= 0 or outlook.seconds <= 0 { return [] }
   possible = candidates.filter(each => Load(outlook).plus(each, outlook) is not none)
-  works = possible.group_by(each => each.parcel.id.work()).values()
+  if possible.any(each => each.parcel.id.is_checkpoint()) { return choose_forms(possible, outlook) }
+  greedy = plan.choose(possible, outlook)
+
+  // Among many results, with nothing to put in order, a search would gain little for its time.
+  is_bulk = possible.size > search_size and possible.all(each => each.seconds_left == 0)
+  if is_bulk or greedy.size == possible.size { return greedy }
+  best_of([greedy, search(possible, possible, outlook)])
+}
+
+// There are three greedy plans, which prefer outputs, checkpoints, and the quicker to pay.
+fn choose_forms(candidates: [Candidate], outlook: Outlook) -> List<Candidate> {
+  works = candidates.group_by(each => each.parcel.id.work()).values()
   quickest = one_of_each(works, each => plan.cost_per_second(each, outlook))
-  plans = [
+  best_of([
     plan.choose(candidates.filter(each => not each.parcel.id.is_checkpoint()), outlook),
     plan.choose(
       one_of_each(works, each => if each.parcel.id.is_checkpoint() { 1.0 } else { 0.0 }),
       outlook,
     ),
     plan.choose(quickest, outlook),
-    search(works, quickest, outlook),
-  ]
+    search(candidates, quickest, outlook),
+  ])
+}
 
-  plans.max_by(each => plan.total_cost(each)) else panic("there are four")
+fn best_of(plans: [List<Candidate>]) -> List<Candidate> {
+  plans.max_by(each => plan.total_cost(each)) else panic("there are several")
 }
 
 fn one_of_each(works: [List<Candidate>], merit: fn(Candidate) -> F64) -> List<Candidate> {
@@ -38,9 +47,14 @@ fn one_of_each(works: [List<Candidate>], merit: fn(Candidate) -> F64) -> List<Ca
 }
 
 // The best choice among the costliest works, followed by what still fits of the others.
-fn search(works: [List<Candidate>], others: [Candidate], outlook: Outlook) -> List<Candidate> {
-  costliest = works.sorted_by(forms => -(forms.map(each => Int(each.parcel.cost)).max() else 0))
-  var order = costliest.first_items(search_size).flat_map(forms => forms)
+fn search(candidates: [Candidate], others: [Candidate], outlook: Outlook) -> List<Candidate> {
+  var costliest = List<ResultId>()
+  for each in candidates.sorted_by(each => -each.parcel.cost) {
+    if costliest.size == search_size { break }
+    costliest.push_unique(each.parcel.id.work())
+  }
+
+  var order = candidates.filter(each => costliest.has(each.parcel.id.work()))
   order.sort_by(each => turn_of(each, outlook))
   var found = Search { order, outlook }
   found.explore(0, Load(outlook), 0)
