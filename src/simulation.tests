@@ -1,5 +1,5 @@
 // Small scenarios whose best outcome can be worked out by hand.
-import ./scenario { Conditions, FinishedResult, Machine, Outage, RunningTask }
+import ./scenario { Checkpoint, Conditions, FinishedResult, Machine, Outage, RunningTask }
 import ./units { Megabytes, Rate, Seconds }
 
 fn survivor(name: Str, mb_per_second: Rate) -> Machine { Machine { name, mb_per_second } }
@@ -394,4 +394,18 @@ test "three tasks are run in an order that gets them all out, beside a result" (
 
   ada = Machine { ..leaver("ada", [done("features", 1000, 3600)]), tasks }
   expect escaped(Scenario { machines: [ada, survivor("harbor", 100)] }, seed).size == 4
+}
+
+// The logs take the harbor until it's too late for the output, but the checkpoint could go
+// anywhere.
+test "a checkpoint doesn't lose a task that escapes without one" (seed: u64) {
+  checkpoint = Checkpoint { size_mb: 100, write_seconds: 20 }
+  ada = Machine {
+    ..leaver("ada", [done("logs", 8000, 300), done("cache", 9000, 300)]),
+    mb_per_second: 200,
+    tasks: [RunningTask { ..running("train", 6000, 36_000, 20), checkpoint }],
+  }
+
+  setup = Scenario { machines: [ada, survivor("harbor", 100), survivor("attic", 50)] }
+  expect run(setup, seed, (_, _) => {}).sum(entry => entry.preserved()) >= 36_000
 }
