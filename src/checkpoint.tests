@@ -242,3 +242,47 @@ test "a checkpoint wins an auction just when it keeps more than its rival's wort
 
   expect preserved(Scenario { machines }, seed) == max(rival_cost, 3600)
 }
+
+// The first task is the dear one. The others' work is enough to fill the survivors, whose speeds
+// differ, and the machine's link can feed more than one at once.
+fn with_dear_task(edit rng: Rng) -> Scenario {
+  rates = [10] + List.filled_by(up_to(3, edit rng), _ => rng.between(2, 8))
+  tasks = List.filled_by(up_to(10, edit rng), at => {
+    seconds_left = up_to(50, edit rng)
+    checkpoint = Checkpoint { size_mb: up_to(200, edit rng), write_seconds: rng.between(1, 35) }
+    RunningTask {
+      name: "t{at}",
+      size_mb: rng.between(100, 400),
+      cost_seconds: seconds_left + if at == 0 { 36_000 } else { up_to(900, edit rng) },
+      seconds_left,
+      checkpoint: if at == 0 or rng.below(2) == 0 { checkpoint } else { none },
+    }
+  })
+
+  results = List.filled_by(1 + up_to(10, edit rng), at => {
+    size_mb = rng.between(100, 400)
+    FinishedResult { name: "r{at}", size_mb, cost_seconds: rng.between(0, 900) }
+  })
+
+  delay = rng.between(1, 3)
+  home = Machine { name: "home", mb_per_second: rng.between(8, 30), notice_at: 0, results, tasks }
+  Scenario {
+    notice_seconds: 40 + 2 * delay,
+    machines: [home] + survivors_at(rates),
+    network: Conditions { max_delay_seconds: delay },
+  }
+}
+
+test "a task whose checkpoint is worth more than all the rest is kept, if it would be alone" (
+  seed: u64,
+) {
+  var rng = random.new(seed)
+  for _ in 0..30 {
+    setup = with_dear_task(edit rng)
+    var alone = copy setup
+    alone.machines[0].results = []
+    alone.machines[0].tasks.truncate(1)
+    fate = fates(setup, seed)[setup.machines[0].results.size]
+    expect (fate is :saved(_) | :resume(_)) == (fates(alone, seed)[0] is :saved(_) | :resume(_))
+  }
+}
