@@ -42,6 +42,8 @@
 15. `copy_on` changes nothing in the report or the timeline of a scenario that has none.
 16. With one leaver, one survivor, no faults, and up to two results and four tasks, as much is
     preserved as by the best of all choices and orders, with or without checkpoints.
+17. With one leaver and no faults, a task whose checkpoint is worth more than all the other work
+    escapes or is resumed, if it would alone.
 
 ## Other rules that a user would notice
 - A survivor's own results and tasks are never at risk, so they aren't in the report or its totals.

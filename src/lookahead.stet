@@ -1,18 +1,40 @@
-// Bids go in order of computing time per megabyte, and a grant isn't slowed to fit another in. So a
-// cheap transfer that's slow can be in the way of a costly one, though the plan has room for both.
+// A plan pools the survivors' bandwidth, though each result goes to one of them, and a grant isn't
+// slowed to fit another in. So a cheap transfer can be in the way of a costly one, though the plan
+// has room for both.
 import ./booking { Booking }
-import ./calendar
+import ./pace { Pace }
 import ./plan { Candidate }
 import ./units { MachineId, Rate, Time }
 
-// Looks after one result or task while the choices for one second are made.
-pub data Lookahead {
-  dearest: Candidate?,  // the costliest in the plan, until there's a bid for it
-  ours: List<Booking>,
-  capacity: Rate,                 // of the machine's own link
-  rates: List<(MachineId, Int)>,  // the most that each survivor could be sent
+// What a machine's own transfers leave for its other work, while one second's choices are made.
+pub type Lookahead {
+  pub dearest: Candidate? = none,  // the costliest in the plan, until there's a bid for it
+  own: Pace,                       // what's left of the machine's own link
+  taken: Map<MachineId, Pace>,     // what its transfers use of each survivor's
+  rates: List<(MachineId, Int)>,   // the most that each survivor could be sent
+  top_rate: Int,
   start: Time,
   deadline: Time,
+}
+
+pub fn Lookahead.new(
+  ours: [Booking],
+  capacity: Rate,
+  take rates: List<(MachineId, Int)>,
+  start: Time,
+  deadline: Time,
+) -> Lookahead {
+  top_rate = rates.map(each => each.1).max() else 0
+  own = Pace.steady(capacity)
+  var ahead = Lookahead { own, taken: Map(), rates, top_rate, start, deadline }
+  for each in ours { ahead.add(each) }
+  ahead
+}
+
+fn Lookahead.add(edit self, booking: Booking) {
+  @own = @own.minus(booking.pace)
+  edit taken = @taken.get_or_insert(booking.route.receiver, Pace.steady(0))
+  taken = taken.plus(booking.pace)
 }
 
 // Counts the booking as made, unless it would cost the dearest result its last chance.
@@ -23,10 +45,11 @@ pub fn Lookahead.admit(edit self, booking: Booking) -> Bool {
     return true
   }
 
-  @ours.push(booking)
-  if booking.parcel.cost >= dearest.parcel.cost or @could_finish(dearest) { return true }
-  _ = @ours.pop()
-  false
+  var next = copy self
+  next.add(booking)
+  if booking.parcel.cost < dearest.parcel.cost and not next.could_finish(dearest) { return false }
+  self = next
+  true
 }
 
 // The task to run in this second. That's the one that the plan puts first, unless the dearest is a
@@ -40,13 +63,13 @@ pub fn Lookahead.task_to_run(self, planned: Candidate) -> Candidate {
 }
 
 // Whether what our transfers leave would carry it to some machine, once it's ready.
-fn Lookahead.could_finish(self, candidate: Candidate) -> Bool {
-  ready = @start + candidate.seconds_left
-  own = calendar.left_by(@ours, @capacity)
-  if own.megabytes_in(ready, @deadline) < candidate.megabytes { return false }
-  going = @ours.group_by(each => each.route.receiver)
-  @rates.any(((machine, rate)) => {
-    theirs = calendar.left_by(going.get(machine) else [], rate)
-    own.end_of(theirs, candidate.megabytes, ready, @deadline) is not none
+pub fn Lookahead.could_finish(self, candidate: Candidate) -> Bool {
+  @fits(candidate, Pace.steady(@top_rate)) and @rates.any(((machine, rate)) => {
+    taken = @taken.get(machine) else return @fits(candidate, Pace.steady(rate))
+    @fits(candidate, Pace.steady(rate).minus(taken))
   })
+}
+
+fn Lookahead.fits(self, candidate: Candidate, theirs: Pace) -> Bool {
+  @own.end_of(theirs, candidate.megabytes, @start + candidate.seconds_left, @deadline) is not none
 }

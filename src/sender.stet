@@ -320,25 +320,25 @@ fn Sender.choose(
   }
 
   // The plan keeps no room for a long shot, which gets only what the others leave of our link.
+  var ahead = Lookahead(ours, @link.capacity, rates, start, @evicted_at)
   var candidates = List<Candidate>(), long_shots = List<Candidate>()
-  for _, each in @hold {
+  for id, each in @hold {
     if each.is_needless { continue }
+    candidate = candidate_of(each) else continue
+
+    // A form of a task that our own transfers leave no time for mustn't be chosen over its other.
+    has_two_forms = id.is_checkpoint() or @hold.has(id.checkpoint())
+    if has_two_forms and not ahead.could_finish(candidate) { continue }
     edit group = if each.is_long_shot(rates, start, @evicted_at) { long_shots } else { candidates }
-    if candidate_of(each) is some(candidate) { group.push(candidate) }
+    group.push(candidate)
   }
 
   chosen = forms.choose(candidates, outlook)
+  ahead.dearest = chosen.max_by(each => each.parcel.cost)
   Choice {
     ready: plan.in_bidding_order(chosen) + plan.in_bidding_order(forms.choose(long_shots, outlook)),
     first_task: chosen.first_where(each => each.seconds_left > 0),
-    ahead: Lookahead {
-      dearest: chosen.max_by(each => each.parcel.cost),
-      ours,
-      capacity: @link.capacity,
-      rates,
-      start,
-      deadline: @evicted_at,
-    },
+    ahead,
   }
 }
 
