@@ -409,3 +409,30 @@ test "a checkpoint doesn't lose a task that escapes without one" (seed: u64) {
   setup = Scenario { machines: [ada, survivor("harbor", 100), survivor("attic", 50)] }
   expect run(setup, seed, (_, _) => {}).sum(entry => entry.preserved()) >= 36_000
 }
+
+// The model's first bid may go to bayes, which is leaving too, or is down throughout.
+fn with_bayes(is_leaving: Bool, results: [FinishedResult]) -> List<Machine> {
+  dead = Machine { ..survivor("bayes", 100), outages: [Outage { from: 0, until: 999 }] }
+  [
+    Machine { ..leaver("ada", results), mb_per_second: 200 },
+    if is_leaving { leaver("bayes", []) } else { dead },
+    survivor("harbor", 100),
+  ]
+}
+
+test "a cheap result gives up the only survivor to one whose first bid failed" (seed: u64) {
+  machines = with_bayes(each(true, false), [done("model", 3000, 36_000), done("cache", 11_000, 60)])
+  expect escaped(Scenario { machines }, seed) == ["model@harbor"]
+}
+
+test "a cheap result that has had to make way goes to a slower survivor" {
+  machines = with_bayes(each(true, false), [done("model", 7000, 36_000), done("cache", 5000, 60)])
+  expect escaped(Scenario { machines: machines + [survivor("attic", 50)] }, 2)
+    == ["model@harbor", "cache@attic"]
+}
+
+test "a cheap result doesn't take the link from one that stalled for a second" (seed: u64) {
+  harbor = Machine { ..survivor("harbor", 100), outages: [Outage { from: 5, until: 6 }] }
+  machines = [leaver("ada", [done("model", 600, 36_000), done("cache", 11_000, 60)]), harbor]
+  expect escaped(Scenario { machines }, seed).has("model@harbor")
+}
