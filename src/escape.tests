@@ -458,6 +458,56 @@ test "a result that's worth more than all the rest escapes if its survivor is ba
   }
 }
 
+type Setback = rival | dead_survivor | own_outage | survivor_outage
+
+// The dear result is worth just more than the rest, or far more, and may be less dense than any. It
+// needs no more of the harbor than the setback leaves. The rest are large enough to be in its way.
+fn with_setback(setback: Setback, edit rng: Rng) -> Scenario {
+  (delay, from, length) = (rng.between(1, 3), rng.below(1 << rng.below(7)), rng.between(1, 8))
+  var home = Machine { name: "home", mb_per_second: 50 * rng.between(2, 5), notice_at: 0 }
+  var harbor = Machine { name: "harbor", mb_per_second: 100 }
+  var others = List<Machine>()
+  outages = [Outage { from, until: from + length }]
+  match setback {
+    :rival => others.push(Machine { name: "rival", mb_per_second: 200, notice_at: from })
+    :dead_survivor => others.push(down("dead", 999))
+    :own_outage => home.outages = outages
+    :survivor_outage => harbor.outages = outages
+  }
+
+  // A silence is noticed within a delay and five seconds, and a bid may just miss an outage's end.
+  lost_seconds = match setback {
+    :rival => from + 3 * delay
+    :dead_survivor => 8 * delay
+    :own_outage | :survivor_outage => length + 5 + 7 * delay
+  }
+
+  // With our own link down, a slow survivor may be too slow to make up for it.
+  if setback is not :own_outage and rng.below(2) == 0 {
+    others.push(Machine { name: "attic", mb_per_second: rng.between(10, 60) })
+  }
+
+  home.results = List.filled_by(rng.between(1, 4), at => {
+    size_mb = rng.between(1, 100 * (120 - 2 * delay))
+    FinishedResult { name: "r{at}", size_mb, cost_seconds: rng.between(0, 3000) }
+  })
+
+  size_mb = rng.between(1, 100 * (120 - lost_seconds))
+  cost_seconds = home.results.sum(each => Int(each.cost_seconds)) + 1 + 36_000 * rng.below(2)
+  home.results.push(FinishedResult { name: "dear", size_mb, cost_seconds })
+  Scenario { machines: [home, harbor] + others, network: Conditions { max_delay_seconds: delay } }
+}
+
+test "a result that's worth more than all the rest escapes after a setback, if there's time" (
+  setback: Setback,
+  seed: u64,
+) {
+  var rng = random.new(seed)
+  for _ in 0..20 {
+    expect not lost(with_setback(setback, edit rng), seed).has("home/dear")
+  }
+}
+
 // Each leaving machine has the same shards, and there's a survivor for each. All links are alike.
 fn sharded(leavers: Int, count: Int, size_mb: Int) -> Scenario {
   results = List.filled_by(count, at => FinishedResult { name: "r{at}", size_mb, cost_seconds: 60 })
