@@ -14,8 +14,9 @@ pub type Message =
   | stalled(Booking, held: Int)   // the booking's data didn't come, so it has been canceled
   | outbid(Booking, held: Int)    // the booking has been canceled for something more valuable
 
-// Asks for up to `pace`, from `start` on, to send a result by `deadline`.
-pub data Bid { parcel: Parcel, pace: Pace, start: Time, deadline: Time }
+// Asks for up to `pace`, from `start` on, to send a result by `deadline`. A result that
+// `is_foremost` is worth more than all its bidder's other work, whose bookings it may displace.
+pub data Bid { parcel: Parcel, pace: Pace, start: Time, deadline: Time, is_foremost: Bool = false }
 
 // `spare` is what the survivor has unreserved, and it's worth asking again from `until` on.
 pub data Refusal { bid: Bid, spare: Pace, until: Time, obstacle: Obstacle = :rivals }

@@ -251,7 +251,8 @@ fn Receiver.answer(edit self, bidder: Bidder, edit out: Outbox) -> Message {
 }
 
 // Cancels less valuable bookings, if that lets the bid finish. They must be worth less for each
-// megabyte, and in total too, so that the trade pays even if they never resume.
+// megabyte, unless their own sender gives them up. And they must be worth less in total, so that
+// the trade pays even if they never resume.
 fn Receiver.make_room(edit self, bidder: Bidder, edit out: Outbox) {
   claim (old out.packets).is_prefix_of(out.packets)
   claim every packet in out.packets {
@@ -263,9 +264,11 @@ fn Receiver.make_room(edit self, bidder: Bidder, edit out: Outbox) {
   }
 
   bid = bidder.bid
-  weaker = @link.bookings.filter(
-    each => each.until > bid.start and @density(each.parcel) < @density(bid.parcel)
-  )
+  weaker = @link.bookings.filter(each => {
+    is_given_up = bid.is_foremost and each.route.sender == bidder.machine
+    each.until > bid.start and (is_given_up or @density(each.parcel) < @density(bid.parcel))
+  })
+
   quickest = @offer(bidder, Pace.steady(@link.capacity)) else return
   var losers = List<Booking>(), spare = copy @link.spare, cost = 0
   for each in weaker.sorted_by(each => @density(each.parcel)) {

@@ -177,6 +177,20 @@ test outbids {
   20_000, 99_999 => false  // couldn't finish even with the whole link
 }
 
+test "a machine's foremost result displaces a denser one only if that's its own" {
+  (is_foremost, machine) = (each(true, false), MachineId(each(1, 2)))
+  dense = bidder(1, 1000, 600, 100)
+  large = Bidder { machine, bid: Bid { ..bidder(2, 11_000, 601, 100, start: 3).bid, is_foremost } }
+  var receiver = Receiver(me, 100, 1)
+  _ = receiver.answers(1, [dense], [])
+  answers = receiver.answers(2, [large], [])
+  if is_foremost and machine == dense.machine {
+    expect answers == [:outbid(dense.booking(100), 0), :grant(large.booking(100))]
+  } else {
+    expect answers is [:refusal(_)]
+  }
+}
+
 test "a refusal says whether only the bidder's own transfers are in the way" {
   first = bidder(1, 100, 3600, 100)
   next = Bidder { ..bidder(2, 100, 60, 100), machine: MachineId(each(1, 2)) }
