@@ -44,6 +44,9 @@
     preserved as by the best of all choices and orders, with or without checkpoints.
 17. With one leaver and no faults, a task whose checkpoint is worth more than all the other work
     escapes or is resumed, if it would alone.
+18. A result that's worth more than all its machine's other work comes first. When a bid or transfer
+    for it fails, the machine promptly holds back or drops the cheaper transfers that leave it no
+    time, on its own link or a survivor's. Those go back into the plan.
 
 ## Other rules that a user would notice
 - A survivor's own results and tasks are never at risk, so they aren't in the report or its totals.

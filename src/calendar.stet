@@ -38,6 +38,13 @@ pub fn left_by(bookings: [Booking], capacity: Size) -> Pace {
   left
 }
 
+// What they reserve together, which may be more than a link has.
+pub fn taken_by(bookings: [Booking]) -> Pace {
+  var taken = Pace.steady(0)
+  for each in bookings { taken = taken.plus(each.pace) }
+  taken
+}
+
 // Adds the booking if there's room for it, and returns whether there was.
 pub fn Calendar.book(edit self, booking: Booking) -> Bool {
   claim result == every second: Int { (old @spare).at(second) >= booking.reserved_in(second) }

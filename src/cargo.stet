@@ -1,9 +1,10 @@
 // One result or checkpoint on a leaving machine, and how far it has got.
 import ./booking { Booking, Route }
+import ./calendar
 import ./pace { Pace }
 import ./plan { Candidate }
 import ./protocol { Bid, Refusal }
-import ./units { MachineId, Parcel, Seconds, Time }
+import ./units { MachineId, Parcel, Rate, Seconds, Time }
 
 pub type Stage =
   | running(seconds_left: Int)  // for a checkpoint, of writing
@@ -75,13 +76,7 @@ pub fn Cargo.candidate(self) -> Candidate? {
 pub fn Cargo.is_long_shot(self, rates: [(MachineId, Int)], start: Time, deadline: Time) -> Bool {
   if @refusals.is_empty() { return false }
   waiting = @candidate() else return false
-  is_on_its_way = rates.any(((machine, _)) => {
-    @refusals.get(machine) is some(refusal)
-      and refusal.obstacle is :same_result
-      and start < refusal.until
-  })
-
-  is_on_its_way or rates.all(((machine, rate)) => {
+  @is_sent_by_another(rates.map(each => each.0), start) or rates.all(((machine, rate)) => {
     most = Pace.steady(rate)
     spare = if @refusals.get(machine) is some(refusal) and refusal.obstacle is not :same_result {
       refusal.spare
@@ -91,6 +86,27 @@ pub fn Cargo.is_long_shot(self, rates: [(MachineId, Int)], start: Time, deadline
 
     most.end_of(spare, waiting.megabytes, start, deadline) is none
   })
+}
+
+// Whether one of these machines has said that it's on its way there already.
+pub fn Cargo.is_sent_by_another(self, staying: [MachineId], start: Time) -> Bool {
+  @refusals.any((machine, refusal) => {
+    refusal.obstacle is :same_result and start < refusal.until and staying.has(machine)
+  })
+}
+
+// Whether it isn't safe yet, but is on its way or could be sent in these seconds at this rate.
+pub fn Cargo.is_at_stake(self, rate: Int, seconds: Int) -> Bool {
+  left = @candidate() else return @stage is not :confirmed(_)
+  not @is_needless and left.megabytes <= rate * max(seconds - left.seconds_left, 0)
+}
+
+// What that machine would have to spare for it without `ours`, going by its last refusal.
+pub fn Cargo.room_at(self, machine: MachineId, capacity: Rate, ours: [Booking]) -> Pace {
+  refusal = @refusals.get(machine) else return Pace.steady(capacity)
+  if refusal.obstacle is not :rivals { return Pace.steady(capacity) }
+  booked = ours.filter(each => each.route.receiver == machine and each.start <= refusal.bid.start)
+  refusal.spare.plus(calendar.taken_by(booked))
 }
 
 // How much of it that machine is known to have.
@@ -112,12 +128,19 @@ pub fn Cargo.end_at(
 
 // The bid for a pace that's enough, and the booking that it hopes for. It asks for no more than it
 // can use in a second, but asks up to the deadline, in case the grant is slower.
-pub fn Cargo.bid(self, route: Route, spare: Pace, start: Time, deadline: Time) -> (Bid, Booking) {
+pub fn Cargo.bid(
+  self,
+  route: Route,
+  spare: Pace,
+  start: Time,
+  deadline: Time,
+  is_foremost: Bool,
+) -> (Bid, Booking) {
   offset = @offset_at(route.receiver)
   pace = spare.at_most(Pace.steady(@parcel.size - offset)).from(start)
   booking = Booking.within(@parcel, route, offset, pace, spare, start, deadline)
     else panic("a machine bids only for a pace that's enough")
-  (Bid { parcel: @parcel, pace, start, deadline }, booking)
+  (Bid { parcel: @parcel, pace, start, deadline, is_foremost }, booking)
 }
 
 // Gives a task, or the writing of a checkpoint, one second on the processor.

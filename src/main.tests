@@ -151,7 +151,7 @@ const sharing = `
   {"machines": [{"name": "s", "mb_per_second": 100}, {"name": "a", "mb_per_second": 100,
     "notice_at": 0, "results": [
       {"name": "checkpoint", "size_mb": 9200, "cost_seconds": 28800},
-      {"name": "metrics", "size_mb": 30, "cost_seconds": 600},
+      {"name": "metrics", "size_mb": 30, "cost_seconds": 28800},
       {"name": "cache", "size_mb": 170, "cost_seconds": 120}]}]}
   `
 

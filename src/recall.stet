@@ -104,21 +104,23 @@ fn Sender.rescue_bid(
       waiting.end_at(machine, freed, theirs, start, @evicted_at) is not none
     }) else continue
 
-    freed = calendar.left_by(ours.filter(each => not dropped.has(each)), @link.capacity)
+    freed = calendar.left_by(rescue.without(ours, dropped), @link.capacity)
     route = Route { sender: @me, receiver: machine }
-    return waiting.bid(route, freed.at_most(theirs), start, @evicted_at)
+    return waiting.bid(route, freed.at_most(theirs), start, @evicted_at, @foremost.has(parcel.id))
   }
 
   none
 }
 
-// Drops the cheaper transfers that are in the way of such a machine's grants, as they fall due.
+// Drops the cheaper transfers that are in the way of such a machine's grants, or of a grant for the
+// foremost work, as they fall due.
 fn Sender.make_way(edit self, now: Time) {
   claim @has_no_more_grants_than(old self)
 
-  due = @hold.filter_map((_, each) => {
+  due = @hold.filter_map((id, each) => {
     :granted(booking) = each.stage else return none
-    if booking.start <= now and @peers.has_missed(booking.route.receiver) { booking } else { none }
+    is_rescue = @foremost.has(id) or @peers.has_missed(booking.route.receiver)
+    if booking.start <= now and is_rescue { booking } else { none }
   })
 
   for booking in due.sorted_by(each => -each.parcel.cost) {

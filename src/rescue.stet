@@ -1,5 +1,5 @@
-// While a survivor was silent, the machine's link went to others. If it answers, a result that only
-// it can take may find those transfers in the way.
+// While a result was held up, by a silent survivor or another setback, the machine's link went to
+// others. It may now find those transfers in the way.
 import ./booking { Booking }
 import ./pace { Pace }
 
@@ -35,4 +35,9 @@ pub fn in_the_way(
   alone = cheaper.last_where(each => is_enough(link.minus(all.minus(each.pace))))
   if alone is some(only) and only.parcel.cost <= worth(dropped) { dropped = [only] }
   if worth(dropped) < cost { dropped } else { none }
+}
+
+pub fn without(transfers: [Booking], dropped: [Booking]) -> List<Booking> {
+  ids = Set.of(dropped.map(each => each.parcel.id))
+  transfers.filter(each => not ids.has(each.parcel.id))
 }

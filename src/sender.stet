@@ -1,5 +1,5 @@
 // The rules of a machine that has had its notice: plan, finish tasks, bid, and send.
-part recall
+part foremost, recall
 
 import random { Rng }
 import ./booking { Booking, Chunk, Route }
@@ -31,6 +31,8 @@ pub type Sender {
   rng: Rng,
   stalls: Int = 0,        // how many of its transfers have been canceled for that
   timetable: Timetable?,  // until it's done, or there's any sign of a rival or a fault
+  // what's worth more than all the rest that it could still save
+  foremost: List<ResultId> = [],
   // the task or checkpoint that the last step completed
   pub readonly just_finished: ResultId? = none,
 }
@@ -138,6 +140,7 @@ pub fn Sender.step(
   @make_way(now)
   @start_transfers(now)
   @weigh_checkpoints()
+  @foremost = @find_foremost(cluster, now + cluster.round_trip())
   @follow_plan(now, cluster, leaving, edit out)
   @link.release(booking => leaving.has(booking.route.receiver))
   @link.chunks_at(now)
@@ -253,6 +256,7 @@ fn Sender.follow_plan(
   prove every machine in silent { not leaving.has(machine) }
 
   // A rescue comes first, or other bids would take its place at that machine.
+  urgent_task = @rescue_foremost(answering, cluster, start, edit out)
   for machine in missed {
     if not silent.has(machine) { @call_on(machine, answering, cluster, start, edit out) }
   }
@@ -263,6 +267,12 @@ fn Sender.follow_plan(
   if @timetable is some(current) {
     waiting = current.results.filter_map(each => @cargo(each.parcel.id).candidate())
     spare = spare.minus(current.kept(ours, waiting.sum(each => each.megabytes), start, @evicted_at))
+
+    // Those that wait behind the foremost have a place, so other survivors get the rest first.
+    if not @foremost.is_empty() {
+      placed = Set.of(waiting.map(each => each.parcel.id))
+      choice.ready.sort_by(each => placed.has(each.parcel.id))
+    }
   }
 
   // A bid ties up our link until it's answered, so machines that seem dead get only what's left.
@@ -291,7 +301,7 @@ fn Sender.follow_plan(
 
   for machine in silent { @call_on(machine, answering, cluster, start, edit out) }
 
-  if task is some(running) {
+  if (urgent_task else task) is some(running) {
     @cargo(running.parcel.id).compute()
     if running.seconds_left == 1 { @just_finished = running.parcel.id }
   }
@@ -336,7 +346,8 @@ fn Sender.choose(
   chosen = forms.choose(candidates, outlook)
   ahead.dearest = chosen.max_by(each => each.parcel.cost)
   Choice {
-    ready: plan.in_bidding_order(chosen) + plan.in_bidding_order(forms.choose(long_shots, outlook)),
+    ready: @foremost_first(plan.in_bidding_order(chosen))
+      + plan.in_bidding_order(forms.choose(long_shots, outlook)),
     first_task: chosen.first_where(each => each.seconds_left > 0),
     ahead,
   }
@@ -355,7 +366,8 @@ fn Sender.follow_timetable(edit self, start: Time, edit out: Outbox) {
   current = copy @timetable else return
   var spare = current.spare(@bookings_from(start))
   prospect = Prospect { machine: current.receiver, spare }
-  @place_bids(current.results, [prospect], :bid, edit spare, start, edit out, _ => true)
+  ready = @foremost_first(current.results)
+  @place_bids(ready, [prospect], :bid, edit spare, start, edit out, _ => true)
 
   // It has run out of results, or a slow grant has left no time for those that remain.
   if spare.at(start) > 0 { @timetable = none }
@@ -403,7 +415,8 @@ fn Sender.place_bids(
 
     edit prospect = prospects[at]
     route = Route { sender: @me, receiver: prospect.machine }
-    (bid, booking) = each.bid(route, spare.at_most(prospect.spare), start, @evicted_at)
+    is_foremost = @foremost.has(candidate.parcel.id)
+    (bid, booking) = each.bid(route, spare.at_most(prospect.spare), start, @evicted_at, is_foremost)
     if not must_ask and booking.resumes_at(long_pause) is some(later) {
       // A pause would outlast any cancellation of what it's for, so it's better to start after it.
       end = each.end_at(prospect.machine, spare, prospect.spare, later, @evicted_at)

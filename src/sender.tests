@@ -16,8 +16,8 @@ fn booking_at(receiver: MachineId, rate: Int, start: Time, offset: Int = 0) -> B
   booking_of(model, Route { sender: me, receiver }, offset, Pace.steady(rate), start)
 }
 
-fn bid_at(rate: Int, start: Time) -> Bid {
-  Bid { parcel: model, pace: Pace.steady(rate), start, deadline: 120 }
+fn bid_at(rate: Int, start: Time, is_foremost: Bool = false) -> Bid {
+  Bid { parcel: model, pace: Pace.steady(rate), start, deadline: 120, is_foremost }
 }
 
 // Nothing is free before `until`, and then all that it asked for.
@@ -74,7 +74,7 @@ test "it never prefers a survivor that has said that it's busy until too late" (
 test "after a refusal, it bids for a smaller result with all that the survivor said it has" {
   small = Parcel { ..model, size: 4000 }
   var sender = Sender(me, cluster, 0, 120, [Cargo(large, 0), Cargo(small, 0)], random.new(1))
-  bid = Bid { ..bid_at(100, 2), parcel: large }
+  bid = Bid { ..bid_at(100, 2, is_foremost: true), parcel: large }
   expect sender.sent(0) == says(fast, :bid(bid))
   spare = pace_of([20, 100], 59)
   sender.hear_refusal(fast, Refusal { bid, spare, until: 60 })
@@ -211,7 +211,7 @@ test "it goes on asking a silent survivor while its link is full, for what will 
   for _ in 0..3 { sender.peers.note_unanswered(fast, 0) }
   later = Bid { parcel: waiting, pace: pace_of([0, 100], 11), start: 2, deadline: 120 }
   expect sender.sent(0, among: equals).packets
-    == says(slow, :bid(bid_at(100, 2))).packets + says(fast, :bid(later)).packets
+    == says(slow, :bid(bid_at(100, 2, is_foremost: true))).packets + says(fast, :bid(later)).packets
 
   sender.hear_grant(booking_at(slow, 100, 2))
   expect sender.sent(1, among: equals) == Sent {}
@@ -265,10 +265,59 @@ test "when a slow grant leaves no time for the timetable, a smaller result goes 
   small = Parcel { id: ResultId(2), size: 1000, cost: 1 }
   load = [model, tight, small].map(parcel => Cargo(parcel, 0))
   var sender = Sender(me, cluster, 0, 120, load, random.new(1))
-  expect sender.sent(0) == says(fast, :bid(bid_at(100, 2)))
+  expect sender.sent(0) == says(fast, :bid(bid_at(100, 2, is_foremost: true)))
   sender.hear_grant(booking_at(fast, 50, 2))
   expect sender.sent(1).packets.map(packet => packet.message)
     == [:bid(Bid { ..bid_at(50, 3), parcel: small, pace: pace_of([50, 100], 21) })]
+}
+
+// The model is waiting at 2 s, when each of these has half of the link until 102 s.
+fn sender_behind(size: Int, costs: [Int]) -> Sender {
+  var load: List<Cargo> = [Cargo(Parcel { ..model, size }, 0)]
+  for at, cost in costs {
+    parcel = Parcel { id: ResultId(at + 1), size: 5000, cost }
+    booking = booking_of(parcel, Route { sender: me, receiver: fast }, 0, Pace.steady(50), 2)
+    load.push(Cargo { parcel, stage: :granted(booking) })
+  }
+
+  var sender = Sender(me, cluster, 0, 120, load, random.new(1))
+  sender.timetable = none
+  sender
+}
+
+test "the foremost result asks for the place of just those transfers that leave it no time" {
+  (size, rate) = each((1800, 0), (1801, 50), (6700, 50), (6701, 100))
+  var sender = sender_behind(size, [60, 90])
+  sent = sender.sent(2)
+  expect sent.chunks.size == 2
+  rates = sent.packets.filter_map(each => {
+    if each.message is :bid(bid) { bid.pace.at(4) } else { none }
+  })
+
+  expect rates == if rate == 0 { List<Size>() } else { [Size(rate)] }
+}
+
+test "a result is foremost only if it's worth more than all the rest together" {
+  cost = each(1799, 1800)
+  var sender = sender_behind(5000, [1800, cost])
+  expect sender.sent(2).bids().size == if cost < 1800 { 1 } else { 0 }
+}
+
+test "a transfer goes on until the foremost result's grant falls due, and then waits" {
+  var sender = sender_behind(5000, [60, 90])
+  _ = sender.sent(2)
+  parcel = Parcel { ..model, size: 5000 }
+  sender.hear_grant(booking_of(parcel, Route { sender: me, receiver: fast }, 0, Pace.steady(50), 4))
+  expect sender.sent(3).chunks.map(chunk => Int(chunk.booking.parcel.cost)) == [60, 90]
+  expect sender.sent(4).chunks.map(chunk => Int(chunk.booking.parcel.cost)) == [90, 3600]
+  expect sender.cargo(ResultId(1)).stage is :waiting
+}
+
+test "a foremost task is run, though cheaper transfers will have to make way for its output" {
+  var sender = sender_behind(5000, [60, 90])
+  sender.hold[model.id] = Cargo(Parcel { ..model, size: 5000 }, 1)
+  expect sender.sent(2).bids() == [] and sender.just_finished == model.id
+  expect sender.sent(3).bids() == [(fast, model.id)]
 }
 
 const snapshot = Parcel { id: model.id.checkpoint(), size: 200, cost: 3000 }

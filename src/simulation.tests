@@ -410,6 +410,18 @@ test "a checkpoint doesn't lose a task that escapes without one" (seed: u64) {
   expect run(setup, seed, (_, _) => {}).sum(entry => entry.preserved()) >= 36_000
 }
 
+// The first's checkpoint fits after the second's output, and finishing it too adds only 3 seconds.
+test "nothing is dropped for a task's output while its checkpoint has time" (seed: u64) {
+  checkpoint = Checkpoint { size_mb: 1, write_seconds: 1 }
+  tasks = [RunningTask { ..running("x", 11, 23, 3), checkpoint }, running("y", 46, 21, 14)]
+  setup = Scenario {
+    notice_seconds: 32,
+    machines: [Machine { ..leaver("a", []), tasks }, survivor("s", 3)],
+  }
+
+  expect run(setup, seed, (_, _) => {}).sum(entry => entry.preserved()) == 41
+}
+
 // The model's first bid may go to bayes, which is leaving too, or is down throughout.
 fn with_bayes(is_leaving: Bool, results: [FinishedResult]) -> List<Machine> {
   dead = Machine { ..survivor("bayes", 100), outages: [Outage { from: 0, until: 999 }] }

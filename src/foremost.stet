@@ -1,0 +1,119 @@
+// How a sender looks after its foremost work, which is worth more than all the rest that it could
+// still save. That's bid for first, and if the machine's own transfers leave it no time, they go.
+part of sender
+
+// The foremost result, or the forms of a task that are each worth that much, the checkpoint first.
+// Nothing is foremost if there's nothing else to save.
+fn Sender.find_foremost(self, cluster: Cluster, start: Time) -> List<ResultId> {
+  fastest = @staying.max_by(machine => cluster.capacity(machine)) else return []
+  (rate, seconds) = (min(@link.capacity, cluster.capacity(fastest)), @evicted_at - start)
+  at_stake = @hold.filter_map((id, each) => {
+    // A task's time counts once. Its output's cost leaves out only a checkpoint that's under way.
+    is_counted = id.is_checkpoint()
+      and not each.is_under_way()
+      and @hold.get(id.work()) is some(output)
+      and output.is_at_stake(rate, seconds)
+    if each.is_at_stake(rate, seconds) and not is_counted { each.parcel } else { none }
+  })
+
+  dearest = at_stake.max_by(each => each.cost) else return []
+  if at_stake.size == 1 { return [] }
+  rest = at_stake.sum(each => Int(each.cost)) - dearest.cost
+  @forms_of(dearest.id).filter(id => {
+    @cargo(id).is_at_stake(rate, seconds) and @cargo(id).parcel.cost > rest
+  })
+}
+
+// The ways in which it could save this one's work, with any checkpoint first.
+fn Sender.forms_of(self, id: ResultId) -> List<ResultId> {
+  [id.work().checkpoint(), id.work()].filter(form => @hold.get(form)?.is_needless == false)
+}
+
+fn Sender.foremost_first(self, ready: [Candidate]) -> List<Candidate> {
+  ready.filter(each => @foremost.has(each.parcel.id))
+    + ready.filter(each => not @foremost.has(each.parcel.id))
+}
+
+// If our transfers leave the foremost work no time, this bids for it as if those in its way were
+// gone. They go on until it's granted. If it has yet to be made, it's returned as the task to run.
+fn Sender.rescue_foremost(
+  edit self,
+  answering: [MachineId],
+  cluster: Cluster,
+  start: Time,
+  edit out: Outbox,
+) -> Candidate? {
+  claim @has_no_more_grants_than(old self)
+  claim every packet in out.packets {
+    (old out.packets).has(packet) or (packet.message is :bid(_) and answering.has(packet.to))
+  }
+
+  // A timetable has a place for all that it holds.
+  if @timetable is not none { return none }
+  forms = @foremost.filter_map(id => @cargo(id).candidate())
+  work = (try forms.first()).parcel.id
+  ours = @bookings_from(start)
+  prospects = @peers.prospects(cluster, answering, ours, start)
+  if @forms_of(work).any(id => @has_time(@cargo(id), prospects, ours, start)) { return none }
+
+  link = Pace.steady(@link.capacity)
+  for form in forms {
+    stranded = copy @cargo(form.parcel.id)
+    cleared = prospects.map(each => {
+      spare = stranded.room_at(each.machine, cluster.capacity(each.machine), ours)
+      Prospect { ..each, spare, rumor: none }
+    })
+
+    at = peers.pick(cleared, start, edit @rng, (machine, theirs) => {
+      stranded.end_at(machine, link, theirs, start + form.seconds_left, @evicted_at)
+    }) else continue
+
+    if form.seconds_left > 0 { return form }
+    pace = @rescue_pace(stranded, cleared[at], ours, start) else continue
+    route = Route { sender: @me, receiver: cleared[at].machine }
+    (bid, booking) = stranded.bid(route, pace, start, @evicted_at, is_foremost: true)
+    @cargo(form.parcel.id).stage = :asked(booking)
+    out.send(route.receiver, :bid(bid))
+    break
+  }
+
+  none
+}
+
+// Whether it can be expected to get out beside our transfers. Once it's ready to go, it doesn't
+// count on a machine that has let us down.
+fn Sender.has_time(self, form: Cargo, prospects: [Prospect], ours: [Booking], start: Time) -> Bool {
+  candidate = form.candidate() else return false
+  ready = start + candidate.seconds_left
+  spare = calendar.left_by(ours, @link.capacity)
+  form.is_sent_by_another(@staying, start) or prospects.any(each => {
+    (each.letdowns == 0 or ready > start)
+      and form.end_at(each.machine, spare, each.rumor else each.spare, ready, @evicted_at)
+        is not none
+  })
+}
+
+// The pace that a result could have without those of our transfers that leave it no time, first on
+// the survivor's link, and then on our own. The prospect has what would be spare without any.
+fn Sender.rescue_pace(
+  self,
+  stranded: Cargo,
+  prospect: Prospect,
+  ours: [Booking],
+  start: Time,
+) -> Pace? {
+  (machine, cost) = (prospect.machine, stranded.parcel.cost)
+  link = Pace.steady(@link.capacity)
+  there = ours.filter(each => each.route.receiver == machine)
+  dropped_there = try rescue.in_the_way(there, prospect.spare, cost, left => {
+    stranded.end_at(machine, link, left, start, @evicted_at) is not none
+  })
+
+  theirs = prospect.spare.minus(calendar.taken_by(rescue.without(there, dropped_there)))
+  kept = rescue.without(ours, dropped_there)
+  dropped_here = try rescue.in_the_way(kept, link, cost, left => {
+    stranded.end_at(machine, left, theirs, start, @evicted_at) is not none
+  })
+
+  calendar.left_by(rescue.without(kept, dropped_here), @link.capacity).at_most(theirs)
+}
