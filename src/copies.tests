@@ -94,3 +94,40 @@ test "a result is lost with its copy, if no survivor gets it" (
   setup.machines[2].outages = [Outage { from: 0, until: 999 }]
   expect fates(setup, seed) == [:recompute(:holder_evicted(MachineId(1)))]
 }
+
+// ada has a link of this speed, and logs that cost a minute. bayes is too slow to send the weights.
+fn with_logs(mb_per_second: Int, size_mb: Int) -> Scenario {
+  var setup = both_leaving(0, 0)
+  setup.machines[0].mb_per_second = mb_per_second
+  setup.machines[0].results.push(FinishedResult { name: "logs", size_mb, cost_seconds: 60 })
+  setup.machines[1].mb_per_second = 10
+  setup
+}
+
+test "cheap results make way for one whose copy turns out to be leaving" (seed: u64) {
+  expect fates(with_logs(100, 8000), seed)[0] == :saved(harbor)
+  var setup = with_logs(200, 5000)
+  setup.machines.push(Machine { name: "attic", mb_per_second: 50 })
+  expect fates(setup, seed) == [:saved(harbor), :saved(MachineId(3))]
+}
+
+test "a holder that was down for a second still learns that its copy is the last" (seed: u64) {
+  var setup = both_leaving(0, 600)
+  setup.machines[1].mb_per_second = 90
+  setup.machines[1].outages = [Outage { from: 1, until: 2 }]
+  expect fates(setup, seed) == [:saved(harbor)]
+}
+
+test "a machine learns that its copy is gone, though the first word of that is lost" {
+  var setup = both_leaving(300, 0)
+  setup.machines[0].results[0].size_mb = 3000
+  setup.network.loss_percent = 20
+  expect fates(setup, 11) == [:saved(harbor)]
+}
+
+// ada is gone before bayes has any notice to tell of.
+test "a result is lost if it's left to a holder that's too slow" (seed: u64) {
+  var setup = both_leaving(0, 600)
+  setup.machines[1].mb_per_second = 50
+  expect fates(setup, seed) == [:recompute(:holder_evicted(MachineId(1)))]
+}
