@@ -1,4 +1,5 @@
 // What's promised of results that have had a copy on another machine from the start.
+import random
 import ./drafts { Delay, Draft, Drafts, Weather, scenario_of, with_checkpoints, with_copies }
 import ./ledger { Fate }
 import ./scenario { Conditions, FinishedResult, Machine, Outage, Scenario }
@@ -130,4 +131,28 @@ test "a result is lost if it's left to a holder that's too slow" (seed: u64) {
   var setup = both_leaving(0, 600)
   setup.machines[1].mb_per_second = 50
   expect fates(setup, seed) == [:recompute(:holder_evicted(MachineId(1)))]
+}
+
+// One of the two is too slow to send it, so the other has to hear that one's notice.
+test "neither an outage nor lost messages hide a notice from the machine with the other copy" (
+  seed: u64,
+) {
+  var rng = random.new(seed)
+  for _ in 0..10 {
+    (slow, slow_at) = (rng.below(2), rng.below(20))
+    var setup = both_leaving(0, 0)
+    setup.machines[0].results[0].size_mb = rng.between(200, 2000)
+    setup.machines[slow].mb_per_second = 1
+    setup.machines[slow].notice_at = slow_at
+    setup.machines[1 - slow].notice_at = rng.below(1 << rng.below(10))
+    setup.machines[rng.below(2)].outages = [
+      Outage { from: slow_at, until: slow_at + rng.between(1, 20) },
+    ]
+    setup.network = Conditions {
+      max_delay_seconds: rng.between(1, 2),
+      loss_percent: 5 * rng.below(4),
+    }
+
+    expect fates(setup, seed) == [:saved(harbor)]
+  }
 }

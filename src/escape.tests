@@ -458,7 +458,7 @@ test "a result that's worth more than all the rest escapes if its survivor is ba
   }
 }
 
-type Setback = rival | dead_survivor | own_outage | survivor_outage
+type Setback = rival | evicted_copy | dead_survivor | own_outage | survivor_outage
 
 // The dear result is worth just more than the rest, or far more, and may be less dense than any. It
 // needs no more of the harbor than the setback leaves. The rest are large enough to be in its way.
@@ -470,6 +470,7 @@ fn with_setback(setback: Setback, edit rng: Rng) -> Scenario {
   outages = [Outage { from, until: from + length }]
   match setback {
     :rival => others.push(Machine { name: "rival", mb_per_second: 200, notice_at: from })
+    :evicted_copy => others.push(Machine { name: "holder", mb_per_second: 1, notice_at: from })
     :dead_survivor => others.push(down("dead", 999))
     :own_outage => home.outages = outages
     :survivor_outage => harbor.outages = outages
@@ -477,7 +478,7 @@ fn with_setback(setback: Setback, edit rng: Rng) -> Scenario {
 
   // A silence is noticed within a delay and five seconds, and a bid may just miss an outage's end.
   lost_seconds = match setback {
-    :rival => from + 3 * delay
+    :rival | :evicted_copy => from + 3 * delay
     :dead_survivor => 8 * delay
     :own_outage | :survivor_outage => length + 5 + 7 * delay
   }
@@ -494,7 +495,8 @@ fn with_setback(setback: Setback, edit rng: Rng) -> Scenario {
 
   size_mb = rng.between(1, 100 * (120 - lost_seconds))
   cost_seconds = home.results.sum(each => Int(each.cost_seconds)) + 1 + 36_000 * rng.below(2)
-  home.results.push(FinishedResult { name: "dear", size_mb, cost_seconds })
+  copy_on: Text? = if setback is :evicted_copy { "holder" } else { none }
+  home.results.push(FinishedResult { name: "dear", size_mb, cost_seconds, copy_on })
   Scenario { machines: [home, harbor] + others, network: Conditions { max_delay_seconds: delay } }
 }
 
