@@ -1,12 +1,7 @@
 # Notes
 
 ## Open questions about the spec
-- What if `copy_on` names a machine that gets notice too? The ticket puts every result with a copy
-  under "Escaped", but that copy is evicted, and rule 3 asks for a machine that survives. So rule 3
-  is kept: the scenario is accepted, and the result has escaped only if it reaches a survivor.
-  Each of the two machines counts on the other's copy until it hears that the other is leaving, and
-  then tries to save the result. If neither hears in time, neither sends it. Should such a scenario
-  be refused instead, or such a result be sent regardless?
+None.
 
 ## Rules that must always hold
 1. A transfer starts only if its reserved bandwidth could finish it before the eviction.
@@ -38,7 +33,7 @@
     shortened by all the writing.
 13. Checkpoints change nothing in the report or the timeline of a scenario that has none.
 14. A result whose `copy_on` is a survivor has escaped to that one, whatever the network does. It's
-    never bid for or sent, so it takes no bandwidth from the others.
+    never bid for or sent, and changes no other fate, though the timeline may show repeated notices.
 15. `copy_on` changes nothing in the report or the timeline of a scenario that has none.
 16. With one leaver, one survivor, no faults, and up to two results and four tasks, as much is
     preserved as by the best of all choices and orders, with or without checkpoints.
@@ -47,6 +42,9 @@
 18. A result that's worth more than all its machine's other work comes first. When a bid or transfer
     for it fails, the machine promptly holds back or drops the cheaper transfers that leave it no
     time, on its own link or a survivor's. Those go back into the plan.
+19. A `copy_on` may name a machine that gets notice, but an evicted copy never counts. Machines learn
+    of notices only by messages, so a leaving machine keeps telling the other that has the result.
+    Once a machine hears that the other copy is leaving, the result competes like any other.
 
 ## Other rules that a user would notice
 - A survivor's own results and tasks are never at risk, so they aren't in the report or its totals.
@@ -77,7 +75,7 @@
   once, and the report names the first survivor in the file that has it.
 - A lost result that has `copy_on` is said to have reached that machine, "which was evicted too",
   wherever else it got to.
-- A survivor's result with a copy on a leaving machine isn't sent, and its `copy_on` is checked like
+- A survivor's result with a copy on a leaving machine isn't sent, no notice is repeated for it, and its `copy_on` is checked like
   any other.
 - A scenario with an unknown field is refused, and so is one that repeats a machine's name, or the
   name of a result or task within one machine.

@@ -7,10 +7,11 @@ import ./simulation
 import ./timeline { Timeline }
 import ./units { MachineId }
 
-// The timeline, and the fate of each result and task by its machine and name.
+// The timeline without its reminders, and the fate of each result and task by its machine and name.
 fn play(setup: Scenario, seed: u64) -> (Text, Map<(MachineId, Text), Fate>) {
   var story = Timeline(setup), lines = ""
   entries = simulation.run(setup, seed, (now, event) => {
+    if event is :posted(packet, _) and packet.is_reminder { return }
     if story.line(now, event) is some(line) { lines.add(line) }
   })
 

@@ -494,6 +494,18 @@ test "the timeline has no line for a result with a copy" with scenarios {
   })
 }
 
+test "the timeline shows a repeated notice until one gets through" with scenarios {
+  with_tool(() => {
+    down = `{"name": "harbor", "mb_per_second": 100, "outages": [{"from": 1, "until": 3}]}`
+    lines = run_command("run - --timeline", input: copied_to("harbor", others: down)).stdout.lines()
+    expect lines.filter(line => line.contains("leaving")) == [
+      "   0s  ada > harbor: says it's leaving [lost]",
+      "   1s  ada > harbor: says it's leaving [lost]",
+      "   2s  ada > harbor: says it's leaving",
+    ]
+  })
+}
+
 test "a copy on a machine that's evicted too counts only if the result gets to a survivor"
     with scenarios {
   with_tool(() => {

@@ -16,13 +16,19 @@ pub type Network {
   conditions: Conditions,
   outages: List<List<Outage>>,  // for each machine
   rng: Rng,
+  // Each route's reminders have luck of their own, so that those about a result that's safe change
+  // nothing else.
+  reminder_seed: u64,
+  reminder_rngs: Map<Route, Rng> = Map(),
   spells: Map<Route, Spell> = Map(),
   packets: List<InFlight> = [],
   chunks: List<Chunk> = [],
 }
 
 pub fn Network.new(setup: Scenario, take rng: Rng) -> Network {
-  Network { conditions: setup.network, outages: setup.machines.map(each => each.outages), rng }
+  var twin = copy rng
+  outages = setup.machines.map(each => each.outages)
+  Network { conditions: setup.network, outages, rng, reminder_seed: twin.next() }
 }
 
 fn Network.is_cut_off(self, machine: MachineId, second: Time) -> Bool {
@@ -50,8 +56,16 @@ pub fn Network.post(edit self, now: Time, packet: Packet) -> Time? {
       and is_up(@outages, packet.to, arrives_at)
   }
 
-  arrives_at = now + @rng.between(1, @conditions.max_delay_seconds)
-  if @rng.below(100) < @conditions.loss_percent { return none }
+  route = Route { sender: packet.from, receiver: packet.to }
+  stream = Int(packet.from) * @outages.size + Int(packet.to)
+  edit rng = if packet.is_reminder {
+    @reminder_rngs.get_or_insert(route, random.stream(@reminder_seed, stream))
+  } else {
+    @rng
+  }
+
+  arrives_at = now + rng.between(1, @conditions.max_delay_seconds)
+  if rng.below(100) < @conditions.loss_percent { return none }
   if @is_cut_off(packet.from, now) or @is_cut_off(packet.to, arrives_at) { return none }
   @packets.push(InFlight { packet, arrives_at })
   arrives_at

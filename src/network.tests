@@ -49,6 +49,17 @@ test "messages vanish as often as the scenario says, and the rest take each dela
   expect wire.deliver(4, 2)[1].packets == []
 }
 
+test "reminders vanish as often as other messages, and don't change those messages' luck" {
+  network = Conditions { loss_percent: 25, max_delay_seconds: 3 }
+  var wire = wire_with(network), quiet = wire_with(network), arrived = 0
+  for _ in 0..4000 {
+    if wire.post(0, Packet { ..hello, is_reminder: true }) is not none { arrived += 1 }
+    expect wire.post(0, hello) == quiet.post(0, hello)
+  }
+
+  expect 2900 < arrived < 3100
+}
+
 test "0 percent is never, and 100 percent is always" {
   percent = each(0, 100)
   var wire = wire_with(Conditions { loss_percent: percent, stall_percent: percent })

@@ -19,6 +19,8 @@ pub type Node {
   leaving: Set<MachineId> = Set(),  // the machines that it knows to be leaving
   receiver: Receiver,
   sender: Sender? = none,
+  // the machines that have had one of its results from the start, and so may be counting on it
+  partners: List<MachineId> = [],
 }
 
 // Its calendars have the link speed that the scenario gives it, and its eviction is the real one.
@@ -75,6 +77,7 @@ pub fn Node.give_notice(
     )
     + @receiver.shelf.whole_copies().map(parcel => Cargo(parcel.covered_by(0), 0))
   @sender = Sender(@me, cluster, now, evicted_at, load, rng)
+  @partners = Set.of(works.filter_map(work => other_holder(work, @me))).keys()
   var out = Outbox { from: @me }
   for at in 0..cluster.capacities.size {
     if MachineId(at) != @me { out.send(MachineId(at), :leaving) }
@@ -86,8 +89,13 @@ pub fn Node.give_notice(
 // A result that's on two machines needn't be sent by either, until it hears that the other is
 // leaving.
 fn cargo_of(work: Work, me: MachineId) -> Cargo {
-  holder = work.copy_on else return Cargo(work.parcel, work.seconds_left)
-  Cargo { parcel: work.parcel, stage: :confirmed(if holder == me { work.home } else { holder }) }
+  holder = other_holder(work, me) else return Cargo(work.parcel, work.seconds_left)
+  Cargo { parcel: work.parcel, stage: :confirmed(holder) }
+}
+
+fn other_holder(work: Work, me: MachineId) -> MachineId? {
+  holder = try work.copy_on
+  if holder == me { work.home } else { holder }
 }
 
 // Runs one second of the machine's life.
@@ -151,6 +159,8 @@ pub fn Node.step(edit self, now: Time, cluster: Cluster, inbox: Traffic) -> Traf
   }
 
   if edit @sender is some(evacuating) {
+    for partner in @partners { out.remind(partner) }
+
     // These come from machines that haven't heard.
     for chunk in inbox.chunks { out.send(chunk.booking.route.sender, :leaving) }
     for packet in inbox.packets { hear_as_sender(edit evacuating, now, packet, edit out) }

@@ -26,11 +26,16 @@ pub type Obstacle =
   | own_transfers  // only the bidder's own are in the way
   | same_result    // it's on its way there already, which says nothing about the bandwidth
 
-pub data Packet { from: MachineId, to: MachineId, message: Message }
+// A reminder repeats a notice, in case that was lost.
+pub data Packet { from: MachineId, to: MachineId, message: Message, is_reminder: Bool = false }
 
 // The messages that one machine sends in one second.
 pub data Outbox { from: MachineId, packets: List<Packet> = [] }
 
 pub fn Outbox.send(edit self, to: MachineId, message: Message) {
   @packets.push(Packet { from: @from, to, message })
+}
+
+pub fn Outbox.remind(edit self, to: MachineId) {
+  @packets.push(Packet { from: @from, to, message: :leaving, is_reminder: true })
 }

@@ -1,7 +1,7 @@
 // Words the simulation's events, for `run --timeline`.
 import ./booking { Booking, Chunk }
 import ./pace { Pace }
-import ./protocol { Bid, Message }
+import ./protocol { Bid, Message, Packet }
 import ./scenario { Scenario, Work }
 import ./simulation { Event }
 import ./units { MachineId, ResultId, Time }
@@ -11,18 +11,32 @@ pub type Timeline {
   works: List<Work>,
   second: Time = 0,
   said: Set<Text> = Set(),
+  told_at: Map<(MachineId, MachineId), Time> = Map(),  // when one's notice first reaches another
 }
 
 pub fn Timeline.new(setup: Scenario) -> Timeline { Timeline { setup, works: setup.works() } }
 
 // Returns none for routine progress and for repeats within a second, which would bury the rest.
 pub fn Timeline.line(edit self, now: Time, event: Event) -> Text? {
+  if event is :posted(packet, arrives_at) and packet.message is :leaving {
+    is_news = @note_notice(packet, arrives_at)
+    if packet.is_reminder and not is_news { return none }
+  }
+
   words = try @describe(event)
   if now != @second { @said.clear() }
   @second = now
   if @said.has(words) { return none }
   @said.add(words)
   "{"{now}s".pad_start(5)}  {words}\n"
+}
+
+// Returns false if an earlier notice gets there at least as soon.
+fn Timeline.note_notice(edit self, packet: Packet, arrives_at: Time?) -> Bool {
+  pair = (packet.from, packet.to)
+  if @told_at.get(pair) is some(earlier) and earlier <= (arrives_at else earlier) { return false }
+  if arrives_at is some(second) { @told_at[pair] = second }
+  true
 }
 
 fn Timeline.describe(self, event: Event) -> Text? {
