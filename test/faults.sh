@@ -43,6 +43,14 @@ with_faults() {
 without_faults 50000 1250
 with_faults '"loss_percent": 1' ''
 with_faults '' '{"from": 5, "until": 6}'
+with_faults '' '{"from": 5, "until": 25}'
+with_faults '"stall_percent": 3' ''
+with_faults '"loss_percent": 5, "max_delay_seconds": 2' ''
 
 without_faults 100000 12500
 with_faults '"loss_percent": 1' ''
+
+# While harbor is silent the link goes to the attic, so thousands of harbor's grants find it taken.
+without_faults 100000 12500 '{"name": "attic", "mb_per_second": 6250}'
+with_faults '"loss_percent": 1' ''
+with_faults '' '{"from": 3, "until": 9}'
