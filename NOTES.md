@@ -45,6 +45,8 @@ None.
 19. A `copy_on` may name a machine that gets notice, but an evicted copy never counts. Machines learn
     of notices only by messages, so a leaving machine keeps telling the other that has the result.
     Once a machine hears that the other copy is leaving, the result competes like any other.
+20. With tens of thousands of small results, a few lost messages or a short outage make a run at most
+    three times as slow as it is with no fault.
 
 ## Other rules that a user would notice
 - A survivor's own results and tasks are never at risk, so they aren't in the report or its totals.

@@ -2,6 +2,10 @@
 // when one answers. A bid to a silent one is a call, which ties up neither the link nor the result.
 part of sender
 
+// Thousands of grants can fall due in one second, and making way for one visits all the others. So
+// that's done only for this many of the costliest that don't fit. The rest go back into the plan.
+const most_rescues = 16
+
 fn Sender.call_on(
   edit self,
   machine: MachineId,
@@ -71,9 +75,10 @@ fn Sender.rescue_bid(
   settled = ours.filter(each => each.route.receiver == machine)
   link = calendar.left_by(settled, @link.capacity)
   unanswered = @hold.filter_map((_, each) => if each.awaits(machine) { each.parcel } else { none })
+  dearest = unanswered.max_by(each => each.cost)
   stranded = Set.of(@hold.filter_map((id, each) => {
     is_stranded = each.can_call(machine)
-      and unanswered.all(other => other.cost < each.parcel.cost)
+      and (dearest is not some(other) or other.cost < each.parcel.cost)
       and each.end_at(machine, spare, theirs, start, @evicted_at) is none
       and each.end_at(machine, link, theirs, start, @evicted_at) is not none
     if is_stranded { id } else { none }
@@ -84,8 +89,9 @@ fn Sender.rescue_bid(
   // A large result can be worth more than what's being sent now, and still crowd out more than it's
   // worth of what's waiting. So it has to be in the plan that we'd make if nothing had started.
   able = answering.filter(each => each != machine) + [machine]
+  called = Set.of(calls.map(each => each.parcel.id))
   afresh = @choose(cluster, able, settled, start, each => {
-    if calls.any(call => call.parcel.id == each.parcel.id) { return none }
+    if called.has(each.parcel.id) { return none }
     booking = each.firm_booking() else return each.loose_candidate()
     if booking.until > start and booking.route.receiver != machine { each.unsent() } else { none }
   })
@@ -123,14 +129,20 @@ fn Sender.make_way(edit self, now: Time) {
     if booking.start <= now and is_rescue { booking } else { none }
   })
 
+  if due.is_empty() { return }
+  link = Pace.steady(@link.capacity)
+  var booked = calendar.taken_by(@bookings_from(now)), rescues = 0
   for booking in due.sorted_by(each => -each.parcel.cost) {
     if @cargo(booking.parcel.id).stage is not :granted(_) { continue }
+    if link.minus(booked.minus(booking.pace)).covers(booking.pace) { continue }
+    if rescues == most_rescues { break }
+    rescues += 1
     others = @bookings_from(now).filter(each => each.parcel.id != booking.parcel.id)
-    link = Pace.steady(@link.capacity)
     dropped = rescue.in_the_way(others, link, booking.parcel.cost, spare => {
       spare.covers(booking.pace)
     }) else continue
 
     for each in dropped { @cargo(each.parcel.id).stage = :waiting }
+    booked = booked.minus(calendar.taken_by(dropped))
   }
 }
