@@ -17,9 +17,8 @@ pub fn choose(candidates: [Candidate], outlook: Outlook) -> List<Candidate> {
   if possible.any(each => each.parcel.id.is_checkpoint()) { return choose_forms(possible, outlook) }
   greedy = plan.choose(possible, outlook)
 
-  // Among many results, with nothing to put in order, a search would gain little for its time.
-  is_bulk = possible.size > search_size and possible.all(each => each.seconds_left == 0)
-  if is_bulk or greedy.size == possible.size { return greedy }
+  // Among many, the search's plans are tighter for little gain, and do worse against rivals.
+  if possible.size > search_size or greedy.size == possible.size { return greedy }
   best_of([greedy, search(possible, possible, outlook)])
 }
 
