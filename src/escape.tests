@@ -549,6 +549,7 @@ test "over many generated scenarios, the computing time preserved hasn't fallen"
     (Recipe { leaving: 1, staying: 3, results: 12, loss: 15, stalls: 5 }, 14_957_460),
     (Recipe { results: 15, tasks: 0, delay: 3, loss: 0, stalls: 0 }, 53_183_880),
     (Recipe { checkpoints: 100 }, 27_430_000),
+    (Recipe { leaving: 10, staying: 1 }, 58_950_000),
   ]
 
   var total = 0
@@ -562,5 +563,5 @@ test "over many generated scenarios, the computing time preserved hasn't fallen"
     total += preserved
   }
 
-  expect total >= 174_906_032
+  expect total >= 234_156_332
 }

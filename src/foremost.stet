@@ -64,12 +64,17 @@ fn Sender.rescue_foremost(
       Prospect { ..each, spare, rumor: none }
     })
 
+    // Like any other bid, it waits until it could start. Booking ahead would keep a place from
+    // rivals whose results are worth more per megabyte.
+    ready = start + form.seconds_left
     at = peers.pick(cleared, start, edit @rng, (machine, theirs) => {
-      stranded.end_at(machine, link, theirs, start + form.seconds_left, @evicted_at)
+      if theirs.at(ready) == 0 { return none }
+      stranded.end_at(machine, link, theirs, ready, @evicted_at)
     }) else continue
 
     if form.seconds_left > 0 { return form }
     pace = @rescue_pace(stranded, cleared[at], ours, start) else continue
+    if pace.at(start) == 0 { continue }
     route = Route { sender: @me, receiver: cleared[at].machine }
     (bid, booking) = stranded.bid(route, pace, start, @evicted_at, is_foremost: true)
     @cargo(form.parcel.id).stage = :asked(booking)

@@ -251,8 +251,8 @@ fn Receiver.answer(edit self, bidder: Bidder, edit out: Outbox) -> Message {
 }
 
 // Cancels less valuable bookings, if that lets the bid finish. They must be worth less for each
-// megabyte, unless their own sender gives them up. And they must be worth less in total, so that
-// the trade pays even if they never resume.
+// megabyte, unless they leave their own sender's foremost result no time. And they must be worth
+// less in total, so that the trade pays even if they never resume.
 fn Receiver.make_room(edit self, bidder: Bidder, edit out: Outbox) {
   claim (old out.packets).is_prefix_of(out.packets)
   claim every packet in out.packets {
@@ -264,8 +264,11 @@ fn Receiver.make_room(edit self, bidder: Bidder, edit out: Outbox) {
   }
 
   bid = bidder.bid
+  left = bid.parcel.size - @shelf.held(bid.parcel.id)
+  cannot_wait =
+    bid.is_foremost and bid.pace.end_of(@link.spare, left, bid.start, bid.deadline) is none
   weaker = @link.bookings.filter(each => {
-    is_given_up = bid.is_foremost and each.route.sender == bidder.machine
+    is_given_up = cannot_wait and each.route.sender == bidder.machine
     each.until > bid.start and (is_given_up or @density(each.parcel) < @density(bid.parcel))
   })
 

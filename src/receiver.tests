@@ -177,14 +177,14 @@ test outbids {
   20_000, 99_999 => false  // couldn't finish even with the whole link
 }
 
-test "a machine's foremost result displaces a denser one only if that's its own" {
-  (is_foremost, machine) = (each(true, false), MachineId(each(1, 2)))
+test "a machine's foremost result displaces a denser one only if that's its own, and it can't wait" {
+  (is_foremost, machine, size) = (each(true, false), MachineId(each(1, 2)), each(10_800, 10_801))
   dense = bidder(1, 1000, 600, 100)
-  large = Bidder { machine, bid: Bid { ..bidder(2, 11_000, 601, 100, start: 3).bid, is_foremost } }
+  large = Bidder { machine, bid: Bid { ..bidder(2, size, 601, 100, start: 3).bid, is_foremost } }
   var receiver = Receiver(me, 100, 1)
   _ = receiver.answers(1, [dense], [])
   answers = receiver.answers(2, [large], [])
-  if is_foremost and machine == dense.machine {
+  if is_foremost and machine == dense.machine and size > 10_800 {
     expect answers == [:outbid(dense.booking(100), 0), :grant(large.booking(100))]
   } else {
     expect answers is [:refusal(_)]
