@@ -42,11 +42,11 @@ None.
 18. A result that's worth more than all its machine's other work comes first. When a bid or transfer
     for it fails, the machine promptly holds back or drops the cheaper transfers that leave it no
     time, on its own link or a survivor's. Those go back into the plan.
-19. A `copy_on` may name a machine that gets notice, but an evicted copy never counts. Machines learn
-    of notices only by messages, so a leaving machine keeps telling the other that has the result.
-    Once a machine hears that the other copy is leaving, the result competes like any other.
-20. With tens of thousands of small results, a few lost messages or a short outage make a run at most
-    three times as slow as it is with no fault.
+19. A `copy_on` may name a machine that gets notice, but an evicted copy never counts. Machines
+    learn of notices only by messages, so a leaving machine keeps telling the other that has the
+    result. Once a machine hears that the other copy is leaving, the result competes like any other.
+20. With tens of thousands of small results, a few lost messages or a short outage make a run at
+    most three times as slow as it is with no fault.
 
 ## Other rules that a user would notice
 - A survivor's own results and tasks are never at risk, so they aren't in the report or its totals.
@@ -77,7 +77,7 @@ None.
   once, and the report names the first survivor in the file that has it.
 - A lost result that has `copy_on` is said to have reached that machine, "which was evicted too",
   wherever else it got to.
-- A survivor's result with a copy on a leaving machine isn't sent, no notice is repeated for it, and its `copy_on` is checked like
-  any other.
+- A survivor's result with a copy on a leaving machine isn't sent, no notice is repeated for it, and
+  its `copy_on` is checked like any other.
 - A scenario with an unknown field is refused, and so is one that repeats a machine's name, or the
   name of a result or task within one machine.
