@@ -7,49 +7,44 @@ None.
 1. A transfer starts only if its reserved bandwidth could finish it before the eviction.
 2. No data and no bid is sent to a machine that the sender has heard is leaving. Other messages
    may be, since a survivor has to answer a bid.
-3. Every result and task of an evicted machine is in the report exactly once: confirmed on a
-   machine that survives, to resume from a checkpoint on one, or listed for recomputation. Its time
-   counts once, and the time preserved and the time to redo add up to the total. A whole copy on a
-   survivor is confirmed, even if its receipt was lost, and so is one that `copy_on` names there.
-   Whatever has escaped preserves its whole cost.
-4. A partial copy never counts as saved.
-5. No link promises or carries more than its speed in any second, to send or to receive.
-6. The same scenario and seed always give the same report.
-7. In a simple scenario, with any seed, everything escapes if it fits in the room. Otherwise at
-   least as much is preserved as by the better of the lists by cost and by cost per megabyte.
-   README.md defines those terms. Results with `copy_on` are left out of both, and take no room.
-8. A machine runs one task or writes one checkpoint at a time. It never checkpoints a finished
+3. Every result and task of an evicted machine is in the report exactly once, and the time preserved
+   and the time to redo add up to the total. Only a whole copy on a survivor counts as saved, even
+   if its receipt was lost, and a partial copy never does. Whatever has escaped preserves its whole
+   cost. A checkpoint has to be fully written, and preserves just what was done by the notice, which
+   is also its worth in every plan, auction and drop. All else is listed for recomputation.
+4. No link promises or carries more than its speed in any second, to send or to receive.
+5. The same scenario and seed always give the same report.
+6. A machine runs one task or writes one checkpoint at a time. It never checkpoints a finished
    task, or one that had done nothing by the notice.
-9. A survivor never refuses a bid that its unreserved bandwidth, second by second and up to what's
+7. A survivor never refuses a bid that its unreserved bandwidth, second by second and up to what's
    asked, could finish in time. The exceptions are a second copy, and a bid in whose first second it
    has nothing free. A grant is never slowed to fit another in.
-10. A machine drops its own transfers for a result only if together they're worth less than it.
-11. A checkpoint preserves time only if it was fully written and a survivor holds every megabyte,
-    and never more than was done by the notice. That's its worth in every plan, auction and drop.
-12. In a scenario that would be simple but for its tasks, with any seed, a lone task escapes if
-    there's time to finish, bargain and send. Otherwise its checkpoint does, just when there's time
-    to write, bargain and send. If every task has more seconds left than the notice and a checkpoint
-    that keeps something, all results and checkpoints escape if they fit in the room of a notice
-    shortened by all the writing.
-13. Checkpoints change nothing in the report or the timeline of a scenario that has none.
-14. A result whose `copy_on` is a survivor has escaped to that one, whatever the network does. It's
-    never bid for or sent, and changes no other fate, though the timeline may show repeated notices.
-15. `copy_on` changes nothing in the report or the timeline of a scenario that has none.
-16. With one leaver, one survivor, no faults, and up to two results and four tasks, as much is
-    preserved as by the best of all choices and orders, with or without checkpoints.
-17. With one leaver and no faults, a task whose checkpoint is worth more than all the other work
-    escapes or is resumed, if it would alone.
-18. A result that's worth more than all its machine's other work comes first. When a bid or transfer
-    for it fails, the machine promptly holds back or drops the cheaper transfers that leave it no
-    time, on its own link or a survivor's. Those go back into the plan.
-19. A `copy_on` may name a machine that gets notice, but an evicted copy never counts. Machines
-    learn of notices only by messages, so a leaving machine keeps telling the other that has the
-    result. Once a machine hears that the other copy is leaving, the result competes like any other.
-20. With tens of thousands of small results, a few lost messages or a short outage make a run at
+8. A machine drops its own transfers for a result only if together they're worth less than it, and
+   they go back into the plan. A result that's worth more than all the other work that its machine
+   could still save comes first. When a bid or transfer for it fails, the machine promptly holds
+   back or drops the cheaper transfers that leave it no time, on its own link or a survivor's.
+9. A result whose `copy_on` is a survivor has escaped to that one, whatever the network does. It's
+   never bid for or sent, and changes no other fate, though the timeline may show repeated notices.
+   A copy on a machine that gets notice never counts. Machines learn of notices only by messages, so
+   a leaving machine keeps telling the other that has such a result. Once a machine hears that the
+   other copy is leaving, the result competes like any other.
+10. With one leaver and no faults, these hold for any seed. README.md defines their terms. Results
+    with `copy_on` are left out of them, and take no room.
+    - With no tasks, everything escapes if it fits in the room. Otherwise at least as much is
+      preserved as by the better of the lists by cost and by cost per megabyte.
+    - A lone task escapes if there's time to finish, bargain and send. Otherwise its checkpoint
+      does, just when there's time to write, bargain and send.
+    - If every task has more seconds left than the notice and a checkpoint that keeps something, all
+      results and checkpoints escape if they fit in the room of a notice shortened by all the
+      writing.
+    - A task whose checkpoint is worth more than all the other work escapes or is resumed, if it
+      would alone.
+    - With one survivor, and up to two results and four tasks, as much is preserved as by the best
+      of all choices and orders, with or without checkpoints.
+11. With tens of thousands of small results, a few lost messages or a short outage make a run at
     most three times as slow as it is with no fault.
 
 ## Other rules that a user would notice
-- A survivor's own results and tasks are never at risk, so they aren't in the report or its totals.
 - Only bandwidth is scarce. A receiver has room for all that it's sent.
 - A result goes to one receiver, and is never split among several.
 - A refusal's "busy until" is the next second in which the survivor has more free than in the bid's
@@ -58,17 +53,16 @@ None.
   starting after the pause. After four stalls, it gives up a paused transfer whenever its link is
   idle, and bids again.
 - A survivor cancels a booking when its sender bids for that result again.
-- Bids that are sent in the same second each count toward a survivor's three.
-- Bargaining takes two of the longest message delays, so at most 118 of 120 seconds carry data. For
-  a task's output, it begins when the task ends, and for a checkpoint when the writing does.
+- Bids that are sent in the same second each count toward the three unanswered ones after which a
+  survivor is taken to be silent.
+- Bargaining for a task's output begins when the task ends, and for a checkpoint when the writing
+  does.
 - An outage stops a message if it covers the second in which that's sent, or the one in which it
   would arrive. It stops data, at either end, if it covers the second in which that's sent.
 - Data that's sent in the last second before the eviction still arrives.
 - Data that arrives in the second of the receiver's own notice, or later, isn't stored.
 - Data for a canceled booking is dropped, and takes none of the receiver's bandwidth.
-- A saved task counts its whole cost as preserved, including what ran after the notice. A lost one
-  counts its whole cost as time to redo. What ran after the notice adds nothing to a checkpoint.
-- Writing can be interrupted and taken up again, as running a task can.
+- Writing a checkpoint can be interrupted and taken up again, as running a task can.
 - While a task's checkpoint is on its way or has arrived, its output is worth only its `seconds_left`
   in plans, auctions and drops. A holder that passes the output on counts its whole cost, unless
   it's passing on the checkpoint too.
