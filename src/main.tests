@@ -72,6 +72,47 @@ test "the command prints the report of the scenario and the seed that it's given
   })
 }
 
+test "a misspelled field is refused, with the name that may have been meant" with scenarios {
+  with_tool(() => {
+    ran = run_command("run -", input: with_model(1000, harbor).replace("notice_at", "notice"))
+    expect ran.exit_code == 2 and ran.stdout == "" and ran.stderr.contains("notice_at")
+  })
+}
+
+// ada has one result, which cost an hour. The others are the rest of the machines.
+fn with_model(size_mb: Int, others: Str) -> Text {
+  `{"machines": [{"name": "ada", "mb_per_second": 100, "notice_at": 0, "results": [{`
+    + "\"name\": \"model\", \"size_mb\": {size_mb}, \"cost_seconds\": 3600}]}, {others}]}"
+}
+
+test "a survivor's own result isn't at risk" with scenarios {
+  with_tool(() => {
+    input = `{"machines": [{"name": "harbor", "mb_per_second": 100,`
+      + `"results": [{"name": "archive", "size_mb": 700, "cost_seconds": 5400}]}]}`
+    expect run_command("run -", input: input) == CommandResult { stdout: "Nothing was at risk.\n" }
+  })
+}
+
+test "the report says how far a lost result got" with scenarios {
+  with_tool(() => {
+    expected = """
+      Escaped: nothing
+
+      To recompute: 1
+        machine  name       size     cost  why
+        ada      model  1,000 MB  1:00:00  only 900 MB got out
+
+      Computing time preserved: 0:00:00 of 1:00:00 (0%)
+      Computing time to redo: 1:00:00
+
+      """
+    cut_off = `{"name": "harbor", "mb_per_second": 100, "outages": [{"from": 11, "until": 999}]}`
+    expect report_of(with_model(1000, cut_off)) == expected
+    expect report_of(with_model(1000, `{"name": "bayes", "mb_per_second": 100, "notice_at": 200}`))
+      == expected.replace("only 900 MB got out", "reached bayes, which was evicted too")
+  })
+}
+
 // The results differ in little but their machines and their fates.
 const worthless = `
   {"notice_seconds": 10, "machines": [
@@ -130,6 +171,37 @@ test "the timeline tells of a refusal" with scenarios {
   with_tool(() => {
     printed = run_command("run - --timeline", input: eventful.replace("3600", "8")).stdout
     expect printed.contains("   9s  s > b: refuses b/dear, busy until 28s\n")
+  })
+}
+
+test "the timeline tells of a stall, and of the transfer that resumes after it" with scenarios {
+  with_tool(() => {
+    shaky = `{"name": "harbor", "mb_per_second": 100, "outages": [{"from": 3, "until": 4}]}`
+    expect run_command("run - --timeline", input: with_model(300, shaky)).stdout == """
+         0s  ada gets its notice
+         0s  ada > harbor: says it's leaving
+         0s  ada > harbor: bids for 100 MB/s from 2s for ada/model
+         1s  harbor > ada: grants 100 MB/s from 2s to 5s for ada/model
+         2s  ada > harbor: starts ada/model at 0 of 300 MB
+         3s  ada > harbor: continues ada/model at 100 of 300 MB [lost]
+         4s  harbor > ada: cancels ada/model at 100 of 300 MB, stalled
+         5s  ada > harbor: bids for 100 MB/s from 7s for ada/model
+         5s  harbor > ada: cancels ada/model at 100 of 300 MB, stalled
+         6s  harbor > ada: grants 100 MB/s from 7s to 9s for ada/model
+         7s  ada > harbor: resumes ada/model at 100 of 300 MB
+         9s  harbor > ada: confirms ada/model
+       120s  ada is evicted
+
+      Escaped: 1
+        machine  name     size     cost  now on
+        ada      model  300 MB  1:00:00  harbor
+
+      To recompute: nothing
+
+      Computing time preserved: 1:00:00 of 1:00:00 (100%)
+      Computing time to redo: 0:00:00
+
+      """
   })
 }
 
@@ -497,12 +569,23 @@ test "the timeline has no line for a result with a copy" with scenarios {
 test "the timeline shows a repeated notice until one gets through" with scenarios {
   with_tool(() => {
     down = `{"name": "harbor", "mb_per_second": 100, "outages": [{"from": 1, "until": 3}]}`
-    lines = run_command("run - --timeline", input: copied_to("harbor", others: down)).stdout.lines()
-    expect lines.filter(line => line.contains("leaving")) == [
-      "   0s  ada > harbor: says it's leaving [lost]",
-      "   1s  ada > harbor: says it's leaving [lost]",
-      "   2s  ada > harbor: says it's leaving",
-    ]
+    expect run_command("run - --timeline", input: copied_to("harbor", others: down)).stdout == """
+         0s  ada gets its notice
+         0s  ada > harbor: says it's leaving [lost]
+         1s  ada > harbor: says it's leaving [lost]
+         2s  ada > harbor: says it's leaving
+       120s  ada is evicted
+
+      Escaped: 1
+        machine  name       size      cost  now on
+        ada      weights  500 MB  10:00:00  harbor
+
+      To recompute: nothing
+
+      Computing time preserved: 10:00:00 of 10:00:00 (100%)
+      Computing time to redo: 0:00:00
+
+      """
   })
 }
 
