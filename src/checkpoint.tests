@@ -1,14 +1,9 @@
 // What's promised of checkpoints, in a scenario that would be simple but for its tasks.
 import random { Rng }
-import ./drafts { Delay, Small }
+import ./drafts { Delay, Small, up_to }
 import ./generate { Recipe }
-import ./ledger { Fate }
+import ./outcomes { fates, preserved }
 import ./scenario { Checkpoint, Conditions, FinishedResult, Machine, Outage, RunningTask, Scenario }
-import ./simulation
-
-fn fates(setup: Scenario, seed: u64) -> List<Fate> {
-  simulation.run(setup, seed, (_, _) => {}).map(entry => entry.fate)
-}
 
 fn survivors_at(rates: [Int]) -> List<Machine> {
   List.filled_by(rates.size, at => Machine { name: "s{at}", mb_per_second: rates[at] })
@@ -61,9 +56,6 @@ test "a lone task is finished if there's time, and otherwise checkpointed if the
   }
 }
 
-// Draws a number up to a limit that's drawn too, so that small and large ones are mixed.
-fn up_to(most: Int, edit rng: Rng) -> Int { rng.between(1, max(most >> rng.below(5), 1)) }
-
 // No task can finish. The results and checkpoints add up to just the room that the writing leaves.
 fn with_full_room(edit rng: Rng) -> Scenario {
   (unit, delay, seconds) = (up_to(40, edit rng), up_to(6, edit rng), up_to(40, edit rng))
@@ -104,10 +96,6 @@ test "results and checkpoints that fill the room left by the writing all escape"
   for _ in 0..20 {
     expect fates(with_full_room(edit rng), seed).all(fate => fate is :saved(_) | :resume(_))
   }
-}
-
-fn preserved(setup: Scenario, seed: u64) -> Int {
-  simulation.run(setup, seed, (_, _) => {}).sum(entry => entry.preserved())
 }
 
 // A slow model of the most that one link could preserve in 40 seconds. Each work is a list of its

@@ -2,6 +2,7 @@
 import random
 import ./drafts { Delay, Draft, Drafts, Weather, scenario_of, with_checkpoints, with_copies }
 import ./ledger { Fate }
+import ./outcomes { fates }
 import ./scenario { Conditions, FinishedResult, Machine, Outage, Scenario }
 import ./simulation
 import ./timeline { Timeline }
@@ -37,8 +38,8 @@ test "a result that's already safe has escaped, and all else goes as if it weren
     }
   }
 
-  (lines, fates) = play(without, seed)
-  for key, fate in fates { safe[key] = fate }
+  (lines, rest) = play(without, seed)
+  for key, fate in rest { safe[key] = fate }
   expect play(setup, seed) == (lines, safe)
 }
 
@@ -61,8 +62,6 @@ fn both_leaving(ada_at: Int, bayes_at: Int) -> Scenario {
     ],
   }
 }
-
-fn fates(setup: Scenario, seed: u64) -> List<Fate> { play(setup, seed).1.values() }
 
 test "a result whose copy is leaving too is sent to a survivor, whichever goes first" (
   ada_at: u8,

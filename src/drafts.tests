@@ -1,5 +1,5 @@
 // Makes scenarios from generated values.
-import random
+import random { Rng }
 import ./scenario { Checkpoint, Conditions, FinishedResult, Machine, Outage, RunningTask, Scenario }
 
 // The numbers are small, so that links fill up and deadlines bite.
@@ -11,6 +11,9 @@ type Load = List<(Small, Small, u16, Small?)> where it.size <= 6
 pub data Draft { rate: Small, notice_at: Small?, load: Load, outage: (Small, Small)? }
 pub type Drafts = List<Draft> where it.size <= 5
 pub data Weather { delay: Delay, loss: Small?, stalls: Small? }
+
+// Draws a number up to a limit that's drawn too, so that small and large ones are mixed.
+pub fn up_to(most: Int, edit rng: Rng) -> Int { rng.between(1, max(most >> rng.below(5), 1)) }
 
 fn machine_of(name: Str, draft: Draft) -> Machine {
   var results = List<FinishedResult>(), tasks = List<RunningTask>()

@@ -3,15 +3,8 @@
 import random { Rng }
 import ./drafts { Delay, Draft, Drafts, Small, Weather, scenario_of }
 import ./generate { Recipe }
+import ./outcomes { lost, preserved }
 import ./scenario { Conditions, FinishedResult, Machine, Outage, RunningTask, Scenario }
-import ./simulation
-
-fn lost(setup: Scenario, seed: u64) -> List<Text> {
-  simulation.run(setup, seed, (_, _) => {}).filter_map(entry => {
-    if entry.fate is :saved(_) { return none }
-    "{setup.name_of(entry.work.home)}/{entry.work.name}"
-  })
-}
 
 fn clear(delay: Delay) -> Weather { Weather { delay, loss: none, stalls: none } }
 
@@ -554,13 +547,12 @@ test "over many generated scenarios, the computing time preserved hasn't fallen"
 
   var total = 0
   for (recipe, floor) in floors {
-    preserved = List.filled_by(200, at => u64(at)).sum(seed => {
-      entries = simulation.run(generate.from(Recipe { ..recipe, seed }), seed, (_, _) => {})
-      entries.sum(entry => entry.preserved())
-    })
+    seconds = List
+      .filled_by(200, at => u64(at))
+      .sum(seed => { preserved(generate.from(Recipe { ..recipe, seed }), seed) })
 
-    expect preserved >= floor
-    total += preserved
+    expect seconds >= floor
+    total += seconds
   }
 
   expect total >= 234_156_332

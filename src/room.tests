@@ -1,8 +1,8 @@
 // The promise for a simple scenario: one machine gets notice, it has no tasks, and nothing fails.
 import random { Rng }
-import ./drafts { Delay, Small }
+import ./drafts { Delay, Small, up_to }
+import ./outcomes { entries }
 import ./scenario { Conditions, FinishedResult, Machine, Scenario }
-import ./simulation
 import ./units { Megabytes, Rate, Seconds }
 
 // A result's size and cost.
@@ -34,7 +34,7 @@ fn Simple.scenario(self) -> Scenario {
 }
 
 fn Simple.lost(self, seed: u64) -> List<Item> {
-  simulation.run(@scenario(), seed, (_, _) => {}).filter_map(entry => {
+  entries(@scenario(), seed).filter_map(entry => {
     if entry.fate is :saved(_) { return none }
     (entry.work.parcel.size, entry.work.parcel.cost)
   })
@@ -114,9 +114,6 @@ fn Simple.check_promise(self, seed: u64) {
   expect preserved >= @list_preserves((a, b) => a.1 > b.1)
   expect preserved >= @list_preserves((a, b) => a.1 * b.0 > b.1 * a.0)
 }
-
-// Draws a number up to a limit that's drawn too, so that small and large ones are mixed.
-fn up_to(most: Int, edit rng: Rng) -> Int { rng.between(1, max(most >> rng.below(5), 1)) }
 
 // A machine with no results yet. Its survivors are slower than it, as fast, or faster.
 fn draw_cluster(edit rng: Rng) -> Simple {

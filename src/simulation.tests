@@ -1,4 +1,5 @@
 // Small scenarios whose best outcome can be worked out by hand.
+import ./outcomes { escaped, fates, preserved }
 import ./scenario { Checkpoint, Conditions, FinishedResult, Machine, Outage, RunningTask }
 import ./units { Megabytes, Rate, Seconds }
 
@@ -11,14 +12,6 @@ fn leaver(name: Str, results: [FinishedResult], notice_at: Seconds = 0) -> Machi
 
 fn done(name: Str, size_mb: Megabytes, cost_seconds: Seconds) -> FinishedResult {
   FinishedResult { name, size_mb, cost_seconds }
-}
-
-// Lists what was saved, as "name@holder".
-fn escaped(setup: Scenario, seed: u64) -> List<Text> {
-  run(setup, seed, (_, _) => {}).filter_map(entry => {
-    :saved(holder) = entry.fate else return none
-    "{entry.work.name}@{setup.name_of(holder)}"
-  })
 }
 
 test "a result escapes if the 118 seconds after the bargaining are enough" (seed: u64) {
@@ -103,7 +96,7 @@ test "when a stall puts one result out of reach, a smaller one goes instead" (se
 test "a copy that lacks only its last second's data is recomputed" {
   dead = Machine { ..survivor("s", 100), outages: [Outage { from: 11, until: 999 }] }
   setup = Scenario { machines: [leaver("a", [done("x", 1000, 60)]), dead] }
-  expect run(setup, 1, (_, _) => {})[0].fate == :recompute(:partial(900))
+  expect fates(setup, 1)[0] == :recompute(:partial(900))
 }
 
 test "a result that arrived whole is saved, though its sender never hears so" {
@@ -172,8 +165,7 @@ test "a sender doesn't ask again for a result that the holder has nearly passed 
 
 test "a confirmed copy is recomputed if its holder is evicted too" {
   machines = [leaver("a", [done("x", 1000, 60)]), leaver("b", [], notice_at: 200)]
-  expect run(Scenario { machines }, 1, (_, _) => {})[0].fate
-    == :recompute(:holder_evicted(MachineId(1)))
+  expect fates(Scenario { machines }, 1)[0] == :recompute(:holder_evicted(MachineId(1)))
 }
 
 // It's cut off until its notice, so that nobody sends it anything.
@@ -407,7 +399,7 @@ test "a checkpoint doesn't lose a task that escapes without one" (seed: u64) {
   }
 
   setup = Scenario { machines: [ada, survivor("harbor", 100), survivor("attic", 50)] }
-  expect run(setup, seed, (_, _) => {}).sum(entry => entry.preserved()) >= 36_000
+  expect preserved(setup, seed) >= 36_000
 }
 
 // The first's checkpoint fits after the second's output, and finishing it too adds only 3 seconds.
@@ -419,7 +411,7 @@ test "nothing is dropped for a task's output while its checkpoint has time" (see
     machines: [Machine { ..leaver("a", []), tasks }, survivor("s", 3)],
   }
 
-  expect run(setup, seed, (_, _) => {}).sum(entry => entry.preserved()) == 41
+  expect preserved(setup, seed) == 41
 }
 
 // The model's first bid may go to bayes, which is leaving too, or is down throughout.
