@@ -1,15 +1,10 @@
 // What's promised of checkpoints, in a scenario that would be simple but for its tasks.
 import random { Rng }
-import ./drafts { Delay, Small, up_to }
+import ./builders { dead, done, leaver, running, survivor, survivors_at }
+import ./drafts { Delay, Rates, Small, up_to }
 import ./generate { Recipe }
 import ./outcomes { fates, preserved }
-import ./scenario { Checkpoint, Conditions, FinishedResult, Machine, Outage, RunningTask, Scenario }
-
-fn survivors_at(rates: [Int]) -> List<Machine> {
-  List.filled_by(rates.size, at => Machine { name: "s{at}", mb_per_second: rates[at] })
-}
-
-type Rates = List<Small> where 1 <= it.size <= 4
+import ./scenario { Checkpoint, Conditions, Scenario }
 
 // Each form is as small as can be, just fits, or is a megabyte too large.
 test "a lone task is finished if there's time, and otherwise checkpointed if there's time" (
@@ -18,7 +13,7 @@ test "a lone task is finished if there's time, and otherwise checkpointed if the
   seconds: Small,
   seconds_left: Small,
   write_seconds: Small,
-  done: u8,
+  kept: u8,
   delay: Delay,
   seed: u64,
 ) {
@@ -31,15 +26,8 @@ test "a lone task is finished if there's time, and otherwise checkpointed if the
     write_seconds,
   }
 
-  task = RunningTask {
-    name: "x",
-    size_mb,
-    cost_seconds: Int(done) + seconds_left,
-    seconds_left,
-    checkpoint,
-  }
-
-  home = Machine { name: "home", mb_per_second: rate, notice_at: 7, tasks: [task] }
+  task = running("x", size_mb, Int(kept) + seconds_left, seconds_left, checkpoint)
+  home = leaver("home", tasks: [task], rate: rate, notice_at: 7)
   setup = Scenario {
     notice_seconds: seconds + 2 * delay,
     machines: survivors_at(survivor_rates.map(each => Int(each))) + [home],
@@ -49,7 +37,7 @@ test "a lone task is finished if there's time, and otherwise checkpointed if the
   fate = fates(setup, seed)[0]
   if size_mb <= output_room {
     expect fate is :saved(_)
-  } else if done > 0 and checkpoint.size_mb <= checkpoint_room {
+  } else if kept > 0 and checkpoint.size_mb <= checkpoint_room {
     expect fate is :resume(_)
   } else {
     expect fate == :unfinished(:never_arrived)
@@ -62,26 +50,20 @@ fn with_full_room(edit rng: Rng) -> Scenario {
   rate = unit * rng.between(1, 8)
   rates = List.filled_by(rng.between(1, 4), _ => unit * rng.between(1, 6))
   var room = seconds * min(rate, rates.max() else 0), notice_seconds = seconds + 2 * delay
-  var home = Machine { name: "home", mb_per_second: rate, notice_at: rng.below(3) }
+  var home = leaver("home", rate: rate, notice_at: rng.below(3))
   for at in 0..12 {
     if room == 0 { break }
     size_mb = if at < 11 { up_to(room, edit rng) } else { room }
     room -= size_mb
     worth = up_to(1000, edit rng)
     if rng.below(2) == 0 {
-      home.results.push(FinishedResult { name: "w{at}", size_mb, cost_seconds: worth - 1 })
+      home.results.push(done("w{at}", size_mb, worth - 1))
       continue
     }
 
     checkpoint = Checkpoint { size_mb, write_seconds: up_to(10, edit rng) }
     notice_seconds += checkpoint.write_seconds
-    home.tasks.push(RunningTask {
-      name: "w{at}",
-      size_mb: 1,
-      cost_seconds: 999 + worth,
-      seconds_left: 999,
-      checkpoint,
-    })
+    home.tasks.push(running("w{at}", 1, 999 + worth, 999, checkpoint))
   }
 
   Scenario {
@@ -125,24 +107,20 @@ test "with one survivor and a few tasks, it preserves the most that could be" (s
   for round in 0..30 {
     (own_rate, survivor_rate, delay) = (rng.between(8, 14), rng.between(8, 14), rng.between(1, 3))
     results = List.filled_by(rng.below(3), at => {
-      FinishedResult {
-        name: "r{at}",
-        size_mb: up_to(400, edit rng),
-        cost_seconds: up_to(999, edit rng),
-      }
+      done("r{at}", up_to(400, edit rng), up_to(999, edit rng))
     })
 
     tasks = List.filled_by(rng.between(1, 4), at => {
       checkpoint = Checkpoint { size_mb: up_to(300, edit rng), write_seconds: up_to(10, edit rng) }
       seconds_left = up_to(60, edit rng)
       cost_seconds = seconds_left + up_to(999, edit rng)
-      RunningTask {
-        name: "t{at}",
-        size_mb: up_to(400, edit rng),
+      running(
+        "t{at}",
+        up_to(400, edit rng),
         cost_seconds,
         seconds_left,
-        checkpoint: if rng.below(2) < round % 3 { checkpoint } else { none },
-      }
+        if rng.below(2) < round % 3 { checkpoint } else { none },
+      )
     })
 
     var works = List<List<(Int, Int, Int)>>()
@@ -156,7 +134,7 @@ test "with one survivor and a few tasks, it preserves the most that could be" (s
       works.push(forms)
     }
 
-    home = Machine { name: "home", mb_per_second: own_rate, notice_at: 0, results, tasks }
+    home = leaver("home", results, tasks, rate: own_rate)
     setup = Scenario {
       notice_seconds: 40 + 2 * delay,
       machines: survivors_at([survivor_rate]) + [home],
@@ -187,23 +165,10 @@ test "over many generated scenarios, checkpoints raise the computing time preser
 // The output is too large for the slow survivor. The bids for the shards show that the fast is
 // dead.
 test "a task isn't finished for a silent survivor, if another can take its checkpoint" (seed: u64) {
-  results =
-    List.filled_by(3, at => FinishedResult { name: "r{at}", size_mb: 300, cost_seconds: 60 })
+  results = List.filled_by(3, at => done("r{at}", 300, 60))
   checkpoint = Checkpoint { size_mb: 200, write_seconds: 5 }
-  tasks = [
-    RunningTask {
-      name: "train",
-      size_mb: 4000,
-      cost_seconds: 36_000,
-      seconds_left: 60,
-      checkpoint,
-    },
-  ]
-  machines = [
-    Machine { name: "home", mb_per_second: 100, notice_at: 0, results, tasks },
-    Machine { name: "dead", mb_per_second: 100, outages: [Outage { from: 0, until: 999 }] },
-    Machine { name: "slow", mb_per_second: 20 },
-  ]
+  tasks = [running("train", 4000, 36_000, 60, checkpoint)]
+  machines = [leaver("home", results, tasks), dead(survivor("dead", 100)), survivor("slow", 20)]
 
   expect preserved(Scenario { machines }, seed) == 3 * 60 + 35_940
 }
@@ -212,20 +177,12 @@ test "a task isn't finished for a silent survivor, if another can take its check
 test "a checkpoint wins an auction just when it keeps more than its rival's worth" (seed: u64) {
   rival_cost = each(3599, 3601)
   checkpoint = Checkpoint { size_mb: 11_000, write_seconds: 5 }
-  tasks = [
-    RunningTask {
-      name: "train",
-      size_mb: 1,
-      cost_seconds: 36_000,
-      seconds_left: 32_400,
-      checkpoint,
-    },
-  ]
-  results = [FinishedResult { name: "x", size_mb: 11_000, cost_seconds: rival_cost }]
+  tasks = [running("train", 1, 36_000, 32_400, checkpoint)]
+  results = [done("x", 11_000, rival_cost)]
   machines = [
-    Machine { name: "home", mb_per_second: 100, notice_at: 0, tasks },
-    Machine { name: "rival", mb_per_second: 100, notice_at: 5, results },
-    Machine { name: "s", mb_per_second: 100 },
+    leaver("home", tasks: tasks),
+    leaver("rival", results, notice_at: 5),
+    survivor("s", 100),
   ]
 
   expect preserved(Scenario { machines }, seed) == max(rival_cost, 3600)
@@ -238,22 +195,22 @@ fn with_dear_task(edit rng: Rng) -> Scenario {
   tasks = List.filled_by(up_to(10, edit rng), at => {
     seconds_left = up_to(50, edit rng)
     checkpoint = Checkpoint { size_mb: up_to(200, edit rng), write_seconds: rng.between(1, 35) }
-    RunningTask {
-      name: "t{at}",
-      size_mb: rng.between(100, 400),
-      cost_seconds: seconds_left + if at == 0 { 36_000 } else { up_to(900, edit rng) },
+    running(
+      "t{at}",
+      rng.between(100, 400),
+      seconds_left + if at == 0 { 36_000 } else { up_to(900, edit rng) },
       seconds_left,
-      checkpoint: if at == 0 or rng.below(2) == 0 { checkpoint } else { none },
-    }
+      if at == 0 or rng.below(2) == 0 { checkpoint } else { none },
+    )
   })
 
   results = List.filled_by(1 + up_to(10, edit rng), at => {
     size_mb = rng.between(100, 400)
-    FinishedResult { name: "r{at}", size_mb, cost_seconds: rng.between(0, 900) }
+    done("r{at}", size_mb, rng.between(0, 900))
   })
 
   delay = rng.between(1, 3)
-  home = Machine { name: "home", mb_per_second: rng.between(8, 30), notice_at: 0, results, tasks }
+  home = leaver("home", results, tasks, rate: rng.between(8, 30))
   Scenario {
     notice_seconds: 40 + 2 * delay,
     machines: [home] + survivors_at(rates),

@@ -1,9 +1,10 @@
 // What's promised of results that have had a copy on another machine from the start.
 import random
+import ./builders { dead, done, leaver, survivor }
 import ./drafts { Delay, Draft, Drafts, Weather, scenario_of, with_checkpoints, with_copies }
 import ./ledger { Fate }
 import ./outcomes { fates }
-import ./scenario { Conditions, FinishedResult, Machine, Outage, Scenario }
+import ./scenario { Conditions, FinishedResult, Outage, Scenario }
 import ./simulation
 import ./timeline { Timeline }
 import ./units { MachineId }
@@ -20,13 +21,13 @@ fn play(setup: Scenario, seed: u64) -> (Text, Map<(MachineId, Text), Fate>) {
 }
 
 test "a result that's already safe has escaped, and all else goes as if it weren't there" (
-  leaver: Draft,
-  survivor: Draft,
+  leaving: Draft,
+  staying: Draft,
   others: Drafts,
   weather: Weather,
   seed: u64,
 ) {
-  setup = with_copies(with_checkpoints(scenario_of(leaver, survivor, others, weather), seed), seed)
+  setup = with_copies(with_checkpoints(scenario_of(leaving, staying, others, weather), seed), seed)
   var without = copy setup, safe = Map<(MachineId, Text), Fate>()
   for home, machine in setup.machines {
     for each in machine.results {
@@ -47,18 +48,13 @@ const harbor = MachineId(2)
 
 // ada's weights have a copy on bayes, and both get notice.
 fn both_leaving(ada_at: Int, bayes_at: Int) -> Scenario {
-  weights = FinishedResult {
-    name: "weights",
-    size_mb: 9000,
-    cost_seconds: 36_000,
-    copy_on: "bayes",
-  }
+  weights = FinishedResult { ..done("weights", 9000, 36_000), copy_on: "bayes" }
 
   Scenario {
     machines: [
-      Machine { name: "ada", mb_per_second: 100, notice_at: ada_at, results: [weights] },
-      Machine { name: "bayes", mb_per_second: 100, notice_at: bayes_at },
-      Machine { name: "harbor", mb_per_second: 100 },
+      leaver("ada", [weights], notice_at: ada_at),
+      leaver("bayes", notice_at: bayes_at),
+      survivor("harbor", 100),
     ],
   }
 }
@@ -82,7 +78,7 @@ test "either of the two sends it, if the other is too slow" (seed: u64) {
 test "a holder that leaves first keeps its link for its own results" (seed: u64) {
   var setup = both_leaving(500, 0)
   setup.machines[0].mb_per_second = 90  // so that bayes turns to harbor, and not to ada
-  setup.machines[1].results = [FinishedResult { name: "own", size_mb: 11_800, cost_seconds: 60 }]
+  setup.machines[1].results = [done("own", 11_800, 60)]
   expect fates(setup, seed) == [:saved(harbor), :saved(harbor)]
 }
 
@@ -92,7 +88,7 @@ test "a result is lost with its copy, if no survivor gets it" (
   seed: u64,
 ) {
   var setup = both_leaving(ada_at, bayes_at)
-  setup.machines[2].outages = [Outage { from: 0, until: 999 }]
+  setup.machines[2] = dead(setup.machines[2])
   expect fates(setup, seed) == [:recompute(:holder_evicted(MachineId(1)))]
 }
 
@@ -100,7 +96,7 @@ test "a result is lost with its copy, if no survivor gets it" (
 fn with_logs(mb_per_second: Int, size_mb: Int) -> Scenario {
   var setup = both_leaving(0, 0)
   setup.machines[0].mb_per_second = mb_per_second
-  setup.machines[0].results.push(FinishedResult { name: "logs", size_mb, cost_seconds: 60 })
+  setup.machines[0].results.push(done("logs", size_mb, 60))
   setup.machines[1].mb_per_second = 10
   setup
 }
@@ -108,7 +104,7 @@ fn with_logs(mb_per_second: Int, size_mb: Int) -> Scenario {
 test "cheap results make way for one whose copy turns out to be leaving" (seed: u64) {
   expect fates(with_logs(100, 8000), seed)[0] == :saved(harbor)
   var setup = with_logs(200, 5000)
-  setup.machines.push(Machine { name: "attic", mb_per_second: 50 })
+  setup.machines.push(survivor("attic", 50))
   expect fates(setup, seed) == [:saved(harbor), :saved(MachineId(3))]
 }
 

@@ -5,6 +5,7 @@ import ./scenario { Checkpoint, Conditions, FinishedResult, Machine, Outage, Run
 // The numbers are small, so that links fill up and deadlines bite.
 pub type Small = Int where 1 <= it <= 30
 pub type Delay = Int where 1 <= it <= 4
+pub type Rates = List<Small> where 1 <= it.size <= 4
 type Load = List<(Small, Small, u16, Small?)> where it.size <= 6
 
 // A load's items have two factors of a size, a cost, and a task's seconds left.

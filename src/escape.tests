@@ -1,14 +1,13 @@
 // Machines that never sent anything would keep all the other rules. These tests check, on generated
 // scenarios, that results do escape when there's room for them.
 import random { Rng }
-import ./drafts { Delay, Draft, Drafts, Small, Weather, scenario_of }
+import ./builders { dead, done, down, leaver, running, survivor, survivors_at }
+import ./drafts { Delay, Draft, Drafts, Rates, Small, Weather, scenario_of }
 import ./generate { Recipe }
 import ./outcomes { lost, preserved }
 import ./scenario { Conditions, FinishedResult, Machine, Outage, RunningTask, Scenario }
 
 fn clear(delay: Delay) -> Weather { Weather { delay, loss: none, stalls: none } }
-
-type Rates = List<Small> where 1 <= it.size <= 4
 
 test "a lone result or task escapes if it possibly could, to the last megabyte" (
   rate: Small,
@@ -21,19 +20,14 @@ test "a lone result or task escapes if it possibly could, to the last megabyte" 
 ) {
   most = min(rate, survivor_rates.max() else panic("there's a survivor")) * seconds_to_send
   size_mb = each(1, most, most + 1)
-  var home = Machine { name: "home", mb_per_second: rate, notice_at: 7 }
+  var home = leaver("home", rate: rate, notice_at: 7)
   if seconds_left is some(left) {
-    home.tasks = [
-      RunningTask { name: "x", size_mb, cost_seconds: Int(cost) + left, seconds_left: left },
-    ]
+    home.tasks = [running("x", size_mb, Int(cost) + left, left)]
   } else {
-    home.results = [FinishedResult { name: "x", size_mb, cost_seconds: cost }]
+    home.results = [done("x", size_mb, cost)]
   }
 
-  survivors = List.filled_by(survivor_rates.size, at => {
-    Machine { name: "s{at}", mb_per_second: survivor_rates[at] }
-  })
-
+  survivors = survivors_at(survivor_rates.map(each => Int(each)))
   setup = Scenario {
     notice_seconds: Int(seconds_left else 0) + 2 * delay + seconds_to_send,
     machines: survivors + [home],
@@ -51,16 +45,11 @@ test "results that fill the link exactly all escape" (
   delay: Delay,
   seed: u64,
 ) {
-  results = List.filled_by(lengths.size, at => {
-    FinishedResult { name: "r{at}", size_mb: rate * lengths[at].0, cost_seconds: lengths[at].1 }
-  })
+  results = List.filled_by(lengths.size, at => done("r{at}", rate * lengths[at].0, lengths[at].1))
 
   setup = Scenario {
     notice_seconds: 2 * delay + lengths.sum(each => Int(each.0)),
-    machines: [
-      Machine { name: "home", mb_per_second: rate, notice_at: 0, results },
-      Machine { name: "safe", mb_per_second: rate },
-    ],
+    machines: [leaver("home", results, rate: rate), survivor("safe", rate)],
     network: Conditions { max_delay_seconds: delay },
   }
 
@@ -84,13 +73,13 @@ fn with_room(setup: Scenario, extra: Int) -> Scenario {
 }
 
 test "with room for it, everything escapes from machines that get notice together" (
-  leaver: Draft,
-  survivor: Draft,
+  leaving: Draft,
+  staying: Draft,
   others: Drafts,
   delay: Delay,
   seed: u64,
 ) {
-  var setup = scenario_of(leaver, survivor, others, clear(delay))
+  var setup = scenario_of(leaving, staying, others, clear(delay))
   for edit machine in setup.machines {
     machine.outages = []
     if machine.notice_at is not none { machine.notice_at = 0 }
@@ -101,31 +90,22 @@ test "with room for it, everything escapes from machines that get notice togethe
 }
 
 test "with room for it, everything escapes despite outages, and holders that get notice too" (
-  leaver: Draft,
-  survivor: Draft,
+  leaving: Draft,
+  staying: Draft,
   others: Drafts,
   delay: Delay,
   seed: u64,
 ) {
   // Every notice has come and every outage has ended by 60 s, and a silence is noticed within 10.
-  setup = scenario_of(leaver, survivor, others, clear(delay))
+  setup = scenario_of(leaving, staying, others, clear(delay))
   expect lost(with_room(setup, extra: 70), seed) == []
 }
 
 // The waste that's ruled out for a simple scenario (room.tests) mustn't come back with a task.
 test "with a task to finish too, a slow transfer doesn't strand a checkpoint" (seed: u64) {
-  results = [
-    FinishedResult { name: "metrics", size_mb: 120, cost_seconds: 3600 },
-    FinishedResult { name: "checkpoint", size_mb: 10_700, cost_seconds: 36_000 },
-    FinishedResult { name: "cache", size_mb: 900, cost_seconds: 60 },
-  ]
-
-  tasks = [RunningTask { name: "sweep", size_mb: 10, cost_seconds: 30, seconds_left: 30 }]
-  machines = [
-    Machine { name: "home", mb_per_second: 100, notice_at: 0, results, tasks },
-    Machine { name: "fast", mb_per_second: 100 },
-    Machine { name: "slow", mb_per_second: 60 },
-  ]
+  results = [done("metrics", 120, 3600), done("checkpoint", 10_700, 36_000), done("cache", 900, 60)]
+  tasks = [running("sweep", 10, 30, 30)]
+  machines = [leaver("home", results, tasks), survivor("fast", 100), survivor("slow", 60)]
 
   expect not lost(Scenario { machines }, seed).has("home/checkpoint")
 }
@@ -133,14 +113,12 @@ test "with a task to finish too, a slow transfer doesn't strand a checkpoint" (s
 test "a result or task that's worth more than all the rest escapes if it could alone" (seed: u64) {
   var rng = random.new(seed)
   rate = rng.between(10, 100)
-  survivors = List.filled_by(rng.between(1, 4), at => {
-    Machine { name: "s{at}", mb_per_second: rng.between(10, 100) }
-  })
+  survivors = List.filled_by(rng.between(1, 4), at => survivor("s{at}", rng.between(10, 100)))
 
   top_rate = min(rate, survivors.map(each => each.mb_per_second).max() else panic("there's one"))
   var results = List.filled_by(rng.between(1, 8), at => {
     size_mb = rng.between(1, top_rate << rng.below(5))
-    FinishedResult { name: "r{at}", size_mb, cost_seconds: rng.between(1, 100) }
+    done("r{at}", size_mb, rng.between(1, 100))
   })
 
   // It needs most of the time that's left once it's ready.
@@ -148,17 +126,16 @@ test "a result or task that's worth more than all the rest escapes if it could a
   size_mb = rng.between(top_rate * (32 - seconds_left), top_rate * (40 - seconds_left))
   var tasks = List<RunningTask>()
   if seconds_left > 0 {
-    tasks.push(RunningTask { name: "dear", size_mb, cost_seconds: 1000, seconds_left })
+    tasks.push(running("dear", size_mb, 1000, seconds_left))
   } else {
-    results.push(FinishedResult { name: "dear", size_mb, cost_seconds: 1000 })
-    tasks.push(RunningTask { name: "minor", size_mb: 1, cost_seconds: 9, seconds_left: 9 })
+    results.push(done("dear", size_mb, 1000))
+    tasks.push(running("minor", 1, 9, 9))
   }
 
   delay = rng.between(1, 4)
   setup = Scenario {
     notice_seconds: 40 + 2 * delay,
-    machines: [Machine { name: "home", mb_per_second: rate, notice_at: 0, results, tasks }]
-      + survivors,
+    machines: [leaver("home", results, tasks, rate: rate)] + survivors,
     network: Conditions { max_delay_seconds: delay },
   }
 
@@ -167,17 +144,9 @@ test "a result or task that's worth more than all the rest escapes if it could a
 
 // The cache leaves the training run 40 MB/s, which is enough only if it's run before the sweep.
 test "a cheap task doesn't keep the processor until it's too late for a costly one" (seed: u64) {
-  results = [FinishedResult { name: "cache", size_mb: 4500, cost_seconds: 60 }]
-  tasks = [
-    RunningTask { name: "training", size_mb: 3000, cost_seconds: 36_000, seconds_left: 10 },
-    RunningTask { name: "sweep", size_mb: 5, cost_seconds: 110, seconds_left: 53 },
-  ]
-
-  machines = [
-    Machine { name: "home", mb_per_second: 100, notice_at: 0, results, tasks },
-    Machine { name: "s", mb_per_second: 60 },
-    Machine { name: "t", mb_per_second: 60 },
-  ]
+  results = [done("cache", 4500, 60)]
+  tasks = [running("training", 3000, 36_000, 10), running("sweep", 5, 110, 53)]
+  machines = [leaver("home", results, tasks), survivor("s", 60), survivor("t", 60)]
 
   expect lost(Scenario { machines }, seed) == []
 }
@@ -185,32 +154,25 @@ test "a cheap task doesn't keep the processor until it's too late for a costly o
 // The cheap results take a while to send, and the cheap tasks a while to run. No survivor is as
 // fast as the machine's own link, so its transfers overlap.
 fn with_one_dear_task(edit rng: Rng) -> Scenario {
-  survivors = List.filled_by(rng.between(2, 3), at => {
-    Machine { name: "s{at}", mb_per_second: rng.between(50, 70) }
-  })
+  survivors = List.filled_by(rng.between(2, 3), at => survivor("s{at}", rng.between(50, 70)))
 
   results = List.filled_by(rng.between(1, 2), at => {
-    FinishedResult {
-      name: "r{at}",
-      size_mb: rng.between(500, 2500),
-      cost_seconds: rng.between(1, 99),
-    }
+    done("r{at}", rng.between(500, 2500), rng.between(1, 99))
   })
 
   var tasks = List.filled_by(rng.between(1, 4), at => {
     size_mb = rng.between(1, 1 << rng.below(6))
-    RunningTask { name: "t{at}", size_mb, cost_seconds: 99, seconds_left: rng.between(1, 25) }
+    running("t{at}", size_mb, 99, rng.between(1, 25))
   })
 
   top_rate = survivors.map(each => each.mb_per_second).max() else panic("there's one")
   seconds_left = rng.between(1, 20)
   size_mb = rng.between(1, top_rate * (40 - seconds_left))
-  tasks.push(RunningTask { name: "dear", size_mb, cost_seconds: 1000, seconds_left })
+  tasks.push(running("dear", size_mb, 1000, seconds_left))
   delay = rng.between(1, 4)
   Scenario {
     notice_seconds: 40 + 2 * delay,
-    machines: [Machine { name: "home", mb_per_second: 100, notice_at: 0, results, tasks }]
-      + survivors,
+    machines: [leaver("home", results, tasks)] + survivors,
     network: Conditions { max_delay_seconds: delay },
   }
 }
@@ -227,47 +189,28 @@ test "a task that's worth more than all the rest escapes, however many others th
 // Its one result is worth more than any other, and fills a link of 100 MB/s almost to the end.
 fn hog(name: Str, delay: Int) -> Machine {
   size_mb = 100 * (120 - 4 * delay)
-  results = [FinishedResult { name: "precious", size_mb, cost_seconds: 1_000_000 }]
-  Machine { name, mb_per_second: 100, notice_at: 0, results }
+  results = [done("precious", size_mb, 1_000_000)]
+  leaver(name, results)
 }
 
 test "a result that has lost the only survivor that could take it lets another go" (seed: u64) {
-  results = [
-    FinishedResult { name: "checkpoint", size_mb: 7000, cost_seconds: 9000 },
-    FinishedResult { name: "embeddings", size_mb: each(4000, 5000), cost_seconds: 8000 },
-  ]
-
-  machines = [
-    hog("rival", 1),
-    Machine { name: "home", mb_per_second: 100, notice_at: 0, results },
-    Machine { name: "fast", mb_per_second: 100 },
-    Machine { name: "slow", mb_per_second: 50 },
-  ]
+  results = [done("checkpoint", 7000, 9000), done("embeddings", each(4000, 5000), 8000)]
+  machines = [hog("rival", 1), leaver("home", results), survivor("fast", 100), survivor("slow", 50)]
 
   expect lost(Scenario { machines }, seed) == ["home/checkpoint"]
 }
 
 test "a machine that's refused for a long time turns to a slower survivor" (seed: u64) {
-  results = [FinishedResult { name: "checkpoint", size_mb: 2000, cost_seconds: 9000 }]
-  machines = [
-    hog("rival", 5),
-    Machine { name: "home", mb_per_second: 100, notice_at: 0, results },
-    Machine { name: "fast", mb_per_second: 100 },
-    Machine { name: "slow", mb_per_second: 50 },
-  ]
+  results = [done("checkpoint", 2000, 9000)]
+  machines = [hog("rival", 5), leaver("home", results), survivor("fast", 100), survivor("slow", 50)]
 
   expect lost(Scenario { machines, network: Conditions { max_delay_seconds: 5 } }, seed) == []
 }
 
 // The fast survivor is free from about 112 s, and a bid for just before then is answered too late.
 test "a machine that waits for a busy survivor doesn't miss its turn" (seed: u64) {
-  results = [FinishedResult { name: "x", size_mb: 552, cost_seconds: 5420 }]
-  machines = [
-    hog("rival", 5),
-    Machine { name: "home", mb_per_second: 100, notice_at: 0, results },
-    Machine { name: "fast", mb_per_second: 100 },
-    Machine { name: "slow", mb_per_second: 7 },
-  ]
+  results = [done("x", 552, 5420)]
+  machines = [hog("rival", 5), leaver("home", results), survivor("fast", 100), survivor("slow", 7)]
 
   expect lost(Scenario { machines, network: Conditions { max_delay_seconds: 5 } }, seed) == []
 }
@@ -280,17 +223,17 @@ test "what a slow survivor has room for escapes, when a rival has won the fast o
     count = rng.between(1, 3)
     var results = List.filled_by(count, at => {
       size_mb = slow_rate * rng.between(60, 80) / count
-      FinishedResult { name: "r{at}", size_mb, cost_seconds: rng.between(1, 1000) }
+      done("r{at}", size_mb, rng.between(1, 1000))
     })
 
     size_mb = rng.between(120 * slow_rate, 11_000)
-    results.push(FinishedResult { name: "dear", size_mb, cost_seconds: rng.between(1000, 9000) })
+    results.push(done("dear", size_mb, rng.between(1000, 9000)))
     delay = rng.between(1, 2)
     machines = [
       hog("rival", delay),
-      Machine { name: "home", mb_per_second: 100, notice_at: 0, results },
-      Machine { name: "fast", mb_per_second: 100 },
-      Machine { name: "slow", mb_per_second: slow_rate },
+      leaver("home", results),
+      survivor("fast", 100),
+      survivor("slow", slow_rate),
     ]
 
     setup = Scenario { machines, network: Conditions { max_delay_seconds: delay } }
@@ -306,14 +249,11 @@ test "a result goes to an idle survivor, however many faster ones are busy" (see
     rivals = rng.between(1, 12 / delay)
     slow_rate = rng.between(5, 60)
     size_mb = rng.between(1, slow_rate * (120 - 2 * delay * (1 + 3 * rivals)))
-    results = [FinishedResult { name: "x", size_mb, cost_seconds: rng.between(0, 9000) }]
-    var machines: List<Machine> = [
-      Machine { name: "home", mb_per_second: 100, notice_at: 0, results },
-      Machine { name: "slow", mb_per_second: slow_rate },
-    ]
+    results = [done("x", size_mb, rng.between(0, 9000))]
+    var machines: List<Machine> = [leaver("home", results), survivor("slow", slow_rate)]
 
     for at in 0..rivals {
-      machines += [hog("rival{at}", delay), Machine { name: "fast{at}", mb_per_second: 100 }]
+      machines += [hog("rival{at}", delay), survivor("fast{at}", 100)]
     }
 
     setup = Scenario { machines, network: Conditions { max_delay_seconds: delay } }
@@ -330,19 +270,14 @@ test "a result that two machines hold takes the bandwidth of only one" (seed: u6
   seconds = rng.between(5, 25)
   notice_at = 4 * delay + seconds + rng.between(2, 6)
   results = [
-    FinishedResult { name: "x", size_mb: rate * seconds, cost_seconds: 9000 },
-    FinishedResult {
-      name: "y",
-      size_mb: rate * (120 - notice_at - 8 * delay),
-      cost_seconds: rng.between(0, 9000),
-    },
+    done("x", rate * seconds, 9000),
+    done("y", rate * (120 - notice_at - 8 * delay), rng.between(0, 9000)),
   ]
 
-  outages = [Outage { from: 0, until: notice_at }]
   machines = [
-    Machine { name: "home", mb_per_second: rate, notice_at: 0, results },
-    Machine { name: "holder", mb_per_second: rate, notice_at },
-    Machine { name: "s", mb_per_second: rate * rng.between(2, 4), outages },
+    leaver("home", results, rate: rate),
+    leaver("holder", rate: rate, notice_at: notice_at),
+    down(survivor("s", rate * rng.between(2, 4)), 0, notice_at),
   ]
 
   expect lost(Scenario { machines, network: Conditions { max_delay_seconds: delay } }, seed) == []
@@ -364,12 +299,12 @@ test "a result escapes if what a rival leaves of a survivor would carry it" (see
   }
 
   size_mb = each(most, most + 1)
-  results = [FinishedResult { name: "x", size_mb, cost_seconds: 60 }]
-  theirs = [FinishedResult { name: "x", size_mb: rival_size, cost_seconds: 9000 }]
+  results = [done("x", size_mb, 60)]
+  theirs = [done("x", rival_size, 9000)]
   machines = [
-    Machine { name: "home", mb_per_second: rate, notice_at, results },
-    Machine { name: "rival", mb_per_second: rival_rate, notice_at: 0, results: theirs },
-    Machine { name: "s", mb_per_second: rival_rate + left_over },
+    leaver("home", results, rate: rate, notice_at: notice_at),
+    leaver("rival", theirs, rate: rival_rate),
+    survivor("s", rival_rate + left_over),
   ]
 
   setup = Scenario { machines, network: Conditions { max_delay_seconds: delay } }
@@ -385,23 +320,15 @@ test "a result escapes if what another leaves of their own link would carry it" 
   seconds = rng.between(1, 60)
   most = left_over * seconds + survivor_rate * (120 - 2 * delay - seconds)
   size_mb = each(most, most + 1)
-  results = [
-    FinishedResult { name: "first", size_mb: survivor_rate * seconds, cost_seconds: 9000 },
-    FinishedResult { name: "second", size_mb, cost_seconds: 60 },
-  ]
-
+  results = [done("first", survivor_rate * seconds, 9000), done("second", size_mb, 60)]
   machines = [
-    Machine { name: "home", mb_per_second: survivor_rate + left_over, notice_at: 0, results },
-    Machine { name: "s", mb_per_second: survivor_rate },
-    Machine { name: "t", mb_per_second: survivor_rate },
+    leaver("home", results, rate: survivor_rate + left_over),
+    survivor("s", survivor_rate),
+    survivor("t", survivor_rate),
   ]
 
   setup = Scenario { machines, network: Conditions { max_delay_seconds: delay } }
   expect lost(setup, seed).is_empty() == (size_mb == most)
-}
-
-fn down(name: Str, until: Int) -> Machine {
-  Machine { name, mb_per_second: 100, outages: [Outage { from: 0, until }] }
 }
 
 // The dear result is too large for the slow survivor. It takes three round trips to rule out each
@@ -409,19 +336,15 @@ fn down(name: Str, until: Int) -> Machine {
 test "what a slow survivor has room for escapes, when the fast ones are dead" (seed: u64) {
   var rng = random.new(seed)
   for _ in 0..10 {
-    (slow_rate, delay, dead) = (rng.between(20, 60), rng.between(1, 3), rng.between(1, 3))
-    room = slow_rate * (120 - 2 * delay * (1 + 3 * dead))
+    (slow_rate, delay, dead_count) = (rng.between(20, 60), rng.between(1, 3), rng.between(1, 3))
+    room = slow_rate * (120 - 2 * delay * (1 + 3 * dead_count))
     count = rng.between(1, 4)
-    var results = List.filled_by(count, at => {
-      FinishedResult { name: "r{at}", size_mb: room / count, cost_seconds: rng.between(1, 1000) }
-    })
+    var results = List.filled_by(count, at => done("r{at}", room / count, rng.between(1, 1000)))
 
     size_mb = rng.between(120 * slow_rate, 11_000)
-    results.push(FinishedResult { name: "dear", size_mb, cost_seconds: rng.between(1000, 9000) })
-    machines = List.filled_by(dead, at => down("dead{at}", 999)) + [
-      Machine { name: "home", mb_per_second: 100, notice_at: 0, results },
-      Machine { name: "slow", mb_per_second: slow_rate },
-    ]
+    results.push(done("dear", size_mb, rng.between(1000, 9000)))
+    machines = List.filled_by(dead_count, at => dead(survivor("dead{at}", 100)))
+      + [leaver("home", results), survivor("slow", slow_rate)]
 
     setup = Scenario { machines, network: Conditions { max_delay_seconds: delay } }
     expect lost(setup, seed) == ["home/dear"]
@@ -437,14 +360,14 @@ test "a result that's worth more than all the rest escapes if its survivor is ba
     (delay, back_at) = (rng.between(1, 3), rng.between(1, 40))
     var results = List.filled_by(rng.between(1, 8), at => {
       size_mb = rng.between(1, 100 << rng.below(7))
-      FinishedResult { name: "r{at}", size_mb, cost_seconds: rng.between(0, 1000) }
+      done("r{at}", size_mb, rng.between(0, 1000))
     })
 
     size_mb = 100 * (120 - back_at - 4 * delay) - rng.below(1 << rng.below(11))
-    results.push(FinishedResult { name: "dear", size_mb, cost_seconds: 9000 })
+    results.push(done("dear", size_mb, 9000))
     machines = List.filled_by(rng.between(1, 3), at => {
-      Machine { name: "slow{at}", mb_per_second: rng.between(10, 45) }
-    }) + [Machine { name: "home", mb_per_second: 100, notice_at: 0, results }, down("s", back_at)]
+      survivor("slow{at}", rng.between(10, 45))
+    }) + [leaver("home", results), down(survivor("s", 100), 0, back_at)]
 
     setup = Scenario { machines, network: Conditions { max_delay_seconds: delay } }
     expect not lost(setup, seed).has("home/dear")
@@ -457,14 +380,14 @@ type Setback = rival | evicted_copy | dead_survivor | own_outage | survivor_outa
 // needs no more of the harbor than the setback leaves. The rest are large enough to be in its way.
 fn with_setback(setback: Setback, edit rng: Rng) -> Scenario {
   (delay, from, length) = (rng.between(1, 3), rng.below(1 << rng.below(7)), rng.between(1, 8))
-  var home = Machine { name: "home", mb_per_second: 50 * rng.between(2, 5), notice_at: 0 }
-  var harbor = Machine { name: "harbor", mb_per_second: 100 }
+  var home = leaver("home", rate: 50 * rng.between(2, 5))
+  var harbor = survivor("harbor", 100)
   var others = List<Machine>()
   outages = [Outage { from, until: from + length }]
   match setback {
-    :rival => others.push(Machine { name: "rival", mb_per_second: 200, notice_at: from })
-    :evicted_copy => others.push(Machine { name: "holder", mb_per_second: 1, notice_at: from })
-    :dead_survivor => others.push(down("dead", 999))
+    :rival => others.push(leaver("rival", rate: 200, notice_at: from))
+    :evicted_copy => others.push(leaver("holder", rate: 1, notice_at: from))
+    :dead_survivor => others.push(dead(survivor("dead", 100)))
     :own_outage => home.outages = outages
     :survivor_outage => harbor.outages = outages
   }
@@ -478,18 +401,18 @@ fn with_setback(setback: Setback, edit rng: Rng) -> Scenario {
 
   // With our own link down, a slow survivor may be too slow to make up for it.
   if setback is not :own_outage and rng.below(2) == 0 {
-    others.push(Machine { name: "attic", mb_per_second: rng.between(10, 60) })
+    others.push(survivor("attic", rng.between(10, 60)))
   }
 
   home.results = List.filled_by(rng.between(1, 4), at => {
     size_mb = rng.between(1, 100 * (120 - 2 * delay))
-    FinishedResult { name: "r{at}", size_mb, cost_seconds: rng.between(0, 3000) }
+    done("r{at}", size_mb, rng.between(0, 3000))
   })
 
   size_mb = rng.between(1, 100 * (120 - lost_seconds))
   cost_seconds = home.results.sum(each => Int(each.cost_seconds)) + 1 + 36_000 * rng.below(2)
   copy_on: Text? = if setback is :evicted_copy { "holder" } else { none }
-  home.results.push(FinishedResult { name: "dear", size_mb, cost_seconds, copy_on })
+  home.results.push(FinishedResult { ..done("dear", size_mb, cost_seconds), copy_on })
   Scenario { machines: [home, harbor] + others, network: Conditions { max_delay_seconds: delay } }
 }
 
@@ -505,12 +428,10 @@ test "a result that's worth more than all the rest escapes after a setback, if t
 
 // Each leaving machine has the same shards, and there's a survivor for each. All links are alike.
 fn sharded(leavers: Int, count: Int, size_mb: Int) -> Scenario {
-  results = List.filled_by(count, at => FinishedResult { name: "r{at}", size_mb, cost_seconds: 60 })
-  machines = List.filled_by(leavers, at => {
-    Machine { name: "m{at}", mb_per_second: 100, notice_at: 0, results }
-  })
+  results = List.filled_by(count, at => done("r{at}", size_mb, 60))
+  machines = List.filled_by(leavers, at => leaver("m{at}", results))
 
-  survivors = List.filled_by(leavers, at => Machine { name: "s{at}", mb_per_second: 100 })
+  survivors = List.filled_by(leavers, at => survivor("s{at}", 100))
   Scenario { machines: machines + survivors }
 }
 

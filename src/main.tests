@@ -1,5 +1,6 @@
 // These tests run the real main on a simulated machine.
 import server/scenarios { CommandResult, run_command }
+import ./builders { for_good }
 import ./report_audit
 
 const stranded = `
@@ -106,7 +107,7 @@ test "the report says how far a lost result got" with scenarios {
       Computing time to redo: 1:00:00
 
       """
-    cut_off = `{"name": "harbor", "mb_per_second": 100, "outages": [{"from": 11, "until": 999}]}`
+    cut_off = harbor_down(11, for_good)
     expect report_of(with_model(1000, cut_off)) == expected
     expect report_of(with_model(1000, `{"name": "bayes", "mb_per_second": 100, "notice_at": 200}`))
       == expected.replace("only 900 MB got out", "reached bayes, which was evicted too")
@@ -176,7 +177,7 @@ test "the timeline tells of a refusal" with scenarios {
 
 test "the timeline tells of a stall, and of the transfer that resumes after it" with scenarios {
   with_tool(() => {
-    shaky = `{"name": "harbor", "mb_per_second": 100, "outages": [{"from": 3, "until": 4}]}`
+    shaky = harbor_down(3, 4)
     expect run_command("run - --timeline", input: with_model(300, shaky)).stdout == """
          0s  ada gets its notice
          0s  ada > harbor: says it's leaving
@@ -272,6 +273,11 @@ fn training(
 
 const harbor = `{"name": "harbor", "mb_per_second": 100}`
 
+fn harbor_down(from: Int, until: Int) -> Text {
+  `{"name": "harbor", "mb_per_second": 100, "outages": [{`
+    + "\"from\": {from}, \"until\": {until}}]}"
+}
+
 fn report_of(input: Str) -> Text { run_command("run -", input: input).stdout }
 
 test "a task that can't finish is resumed from its checkpoint, which a holder passes on"
@@ -291,10 +297,9 @@ test "a task that can't finish is resumed from its checkpoint, which a holder pa
 
       """
     expect report_of(training()) == expected
-    others = `{"name": "bayes", "mb_per_second": 100, "notice_at": 110},`
-      + `{"name": "harbor", "mb_per_second": 100, "outages": [{"from": 0, "until": 125}]}`
-    expect report_of(training(others: others)) == expected
-    expect report_of(training(others: others.replace("125", "999")))
+    bayes = `{"name": "bayes", "mb_per_second": 100, "notice_at": 110},`
+    expect report_of(training(others: bayes + harbor_down(0, 125))) == expected
+    expect report_of(training(others: bayes + harbor_down(0, for_good)))
       .contains("10:00:00  its checkpoint reached bayes, which was evicted too\n")
   })
 }
@@ -313,7 +318,7 @@ test "a checkpoint that's a megabyte too large, or cut off, preserves nothing" w
 
       """
     expect report_of(training(`"size_mb": 10001, "write_seconds": 18`)) == expected
-    cut_off = `{"name": "harbor", "mb_per_second": 100, "outages": [{"from": 30, "until": 1000}]}`
+    cut_off = harbor_down(30, for_good)
     expect report_of(training(others: cut_off))
       == expected.replace("not finished", "only 1,800 MB of its checkpoint got out")
   })
@@ -568,7 +573,7 @@ test "the timeline has no line for a result with a copy" with scenarios {
 
 test "the timeline shows a repeated notice until one gets through" with scenarios {
   with_tool(() => {
-    down = `{"name": "harbor", "mb_per_second": 100, "outages": [{"from": 1, "until": 3}]}`
+    down = harbor_down(1, 3)
     expect run_command("run - --timeline", input: copied_to("harbor", others: down)).stdout == """
          0s  ada gets its notice
          0s  ada > harbor: says it's leaving [lost]

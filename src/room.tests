@@ -1,8 +1,9 @@
 // The promise for a simple scenario: one machine gets notice, it has no tasks, and nothing fails.
 import random { Rng }
+import ./builders { done, leaver, survivors_at }
 import ./drafts { Delay, Small, up_to }
 import ./outcomes { entries }
-import ./scenario { Conditions, FinishedResult, Machine, Scenario }
+import ./scenario { Conditions, Scenario }
 import ./units { Megabytes, Rate, Seconds }
 
 // A result's size and cost.
@@ -19,16 +20,9 @@ data Simple {
 }
 
 fn Simple.scenario(self) -> Scenario {
-  results = List.filled_by(@items.size, at => {
-    FinishedResult { name: "r{at}", size_mb: @items[at].0, cost_seconds: @items[at].1 }
-  })
-
-  var machines = List.filled_by(@survivors.size, at => {
-    Machine { name: "s{at}", mb_per_second: @survivors[at] }
-  })
-
-  leaver = Machine { name: "home", mb_per_second: @rate, notice_at: @notice_at, results }
-  machines.insert(machines.size / 2, leaver)
+  results = List.filled_by(@items.size, at => done("r{at}", @items[at].0, @items[at].1))
+  var machines = survivors_at(@survivors.map(each => Int(each)))
+  machines.insert(machines.size / 2, leaver("home", results, rate: @rate, notice_at: @notice_at))
   network = Conditions { max_delay_seconds: @delay }
   Scenario { notice_seconds: @notice_seconds, machines, network }
 }

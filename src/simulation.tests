@@ -1,18 +1,8 @@
 // Small scenarios whose best outcome can be worked out by hand.
+import ./builders { dead, done, down, for_good, leaver, running, survivor }
 import ./outcomes { escaped, fates, preserved }
-import ./scenario { Checkpoint, Conditions, FinishedResult, Machine, Outage, RunningTask }
-import ./units { Megabytes, Rate, Seconds }
-
-fn survivor(name: Str, mb_per_second: Rate) -> Machine { Machine { name, mb_per_second } }
-
-// Its link carries 100 MB a second.
-fn leaver(name: Str, results: [FinishedResult], notice_at: Seconds = 0) -> Machine {
-  Machine { name, mb_per_second: 100, notice_at, results }
-}
-
-fn done(name: Str, size_mb: Megabytes, cost_seconds: Seconds) -> FinishedResult {
-  FinishedResult { name, size_mb, cost_seconds }
-}
+import ./scenario { Checkpoint, Conditions, FinishedResult, Machine }
+import ./units { Seconds }
 
 test "a result escapes if the 118 seconds after the bargaining are enough" (seed: u64) {
   expect escaped(
@@ -55,18 +45,14 @@ test "two machines that ask the same survivor end up with one each" (seed: u64) 
 }
 
 test "of two tasks that can't both finish, the costlier escapes" (seed: u64) {
-  tasks = [
-    RunningTask { name: "minor", size_mb: 100, cost_seconds: 600, seconds_left: 70 },
-    RunningTask { name: "major", size_mb: 100, cost_seconds: 900, seconds_left: 70 },
-  ]
-
-  machines = [Machine { ..leaver("a", []), tasks }, survivor("s", 100)]
+  tasks = [running("minor", 100, 600, 70), running("major", 100, 900, 70)]
+  machines = [leaver("a", tasks: tasks), survivor("s", 100)]
   expect escaped(Scenario { machines }, seed) == ["major@s"]
 }
 
 test "nothing escapes if every machine is leaving, or the notice is no time at all" (seed: u64) {
   a = leaver("a", [done("x", 1, 60)])
-  expect escaped(Scenario { machines: [a, leaver("b", [])] }, seed) == []
+  expect escaped(Scenario { machines: [a, leaver("b")] }, seed) == []
   expect escaped(Scenario { machines: [a, survivor("s", 100)], notice_seconds: 0 }, seed) == []
 }
 
@@ -76,35 +62,31 @@ test "a notice far in the future costs no time" {
 }
 
 test "a transfer resumes after an outage, when there's no time to start again" (seed: u64) {
-  shaky = Machine { ..survivor("s", 100), outages: [Outage { from: 60, until: 70 }] }
+  shaky = down(survivor("s", 100), 60, 70)
   machines = [leaver("a", [done("x", 10_000, 60)]), shaky]
   expect escaped(Scenario { machines }, seed) == ["x@s"]
 }
 
 test "a transfer moves to another survivor when the first goes silent" (seed: u64) {
-  dead = Machine { ..survivor("s", 100), outages: [Outage { from: 10, until: 999 }] }
-  machines = [leaver("a", [done("x", 2000, 60)]), dead, survivor("t", 25)]
+  failing = dead(survivor("s", 100), from: 10)
+  machines = [leaver("a", [done("x", 2000, 60)]), failing, survivor("t", 25)]
   expect escaped(Scenario { machines }, seed) == ["x@t"]
 }
 
 test "when a stall puts one result out of reach, a smaller one goes instead" (seed: u64) {
-  shaky = Machine { ..survivor("s", 100), outages: [Outage { from: 20, until: 60 }] }
+  shaky = down(survivor("s", 100), 20, 60)
   machines = [leaver("a", [done("large", 11_000, 9000), done("small", 2000, 60)]), shaky]
   expect escaped(Scenario { machines }, seed) == ["small@s"]
 }
 
 test "a copy that lacks only its last second's data is recomputed" {
-  dead = Machine { ..survivor("s", 100), outages: [Outage { from: 11, until: 999 }] }
-  setup = Scenario { machines: [leaver("a", [done("x", 1000, 60)]), dead] }
+  failing = dead(survivor("s", 100), from: 11)
+  setup = Scenario { machines: [leaver("a", [done("x", 1000, 60)]), failing] }
   expect fates(setup, 1)[0] == :recompute(:partial(900))
 }
 
 test "a result that arrived whole is saved, though its sender never hears so" {
-  deaf = Machine {
-    ..leaver("a", [done("x", 1000, 60)]),
-    outages: [Outage { from: 12, until: 999 }],
-  }
-
+  deaf = dead(leaver("a", [done("x", 1000, 60)]), from: 12)
   expect escaped(Scenario { machines: [deaf, survivor("s", 100)] }, 1) == ["x@s"]
 }
 
@@ -122,21 +104,15 @@ test "nothing escapes if every message vanishes, or all data stalls" (seed: u64)
 }
 
 // It's cut off at first, so that results go somewhere else.
-fn late_survivor(until: Seconds) -> Machine {
-  Machine { ..survivor("s", 100), outages: [Outage { from: 0, until }] }
-}
+fn late_survivor(until: Seconds, rate: Int = 100) -> Machine { down(survivor("s", rate), 0, until) }
 
 test "a receiver that gets notice passes on what it took in" (seed: u64) {
-  machines = [
-    leaver("a", [done("x", 1000, 60)]),
-    leaver("b", [], notice_at: 200),
-    late_survivor(150),
-  ]
+  machines = [leaver("a", [done("x", 1000, 60)]), leaver("b", notice_at: 200), late_survivor(150)]
   expect escaped(Scenario { machines }, seed) == ["x@s"]
 }
 
 test "a sender sends again if the holder gets notice, and can't pass it on" (seed: u64) {
-  doomed = Machine { ..leaver("b", [], notice_at: 50), outages: [Outage { from: 53, until: 999 }] }
+  doomed = dead(leaver("b", notice_at: 50), from: 53)
   machines = [leaver("a", [done("x", 1000, 60)]), doomed, late_survivor(60)]
   expect escaped(Scenario { machines }, seed) == ["x@s"]
 }
@@ -145,8 +121,8 @@ test "a sender sends again if the holder gets notice, and can't pass it on" (see
 test "a sender goes on to its next result while the holder passes one on" (seed: u64) {
   machines = [
     leaver("a", [done("x", 2500, 9000), done("y", 8000, 3600)]),
-    leaver("b", [], notice_at: 31),
-    Machine { ..late_survivor(31), mb_per_second: 200 },
+    leaver("b", notice_at: 31),
+    late_survivor(31, rate: 200),
   ]
 
   expect escaped(Scenario { machines }, seed) == ["x@s", "y@s"]
@@ -155,8 +131,8 @@ test "a sender goes on to its next result while the holder passes one on" (seed:
 test "a sender doesn't ask again for a result that the holder has nearly passed on" (seed: u64) {
   machines = [
     leaver("a", [done("x", 500, 9000), done("y", 8800, 3600)]),
-    leaver("b", [], notice_at: 16),
-    Machine { ..late_survivor(16), mb_per_second: 200 },
+    leaver("b", notice_at: 16),
+    late_survivor(16, rate: 200),
   ]
 
   network = Conditions { max_delay_seconds: 2 }
@@ -164,13 +140,13 @@ test "a sender doesn't ask again for a result that the holder has nearly passed 
 }
 
 test "a confirmed copy is recomputed if its holder is evicted too" {
-  machines = [leaver("a", [done("x", 1000, 60)]), leaver("b", [], notice_at: 200)]
+  machines = [leaver("a", [done("x", 1000, 60)]), leaver("b", notice_at: 200)]
   expect fates(Scenario { machines }, 1)[0] == :recompute(:holder_evicted(MachineId(1)))
 }
 
 // It's cut off until its notice, so that nobody sends it anything.
 fn latecomer(name: Str, results: [FinishedResult], notice_at: Seconds) -> Machine {
-  Machine { ..leaver(name, results, notice_at), outages: [Outage { from: 0, until: notice_at }] }
+  down(leaver(name, results, notice_at: notice_at), 0, notice_at)
 }
 
 test "a precious result takes over from a cheap one that got there first" (seed: u64) {
@@ -194,10 +170,10 @@ test "a transfer that was outbid resumes afterward" (seed: u64) {
 }
 
 test "waiting for a dead machine doesn't keep other results from a live one" (seed: u64) {
-  dead = Machine { ..survivor("t", 100), outages: [Outage { from: 60, until: 999 }] }
+  failing = dead(survivor("t", 100), from: 60)
   machines = [
     leaver("a", [done("stuck", 7000, 9000), done("other", 3000, 60)]),
-    dead,
+    failing,
     late_survivor(60),
   ]
 
@@ -207,7 +183,7 @@ test "waiting for a dead machine doesn't keep other results from a live one" (se
 test "the largest numbers don't overflow" {
   most = units.largest
   results = List.filled_by(130, at => done("r{at}", most, most))
-  machines = [Machine { ..leaver("a", results, most), mb_per_second: most }, survivor("s", most)]
+  machines = [leaver("a", results, rate: most, notice_at: most), survivor("s", most)]
   expect escaped(Scenario { machines }, 1).size == 118
   network = Conditions { max_delay_seconds: most }
   expect escaped(Scenario { machines, network }, 1) == []
@@ -228,9 +204,9 @@ test "the seed decides both the network's luck and whom a machine asks" {
 }
 
 test "a sender that missed its receiver's announcement is told when more data arrives" {
-  deaf = Machine { ..leaver("a", [done("x", 5000, 60)]), outages: [Outage { from: 11, until: 12 }] }
+  deaf = down(leaver("a", [done("x", 5000, 60)]), 11, 12)
   var last_data_at = 0
-  _ = run(Scenario { machines: [deaf, leaver("b", [], notice_at: 10)] }, 1, (now, event) => {
+  _ = run(Scenario { machines: [deaf, leaver("b", notice_at: 10)] }, 1, (now, event) => {
     if event is :carried(..) { last_data_at = now }
   })
 
@@ -241,7 +217,7 @@ test "a sender that missed its receiver's announcement is told when more data ar
 test "a transfer speeds up when its rival has finished, and leaves time for the next" {
   machines = [
     leaver("ada", [done("model", 5000, 36_000), done("features", 5800, 18_000)]),
-    Machine { ..leaver("bayes", [done("metrics", 500, 7200)]), mb_per_second: 50 },
+    leaver("bayes", [done("metrics", 500, 7200)], rate: 50),
     survivor("harbor", 100),
   ]
 
@@ -253,7 +229,7 @@ test "what comes free later counts toward beating the eviction, to the last mega
   (notice_at, delay, most) = each((2, 1, 8300), (4, 3, 8020))
   size = each(most, most + 1)
   machines = [
-    Machine { ..leaver("ada", [done("model", size, 28_800)], notice_at), mb_per_second: 90 },
+    leaver("ada", [done("model", size, 28_800)], rate: 90, notice_at: notice_at),
     leaver("bayes", [done("index", 6000, 36_000)]),
     survivor("harbor", 150),
   ]
@@ -264,13 +240,13 @@ test "what comes free later counts toward beating the eviction, to the last mega
 
 // Only the harbor is fast enough for the checkpoint.
 fn harbor_down(until: Seconds, results: [FinishedResult]) -> Scenario {
-  harbor = Machine { ..survivor("harbor", 100), outages: [Outage { from: 0, until }] }
+  harbor = down(survivor("harbor", 100), 0, until)
   Scenario { machines: [leaver("ada", results), harbor, survivor("attic", 50)] }
 }
 
 test "a machine doesn't wait for a dead survivor while another stands idle" (seed: u64) {
   results = [done("checkpoint", each(9000, 7000), 36_000), done("features", 4000, 32_400)]
-  expect escaped(harbor_down(1000, results), seed) == ["features@attic"]
+  expect escaped(harbor_down(for_good, results), seed) == ["features@attic"]
   expect escaped(harbor_down(20, results), seed) == ["checkpoint@harbor"]
 }
 
@@ -287,7 +263,7 @@ test "transfers are dropped for a survivor that's back only if together they're 
   results = [done("checkpoint", 9800, 36_000), done("a", 2500, 18_000), done("b", 2500, cost)]
   machines = [
     leaver("ada", results),
-    Machine { ..survivor("harbor", 100), outages: [Outage { from: 0, until: 19 }] },
+    down(survivor("harbor", 100), 0, 19),
     survivor("attic", 25),
     survivor("cellar", 25),
   ]
@@ -310,11 +286,7 @@ test "a transfer isn't dropped for a result that would crowd out more than it's 
 
 test "a survivor that's back is found, though another stays dead" (seed: u64) {
   var setup = harbor_down(20, [done("checkpoint", 9000, 36_000), done("features", 4000, 32_400)])
-  setup.machines.push(Machine {
-    ..survivor("dead", 100),
-    outages: [Outage { from: 0, until: 999 }],
-  })
-
+  setup.machines.push(dead(survivor("dead", 100)))
   expect escaped(setup, seed) == ["checkpoint@harbor"]
 }
 
@@ -322,8 +294,8 @@ test "a survivor that's back is found, though another stays dead" (seed: u64) {
 test "a result that waits out a pause doesn't hold up a costlier one" {
   small = [done("a", 536, 7036), done("b", 1046, 6774), done("c", 842, 4118), done("d", 448, 4720)]
   machines = [
-    Machine { ..leaver("ada", [done("checkpoint", 10_670, 36_000)] + small), mb_per_second: 150 },
-    Machine { ..survivor("harbor", 100), outages: [Outage { from: 0, until: 10 }] },
+    leaver("ada", [done("checkpoint", 10_670, 36_000)] + small, rate: 150),
+    down(survivor("harbor", 100), 0, 10),
     survivor("s", 46),
     survivor("t", 32),
     survivor("u", 44),
@@ -367,13 +339,9 @@ test "a call that a survivor does grant doesn't get a costlier result refused" (
   expect escaped(setup, seed).has("checkpoint@harbor")
 }
 
-fn running(name: Str, size_mb: Megabytes, cost_seconds: Seconds, seconds_left: Int) -> RunningTask {
-  RunningTask { name, size_mb, cost_seconds, seconds_left }
-}
-
 test "a short task with a large output is run before a long one with a small output" (seed: u64) {
   tasks = [running("short", 4000, 18_000, 20), running("long", 800, 36_000, 80)]
-  machines = [Machine { ..leaver("ada", []), tasks }, survivor("harbor", 100)]
+  machines = [leaver("ada", tasks: tasks), survivor("harbor", 100)]
   expect escaped(Scenario { machines }, seed) == ["short@harbor", "long@harbor"]
 }
 
@@ -384,7 +352,7 @@ test "three tasks are run in an order that gets them all out, beside a result" (
     running("ablation", 2000, 7200, 20),
   ]
 
-  ada = Machine { ..leaver("ada", [done("features", 1000, 3600)]), tasks }
+  ada = leaver("ada", [done("features", 1000, 3600)], tasks)
   expect escaped(Scenario { machines: [ada, survivor("harbor", 100)] }, seed).size == 4
 }
 
@@ -392,12 +360,8 @@ test "three tasks are run in an order that gets them all out, beside a result" (
 // anywhere.
 test "a checkpoint doesn't lose a task that escapes without one" (seed: u64) {
   checkpoint = Checkpoint { size_mb: 100, write_seconds: 20 }
-  ada = Machine {
-    ..leaver("ada", [done("logs", 8000, 300), done("cache", 9000, 300)]),
-    mb_per_second: 200,
-    tasks: [RunningTask { ..running("train", 6000, 36_000, 20), checkpoint }],
-  }
-
+  results = [done("logs", 8000, 300), done("cache", 9000, 300)]
+  ada = leaver("ada", results, [running("train", 6000, 36_000, 20, checkpoint)], rate: 200)
   setup = Scenario { machines: [ada, survivor("harbor", 100), survivor("attic", 50)] }
   expect preserved(setup, seed) >= 36_000
 }
@@ -405,21 +369,16 @@ test "a checkpoint doesn't lose a task that escapes without one" (seed: u64) {
 // The first's checkpoint fits after the second's output, and finishing it too adds only 3 seconds.
 test "nothing is dropped for a task's output while its checkpoint has time" (seed: u64) {
   checkpoint = Checkpoint { size_mb: 1, write_seconds: 1 }
-  tasks = [RunningTask { ..running("x", 11, 23, 3), checkpoint }, running("y", 46, 21, 14)]
-  setup = Scenario {
-    notice_seconds: 32,
-    machines: [Machine { ..leaver("a", []), tasks }, survivor("s", 3)],
-  }
-
+  tasks = [running("x", 11, 23, 3, checkpoint), running("y", 46, 21, 14)]
+  setup = Scenario { notice_seconds: 32, machines: [leaver("a", tasks: tasks), survivor("s", 3)] }
   expect preserved(setup, seed) == 41
 }
 
 // The model's first bid may go to bayes, which is leaving too, or is down throughout.
 fn with_bayes(is_leaving: Bool, results: [FinishedResult]) -> List<Machine> {
-  dead = Machine { ..survivor("bayes", 100), outages: [Outage { from: 0, until: 999 }] }
   [
-    Machine { ..leaver("ada", results), mb_per_second: 200 },
-    if is_leaving { leaver("bayes", []) } else { dead },
+    leaver("ada", results, rate: 200),
+    if is_leaving { leaver("bayes") } else { dead(survivor("bayes", 100)) },
     survivor("harbor", 100),
   ]
 }
@@ -436,7 +395,7 @@ test "a cheap result that has had to make way goes to a slower survivor" {
 }
 
 test "a cheap result doesn't take the link from one that stalled for a second" (seed: u64) {
-  harbor = Machine { ..survivor("harbor", 100), outages: [Outage { from: 5, until: 6 }] }
+  harbor = down(survivor("harbor", 100), 5, 6)
   machines = [leaver("ada", [done("model", 600, 36_000), done("cache", 11_000, 60)]), harbor]
   expect escaped(Scenario { machines }, seed).has("model@harbor")
 }
