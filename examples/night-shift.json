@@ -15,7 +15,7 @@
     {
       "name": "bayes", "mb_per_second": 100, "notice_at": 15,
       "results": [
-        {"name": "checkpoint", "size_mb": 5000, "cost_seconds": 36000},
+        {"name": "model", "size_mb": 5000, "cost_seconds": 36000},
         {"name": "features", "size_mb": 3000, "cost_seconds": 900}
       ]
     },

@@ -102,12 +102,12 @@ test "with room for it, everything escapes despite outages, and holders that get
 }
 
 // The waste that's ruled out for a simple scenario (room.tests) mustn't come back with a task.
-test "with a task to finish too, a slow transfer doesn't strand a checkpoint" (seed: u64) {
-  results = [done("metrics", 120, 3600), done("checkpoint", 10_700, 36_000), done("cache", 900, 60)]
+test "with a task to finish too, a slow transfer doesn't strand a costly result" (seed: u64) {
+  results = [done("metrics", 120, 3600), done("model", 10_700, 36_000), done("cache", 900, 60)]
   tasks = [running("sweep", 10, 30, 30)]
   machines = [leaver("home", results, tasks), survivor("fast", 100), survivor("slow", 60)]
 
-  expect not lost(Scenario { machines }, seed).has("home/checkpoint")
+  expect not lost(Scenario { machines }, seed).has("home/model")
 }
 
 test "a result or task that's worth more than all the rest escapes if it could alone" (seed: u64) {
@@ -194,14 +194,14 @@ fn hog(name: Str, delay: Int) -> Machine {
 }
 
 test "a result that has lost the only survivor that could take it lets another go" (seed: u64) {
-  results = [done("checkpoint", 7000, 9000), done("embeddings", each(4000, 5000), 8000)]
+  results = [done("model", 7000, 9000), done("embeddings", each(4000, 5000), 8000)]
   machines = [hog("rival", 1), leaver("home", results), survivor("fast", 100), survivor("slow", 50)]
 
-  expect lost(Scenario { machines }, seed) == ["home/checkpoint"]
+  expect lost(Scenario { machines }, seed) == ["home/model"]
 }
 
 test "a machine that's refused for a long time turns to a slower survivor" (seed: u64) {
-  results = [done("checkpoint", 2000, 9000)]
+  results = [done("model", 2000, 9000)]
   machines = [hog("rival", 5), leaver("home", results), survivor("fast", 100), survivor("slow", 50)]
 
   expect lost(Scenario { machines, network: Conditions { max_delay_seconds: 5 } }, seed) == []
@@ -454,7 +454,7 @@ test "rivals that have a survivor each save nine tenths of what their links coul
 
 // One scenario's outcome turns on luck, so a change to the rules is judged by the total of many.
 // Each recipe has a floor, in seconds. Luck still moves its total by half a percent, so the floor
-// of all together is the tight one. It's what was preserved before any result was put first.
+// of all together is the tight one.
 test "over many generated scenarios, the computing time preserved hasn't fallen" {
   set_time_limit(120s)
   floors: List<(Recipe, Int)> = [

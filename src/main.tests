@@ -223,7 +223,7 @@ test "the timeline doesn't call a survivor busy when it refuses a second copy" w
 const sharing = `
   {"machines": [{"name": "s", "mb_per_second": 100}, {"name": "a", "mb_per_second": 100,
     "notice_at": 0, "results": [
-      {"name": "checkpoint", "size_mb": 9200, "cost_seconds": 28800},
+      {"name": "model", "size_mb": 9200, "cost_seconds": 28800},
       {"name": "metrics", "size_mb": 30, "cost_seconds": 28800},
       {"name": "cache", "size_mb": 170, "cost_seconds": 120}]}]}
   `
@@ -233,9 +233,9 @@ test "the timeline tells how much a grant reserves in each second" with scenario
     lines = run_command("run - --timeline", input: sharing).stdout.lines()
     expect lines.filter(line => line.contains("MB/s")).join("\n") == """
          0s  a > s: bids for 30 MB/s from 2s for a/metrics
-         0s  a > s: bids for 70 MB/s from 2s, 100 MB/s from 3s for a/checkpoint
+         0s  a > s: bids for 70 MB/s from 2s, 100 MB/s from 3s for a/model
          1s  s > a: grants 30 MB/s from 2s to 3s for a/metrics
-         1s  s > a: grants 70 MB/s from 2s to 3s, 100 MB/s from 3s to 94s, 30 MB/s from 94s to 95s for a/checkpoint
+         1s  s > a: grants 70 MB/s from 2s to 3s, 100 MB/s from 3s to 94s, 30 MB/s from 94s to 95s for a/model
         92s  a > s: bids for 70 MB/s from 94s, 100 MB/s from 95s for a/cache
         93s  s > a: grants 70 MB/s from 94s to 95s, 100 MB/s from 95s to 96s for a/cache
       """

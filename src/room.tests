@@ -34,7 +34,7 @@ fn Simple.lost(self, seed: u64) -> List<Item> {
   })
 }
 
-test "a cheap result doesn't strand a checkpoint that fits beside it" (seed: u64) {
+test "a cheap result doesn't strand a costly one that fits beside it" (seed: u64) {
   expect Simple { items: [(9200, 28_800), (50, 600), (1800, 120)] }.lost(seed) == []
   expect Simple { items: [(90, 3600), (10_700, 36_000), (1000, 60)] }.lost(seed) == []
   items: List<Item> = [(20, 900), (4650, 36_000), (1030, 60)]
@@ -50,7 +50,7 @@ test "two results can share a second, to the last megabyte" (seed: u64) {
   expect Simple { items: [(5901, 7200), (5900, 3600)] }.lost(seed) == [(5900, 3600)]
 }
 
-test "when there's too much, the checkpoint escapes and the cheap data is lost" (seed: u64) {
+test "when there's too much, the costliest result escapes and the cheap data is lost" (seed: u64) {
   items: List<Item> = [
     (30, 1800),
     (2300, 120),
@@ -63,7 +63,7 @@ test "when there's too much, the checkpoint escapes and the cheap data is lost" 
   expect Simple { items }.lost(seed) == [(2300, 120), (9100, 3600)]
 }
 
-test "a slower survivor doesn't get the bandwidth that a checkpoint needs" (seed: u64) {
+test "a slower survivor doesn't get the bandwidth that a costly result needs" (seed: u64) {
   items: List<Item> = [(120, 3600), (10_700, 36_000), (900, 60)]
   expect Simple { items, survivors: [60, 100, 90] }.lost(seed) == []
 }
@@ -79,7 +79,7 @@ test "a result that's denser by one part in 10^18 comes first in its list" (seed
   expect simple.lost(seed) == [items[0]]
 }
 
-// The rest of this file is a model of the promise, from the ticket's words.
+// The rest of this file is a model of the promise, as README.md gives it.
 fn Simple.top_rate(self) -> Int { min(@rate, @survivors.max() else 0) }
 fn Simple.room(self) -> Int { @top_rate() * max(@notice_seconds - 2 * @delay, 0) }
 

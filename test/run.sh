@@ -35,7 +35,7 @@ expect_text out 'safe-200'
 [ "$(grep -c '^  spot-' out)" = 20000 ]
 [ "$(awk '/^  spot-/ { print $1, $2 }' out | sort -u | wc -l)" -eq 20000 ]
 
-# The owner's fleet, which takes about three seconds.
+# The fleet that README.md gives a time for, which is about three seconds.
 "$PROGRAM" generate --leaving 1000 --staying 300 > fleet.json
 expect_exit 0 timeout 60 "$PROGRAM" run fleet.json
 [ "$(grep -c '^  spot-' out)" = 7000 ]
