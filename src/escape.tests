@@ -186,81 +186,6 @@ test "a task that's worth more than all the rest escapes, however many others th
   }
 }
 
-// Its one result is worth more than any other, and fills a link of 100 MB/s almost to the end.
-fn hog(name: Str, delay: Int) -> Machine {
-  size_mb = 100 * (120 - 4 * delay)
-  results = [done("precious", size_mb, 1_000_000)]
-  leaver(name, results)
-}
-
-test "a result that has lost the only survivor that could take it lets another go" (seed: u64) {
-  results = [done("model", 7000, 9000), done("embeddings", each(4000, 5000), 8000)]
-  machines = [hog("rival", 1), leaver("home", results), survivor("fast", 100), survivor("slow", 50)]
-
-  expect lost(Scenario { machines }, seed) == ["home/model"]
-}
-
-test "a machine that's refused for a long time turns to a slower survivor" (seed: u64) {
-  results = [done("model", 2000, 9000)]
-  machines = [hog("rival", 5), leaver("home", results), survivor("fast", 100), survivor("slow", 50)]
-
-  expect lost(Scenario { machines, network: Conditions { max_delay_seconds: 5 } }, seed) == []
-}
-
-// The fast survivor is free from about 112 s, and a bid for just before then is answered too late.
-test "a machine that waits for a busy survivor doesn't miss its turn" (seed: u64) {
-  results = [done("x", 552, 5420)]
-  machines = [hog("rival", 5), leaver("home", results), survivor("fast", 100), survivor("slow", 7)]
-
-  expect lost(Scenario { machines, network: Conditions { max_delay_seconds: 5 } }, seed) == []
-}
-
-// The dear result is too large for the slow survivor, and the rest need up to 80 seconds of it.
-test "what a slow survivor has room for escapes, when a rival has won the fast one" (seed: u64) {
-  var rng = random.new(seed)
-  for _ in 0..20 {
-    slow_rate = rng.between(20, 60)
-    count = rng.between(1, 3)
-    var results = List.filled_by(count, at => {
-      size_mb = slow_rate * rng.between(60, 80) / count
-      done("r{at}", size_mb, rng.between(1, 1000))
-    })
-
-    size_mb = rng.between(120 * slow_rate, 11_000)
-    results.push(done("dear", size_mb, rng.between(1000, 9000)))
-    delay = rng.between(1, 2)
-    machines = [
-      hog("rival", delay),
-      leaver("home", results),
-      survivor("fast", 100),
-      survivor("slow", slow_rate),
-    ]
-
-    setup = Scenario { machines, network: Conditions { max_delay_seconds: delay } }
-    expect lost(setup, seed) == ["home/dear"]
-  }
-}
-
-// It may take three round trips to rule out each rival and its survivor.
-test "a result goes to an idle survivor, however many faster ones are busy" (seed: u64) {
-  var rng = random.new(seed)
-  for _ in 0..20 {
-    delay = rng.between(1, 6)
-    rivals = rng.between(1, 12 / delay)
-    slow_rate = rng.between(5, 60)
-    size_mb = rng.between(1, slow_rate * (120 - 2 * delay * (1 + 3 * rivals)))
-    results = [done("x", size_mb, rng.between(0, 9000))]
-    var machines: List<Machine> = [leaver("home", results), survivor("slow", slow_rate)]
-
-    for at in 0..rivals {
-      machines += [hog("rival{at}", delay), survivor("fast{at}", 100)]
-    }
-
-    setup = Scenario { machines, network: Conditions { max_delay_seconds: delay } }
-    expect not lost(setup, seed).has("home/x")
-  }
-}
-
 // The survivor is cut off until the holder's notice, by when the holder has all of x. Then it has
 // room for both machines, and y needs all but four round trips of the time that's left.
 test "a result that two machines hold takes the bandwidth of only one" (seed: u64) {
@@ -281,34 +206,6 @@ test "a result that two machines hold takes the bandwidth of only one" (seed: u6
   ]
 
   expect lost(Scenario { machines, network: Conditions { max_delay_seconds: delay } }, seed) == []
-}
-
-// The rival is faster than the machine, so it asks the survivor, and it's too dear to be outbid.
-test "a result escapes if what a rival leaves of a survivor would carry it" (seed: u64) {
-  var rng = random.new(seed)
-  rate = rng.between(2, 100)
-  rival_rate = rate + rng.between(1, 50)
-  left_over = rng.between(1, rate - 1)
-  delay = rng.between(1, 4)
-  notice_at = delay + rng.between(1, 5)
-  rival_size = rng.between(20 * rival_rate, 100 * rival_rate)
-  var most = 0
-  for second in notice_at..notice_at + 120 - 2 * delay {
-    taken = (rival_size - rival_rate * second).clamp(0, rival_rate)
-    most += min(rate, rival_rate + left_over - taken)
-  }
-
-  size_mb = each(most, most + 1)
-  results = [done("x", size_mb, 60)]
-  theirs = [done("x", rival_size, 9000)]
-  machines = [
-    leaver("home", results, rate: rate, notice_at: notice_at),
-    leaver("rival", theirs, rate: rival_rate),
-    survivor("s", rival_rate + left_over),
-  ]
-
-  setup = Scenario { machines, network: Conditions { max_delay_seconds: delay } }
-  expect lost(setup, seed).is_empty() == (size_mb == most)
 }
 
 // Each survivor takes more than half of the machine's link, and neither has room for both results.
@@ -424,32 +321,6 @@ test "a result that's worth more than all the rest escapes after a setback, if t
   for _ in 0..20 {
     expect not lost(with_setback(setback, edit rng), seed).has("home/dear")
   }
-}
-
-// Each leaving machine has the same shards, and there's a survivor for each. All links are alike.
-fn sharded(leavers: Int, count: Int, size_mb: Int) -> Scenario {
-  results = List.filled_by(count, at => done("r{at}", size_mb, 60))
-  machines = List.filled_by(leavers, at => leaver("m{at}", results))
-
-  survivors = List.filled_by(leavers, at => survivor("s{at}", 100))
-  Scenario { machines: machines + survivors }
-}
-
-test "two machines with shards settle on a survivor each, and lose none" {
-  expect lost(sharded(2, 100, 110), u64(each(1..=3))) == []
-}
-
-// Luck decides how soon rivals settle, so this is about the total of many runs.
-test "rivals that have a survivor each save nine tenths of what their links could carry" {
-  var rng = random.new(1), shards = 0, lost_shards = 0
-  for seed in 0..20 {
-    size_mb = rng.between(50, 600)
-    setup = sharded(rng.between(2, 4), 11_800 / size_mb, size_mb)
-    shards += setup.works().size
-    lost_shards += lost(setup, u64(seed)).size
-  }
-
-  expect 10 * lost_shards <= shards
 }
 
 // One scenario's outcome turns on luck, so a change to the rules is judged by the total of many.

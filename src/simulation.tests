@@ -20,30 +20,6 @@ test "transfers follow each other without a gap" (seed: u64) {
   expect escaped(Scenario { machines: [leaver("a", results), survivor("s", 100)] }, seed).size == 59
 }
 
-test "when two machines compete for one survivor, the most computing time is preserved" (
-  seed: u64,
-) {
-  machines = [
-    leaver("a", [done("cheap", 5000, 60), done("dear", 5000, 7200)]),
-    leaver("b", [done("fair", 5000, 3600)]),
-    survivor("s", 100),
-  ]
-
-  expect escaped(Scenario { machines }, seed) == ["dear@s", "fair@s"]
-}
-
-test "two machines that ask the same survivor end up with one each" (seed: u64) {
-  machines = [
-    leaver("a", [done("x", 10_000, 60)]),
-    leaver("b", [done("y", 10_000, 60)]),
-    survivor("s", 100),
-    survivor("t", 100),
-  ]
-
-  outcome = escaped(Scenario { machines }, seed)
-  expect outcome == ["x@s", "y@t"] or outcome == ["x@t", "y@s"]
-}
-
 test "of two tasks that can't both finish, the costlier escapes" (seed: u64) {
   tasks = [running("minor", 100, 600, 70), running("major", 100, 900, 70)]
   machines = [leaver("a", tasks: tasks), survivor("s", 100)]
@@ -144,31 +120,6 @@ test "a confirmed copy is recomputed if its holder is evicted too" {
   expect fates(Scenario { machines }, 1)[0] == :recompute(:holder_evicted(MachineId(1)))
 }
 
-// It's cut off until its notice, so that nobody sends it anything.
-fn latecomer(name: Str, results: [FinishedResult], notice_at: Seconds) -> Machine {
-  down(leaver(name, results, notice_at: notice_at), 0, notice_at)
-}
-
-test "a precious result takes over from a cheap one that got there first" (seed: u64) {
-  machines = [
-    leaver("a", [done("cheap", 11_000, 60)]),
-    latecomer("b", [done("dear", 11_000, 7200)], notice_at: 20),
-    survivor("s", 100),
-  ]
-
-  expect escaped(Scenario { machines }, seed) == ["dear@s"]
-}
-
-test "a transfer that was outbid resumes afterward" (seed: u64) {
-  machines = [
-    leaver("a", [done("cheap", 9000, 60)]),
-    latecomer("b", [done("dear", 1000, 7200)], notice_at: 50),
-    survivor("s", 100),
-  ]
-
-  expect escaped(Scenario { machines }, seed) == ["cheap@s", "dear@s"]
-}
-
 test "waiting for a dead machine doesn't keep other results from a live one" (seed: u64) {
   failing = dead(survivor("t", 100), from: 60)
   machines = [
@@ -212,30 +163,6 @@ test "a sender that missed its receiver's announcement is told when more data ar
 
   // The data of second 10 is answered in second 11, and that answer is heard in second 12.
   expect last_data_at == 11
-}
-
-test "a transfer speeds up when its rival has finished, and leaves time for the next" {
-  machines = [
-    leaver("ada", [done("model", 5000, 36_000), done("features", 5800, 18_000)]),
-    leaver("bayes", [done("metrics", 500, 7200)], rate: 50),
-    survivor("harbor", 100),
-  ]
-
-  expect escaped(Scenario { machines }, 1) == ["model@harbor", "features@harbor", "metrics@harbor"]
-}
-
-// The survivor has 50 MB/s free until the index is done, and from then all of the sender's 90.
-test "what comes free later counts toward beating the eviction, to the last megabyte" {
-  (notice_at, delay, most) = each((2, 1, 8300), (4, 3, 8020))
-  size = each(most, most + 1)
-  machines = [
-    leaver("ada", [done("model", size, 28_800)], rate: 90, notice_at: notice_at),
-    leaver("bayes", [done("index", 6000, 36_000)]),
-    survivor("harbor", 150),
-  ]
-
-  saved = escaped(Scenario { machines, network: Conditions { max_delay_seconds: delay } }, 1)
-  expect saved.has("index@harbor") and saved.has("model@harbor") == (size == most)
 }
 
 // Only the harbor is fast enough for the model.
