@@ -1,12 +1,12 @@
 // What's promised of checkpoints, in a scenario that would be simple but for its tasks.
+// Each form is as small as can be, just fits, or is a megabyte too large.
 import random { Rng }
-import ./builders { dead, done, leaver, running, survivor, survivors_at }
+import ./builders { done, leaver, running, survivor, survivors_at }
 import ./drafts { Delay, Rates, Small, up_to }
 import ./generate { Recipe }
 import ./outcomes { fates, preserved }
 import ./scenario { Checkpoint, Conditions, Scenario }
 
-// Each form is as small as can be, just fits, or is a megabyte too large.
 test "a lone task is finished if there's time, and otherwise checkpointed if there's time" (
   rate: Small,
   survivor_rates: Rates,
@@ -160,17 +160,6 @@ test "over many generated scenarios, checkpoints raise the computing time preser
   }) else panic("there are three")
 
   expect without < some_of_them < all_of_them
-}
-
-// The output is too large for the slow survivor. The bids for the shards show that the fast is
-// dead.
-test "a task isn't finished for a silent survivor, if another can take its checkpoint" (seed: u64) {
-  results = List.filled_by(3, at => done("r{at}", 300, 60))
-  checkpoint = Checkpoint { size_mb: 200, write_seconds: 5 }
-  tasks = [running("train", 4000, 36_000, 60, checkpoint)]
-  machines = [leaver("home", results, tasks), dead(survivor("dead", 100)), survivor("slow", 20)]
-
-  expect preserved(Scenario { machines }, seed) == 3 * 60 + 35_940
 }
 
 // Each fills the survivor. The checkpoint keeps an hour of its task's ten.

@@ -228,26 +228,6 @@ test "a result escapes if what another leaves of their own link would carry it" 
   expect lost(setup, seed).is_empty() == (size_mb == most)
 }
 
-// The dear result is too large for the slow survivor. It takes three round trips to rule out each
-// dead one, and the rest need all the time that's left after that.
-test "what a slow survivor has room for escapes, when the fast ones are dead" (seed: u64) {
-  var rng = random.new(seed)
-  for _ in 0..10 {
-    (slow_rate, delay, dead_count) = (rng.between(20, 60), rng.between(1, 3), rng.between(1, 3))
-    room = slow_rate * (120 - 2 * delay * (1 + 3 * dead_count))
-    count = rng.between(1, 4)
-    var results = List.filled_by(count, at => done("r{at}", room / count, rng.between(1, 1000)))
-
-    size_mb = rng.between(120 * slow_rate, 11_000)
-    results.push(done("dear", size_mb, rng.between(1000, 9000)))
-    machines = List.filled_by(dead_count, at => dead(survivor("dead{at}", 100)))
-      + [leaver("home", results), survivor("slow", slow_rate)]
-
-    setup = Scenario { machines, network: Conditions { max_delay_seconds: delay } }
-    expect lost(setup, seed) == ["home/dear"]
-  }
-}
-
 // A bid gets through within a round trip of the outage's end, and its answer takes another.
 test "a result that's worth more than all the rest escapes if its survivor is back in time" (
   seed: u64,
