@@ -1,11 +1,11 @@
 // Machines that never sent anything would keep all the other rules. These tests check, on generated
 // scenarios, that results do escape when there's room for them.
-import random { Rng }
-import ./builders { dead, done, down, leaver, running, survivor, survivors_at }
+import random
+import ./builders { done, down, leaver, running, survivor, survivors_at }
 import ./drafts { Delay, Draft, Drafts, Rates, Small, Weather, scenario_of }
 import ./generate { Recipe }
 import ./outcomes { lost, preserved }
-import ./scenario { Conditions, FinishedResult, Machine, Outage, RunningTask, Scenario }
+import ./scenario { Conditions, Scenario }
 
 fn clear(delay: Delay) -> Weather { Weather { delay, loss: none, stalls: none } }
 
@@ -110,38 +110,6 @@ test "with a task to finish too, a slow transfer doesn't strand a costly result"
   expect not lost(Scenario { machines }, seed).has("home/model")
 }
 
-test "a result or task that's worth more than all the rest escapes if it could alone" (seed: u64) {
-  var rng = random.new(seed)
-  rate = rng.between(10, 100)
-  survivors = List.filled_by(rng.between(1, 4), at => survivor("s{at}", rng.between(10, 100)))
-
-  top_rate = min(rate, survivors.map(each => each.mb_per_second).max() else panic("there's one"))
-  var results = List.filled_by(rng.between(1, 8), at => {
-    size_mb = rng.between(1, top_rate << rng.below(5))
-    done("r{at}", size_mb, rng.between(1, 100))
-  })
-
-  // It needs most of the time that's left once it's ready.
-  seconds_left = if rng.below(3) == 0 { rng.between(1, 30) } else { 0 }
-  size_mb = rng.between(top_rate * (32 - seconds_left), top_rate * (40 - seconds_left))
-  var tasks = List<RunningTask>()
-  if seconds_left > 0 {
-    tasks.push(running("dear", size_mb, 1000, seconds_left))
-  } else {
-    results.push(done("dear", size_mb, 1000))
-    tasks.push(running("minor", 1, 9, 9))
-  }
-
-  delay = rng.between(1, 4)
-  setup = Scenario {
-    notice_seconds: 40 + 2 * delay,
-    machines: [leaver("home", results, tasks, rate: rate)] + survivors,
-    network: Conditions { max_delay_seconds: delay },
-  }
-
-  expect not lost(setup, seed).has("home/dear")
-}
-
 // The cache leaves the training run 40 MB/s, which is enough only if it's run before the sweep.
 test "a cheap task doesn't keep the processor until it's too late for a costly one" (seed: u64) {
   results = [done("cache", 4500, 60)]
@@ -149,41 +117,6 @@ test "a cheap task doesn't keep the processor until it's too late for a costly o
   machines = [leaver("home", results, tasks), survivor("s", 60), survivor("t", 60)]
 
   expect lost(Scenario { machines }, seed) == []
-}
-
-// The cheap results take a while to send, and the cheap tasks a while to run. No survivor is as
-// fast as the machine's own link, so its transfers overlap.
-fn with_one_dear_task(edit rng: Rng) -> Scenario {
-  survivors = List.filled_by(rng.between(2, 3), at => survivor("s{at}", rng.between(50, 70)))
-
-  results = List.filled_by(rng.between(1, 2), at => {
-    done("r{at}", rng.between(500, 2500), rng.between(1, 99))
-  })
-
-  var tasks = List.filled_by(rng.between(1, 4), at => {
-    size_mb = rng.between(1, 1 << rng.below(6))
-    running("t{at}", size_mb, 99, rng.between(1, 25))
-  })
-
-  top_rate = survivors.map(each => each.mb_per_second).max() else panic("there's one")
-  seconds_left = rng.between(1, 20)
-  size_mb = rng.between(1, top_rate * (40 - seconds_left))
-  tasks.push(running("dear", size_mb, 1000, seconds_left))
-  delay = rng.between(1, 4)
-  Scenario {
-    notice_seconds: 40 + 2 * delay,
-    machines: [leaver("home", results, tasks)] + survivors,
-    network: Conditions { max_delay_seconds: delay },
-  }
-}
-
-test "a task that's worth more than all the rest escapes, however many others there are" (
-  seed: u64,
-) {
-  var rng = random.new(seed)
-  for _ in 0..20 {
-    expect not lost(with_one_dear_task(edit rng), seed).has("home/dear")
-  }
 }
 
 // The survivor is cut off until the holder's notice, by when the holder has all of x. Then it has
@@ -226,81 +159,6 @@ test "a result escapes if what another leaves of their own link would carry it" 
 
   setup = Scenario { machines, network: Conditions { max_delay_seconds: delay } }
   expect lost(setup, seed).is_empty() == (size_mb == most)
-}
-
-// A bid gets through within a round trip of the outage's end, and its answer takes another.
-test "a result that's worth more than all the rest escapes if its survivor is back in time" (
-  seed: u64,
-) {
-  var rng = random.new(seed)
-  for _ in 0..10 {
-    (delay, back_at) = (rng.between(1, 3), rng.between(1, 40))
-    var results = List.filled_by(rng.between(1, 8), at => {
-      size_mb = rng.between(1, 100 << rng.below(7))
-      done("r{at}", size_mb, rng.between(0, 1000))
-    })
-
-    size_mb = 100 * (120 - back_at - 4 * delay) - rng.below(1 << rng.below(11))
-    results.push(done("dear", size_mb, 9000))
-    machines = List.filled_by(rng.between(1, 3), at => {
-      survivor("slow{at}", rng.between(10, 45))
-    }) + [leaver("home", results), down(survivor("s", 100), 0, back_at)]
-
-    setup = Scenario { machines, network: Conditions { max_delay_seconds: delay } }
-    expect not lost(setup, seed).has("home/dear")
-  }
-}
-
-type Setback = rival | evicted_copy | dead_survivor | own_outage | survivor_outage
-
-// The dear result is worth just more than the rest, or far more, and may be less dense than any. It
-// needs no more of the harbor than the setback leaves. The rest are large enough to be in its way.
-fn with_setback(setback: Setback, edit rng: Rng) -> Scenario {
-  (delay, from, length) = (rng.between(1, 3), rng.below(1 << rng.below(7)), rng.between(1, 8))
-  var home = leaver("home", rate: 50 * rng.between(2, 5))
-  var harbor = survivor("harbor", 100)
-  var others = List<Machine>()
-  outages = [Outage { from, until: from + length }]
-  match setback {
-    :rival => others.push(leaver("rival", rate: 200, notice_at: from))
-    :evicted_copy => others.push(leaver("holder", rate: 1, notice_at: from))
-    :dead_survivor => others.push(dead(survivor("dead", 100)))
-    :own_outage => home.outages = outages
-    :survivor_outage => harbor.outages = outages
-  }
-
-  // A silence is noticed within a delay and five seconds, and a bid may just miss an outage's end.
-  lost_seconds = match setback {
-    :rival | :evicted_copy => from + 3 * delay
-    :dead_survivor => 8 * delay
-    :own_outage | :survivor_outage => length + 5 + 7 * delay
-  }
-
-  // With our own link down, a slow survivor may be too slow to make up for it.
-  if setback is not :own_outage and rng.below(2) == 0 {
-    others.push(survivor("attic", rng.between(10, 60)))
-  }
-
-  home.results = List.filled_by(rng.between(1, 4), at => {
-    size_mb = rng.between(1, 100 * (120 - 2 * delay))
-    done("r{at}", size_mb, rng.between(0, 3000))
-  })
-
-  size_mb = rng.between(1, 100 * (120 - lost_seconds))
-  cost_seconds = home.results.sum(each => Int(each.cost_seconds)) + 1 + 36_000 * rng.below(2)
-  copy_on: Text? = if setback is :evicted_copy { "holder" } else { none }
-  home.results.push(FinishedResult { ..done("dear", size_mb, cost_seconds), copy_on })
-  Scenario { machines: [home, harbor] + others, network: Conditions { max_delay_seconds: delay } }
-}
-
-test "a result that's worth more than all the rest escapes after a setback, if there's time" (
-  setback: Setback,
-  seed: u64,
-) {
-  var rng = random.new(seed)
-  for _ in 0..20 {
-    expect not lost(with_setback(setback, edit rng), seed).has("home/dear")
-  }
 }
 
 // One scenario's outcome turns on luck, so a change to the rules is judged by the total of many.

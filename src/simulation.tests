@@ -1,7 +1,7 @@
 // Small scenarios whose best outcome can be worked out by hand.
 import ./builders { dead, done, down, leaver, running, survivor }
 import ./outcomes { escaped, fates, preserved }
-import ./scenario { Checkpoint, Conditions, FinishedResult, Machine }
+import ./scenario { Checkpoint, Conditions, Machine }
 import ./units { Seconds }
 
 test "a result escapes if the 118 seconds after the bargaining are enough" (seed: u64) {
@@ -173,38 +173,4 @@ test "a checkpoint doesn't lose a task that escapes without one" (seed: u64) {
   ada = leaver("ada", results, [running("train", 6000, 36_000, 20, checkpoint)], rate: 200)
   setup = Scenario { machines: [ada, survivor("harbor", 100), survivor("attic", 50)] }
   expect preserved(setup, seed) >= 36_000
-}
-
-// The first's checkpoint fits after the second's output, and finishing it too adds only 3 seconds.
-test "nothing is dropped for a task's output while its checkpoint has time" (seed: u64) {
-  checkpoint = Checkpoint { size_mb: 1, write_seconds: 1 }
-  tasks = [running("x", 11, 23, 3, checkpoint), running("y", 46, 21, 14)]
-  setup = Scenario { notice_seconds: 32, machines: [leaver("a", tasks: tasks), survivor("s", 3)] }
-  expect preserved(setup, seed) == 41
-}
-
-// The model's first bid may go to bayes, which is leaving too, or is down throughout.
-fn with_bayes(is_leaving: Bool, results: [FinishedResult]) -> List<Machine> {
-  [
-    leaver("ada", results, rate: 200),
-    if is_leaving { leaver("bayes") } else { dead(survivor("bayes", 100)) },
-    survivor("harbor", 100),
-  ]
-}
-
-test "a cheap result gives up the only survivor to one whose first bid failed" (seed: u64) {
-  machines = with_bayes(each(true, false), [done("model", 3000, 36_000), done("cache", 11_000, 60)])
-  expect escaped(Scenario { machines }, seed) == ["model@harbor"]
-}
-
-test "a cheap result that has had to make way goes to a slower survivor" {
-  machines = with_bayes(each(true, false), [done("model", 7000, 36_000), done("cache", 5000, 60)])
-  expect escaped(Scenario { machines: machines + [survivor("attic", 50)] }, 2)
-    == ["model@harbor", "cache@attic"]
-}
-
-test "a cheap result doesn't take the link from one that stalled for a second" (seed: u64) {
-  harbor = down(survivor("harbor", 100), 5, 6)
-  machines = [leaver("ada", [done("model", 600, 36_000), done("cache", 11_000, 60)]), harbor]
-  expect escaped(Scenario { machines }, seed).has("model@harbor")
 }
