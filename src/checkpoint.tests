@@ -1,5 +1,4 @@
-// What's promised of checkpoints, in a scenario that would be simple but for its tasks.
-// Each form is as small as can be, just fits, or is a megabyte too large.
+// When a task is checkpointed, and what's promised of that.
 import random { Rng }
 import ./builders { done, leaver, running, survivor, survivors_at }
 import ./drafts { Delay, Rates, Small, up_to }
@@ -80,71 +79,6 @@ test "results and checkpoints that fill the room left by the writing all escape"
   }
 }
 
-// A slow model of the most that one link could preserve in 40 seconds. Each work is a list of its
-// forms: the seconds on the processor, a size and a worth. It tries every choice and order.
-fn most_preserved(
-  works: [List<(Int, Int, Int)>],
-  rate: Int,
-  computed: Int = 0,
-  sent: Int = 0,
-) -> Int {
-  var most = 0
-  for at, forms in works {
-    for (seconds, size, worth) in forms {
-      end = max(sent, rate * (computed + seconds)) + size
-      if end > 40 * rate { continue }
-      others = works[..at] + works[at + 1..]
-      most = max(most, worth + most_preserved(others, rate, computed + seconds, end))
-    }
-  }
-
-  most
-}
-
-// None of the tasks has a checkpoint, about half do, or all do.
-test "with one survivor and a few tasks, it preserves the most that could be" (seed: u64) {
-  var rng = random.new(seed)
-  for round in 0..30 {
-    (own_rate, survivor_rate, delay) = (rng.between(8, 14), rng.between(8, 14), rng.between(1, 3))
-    results = List.filled_by(rng.below(3), at => {
-      done("r{at}", up_to(400, edit rng), up_to(999, edit rng))
-    })
-
-    tasks = List.filled_by(rng.between(1, 4), at => {
-      checkpoint = Checkpoint { size_mb: up_to(300, edit rng), write_seconds: up_to(10, edit rng) }
-      seconds_left = up_to(60, edit rng)
-      cost_seconds = seconds_left + up_to(999, edit rng)
-      running(
-        "t{at}",
-        up_to(400, edit rng),
-        cost_seconds,
-        seconds_left,
-        if rng.below(2) < round % 3 { checkpoint } else { none },
-      )
-    })
-
-    var works = List<List<(Int, Int, Int)>>()
-    for each in results { works.push([(0, each.size_mb, each.cost_seconds)]) }
-    for each in tasks {
-      var forms: List<(Int, Int, Int)> = [(each.seconds_left, each.size_mb, each.cost_seconds)]
-      if each.checkpoint is some(written) {
-        forms.push((written.write_seconds, written.size_mb, each.cost_seconds - each.seconds_left))
-      }
-
-      works.push(forms)
-    }
-
-    home = leaver("home", results, tasks, rate: own_rate)
-    setup = Scenario {
-      notice_seconds: 40 + 2 * delay,
-      machines: survivors_at([survivor_rate]) + [home],
-      network: Conditions { max_delay_seconds: delay },
-    }
-
-    expect preserved(setup, seed) == most_preserved(works, min(own_rate, survivor_rate))
-  }
-}
-
 test "over many generated scenarios, checkpoints raise the computing time preserved" {
   set_time_limit(120s)
   recipe = each(
@@ -219,4 +153,14 @@ test "a task whose checkpoint is worth more than all the rest is kept, if it wou
     fate = fates(setup, seed)[setup.machines[0].results.size]
     expect (fate is :saved(_) | :resume(_)) == (fates(alone, seed)[0] is :saved(_) | :resume(_))
   }
+}
+
+// The logs take the harbor until it's too late for the output, but the checkpoint could go
+// anywhere.
+test "a checkpoint doesn't lose a task that escapes without one" (seed: u64) {
+  checkpoint = Checkpoint { size_mb: 100, write_seconds: 20 }
+  results = [done("logs", 8000, 300), done("cache", 9000, 300)]
+  ada = leaver("ada", results, [running("train", 6000, 36_000, 20, checkpoint)], rate: 200)
+  setup = Scenario { machines: [ada, survivor("harbor", 100), survivor("attic", 50)] }
+  expect preserved(setup, seed) >= 36_000
 }

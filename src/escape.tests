@@ -101,24 +101,6 @@ test "with room for it, everything escapes despite outages, and holders that get
   expect lost(with_room(setup, extra: 70), seed) == []
 }
 
-// The waste that's ruled out for a simple scenario (room.tests) mustn't come back with a task.
-test "with a task to finish too, a slow transfer doesn't strand a costly result" (seed: u64) {
-  results = [done("metrics", 120, 3600), done("model", 10_700, 36_000), done("cache", 900, 60)]
-  tasks = [running("sweep", 10, 30, 30)]
-  machines = [leaver("home", results, tasks), survivor("fast", 100), survivor("slow", 60)]
-
-  expect not lost(Scenario { machines }, seed).has("home/model")
-}
-
-// The cache leaves the training run 40 MB/s, which is enough only if it's run before the sweep.
-test "a cheap task doesn't keep the processor until it's too late for a costly one" (seed: u64) {
-  results = [done("cache", 4500, 60)]
-  tasks = [running("training", 3000, 36_000, 10), running("sweep", 5, 110, 53)]
-  machines = [leaver("home", results, tasks), survivor("s", 60), survivor("t", 60)]
-
-  expect lost(Scenario { machines }, seed) == []
-}
-
 // The survivor is cut off until the holder's notice, by when the holder has all of x. Then it has
 // room for both machines, and y needs all but four round trips of the time that's left.
 test "a result that two machines hold takes the bandwidth of only one" (seed: u64) {

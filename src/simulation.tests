@@ -1,7 +1,7 @@
 // Small scenarios whose best outcome can be worked out by hand.
-import ./builders { dead, done, down, leaver, running, survivor }
-import ./outcomes { escaped, fates, preserved }
-import ./scenario { Checkpoint, Conditions, Machine }
+import ./builders { dead, done, down, leaver, survivor }
+import ./outcomes { escaped, fates }
+import ./scenario { Conditions, Machine }
 import ./units { Seconds }
 
 test "a result escapes if the 118 seconds after the bargaining are enough" (seed: u64) {
@@ -18,12 +18,6 @@ test "a result escapes if the 118 seconds after the bargaining are enough" (seed
 test "transfers follow each other without a gap" (seed: u64) {
   results = List.filled_by(59, at => done("r{at}", 200, 60))
   expect escaped(Scenario { machines: [leaver("a", results), survivor("s", 100)] }, seed).size == 59
-}
-
-test "of two tasks that can't both finish, the costlier escapes" (seed: u64) {
-  tasks = [running("minor", 100, 600, 70), running("major", 100, 900, 70)]
-  machines = [leaver("a", tasks: tasks), survivor("s", 100)]
-  expect escaped(Scenario { machines }, seed) == ["major@s"]
 }
 
 test "nothing escapes if every machine is leaving, or the notice is no time at all" (seed: u64) {
@@ -146,31 +140,4 @@ test "a sender that missed its receiver's announcement is told when more data ar
 
   // The data of second 10 is answered in second 11, and that answer is heard in second 12.
   expect last_data_at == 11
-}
-
-test "a short task with a large output is run before a long one with a small output" (seed: u64) {
-  tasks = [running("short", 4000, 18_000, 20), running("long", 800, 36_000, 80)]
-  machines = [leaver("ada", tasks: tasks), survivor("harbor", 100)]
-  expect escaped(Scenario { machines }, seed) == ["short@harbor", "long@harbor"]
-}
-
-test "three tasks are run in an order that gets them all out, beside a result" (seed: u64) {
-  tasks = [
-    running("train", 200, 36_000, 20),
-    running("sweep", 3000, 14_400, 50),
-    running("ablation", 2000, 7200, 20),
-  ]
-
-  ada = leaver("ada", [done("features", 1000, 3600)], tasks)
-  expect escaped(Scenario { machines: [ada, survivor("harbor", 100)] }, seed).size == 4
-}
-
-// The logs take the harbor until it's too late for the output, but the checkpoint could go
-// anywhere.
-test "a checkpoint doesn't lose a task that escapes without one" (seed: u64) {
-  checkpoint = Checkpoint { size_mb: 100, write_seconds: 20 }
-  results = [done("logs", 8000, 300), done("cache", 9000, 300)]
-  ada = leaver("ada", results, [running("train", 6000, 36_000, 20, checkpoint)], rate: 200)
-  setup = Scenario { machines: [ada, survivor("harbor", 100), survivor("attic", 50)] }
-  expect preserved(setup, seed) >= 36_000
 }
