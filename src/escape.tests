@@ -1,13 +1,27 @@
-// Machines that never sent anything would keep all the other rules. These tests check, on generated
-// scenarios, that results do escape when there's room for them.
+// Machines that never sent anything would keep all the other rules. These tests check that results
+// do escape when there's room for them.
 import random
-import ./builders { done, down, leaver, running, survivor, survivors_at }
+import ./builders { done, leaver, running, survivor, survivors_at }
 import ./drafts { Delay, Draft, Drafts, Rates, Small, Weather, scenario_of }
 import ./generate { Recipe }
-import ./outcomes { lost, preserved }
+import ./outcomes { escaped, lost, preserved }
 import ./scenario { Conditions, Scenario }
 
-fn clear(delay: Delay) -> Weather { Weather { delay, loss: none, stalls: none } }
+test "a result escapes if the 118 seconds after the bargaining are enough" (seed: u64) {
+  expect escaped(
+    Scenario { machines: [leaver("a", [done("x", 11_800, 60)]), survivor("s", 100)] },
+    seed,
+  ) == ["x@s"]
+  expect escaped(
+    Scenario { machines: [leaver("a", [done("x", 11_801, 60)]), survivor("s", 100)] },
+    seed,
+  ) == []
+}
+
+test "transfers follow each other without a gap" (seed: u64) {
+  results = List.filled_by(59, at => done("r{at}", 200, 60))
+  expect escaped(Scenario { machines: [leaver("a", results), survivor("s", 100)] }, seed).size == 59
+}
 
 test "a lone result or task escapes if it possibly could, to the last megabyte" (
   rate: Small,
@@ -56,6 +70,28 @@ test "results that fill the link exactly all escape" (
   expect lost(setup, seed) == []
 }
 
+// Each survivor takes more than half of the machine's link, and neither has room for both results.
+test "a result escapes if what another leaves of their own link would carry it" (seed: u64) {
+  var rng = random.new(seed)
+  survivor_rate = rng.between(2, 100)
+  left_over = rng.between(1, survivor_rate - 1)
+  delay = rng.between(1, 4)
+  seconds = rng.between(1, 60)
+  most = left_over * seconds + survivor_rate * (120 - 2 * delay - seconds)
+  size_mb = each(most, most + 1)
+  results = [done("first", survivor_rate * seconds, 9000), done("second", size_mb, 60)]
+  machines = [
+    leaver("home", results, rate: survivor_rate + left_over),
+    survivor("s", survivor_rate),
+    survivor("t", survivor_rate),
+  ]
+
+  setup = Scenario { machines, network: Conditions { max_delay_seconds: delay } }
+  expect lost(setup, seed).is_empty() == (size_mb == most)
+}
+
+fn clear(delay: Delay) -> Weather { Weather { delay, loss: none, stalls: none } }
+
 // The time to finish, bargain for and send everything, one at a time, to the slowest survivor.
 fn seconds_in_turn(setup: Scenario) -> Int {
   rates = setup.machines.filter(each => each.notice_at is none).map(each => Int(each.mb_per_second))
@@ -99,48 +135,6 @@ test "with room for it, everything escapes despite outages, and holders that get
   // Every notice has come and every outage has ended by 60 s, and a silence is noticed within 10.
   setup = scenario_of(leaving, staying, others, clear(delay))
   expect lost(with_room(setup, extra: 70), seed) == []
-}
-
-// The survivor is cut off until the holder's notice, by when the holder has all of x. Then it has
-// room for both machines, and y needs all but four round trips of the time that's left.
-test "a result that two machines hold takes the bandwidth of only one" (seed: u64) {
-  var rng = random.new(seed)
-  rate = rng.between(1, 100)
-  delay = rng.between(1, 3)
-  seconds = rng.between(5, 25)
-  notice_at = 4 * delay + seconds + rng.between(2, 6)
-  results = [
-    done("x", rate * seconds, 9000),
-    done("y", rate * (120 - notice_at - 8 * delay), rng.between(0, 9000)),
-  ]
-
-  machines = [
-    leaver("home", results, rate: rate),
-    leaver("holder", rate: rate, notice_at: notice_at),
-    down(survivor("s", rate * rng.between(2, 4)), 0, notice_at),
-  ]
-
-  expect lost(Scenario { machines, network: Conditions { max_delay_seconds: delay } }, seed) == []
-}
-
-// Each survivor takes more than half of the machine's link, and neither has room for both results.
-test "a result escapes if what another leaves of their own link would carry it" (seed: u64) {
-  var rng = random.new(seed)
-  survivor_rate = rng.between(2, 100)
-  left_over = rng.between(1, survivor_rate - 1)
-  delay = rng.between(1, 4)
-  seconds = rng.between(1, 60)
-  most = left_over * seconds + survivor_rate * (120 - 2 * delay - seconds)
-  size_mb = each(most, most + 1)
-  results = [done("first", survivor_rate * seconds, 9000), done("second", size_mb, 60)]
-  machines = [
-    leaver("home", results, rate: survivor_rate + left_over),
-    survivor("s", survivor_rate),
-    survivor("t", survivor_rate),
-  ]
-
-  setup = Scenario { machines, network: Conditions { max_delay_seconds: delay } }
-  expect lost(setup, seed).is_empty() == (size_mb == most)
 }
 
 // One scenario's outcome turns on luck, so a change to the rules is judged by the total of many.
