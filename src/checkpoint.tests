@@ -6,6 +6,7 @@ import ./generate { Recipe }
 import ./outcomes { fates, preserved }
 import ./scenario { Checkpoint, Conditions, Scenario }
 
+// Each form is as small as can be, just fits, or is a megabyte too large.
 test "a lone task is finished if there's time, and otherwise checkpointed if there's time" (
   rate: Small,
   survivor_rates: Rates,

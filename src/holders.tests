@@ -1,5 +1,4 @@
 // A machine that takes in a result, and then gets notice too.
-// It's cut off at first, so that results go somewhere else.
 import random
 import ./builders { dead, done, down, leaver, survivor }
 import ./outcomes { escaped, fates, lost }
@@ -7,6 +6,7 @@ import ./scenario { Conditions, Machine, Scenario }
 import ./simulation
 import ./units { MachineId, Seconds }
 
+// It's cut off at first, so that results go somewhere else.
 fn late_survivor(until: Seconds, rate: Int = 100) -> Machine { down(survivor("s", rate), 0, until) }
 
 test "a receiver that gets notice passes on what it took in" (seed: u64) {

@@ -1,9 +1,9 @@
 // Cheaper work waits if it would strand the costliest.
-// The waste that's ruled out for a simple scenario (room.tests) mustn't come back with a task.
 import ./builders { done, leaver, running, survivor }
 import ./outcomes { lost }
 import ./scenario { Scenario }
 
+// The waste that's ruled out for a simple scenario (room.tests) mustn't come back with a task.
 test "with a task to finish too, a slow transfer doesn't strand a costly result" (seed: u64) {
   results = [done("metrics", 120, 3600), done("model", 10_700, 36_000), done("cache", 900, 60)]
   tasks = [running("sweep", 10, 30, 30)]
