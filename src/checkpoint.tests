@@ -5,6 +5,7 @@ import ./drafts { Delay, Rates, Small, up_to }
 import ./generate { Recipe }
 import ./outcomes { fates, preserved }
 import ./scenario { Checkpoint, Conditions, Scenario }
+import ./units { MachineId }
 
 // Each form is as small as can be, just fits, or is a megabyte too large.
 test "a lone task is finished if there's time, and otherwise checkpointed if there's time" (
@@ -164,4 +165,15 @@ test "a checkpoint doesn't lose a task that escapes without one" (seed: u64) {
   ada = leaver("ada", results, [running("train", 6000, 36_000, 20, checkpoint)], rate: 200)
   setup = Scenario { machines: [ada, survivor("harbor", 100), survivor("attic", 50)] }
   expect preserved(setup, seed) >= 36_000
+}
+
+// The model takes the harbor until it's too late for the output, and the attic is too slow for it.
+// The task is worth no more than the model, so it isn't foremost.
+test "a task is checkpointed if its machine's own transfers leave no time for its output" (
+  seed: u64,
+) {
+  train = running("train", 8000, 36_000, 10, Checkpoint { size_mb: 100, write_seconds: 20 })
+  ada = leaver("ada", [done("model", 8000, 36_000)], [train], rate: 200)
+  setup = Scenario { machines: [ada, survivor("harbor", 100), survivor("attic", 60)] }
+  expect fates(setup, seed) == [:saved(MachineId(1)), :resume(MachineId(2))]
 }

@@ -1,6 +1,6 @@
 // Cheaper work waits if it would strand the costliest.
 import ./builders { done, leaver, running, survivor }
-import ./outcomes { lost }
+import ./outcomes { escaped, lost }
 import ./scenario { Scenario }
 
 // The waste that's ruled out for a simple scenario (room.tests) mustn't come back with a task.
@@ -19,4 +19,13 @@ test "a cheap task doesn't keep the processor until it's too late for a costly o
   machines = [leaver("home", results, tasks), survivor("s", 60), survivor("t", 60)]
 
   expect lost(Scenario { machines }, seed) == []
+}
+
+// The cache would take the harbor until it's too late for the sweep's output. The tasks are worth
+// the same, so neither is foremost, and nothing would be dropped for it.
+test "a cheap result isn't bid for if it would strand a costly task's output" (seed: u64) {
+  tasks = [running("sweep", 2000, 14_400, 40), running("tune", 2000, 14_400, 20)]
+  ada = leaver("ada", [done("cache", 10_000, 600)], tasks, rate: 200)
+  setup = Scenario { machines: [ada, survivor("harbor", 100), survivor("attic", 20)] }
+  expect escaped(setup, seed) == ["sweep@harbor", "tune@harbor"]
 }
