@@ -180,7 +180,7 @@ pub fn Cargo.call_to(self, machine: MachineId) -> Booking? {
 }
 
 // A bid becomes a call when its machine falls silent, and a call becomes a bid once it isn't.
-pub fn Cargo.sort_bids(edit self, is_silent: fn(MachineId) -> Bool) {
+pub fn Cargo.reclassify_bid(edit self, is_silent: fn(MachineId) -> Bool) {
   if @stage is :waiting and @call is some(call) and not is_silent(call.route.receiver) {
     @stage = :asked(call)
     @call = none

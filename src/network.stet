@@ -26,9 +26,10 @@ pub type Network {
 }
 
 pub fn Network.new(setup: Scenario, take rng: Rng) -> Network {
-  var twin = copy rng
+  // The reminders' seed is drawn from a copy, so that it uses up none of the other traffic's luck.
+  var seed_source = copy rng
   outages = setup.machines.map(each => each.outages)
-  Network { conditions: setup.network, outages, rng, reminder_seed: twin.next() }
+  Network { conditions: setup.network, outages, rng, reminder_seed: seed_source.next() }
 }
 
 fn Network.is_cut_off(self, machine: MachineId, second: Time) -> Bool {

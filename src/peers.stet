@@ -1,4 +1,13 @@
 // What a leaving machine believes about the others' bandwidth, and whom it asks for some.
+//
+// It doubts a machine in four ways, which are kept apart since each changes something different:
+// - `is_silent`: the latest bids went unanswered. The plan counts on nothing from it, until any
+//   word from it ends that.
+// - `was_ever_silent`: it's silent or once was, so it's always among those to call (recall.stet).
+// - `has_ever_missed_bid`: even one went unanswered, at any time. Cheaper transfers make way for
+//   its grants (rescue.stet).
+// - `is_unreliable`: it keeps letting us down, by stalls as well as missed bids, so it's asked
+//   last. It may be granting every bid, and so not be silent.
 import random { Rng }
 import ./booking { Booking }
 import ./calendar
@@ -22,12 +31,16 @@ const refusal_lifetime = 5
 // How many bids in a row a machine can leave unanswered before nothing is kept for it.
 const silence_limit = 3
 
+// How many letdowns make a machine unreliable. One lost message says little.
+const letdown_limit = 3
+
 // `bids` have gone unanswered since the machine was last heard from.
-data Silence { bids: Int = 0, noticed_at: Time = 0, has_reached_limit: Bool = false }
+data Silence { bids: Int = 0, noticed_at: Time = 0, was_ever_silent: Bool = false }
 
 pub type Peers {
   refusals: Map<MachineId, Refusal> = Map(),  // its latest for lack of bandwidth
-  letdowns: Map<MachineId, Int> = Map(),  // silences and stalls since its last receipt or refusal
+  // missed bids and stalls since its last receipt or refusal
+  letdowns: Map<MachineId, Int> = Map(),
   silences: Map<MachineId, Silence> = Map(),  // of each that has ever left a bid unanswered
   // it has sent a grant since it last let us down or favored a rival
   obliging: Set<MachineId> = Set(),
@@ -55,7 +68,7 @@ pub fn Peers.note_unanswered(edit self, machine: MachineId, now: Time) {
   edit silence = @silences.get_or_insert(machine, Silence {})
   silence.bids += 1
   silence.noticed_at = now
-  if silence.bids >= silence_limit { silence.has_reached_limit = true }
+  if silence.bids >= silence_limit { silence.was_ever_silent = true }
 }
 
 // Any word from a machine ends its silence.
@@ -68,14 +81,18 @@ pub fn Peers.is_silent(self, machine: MachineId) -> Bool {
   @silences.get(machine) is some(silence) and silence.bids >= silence_limit
 }
 
-// Whether it has ever left a bid unanswered.
-pub fn Peers.has_missed(self, machine: MachineId) -> Bool { @silences.has(machine) }
+pub fn Peers.has_ever_missed_bid(self, machine: MachineId) -> Bool { @silences.has(machine) }
+
+// An unreliable machine isn't ruled out, since it may be the only one.
+pub fn Peers.is_unreliable(self, machine: MachineId) -> Bool {
+  (@letdowns.get(machine) else 0) >= letdown_limit
+}
 
 // The machines that are silent, that once were, or that have left a bid unanswered since `lately`.
 // The one that was asked longest ago comes first, so that they take turns.
 pub fn Peers.to_call(self, lately: Time) -> List<MachineId> {
   @silences.entry_list()
-    .filter(each => each.value.has_reached_limit or each.value.noticed_at >= lately)
+    .filter(each => each.value.was_ever_silent or each.value.noticed_at >= lately)
     .sorted_by(each => each.value.noticed_at)
     .map(each => each.key)
 }
@@ -88,9 +105,6 @@ pub data Prospect {
   letdowns: Int = 0,
   is_obliging: Bool = false,
 }
-
-// One lost message says little. Even after three it's not ruled out, since it may be the only one.
-pub fn Peers.seems_dead(self, machine: MachineId) -> Bool { (@letdowns.get(machine) else 0) >= 3 }
 
 // `ours` are the asker's own bids and transfers that will still be going at `start`.
 pub fn Peers.prospects(

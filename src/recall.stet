@@ -31,7 +31,7 @@ fn Sender.call_on(
   if found is some((bid, booking)) {
     edit rescued = @hold.get(bid.parcel.id) else panic("a bid is for a result in the hold")
     rescued.call = booking
-    rescued.sort_bids(each => @peers.is_silent(each))
+    rescued.reclassify_bid(each => @peers.is_silent(each))
     out.send(machine, :bid(bid))
   }
 
@@ -125,7 +125,7 @@ fn Sender.make_way(edit self, now: Time) {
 
   due = @hold.filter_map((id, each) => {
     :granted(booking) = each.stage else return none
-    is_rescue = @foremost.has(id) or @peers.has_missed(booking.route.receiver)
+    is_rescue = @foremost.has(id) or @peers.has_ever_missed_bid(booking.route.receiver)
     if booking.start <= now and is_rescue { booking } else { none }
   })
 

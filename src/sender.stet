@@ -20,6 +20,9 @@ const long_pause = 5  // seconds
 // With fewer stalls than this, a paused transfer's place is worth more than a new bid.
 const frequent_stalls = 4
 
+// Nor is that place given up unless a new bid, which may be refused, could start this much sooner.
+const least_gain = 2  // seconds
+
 pub type Sender {
   me: MachineId,
   pub readonly evicted_at: Time,
@@ -184,7 +187,7 @@ fn Sender.revise(edit self, now: Time, cluster: Cluster, leaving: Set<MachineId>
     }
   }
 
-  for _, edit each in @hold { each.sort_bids(machine => @peers.is_silent(machine)) }
+  for _, edit each in @hold { each.reclassify_bid(machine => @peers.is_silent(machine)) }
 }
 
 // What a transfer paused for may have stalled since. If our link is idle and a new bid could start
@@ -194,7 +197,7 @@ fn Sender.give_up_pauses(edit self, now: Time, start: Time) {
 
   if calendar.left_by(@bookings_from(start), @link.capacity).at(start) == 0 { return }
   for _, edit each in @hold {
-    if each.is_paused(now, start + 2) { each.stage = :waiting }
+    if each.is_paused(now, start + least_gain) { each.stage = :waiting }
   }
 }
 
@@ -275,10 +278,10 @@ fn Sender.follow_plan(
     }
   }
 
-  // A bid ties up our link until it's answered, so machines that seem dead get only what's left.
-  for seems_dead in [false, true] {
+  // A bid ties up our link until it's answered, so unreliable machines get only what's left.
+  for is_unreliable in [false, true] {
     if choice.ready.is_empty() or spare.at(start) == 0 { break }
-    machines = answering.filter(machine => @peers.seems_dead(machine) == seems_dead)
+    machines = answering.filter(machine => @peers.is_unreliable(machine) == is_unreliable)
 
     // A machine that has just answered may be granting our calls too.
     taken = @bookings_from(start) + @hold.filter_map((_, each) => each.call)

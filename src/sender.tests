@@ -178,7 +178,7 @@ test "when stalls are frequent, it bids again for a transfer that's paused while
 test "a machine that was silent is trusted again once it answers" {
   var sender = sender_of_model()
   for now in 0..=6 { _ = sender.sent(now) }
-  expect sender.peers.seems_dead(fast)
+  expect sender.peers.is_unreliable(fast)
   sender.hear_refusal(fast, busy(bid_at(100, 8), until: 9))
   expect sender.peers.prospects(cluster, [fast], [], 10)[0].letdowns == 0
 }
