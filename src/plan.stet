@@ -32,7 +32,7 @@ pub spec fn all_fit(candidates: [Candidate], room: Int) -> Bool {
 //
 // This is a knapsack problem, and each greedy order has cases that fool it: a small, dense result
 // can crowd out a precious one, and a long task several short ones. So it keeps the best of three.
-pub fn choose(candidates: [Candidate], outlook: Outlook) -> List<Candidate> {
+pub fn best_greedy(candidates: [Candidate], outlook: Outlook) -> List<Candidate> {
   if outlook.top_rate <= 0 or outlook.seconds <= 0 { return [] }
   var by_density = copy candidates
   by_density.sort_with((a, b) => a.is_denser_than(b))

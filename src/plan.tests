@@ -11,7 +11,7 @@ fn chosen(items: [(Megabytes, Seconds, Int)], given: Outlook = outlook) -> List<
     candidates.push(Candidate { parcel, megabytes: size, seconds_left })
   }
 
-  choose(candidates, given).map(each => Int(each.parcel.id))
+  best_greedy(candidates, given).map(each => Int(each.parcel.id))
 }
 
 test "two dense results beat one that costs more than either" {

@@ -5,7 +5,7 @@ import random { Rng }
 import ./booking { Booking, Chunk, Route }
 import ./calendar { Calendar }
 import ./cargo { Cargo }
-import ./forms
+import ./search
 import ./lookahead { Lookahead }
 import ./pace { Pace }
 import ./peers { Cluster, Peers, Prospect }
@@ -346,11 +346,11 @@ fn Sender.choose(
     group.push(candidate)
   }
 
-  chosen = forms.choose(candidates, outlook)
+  chosen = search.best_plan(candidates, outlook)
   ahead.dearest = chosen.max_by(each => each.parcel.cost)
   Choice {
     ready: @foremost_first(plan.in_bidding_order(chosen))
-      + plan.in_bidding_order(forms.choose(long_shots, outlook)),
+      + plan.in_bidding_order(search.best_plan(long_shots, outlook)),
     first_task: chosen.first_where(each => each.seconds_left > 0),
     ahead,
   }

@@ -49,7 +49,7 @@ pub fn draw_up(
   receiver = try others.max_by(machine => min(cluster.capacity(me), cluster.capacity(machine)))
   rate = min(cluster.capacity(me), cluster.capacity(receiver))
   outlook = Outlook { seconds, total_rate: rate, top_rate: rate, booked_megabytes: 0 }
-  results = plan.choose(candidates, outlook).sorted_by(each => -each.density())
+  results = plan.best_greedy(candidates, outlook).sorted_by(each => -each.density())
   Timetable { receiver, rate, results }
 }
 

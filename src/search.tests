@@ -24,7 +24,7 @@ fn choices(tasks: [(Form, Form)]) -> List<Text> {
     ]
   }
 
-  chosen = choose(candidates, outlook)
+  chosen = best_plan(candidates, outlook)
   List.filled_by(tasks.size, at => {
     chosen
       .filter(each => each.parcel.id.work() == ResultId(at))

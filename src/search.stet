@@ -1,39 +1,42 @@
-// Improves on the greedy plans, by a search for the best choice and order. A task with a checkpoint
-// can leave in either of two forms, and saving both is worth no more than saving its output. So a
-// plan has at most one form of each.
+// Improves on the greedy plans, by a search for the best choice and order of results and tasks.
 import ./plan { Candidate, Load, Outlook }
 import ./units { ResultId }
 
 // Every choice is tried for this many results and tasks. Each one more can triple the time.
 const search_size = 8
 
-// As `plan.choose`, but it never chooses both a task's output and its checkpoint.
+// Returns the candidates to try for, with the tasks in the order in which to run them. A task with
+// a checkpoint can leave in either of two forms, and saving both is worth no more than saving its
+// output. So a plan has at most one form of each.
 //
 // A search among the costliest candidates replaces the greedy plan only if it does better, since a
 // greedy plan does the most valuable things first.
-pub fn choose(candidates: [Candidate], outlook: Outlook) -> List<Candidate> {
+pub fn best_plan(candidates: [Candidate], outlook: Outlook) -> List<Candidate> {
   if outlook.top_rate <= 0 or outlook.seconds <= 0 { return [] }
   possible = candidates.filter(each => Load(outlook).plus(each, outlook) is not none)
-  if possible.any(each => each.parcel.id.is_checkpoint()) { return choose_forms(possible, outlook) }
-  greedy = plan.choose(possible, outlook)
+  if possible.any(each => each.parcel.id.is_checkpoint()) {
+    return best_with_checkpoints(possible, outlook)
+  }
+
+  greedy = plan.best_greedy(possible, outlook)
 
   // Among many, the search's plans are tighter for little gain, and do worse against rivals.
   if possible.size > search_size or greedy.size == possible.size { return greedy }
-  best_of([greedy, search(possible, possible, outlook)])
+  best_of([greedy, search_costliest(possible, possible, outlook)])
 }
 
 // There are three greedy plans, which prefer outputs, checkpoints, and the quicker to pay.
-fn choose_forms(candidates: [Candidate], outlook: Outlook) -> List<Candidate> {
+fn best_with_checkpoints(candidates: [Candidate], outlook: Outlook) -> List<Candidate> {
   works = candidates.group_by(each => each.parcel.id.work()).values()
   quickest = one_of_each(works, each => plan.cost_per_second(each, outlook))
   best_of([
-    plan.choose(candidates.filter(each => not each.parcel.id.is_checkpoint()), outlook),
-    plan.choose(
+    plan.best_greedy(candidates.filter(each => not each.parcel.id.is_checkpoint()), outlook),
+    plan.best_greedy(
       one_of_each(works, each => if each.parcel.id.is_checkpoint() { 1.0 } else { 0.0 }),
       outlook,
     ),
-    plan.choose(quickest, outlook),
-    search(candidates, quickest, outlook),
+    plan.best_greedy(quickest, outlook),
+    search_costliest(candidates, quickest, outlook),
   ])
 }
 
@@ -46,7 +49,11 @@ fn one_of_each(works: [List<Candidate>], merit: fn(Candidate) -> F64) -> List<Ca
 }
 
 // The best choice among the costliest works, followed by what still fits of the others.
-fn search(candidates: [Candidate], others: [Candidate], outlook: Outlook) -> List<Candidate> {
+fn search_costliest(
+  candidates: [Candidate],
+  others: [Candidate],
+  outlook: Outlook,
+) -> List<Candidate> {
   var costliest = List<ResultId>()
   for each in candidates.sorted_by(each => -each.parcel.cost) {
     if costliest.size == search_size { break }
