@@ -73,12 +73,10 @@ fn Sender.rescue_foremost(
     }) else continue
 
     if form.seconds_left > 0 { return form }
-    pace = @rescue_pace(stranded, cleared[at], ours, start) else continue
-    if pace.at(start) == 0 { continue }
-    route = Route { sender: @me, receiver: cleared[at].machine }
-    (bid, booking) = stranded.bid(route, pace, start, @evicted_at, is_foremost: true)
+    (bid, booking) = @bid_clearing_both_links(stranded, cleared[at], ours, start) else continue
+    if bid.pace.at(start) == 0 { continue }
     @cargo(form.parcel.id).stage = :asked(booking)
-    out.send(route.receiver, :bid(bid))
+    out.send(booking.route.receiver, :bid(bid))
     break
   }
 
@@ -98,27 +96,20 @@ fn Sender.has_time(self, form: Cargo, prospects: [Prospect], ours: [Booking], st
   })
 }
 
-// The pace that a result could have without those of our transfers that leave it no time, first on
-// the survivor's link, and then on our own. The prospect has what would be spare without any.
-fn Sender.rescue_pace(
+// A rescue's bid, with our transfers cleared first from the survivor's link, and then from our own.
+// The prospect has what would be spare there without any of them.
+fn Sender.bid_clearing_both_links(
   self,
   stranded: Cargo,
   prospect: Prospect,
   ours: [Booking],
   start: Time,
-) -> Pace? {
-  (machine, cost) = (prospect.machine, stranded.parcel.cost)
-  link = Pace.steady(@link.capacity)
+) -> (Bid, Booking)? {
+  (machine, link) = (prospect.machine, Pace.steady(@link.capacity))
   there = ours.filter(each => each.route.receiver == machine)
-  dropped_there = try rescue.in_the_way(there, prospect.spare, cost, left => {
-    stranded.end_at(machine, link, left, start, @evicted_at) is not none
-  })
-
-  theirs = prospect.spare.minus(calendar.taken_by(rescue.without(there, dropped_there)))
-  kept = rescue.without(ours, dropped_there)
-  dropped_here = try rescue.in_the_way(kept, link, cost, left => {
-    stranded.end_at(machine, left, theirs, start, @evicted_at) is not none
-  })
-
-  calendar.left_by(rescue.without(kept, dropped_here), @link.capacity).at_most(theirs)
+  dropped_there = try @to_drop_for(stranded, machine, there, prospect.spare, link, start)
+  theirs = prospect.spare.minus(calendar.taken_by(without(there, dropped_there)))
+  kept = without(ours, dropped_there)
+  dropped_here = try @to_drop_for(stranded, machine, kept, link, theirs, start)
+  @rescue_bid(stranded, machine, kept, dropped_here, theirs, start)
 }

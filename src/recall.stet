@@ -1,10 +1,6 @@
-// How a sender goes on asking the survivors that have left bids unanswered, and what it gives up
-// when one answers. A bid to a silent one is a call, which ties up neither the link nor the result.
+// How a sender goes on asking the survivors that have left bids unanswered. A bid to a silent one
+// is a call, which ties up neither the link nor the result.
 part of sender
-
-// Thousands of grants can fall due in one second, and making way for one visits all the others. So
-// that's done only for this many of the costliest that don't fit. The rest go back into the plan.
-const most_rescues = 16
 
 fn Sender.call_on(
   edit self,
@@ -23,9 +19,9 @@ fn Sender.call_on(
 
   // The calls that are out may have got through, so a rescue leaves room for them if it can.
   calls = @hold.filter_map((_, each) => each.call_to(machine))
-  var found = @rescue_bid(machine, answering, calls, cluster, start)
+  var found = @call_for_stranded(machine, answering, calls, cluster, start)
   if found is none and not calls.is_empty() {
-    found = @rescue_bid(machine, answering, [], cluster, start)
+    found = @call_for_stranded(machine, answering, [], cluster, start)
   }
 
   if found is some((bid, booking)) {
@@ -55,10 +51,10 @@ fn Sender.call_on(
   })
 }
 
-// The bid for the costliest result that could get to this machine only if cheaper transfers were
-// dropped. They go on until it's granted. It's never fitted around a costlier result's unanswered
-// bid, whose place it would take if that had been lost.
-fn Sender.rescue_bid(
+// The bid for the costliest result that could get to this machine only if cheaper transfers to the
+// others were dropped. It's never fitted around a costlier result's unanswered bid, whose place it
+// would take if that had been lost.
+fn Sender.call_for_stranded(
   self,
   machine: MachineId,
   answering: [MachineId],
@@ -106,43 +102,9 @@ fn Sender.rescue_bid(
     })
 
     if has_other_way { continue }
-    dropped = rescue.in_the_way(elsewhere, link, parcel.cost, freed => {
-      waiting.end_at(machine, freed, theirs, start, @evicted_at) is not none
-    }) else continue
-
-    freed = calendar.left_by(rescue.without(ours, dropped), @link.capacity)
-    route = Route { sender: @me, receiver: machine }
-    return waiting.bid(route, freed.at_most(theirs), start, @evicted_at, @foremost.has(parcel.id))
+    dropped = @to_drop_for(waiting, machine, elsewhere, link, theirs, start) else continue
+    return @rescue_bid(waiting, machine, ours, dropped, theirs, start)
   }
 
   none
-}
-
-// Drops the cheaper transfers that are in the way of such a machine's grants, or of a grant for the
-// foremost work, as they fall due.
-fn Sender.make_way(edit self, now: Time) {
-  claim @has_no_more_grants_than(old self)
-
-  due = @hold.filter_map((id, each) => {
-    :granted(booking) = each.stage else return none
-    is_rescue = @foremost.has(id) or @peers.has_ever_missed_bid(booking.route.receiver)
-    if booking.start <= now and is_rescue { booking } else { none }
-  })
-
-  if due.is_empty() { return }
-  link = Pace.steady(@link.capacity)
-  var booked = calendar.taken_by(@bookings_from(now)), rescues = 0
-  for booking in due.sorted_by(each => -each.parcel.cost) {
-    if @cargo(booking.parcel.id).stage is not :granted(_) { continue }
-    if link.minus(booked.minus(booking.pace)).covers(booking.pace) { continue }
-    if rescues == most_rescues { break }
-    rescues += 1
-    others = @bookings_from(now).filter(each => each.parcel.id != booking.parcel.id)
-    dropped = rescue.in_the_way(others, link, booking.parcel.cost, spare => {
-      spare.covers(booking.pace)
-    }) else continue
-
-    for each in dropped { @cargo(each.parcel.id).stage = :waiting }
-    booked = booked.minus(calendar.taken_by(dropped))
-  }
 }

@@ -1,17 +1,16 @@
 // The rules of a machine that has had its notice: plan, finish tasks, bid, and send.
-part foremost, recall
+part foremost, recall, rescue
 
 import random { Rng }
 import ./booking { Booking, Chunk, Route }
 import ./calendar { Calendar }
 import ./cargo { Cargo }
-import ./search
 import ./lookahead { Lookahead }
 import ./pace { Pace }
 import ./peers { Cluster, Peers, Prospect }
 import ./plan { Candidate, Outlook }
 import ./protocol { Bid, Outbox, Packet, Refusal }
-import ./rescue
+import ./search
 import ./timetable { Timetable }
 import ./units { MachineId, ResultId, Time }
 
