@@ -34,19 +34,19 @@ fn Sender.foremost_first(self, ready: [Candidate]) -> List<Candidate> {
     + ready.filter(each => not @foremost.has(each.parcel.id))
 }
 
-// If our transfers leave the foremost work no time, this bids for it as if those in its way were
-// gone. They go on until it's granted. If it has yet to be made, it's returned as the task to run.
-fn Sender.rescue_foremost(
+// Finished work is bid for as if the transfers in its way were gone. Work that has yet to be made
+// gets the processor, though the plan has no room for it.
+type ForemostRescue = send(Bid, Booking) | run(Candidate)
+
+// What to do in this second, if our transfers leave the foremost work no time.
+fn Sender.plan_foremost_rescue(
   edit self,
   answering: [MachineId],
   cluster: Cluster,
   start: Time,
-  edit out: Outbox,
-) -> Candidate? {
-  claim @has_no_more_grants_than(old self)
-  claim every packet in out.packets {
-    (old out.packets).has(packet) or (packet.message is :bid(_) and answering.has(packet.to))
-  }
+) -> ForemostRescue? {
+  claim identical(self, Sender { ..old self, rng: @rng })
+  claim if result is some(:send(_, booking)) { answering.has(booking.route.receiver) }
 
   // A timetable has a place for all that it holds.
   if @timetable is not none { return none }
@@ -58,7 +58,7 @@ fn Sender.rescue_foremost(
 
   link = Pace.steady(@link.capacity)
   for form in forms {
-    stranded = copy @cargo(form.parcel.id)
+    stranded = @cargo(form.parcel.id)
     cleared = prospects.map(each => {
       spare = stranded.room_at(each.machine, cluster.capacity(each.machine), ours)
       Prospect { ..each, spare, rumor: none }
@@ -72,12 +72,9 @@ fn Sender.rescue_foremost(
       stranded.end_at(machine, link, theirs, ready, @evicted_at)
     }) else continue
 
-    if form.seconds_left > 0 { return form }
+    if form.seconds_left > 0 { return :run(form) }
     (bid, booking) = @bid_clearing_both_links(stranded, cleared[at], ours, start) else continue
-    if bid.pace.at(start) == 0 { continue }
-    @cargo(form.parcel.id).stage = :asked(booking)
-    out.send(booking.route.receiver, :bid(bid))
-    break
+    if bid.pace.at(start) > 0 { return :send(bid, booking) }
   }
 
   none

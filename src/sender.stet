@@ -233,6 +233,7 @@ fn Sender.weigh_checkpoints(edit self) {
   }
 }
 
+// Makes this second's bids, each of which has what those before it leave, and then runs a task.
 fn Sender.follow_plan(
   edit self,
   now: Time,
@@ -249,33 +250,88 @@ fn Sender.follow_plan(
   @just_finished = none
   if @hold.all((_, each) => each.stage is :granted(_) | :sending(..) | :confirmed(_)) { return }
 
-  // The plan counts on nothing from a silent machine, so the others get all that they can take.
-  missed = @peers.to_call(now - cluster.round_trip()).filter(machine => not leaving.has(machine))
-  silent = missed.filter(machine => @peers.is_silent(machine))
   @staying.retain(machine => not leaving.has(machine))
-  answering = @staying.filter(machine => not silent.has(machine))
-  prove every machine in answering { not leaving.has(machine) }
-  prove every machine in silent { not leaving.has(machine) }
+  survivors = @survivors(leaving, now - cluster.round_trip())
+  answering = survivors.answering
 
   // A rescue comes first, or other bids would take its place at that machine.
-  urgent_task = @rescue_foremost(answering, cluster, start, edit out)
-  for machine in missed {
-    if not silent.has(machine) { @call_on(machine, answering, cluster, start, edit out) }
+  rescue = @plan_foremost_rescue(answering, cluster, start)
+  if rescue is some(:send(bid, booking)) {
+    @cargo(bid.parcel.id).stage = :asked(booking)
+    out.send(booking.route.receiver, :bid(bid))
+  }
+
+  for machine in survivors.doubtful { @call_on(machine, answering, cluster, start, edit out) }
+
+  // The plan counts on nothing from a silent machine, so the others get all that they can take.
+  choice = @plan_and_bid(answering, cluster, start, edit out)
+  for machine in survivors.silent { @call_on(machine, answering, cluster, start, edit out) }
+
+  if @task_to_run(rescue, choice, survivors, cluster, start) is some(task) {
+    @cargo(task.parcel.id).compute()
+    if task.seconds_left == 1 { @just_finished = task.parcel.id }
+  }
+}
+
+// The machines that seem to be staying, by how they've answered our bids.
+data Survivors {
+  answering: List<MachineId>,
+  doubtful: List<MachineId>,  // those of them that have missed a bid lately, or once were silent
+  silent: List<MachineId>,
+}
+
+fn Sender.survivors(self, leaving: Set<MachineId>, lately: Time) -> Survivors {
+  claim every machine in result.answering { @staying.has(machine) }
+  claim every machine in result.doubtful { not leaving.has(machine) }
+  claim every machine in result.silent { not leaving.has(machine) }
+
+  missed = @peers.to_call(lately).filter(machine => not leaving.has(machine))
+  silent = missed.filter(machine => @peers.is_silent(machine))
+  Survivors {
+    answering: @staying.filter(machine => not silent.has(machine)),
+    doubtful: missed.filter(machine => not silent.has(machine)),
+    silent,
+  }
+}
+
+// The task or checkpoint that has the processor in this second. That's the foremost work if it
+// needs rescuing, and otherwise the plan's.
+fn Sender.task_to_run(
+  self,
+  rescue: ForemostRescue?,
+  choice: Choice,
+  survivors: Survivors,
+  cluster: Cluster,
+  start: Time,
+) -> Candidate? {
+  if rescue is some(:run(task)) { return task }
+  planned = choice.task()
+  if survivors.silent.is_empty() { return planned }
+
+  // Only the link is taken from a silent machine. The processor still works for it, but doesn't
+  // finish a task in place of writing its checkpoint for the others, which would rule that out.
+  if_all_answer = @choose(cluster, @staying, @bookings_from(start), start, each => each.candidate())
+  hoped_for = if_all_answer.task() else return planned
+  if planned?.parcel.id == hoped_for.parcel.id.checkpoint() { planned } else { hoped_for }
+}
+
+// Makes the plan for these machines, bids for its finished results, and returns it.
+fn Sender.plan_and_bid(
+  edit self,
+  answering: [MachineId],
+  cluster: Cluster,
+  start: Time,
+  edit out: Outbox,
+) -> Choice {
+  claim @has_no_more_grants_than(old self)
+  claim every packet in out.packets {
+    (old out.packets).has(packet) or (packet.message is :bid(_) and answering.has(packet.to))
   }
 
   ours = @bookings_from(start)
   var choice = @choose(cluster, answering, ours, start, each => each.candidate())
   var spare = calendar.left_by(ours, @link.capacity)
-  if @timetable is some(current) {
-    waiting = current.results.filter_map(each => @cargo(each.parcel.id).candidate())
-    spare = spare.minus(current.kept(ours, waiting.sum(each => each.megabytes), start, @evicted_at))
-
-    // Those that wait behind the foremost have a place, so other survivors get the rest first.
-    if not @foremost.is_empty() {
-      placed = Set.of(waiting.map(each => each.parcel.id))
-      choice.ready.sort_by(each => placed.has(each.parcel.id))
-    }
-  }
+  @allow_for_timetable(ours, start, edit spare, edit choice.ready)
 
   // A bid ties up our link until it's answered, so unreliable machines get only what's left.
   for is_unreliable in [false, true] {
@@ -285,28 +341,13 @@ fn Sender.follow_plan(
     // A machine that has just answered may be granting our calls too.
     taken = @bookings_from(start) + @hold.filter_map((_, each) => each.call)
     asked = @peers.prospects(cluster, machines, taken, start)
-    prove every prospect in asked { not leaving.has(prospect.machine) }
+    prove every prospect in asked { answering.has(prospect.machine) }
     @place_bids(choice.ready, asked, :bid, edit spare, start, edit out, booking => {
       choice.ahead.admit(booking)
     })
   }
 
-  // Only the link is taken from a silent machine. The processor still works for it, but doesn't
-  // finish a task in place of writing its checkpoint for the others, which would rule that out.
-  var task = choice.task()
-  if not silent.is_empty() {
-    hopeful = @choose(cluster, @staying, @bookings_from(start), start, each => each.candidate())
-    if hopeful.task() is some(other) and task?.parcel.id != other.parcel.id.checkpoint() {
-      task = other
-    }
-  }
-
-  for machine in silent { @call_on(machine, answering, cluster, start, edit out) }
-
-  if (urgent_task else task) is some(running) {
-    @cargo(running.parcel.id).compute()
-    if running.seconds_left == 1 { @just_finished = running.parcel.id }
-  }
+  choice
 }
 
 // The plan for one second, with the results to bid for in order.
@@ -373,6 +414,23 @@ fn Sender.follow_timetable(edit self, start: Time, edit out: Outbox) {
 
   // It has run out of results, or a slow grant has left no time for those that remain.
   if spare.at(start) > 0 { @timetable = none }
+}
+
+// Keeps the bandwidth that the timetable's waiting results need from all other bids. If they wait
+// behind the foremost, they're also bid for last, so that other survivors get the rest first.
+fn Sender.allow_for_timetable(
+  self,
+  ours: [Booking],
+  start: Time,
+  edit spare: Pace,
+  edit ready: List<Candidate>,
+) {
+  current = @timetable else return
+  waiting = current.results.filter_map(each => @cargo(each.parcel.id).candidate())
+  spare = spare.minus(current.kept(ours, waiting.sum(each => each.megabytes), start, @evicted_at))
+  if @foremost.is_empty() { return }
+  placed = Set.of(waiting.map(each => each.parcel.id))
+  ready.sort_by(each => placed.has(each.parcel.id))
 }
 
 spec fn is_among(machine: MachineId, prospects: [Prospect]) -> Bool {
