@@ -248,29 +248,44 @@ fn Sender.follow_plan(
   if not leaving.is_empty() { @timetable = none }
   @follow_timetable(start, edit out)
   @just_finished = none
+  prove every packet in out.packets { (old out.packets).has(packet) or may_send(packet, leaving) }
   if @hold.all((_, each) => each.stage is :granted(_) | :sending(..) | :confirmed(_)) { return }
 
   @staying.retain(machine => not leaving.has(machine))
   survivors = @survivors(leaving, now - cluster.round_trip())
   answering = survivors.answering
+  prove every machine in answering { not leaving.has(machine) }
 
   // A rescue comes first, or other bids would take its place at that machine.
   rescue = @plan_foremost_rescue(answering, cluster, start)
-  if rescue is some(:send(bid, booking)) {
-    @cargo(bid.parcel.id).stage = :asked(booking)
-    out.send(booking.route.receiver, :bid(bid))
-  }
-
+  if rescue is some(:send(bid, booking)) { @send_bid(bid, booking, edit out) }
+  prove every packet in out.packets { (old out.packets).has(packet) or may_send(packet, leaving) }
   for machine in survivors.doubtful { @call_on(machine, answering, cluster, start, edit out) }
 
   // The plan counts on nothing from a silent machine, so the others get all that they can take.
   choice = @plan_and_bid(answering, cluster, start, edit out)
+  prove every packet in out.packets { (old out.packets).has(packet) or may_send(packet, leaving) }
   for machine in survivors.silent { @call_on(machine, answering, cluster, start, edit out) }
 
-  if @task_to_run(rescue, choice, survivors, cluster, start) is some(task) {
-    @cargo(task.parcel.id).compute()
-    if task.seconds_left == 1 { @just_finished = task.parcel.id }
+  if @task_to_run(rescue, choice, survivors, cluster, start) is some(task) { @run(task) }
+}
+
+fn Sender.send_bid(edit self, bid: Bid, hoped_for: Booking, edit out: Outbox) {
+  claim @has_no_more_grants_than(old self)
+  claim every packet in out.packets {
+    (old out.packets).has(packet)
+      or (packet.message is :bid(_) and packet.to == hoped_for.route.receiver)
   }
+
+  @cargo(bid.parcel.id).stage = :asked(hoped_for)
+  out.send(hoped_for.route.receiver, :bid(bid))
+}
+
+fn Sender.run(edit self, task: Candidate) {
+  claim @has_no_more_grants_than(old self)
+
+  @cargo(task.parcel.id).compute()
+  if task.seconds_left == 1 { @just_finished = task.parcel.id }
 }
 
 // The machines that seem to be staying, by how they've answered our bids.
@@ -406,6 +421,9 @@ fn Sender.bookings_from(self, start: Time) -> List<Booking> {
 
 // Bids for the timetable's next results.
 fn Sender.follow_timetable(edit self, start: Time, edit out: Outbox) {
+  claim @has_no_more_grants_than(old self)
+  claim if old @timetable is none { out.packets == old out.packets }
+
   current = copy @timetable else return
   var spare = current.spare(@bookings_from(start))
   prospect = Prospect { machine: current.receiver, spare }
