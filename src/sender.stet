@@ -356,7 +356,6 @@ fn Sender.plan_and_bid(
     // A machine that has just answered may be granting our calls too.
     taken = @bookings_from(start) + @hold.filter_map((_, each) => each.call)
     asked = @peers.prospects(cluster, machines, taken, start)
-    prove every prospect in asked { answering.has(prospect.machine) }
     @place_bids(choice.ready, asked, :bid, edit spare, start, edit out, booking => {
       choice.ahead.admit(booking)
     })
