@@ -1,4 +1,8 @@
 // The rules of a machine that has had no notice: auction its bandwidth, and store what arrives.
+//
+// It serves bids in order of computing time per megabyte. It grants as much of the pace as it has
+// unreserved, if that beats the eviction, or says when to ask again. So a grant rises as others are
+// due to finish, and may dip or pause where an earlier one rises.
 import ./booking { Booking, Chunk, Route }
 import ./calendar { Calendar }
 import ./pace { Pace, carried }

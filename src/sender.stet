@@ -1,4 +1,15 @@
-// The rules of a machine that has had its notice: plan, finish tasks, bid, and send.
+// The rules of a machine that has had its notice. It goes through these every second:
+// 1. Revise. After a stall, a silence or being outbid, a result goes back into the plan, and
+//    resumes from its partial copy or starts again elsewhere. A refusal's wait counts against that
+//    machine (peers.stet).
+// 2. Plan. It chooses the tasks and results that would preserve the most computing time in the time
+//    that's left (search.stet, plan.stet). One with no tasks also keeps to a timetable, until
+//    there's a sign of a rival or a fault (timetable.stet).
+// 3. Bid. For each finished result, it asks a machine that seems to be staying for a pace, up to
+//    what its own link has left. Cheaper work waits if it would strand the costliest
+//    (lookahead.stet). That machine holds an auction (receiver.stet).
+// 4. Compute. It gives one task, or the writing of one checkpoint, a second on the processor.
+// 5. Send. The receiver acknowledges each second's data, and confirms a whole copy.
 part foremost, recall, rescue
 
 import random { Rng }
